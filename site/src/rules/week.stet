@@ -72,34 +72,24 @@ pub spec fn Week.covers(self, day: Day, from: Int, length: Int) -> Bool {
     and every slot in from..from + length { @has(day, slot) }
 }
 
-// Whether some day has an unbroken stretch of this length.
-pub fn Week.has_room(self, length: Length) -> Bool {
-  claim result == any day: Day {
-    any from: Slot { @covers(day, from, length) }
-  }
-
-  for day in 0..days_in_week {
-    var from = 0
-    for slot in 0..slots_in_day {
-      invariant 0 <= from <= slot < from + length and @covers(day, from, slot - from)
-      invariant every earlier in 0..from { not @covers(day, earlier, length) }
-      if not @has(day, slot) { from = slot + 1 } else if slot + 1 - from >= length { return true }
-    }
-  }
-
-  false
-}
-
 // The unbroken stretches that last at least `shortest`, each at its full length, in order.
 pub fn Week.spans(self, shortest: Length = 1) -> List<Span> {
   claim every span in result {
     span.length() >= shortest and @covers(span.day, span.from, span.length())
   }
 
+  claim result.is_empty() == not any day: Day {
+    any from: Slot { @covers(day, from, shortest) }
+  }
+
   var found = List<Span>()
   for day in 0..days_in_week {
     var from = 0
     for time in 0..=slots_in_day {
+      invariant if found.is_empty() {
+        every earlier in 0..from { not @covers(day, earlier, shortest) }
+      }
+
       if time < slots_in_day and @has(day, time) { continue }
       if time - from >= shortest { found.push(Span { day, from, to: time }) }
       from = time + 1

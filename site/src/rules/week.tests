@@ -13,7 +13,6 @@ test "a week's spans leave nothing out" (spans: List<Span>, length: Length) {
   week = Week.from_spans(spans)
   expect Week.from_spans(week.spans()) == week
   expect week.spans(length) == week.spans().filter(span => span.length() >= length)
-  expect week.has_room(length) == not week.spans(length).is_empty()
 }
 
 test "spans that touch are joined across noon, but not across midnight" {
@@ -25,5 +24,5 @@ test "spans that touch are joined across noon, but not across midnight" {
   ])
 
   expect week.spans(2) == [Span { day: 0, from: 22, to: 27 }]
-  expect week.has_room(5) and not week.has_room(6)
+  expect week.spans(5).size == 1 and week.spans(6).is_empty()
 }

@@ -1,0 +1,38 @@
+// A student who is free on Monday between two whole hours.
+fn on_monday(id: Int, from: Int, to: Int) -> Student {
+  Student {
+    id,
+    name: "{id}",
+    hours: Week.from_spans([Span { day: 0, from: from * 2, to: to * 2 }]),
+  }
+}
+
+fn blocker_ids(members: [Student]) -> List<Int> { blockers(members, 2).map(member => member.id) }
+
+test "the time listed is the part that everyone shares" {
+  members = [on_monday(1, 9, 14), on_monday(2, 11, 17), on_monday(3, 8, 12)]
+  expect best_times(members, 2) == [Span { day: 0, from: 22, to: 24 }]
+  expect best_times(members, 3).is_empty()
+}
+
+test "the three longest times are listed, and a tie goes to the earlier" {
+  spans =
+    [(0, 2), (1, 4), (2, 6), (3, 4)].map(((day, length)) => Span { day, from: 20, to: 20 + length })
+  member = Student { id: 1, name: "Ann", hours: Week.from_spans(spans) }
+  expect best_times([member], 2).map(span => span.day) == [2, 1, 3]
+}
+
+test "a team has no time if it's empty, or if someone's hours are unknown" {
+  expect best_times([], 2).is_empty()
+  expect best_times([on_monday(1, 0, 24), Student { id: 2, name: "Bo" }], 2).is_empty()
+}
+
+test "the one who is in the way is found" {
+  expect blocker_ids([on_monday(1, 9, 12), on_monday(2, 18, 20), on_monday(3, 10, 13)]) == [2]
+  expect blocker_ids([on_monday(1, 9, 12), on_monday(3, 10, 13)]).is_empty()
+}
+
+test "a clash may be down to either of two people, or to no one person" {
+  expect blocker_ids([on_monday(1, 9, 12), on_monday(2, 12, 15), on_monday(3, 9, 15)]) == [1, 2]
+  expect blocker_ids([on_monday(1, 9, 10), on_monday(2, 10, 11), on_monday(3, 11, 12)]).is_empty()
+}

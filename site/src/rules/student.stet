@@ -1,0 +1,32 @@
+// A student, and what the survey says about them.
+import ./week { Day, Slot, Week }
+
+pub data Student {
+  key id: Int,
+  name: Text,
+  email: Text = "",
+  // This is none if their hours are unknown. A student who is never free has an empty week.
+  hours: Week? = none,
+  // What they wrote about their hours, if it couldn't be read.
+  unread_hours: Text = "",
+  skills: List<Text> = [],
+  // Their favorite comes first.
+  topics: List<Text> = [],
+  // A team's id is kept here, and not the other way round, so that nobody can be on two teams.
+  team: Int? = none,
+}
+
+pub fn Student.is_unknown(self) -> Bool { @hours is none }
+
+pub spec fn Student.is_free(self, day: Day, slot: Slot) -> Bool {
+  @hours is some(hours) and hours.has(day, slot)
+}
+
+// Those whose hours are known.
+pub fn answered(students: [Student]) -> List<Student> {
+  students.filter(student => not student.is_unknown())
+}
+
+pub fn without(students: [Student], id: Int) -> List<Student> {
+  students.filter(student => student.id != id)
+}
