@@ -1,0 +1,118 @@
+// The whole class: its students, its teams, and what every team needs.
+import ./student { Student }
+import ./week { Length }
+
+pub type Headcount = Int where it >= 1
+
+pub data Needs {
+  smallest: Headcount = 3,
+  largest: Headcount = 5,
+  meeting_length: Length = 2,
+  skills: List<Text> = [],
+} where smallest <= largest
+
+pub fn Needs.allows_size(self, size: Int) -> Bool { @smallest <= size <= @largest }
+
+// Each of these pushes the other limit along if it has to.
+pub fn Needs.with_smallest(self, size: Headcount) -> Needs {
+  Needs { ..self, smallest: size, largest: max(size, @largest) }
+}
+
+pub fn Needs.with_largest(self, size: Headcount) -> Needs {
+  Needs { ..self, smallest: min(size, @smallest), largest: size }
+}
+
+pub data Team {
+  key id: Int,
+  // Without one, the team gets a topic by its members' rankings.
+  chosen_topic: Text? = none,
+  // What this team needs besides the skills that every team does.
+  extra_skills: List<Text> = [],
+}
+
+pub fn team_name(id: Int) -> Text { "Team {id}" }
+
+pub type Cohort {
+  pub readonly students: List<Student> = [],
+  pub readonly teams: List<Team> = [],
+  pub needs: Needs = Needs {},
+}
+  claim every i in 0..@students.size {
+    every j in 0..i { @students[i].id != @students[j].id }
+  }
+  claim every i in 0..@teams.size {
+    every j in 0..i { @teams[i].id != @teams[j].id }
+  }
+  // Nobody is lost on a team that doesn't exist.
+  claim every student in @students {
+    if student.team is some(id) {
+      any team in @teams { team.id == id }
+    }
+  }
+
+pub fn Cohort.new() -> Cohort { Cohort {} }
+
+pub fn Cohort.student(self, id: Int) -> Student? {
+  @students.first_where(student => student.id == id)
+}
+
+pub fn Cohort.has_team(self, id: Int) -> Bool { @teams.any(team => team.id == id) }
+
+pub fn Cohort.members(self, team: Int) -> List<Student> {
+  @students.filter(student => student.team == team)
+}
+
+pub fn Cohort.unplaced(self) -> List<Student> { @students.filter(student => student.team is none) }
+
+// Adds a student, with a new id and no team.
+pub fn Cohort.enroll(edit self, student: Student) {
+  id = (@students.map(other => other.id).max() else 0) + 1
+  @students.push(Student { ..student, id, team: none })
+}
+
+// Replaces the answers of the student who has this id, and leaves them on their team.
+pub fn Cohort.revise(edit self, revised: Student) {
+  at = @students.find_where(student => student.id == revised.id) else return
+  @students[at] = Student { ..revised, team: @students[at].team }
+}
+
+pub fn Cohort.remove_student(edit self, id: Int) {
+  at = @students.find_where(student => student.id == id) else return
+  _ = @students.remove(at)
+}
+
+// Puts a student on a team, or on none. It does nothing if either of them has gone.
+pub fn Cohort.place(edit self, id: Int, team: Int?) {
+  claim @students.size == old @students.size
+  claim every i, was in old @students {
+    @students[i] == was or (was.id == id and @students[i] == Student { ..was, team })
+  }
+
+  if team is some(wanted) and not @has_team(wanted) { return }
+  at = @students.find_where(student => student.id == id) else return
+  @students[at].team = team
+}
+
+pub fn Cohort.add_team(edit self) {
+  @teams.push(Team { id: (@teams.map(team => team.id).max() else 0) + 1 })
+}
+
+// Its members stay in the class, on no team.
+pub fn Cohort.remove_team(edit self, id: Int) {
+  claim @students.size == old @students.size
+  claim every i, was in old @students {
+    @students[i] == was or (was.team == id and @students[i] == Student { ..was, team: none })
+  }
+
+  at = @teams.find_where(team => team.id == id) else return
+  for edit student in @students {
+    if student.team == id { student.team = none }
+  }
+
+  _ = @teams.remove(at)
+}
+
+pub fn Cohort.revise_team(edit self, revised: Team) {
+  at = @teams.find_where(team => team.id == revised.id) else return
+  @teams[at] = revised
+}
