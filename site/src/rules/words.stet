@@ -1,0 +1,20 @@
+// Small helpers for lists of names.
+
+// The texts in their order, without repeats.
+pub fn distinct(texts: [Text]) -> List<Text> {
+  var kept = List<Text>()
+  for text in texts {
+    if not kept.has(text) { kept.push(text) }
+  }
+
+  kept
+}
+
+// Joins names as a sentence would, as in "Ann, Bo and Cy".
+pub fn listed(names: [Text], last_joint: Str = "and") -> Text {
+  if names.size < 2 { return names.join("") }
+  "{names[..names.size - 1].join(", ")} {last_joint} {names[names.size - 1]}"
+}
+
+expect listed([]) == "" and listed(["Ann"]) == "Ann"
+expect listed(["Ann", "Bo", "Cy"], last_joint: "or") == "Ann, Bo or Cy"
