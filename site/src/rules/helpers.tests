@@ -36,3 +36,23 @@ pub fn cohort_of(
 }
 
 pub fn names(students: [Student]) -> Text { students.map(student => student.name).join(" ") }
+
+// A student for a generated class. The ranges are small, so that hours and teams often overlap.
+pub type Few = Int where 0 <= it <= 3
+pub data Sketch { team: Few, start: Few, extra_hours: Few, is_unknown: Bool, can_code: Bool }
+
+// There are three teams, and team 0 stands for none.
+pub fn sketched(sketches: [Sketch], smallest: Few) -> Cohort {
+  needs = Needs { smallest: max(smallest, 1), largest: smallest + 2, skills: ["Code"] }
+  var cohort = cohort_of([[], [], []], needs: needs)
+  for at, sketch in sketches[..min(sketches.size, 12)] {
+    from = 9 + sketch.start
+    var student = person("S{at + 1}", from, from + 1 + sketch.extra_hours)
+    if sketch.is_unknown and at % 3 == 0 { student.hours = none }
+    if sketch.can_code { student.skills.push("Code") }
+    cohort.enroll(student)
+    cohort.place(at + 1, sketch.team)
+  }
+
+  cohort
+}

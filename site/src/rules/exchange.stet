@@ -1,0 +1,94 @@
+// An exchange of students between two teams, and the rule that every suggested one has to keep.
+import ./cohort { Cohort, Needs }
+import ./meetings { can_meet, have_meeting_time }
+import ./student { Student }
+
+// `student` goes to the team `to`, and in a swap `partner` comes back the other way. `from` is none
+// for a student who isn't on a team yet.
+pub data Exchange { student: Int, from: Int?, to: Int, partner: Int? = none }
+
+fn Exchange.team_of(self, student: Student) -> Int? {
+  if student.id == @student { return @to }
+  if student.id == @partner { return @from }
+  student.team
+}
+
+spec fn Exchange.applied_to(self, students: [Student]) -> [Student] {
+  students.map(student => Student { ..student, team: @team_of(student) })
+}
+
+pub fn Exchange.members_after(self, cohort: Cohort, team: Int) -> List<Student> {
+  claim result == @applied_to(cohort.students).filter(student => student.team == team)
+
+  var members = List<Student>()
+  for student in cohort.students {
+    if @team_of(student) == team { members.push(Student { ..student, team }) }
+  }
+
+  members
+}
+
+// Whether everyone is still where the exchange expects them, which another tab could change.
+fn Exchange.is_current(self, cohort: Cohort) -> Bool {
+  if @from == @to or not cohort.has_team(@to) { return false }
+  if @partner is some(partner) and not is_on(cohort, partner, @to) { return false }
+  is_on(cohort, @student, @from)
+}
+
+fn is_on(cohort: Cohort, id: Int, team: Int?) -> Bool {
+  cohort.students.any(student => student.id == id and student.team == team)
+}
+
+fn is_workable(members: [Student], needs: Needs) -> Bool {
+  needs.allows_size(members.size) and can_meet(members, needs.meeting_length)
+}
+
+pub fn Exchange.is_safe(self, cohort: Cohort) -> Bool {
+  if @from is some(from) and not is_workable(@members_after(cohort, from), cohort.needs) {
+    return false
+  }
+
+  is_workable(@members_after(cohort, @to), cohort.needs) and @is_current(cohort)
+}
+
+spec fn is_within_size_and_can_meet(cohort: Cohort, team: Int) -> Bool {
+  members = cohort.students.filter(student => student.team == team)
+  cohort.needs.smallest <= members.size <= cohort.needs.largest
+    and have_meeting_time(members, cohort.needs.meeting_length)
+}
+
+// Makes an exchange if it's safe, and otherwise returns false.
+pub fn make(edit cohort: Cohort, exchange: Exchange) -> Bool {
+  claim result == exchange.is_safe(old cohort)
+  claim if not result { identical(cohort, old cohort) }
+
+  // It leaves both teams within size, and with a shared meeting time.
+  claim if result { is_within_size_and_can_meet(cohort, exchange.to) }
+  claim if result and exchange.from is some(from) { is_within_size_and_can_meet(cohort, from) }
+
+  // Nobody else is moved or lost, and no limit is bent to make it fit.
+  claim cohort.needs == old cohort.needs
+  claim if result { cohort.students == exchange.applied_to(old cohort.students) }
+
+  if not exchange.is_safe(cohort) { return false }
+  cohort.place(exchange.student, exchange.to)
+  if exchange.partner is some(partner) { cohort.place(partner, exchange.from) }
+  prove cohort.students == exchange.applied_to(old cohort.students)
+  true
+}
+
+// Every safe way to put this student on another team.
+pub fn safe_for(cohort: Cohort, student: Student) -> List<Exchange> {
+  claim every exchange in result { exchange.is_safe(cohort) }
+
+  from = student.team
+  var tried = cohort.teams.map(team => Exchange { student: student.id, from, to: team.id })
+  for other in cohort.students {
+    // A swap with someone who has no team would only leave someone else without one.
+    if from is not none and other.team is some(to) {
+      tried.push(Exchange { student: student.id, from, to, partner: other.id })
+    }
+  }
+
+  tried.filter(exchange => exchange.is_safe(cohort))
+}
