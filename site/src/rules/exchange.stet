@@ -7,6 +7,10 @@ import ./student { Student }
 // for a student who isn't on a team yet.
 pub data Exchange { student: Int, from: Int?, to: Int, partner: Int? = none }
 
+pub fn Exchange.teams(self) -> List<Int> {
+  if @from is some(from) { [from, @to] } else { [@to] }
+}
+
 fn Exchange.team_of(self, student: Student) -> Int? {
   if student.id == @student { return @to }
   if student.id == @partner { return @from }

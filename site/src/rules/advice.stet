@@ -1,0 +1,75 @@
+// Chooses which of the safe exchanges to suggest.
+import ./cohort { Cohort }
+import ./exchange { Exchange, safe_for }
+import ./meetings { best_times }
+import ./skills
+import ./standing { Standing }
+import ./student { Student }
+import ./topics
+
+// The best exchange that mends something that's wrong with this team.
+pub fn for_team(cohort: Cohort, team: Standing) -> Exchange? {
+  claim if result is some(exchange) { exchange.is_safe(cohort) }
+
+  // Whichever team ended up with someone unknown would have no meeting time.
+  if team.is_ready() or not team.unknown().is_empty() { return none }
+
+  safe = involving(cohort, team)
+  only_lacks_skills = team.outlook == :meets and team.fit == :right
+  helpful = safe.filter(exchange => not only_lacks_skills or fills_a_gap(cohort, exchange, team))
+  helpful.min_by(exchange => drawbacks(cohort, exchange))
+}
+
+// The best way onto each team that would suit this student, with the best of them first.
+pub fn for_student(cohort: Cohort, student: Student) -> List<Exchange> {
+  claim every exchange in result { exchange.is_safe(cohort) }
+
+  var best = List<Exchange>()
+  for exchange in safe_for(cohort, student).sorted_by(each => drawbacks(cohort, each)) {
+    if not best.any(other => other.to == exchange.to) { best.push(exchange) }
+  }
+
+  best
+}
+
+// The skills that a team needs and has now, and wouldn't have after the exchange.
+pub fn skills_lost(cohort: Cohort, exchange: Exchange, team: Int) -> List<Text> {
+  missing_now = skills.missing(skills.needed_by(cohort, team), cohort.members(team))
+  missing_after(cohort, exchange, team).filter(skill => not missing_now.has(skill))
+}
+
+fn missing_after(cohort: Cohort, exchange: Exchange, team: Int) -> List<Text> {
+  skills.missing(skills.needed_by(cohort, team), exchange.members_after(cohort, team))
+}
+
+// The safe ways for someone to join or leave a team. If it can't meet, a blocker has to leave.
+fn involving(cohort: Cohort, team: Standing) -> List<Exchange> {
+  claim every exchange in result { exchange.is_safe(cohort) }
+
+  arrivals = cohort.students.map(one => Exchange { student: one.id, from: one.team, to: team.team })
+  var safe = arrivals.filter(exchange => exchange.is_safe(cohort))
+  leavers = if team.outlook == :meets { team.members } else { team.blockers() }
+  for member in leavers { safe.extend(safe_for(cohort, member)) }
+  safe
+}
+
+// A skill isn't worth moving for if that only hands the gap to another team.
+fn fills_a_gap(cohort: Cohort, exchange: Exchange, team: Standing) -> Bool {
+  missing_after(cohort, exchange, team.team).size < team.missing_skills.size
+    and exchange.teams().all(id => skills_lost(cohort, exchange, id).is_empty())
+}
+
+// Less is better. Skills count most, then disturbing fewer people, then agreeing on a topic, and
+// then time to spare.
+fn drawbacks(cohort: Cohort, exchange: Exchange) -> (Int, Bool, Int, Int) {
+  var gaps = 0, agreement = 0, slack = 0
+  for team in exchange.teams() {
+    (now, after) = (cohort.members(team), exchange.members_after(cohort, team))
+    needed = skills.needed_by(cohort, team)
+    gaps += skills.missing(needed, after).size - skills.missing(needed, now).size
+    agreement += topics.agreement(after) - topics.agreement(now)
+    slack += best_times(after, cohort.needs.meeting_length).sum(span => Int(span.length()))
+  }
+
+  (gaps, exchange.partner is not none, -agreement, -slack)
+}

@@ -1,0 +1,90 @@
+// How a team stands: all that its card and the export say about it.
+import ./cohort { Cohort }
+import ./meetings { best_times, blockers, can_meet, shared_hours }
+import ./skills
+import ./student { Student, answered, without }
+import ./week { Length, Span }
+
+pub type Outlook =
+  | empty
+  | meets
+  // Nobody who answered is in the way, but someone's hours are unknown.
+  | waiting
+  // Those who answered have no time, but would have without any one of these.
+  | blocked(List<Student>)
+  // Those who answered have no time, and no one person is the reason.
+  | tangled
+
+pub type Fit = too_small | right | too_large
+
+pub data Standing {
+  key team: Int,
+  members: List<Student>,
+  outlook: Outlook,
+  fit: Fit,
+  times: List<Span>,
+  needed_skills: List<Text>,
+  missing_skills: List<Text>,
+}
+
+// The members are passed in, so that a card can show a move before it has been made.
+pub fn of(cohort: Cohort, team: Int, members: [Student]) -> Standing {
+  claim result.members == members
+  claim every span in result.times {
+    every member in members {
+      every slot in span.from..span.to { member.is_free(span.day, slot) }
+    }
+  }
+
+  needs = cohort.needs
+  needed_skills = skills.needed_by(cohort, team)
+  Standing {
+    team,
+    members,
+    outlook: outlook_of(members, needs.meeting_length),
+    fit: if members.size < needs.smallest {
+      :too_small
+    } else if members.size > needs.largest {
+      :too_large
+    } else {
+      :right
+    },
+    times: best_times(members, needs.meeting_length),
+    missing_skills: skills.missing(needed_skills, members),
+    needed_skills,
+  }
+}
+
+pub fn of_all(cohort: Cohort) -> List<Standing> {
+  cohort.teams.map(team => of(cohort, team.id, cohort.members(team.id)))
+}
+
+fn outlook_of(members: [Student], length: Length) -> Outlook {
+  if members.is_empty() { return :empty }
+  if can_meet(members, length) { return :meets }
+  known = answered(members)
+  if known.is_empty() or can_meet(known, length) { return :waiting }
+  if known.size == 1 { return :blocked(known) }
+  found = blockers(known, length)
+  if found.is_empty() { :tangled } else { :blocked(found) }
+}
+
+pub fn Standing.is_ready(self) -> Bool {
+  @outlook == :meets and @fit == :right and @missing_skills.is_empty()
+}
+
+pub fn Standing.unknown(self) -> List<Student> { @members.filter(member => member.is_unknown()) }
+
+pub fn Standing.blockers(self) -> List<Student> {
+  if @outlook is :blocked(found) { found } else { [] }
+}
+
+// Times that would do, but for a blocker or for someone unknown. These aren't meeting times.
+pub fn Standing.near_misses(self, length: Length) -> List<Span> {
+  known = answered(@members)
+  match @outlook {
+    :waiting => shared_hours(known).spans(length)
+    :blocked(found) => found.flat_map(one => shared_hours(without(known, one.id)).spans(length))
+    else => []
+  }
+}
