@@ -1,0 +1,158 @@
+// Reads free hours as students write them, and writes them back.
+//
+// An answer is read whole or not at all. Skipping a word such as "except" would count someone as
+// free at the very time that they said they weren't.
+import unicode
+import ../rules/week { Day, Span, Time, Week, days_in_week, slots_in_day }
+import ./hours_tokens { ClockTime, Token, Unreadable }
+
+pub const day_names = ["Mon", "Tue", "Wed", "Thu", "Fri", "Sat", "Sun"]
+
+const noon = 12 * 60
+const midnight = 24 * 60
+
+// Minutes after midnight.
+data Stretch { from: Int, to: Int }
+
+// Reads an answer such as "Mon, Wed 9-11:30 and 2-4; Fri afternoon".
+pub fn parse(answer: Str) -> Week fails Unreadable {
+  if unicode.name_key(answer) is "none" | "never" { return Week.empty() }
+
+  tokens = hours_tokens.split(answer)
+  var spans = List<Span>(), at: Size = 0
+  loop {
+    days = read_days(tokens, edit at)
+    for stretch in read_stretches(tokens, edit at) {
+      // Rounding inward never adds a minute that the student didn't offer.
+      (from, to) = (stretch.from.ceil_div(30), stretch.to / 30)
+      if from < to { spans.extend(days.map(day => Span { day, from, to })) }
+    }
+
+    if at == tokens.size { return Week.from_spans(spans) }
+  }
+}
+
+fn read_days(tokens: [Token], edit at: Size) -> List<Day> {
+  var days = List<Day>()
+  loop {
+    match tokens[at..] {
+      [:days([first]), :dash, :days([last]), ..] => {
+        for step in 0..=(last - first).floor_mod(days_in_week) {
+          days.push((first + step) % days_in_week)
+        }
+
+        at += 3
+      }
+      [:days(named), ..] => {
+        days.extend(named)
+        at += 1
+      }
+      // This dash is only punctuation, as in "Mon - 2-4".
+      [:dash, :time(_) | :part_of_day(_, _), ..] => at += 1
+      else => break
+    }
+  }
+
+  if days.is_empty() {
+    fail Unreadable { reason: "Put a day before its times, as in “Mon 2-4”." }
+  }
+
+  days
+}
+
+fn read_stretches(tokens: [Token], edit at: Size) -> List<Stretch> {
+  var exact = List<Stretch>(), parts = List<Stretch>()
+  loop {
+    match tokens[at..] {
+      [:time(start), :dash, :time(end), ..] => {
+        exact.push(stretch_between(start, end))
+        at += 2
+      }
+      [:part_of_day(from, to), ..] => parts.push(Stretch { from: from * 60, to: to * 60 })
+      [:stop, ..] => {}
+      else => break
+    }
+
+    at += 1
+  }
+
+  // "Evening 8-10" means neither the whole evening nor 8 am.
+  if not exact.is_empty() and not parts.is_empty() {
+    fail Unreadable { reason: "Give a day either times or words like “evening”, and not both." }
+  }
+
+  if exact.size + parts.size == 0 or tokens.get(at) is some(:time(_) | :dash) {
+    fail Unreadable { reason: "Give each day a start and an end, as in “Mon 2-4”." }
+  }
+
+  exact + parts
+}
+
+fn stretch_between(start: ClockTime, end: ClockTime) -> Stretch {
+  ends = readings(end).map(minutes => if minutes == 0 { midnight } else { minutes })
+  from = start_of(start, end.notation, ends[0])
+    else fail Unreadable { reason: "Say whether {start.hour} is am or pm." }
+  if ends.filter(to => to > from).min() is some(to) { return Stretch { from, to } }
+
+  // A late night counts up to midnight.
+  if from >= 18 * 60 and ends[0] <= 4 * 60 { return Stretch { from, to: midnight } }
+  fail Unreadable { reason: "A time ends before it starts." }
+}
+
+// The minutes after midnight that a time could mean, with the earlier first.
+fn readings(time: ClockTime) -> List<Int> {
+  morning = time.hour % 12 * 60 + time.minute
+  match time.notation {
+    :am => [morning]
+    :pm => [morning + noon]
+    :twenty_four_hour => [time.hour * 60 + time.minute]
+    :bare => [morning, morning + noon]
+  }
+}
+
+// A start with no am or pm takes its cue from the end, or else is read as a timetable would be.
+// It's none where that would be a toss-up, as in "7-9".
+fn start_of(start: ClockTime, end_notation: hours_tokens.Notation, end: Int) -> Int? {
+  if start.notation != :bare { return readings(start)[0] }
+  as_written = start.hour * 60 + start.minute
+  match (end_notation, start.hour) {
+    (:am | :pm, _) => readings(start).filter(from => from < end).max()
+    (:twenty_four_hour, 6..=12) | (:bare, 8..=12) => as_written
+    (:bare, 1..=6) => as_written + noon
+    else => none
+  }
+}
+
+// Writes a week in a way that `parse` reads back exactly.
+pub fn week_text(week: Week) -> Text {
+  spans = week.spans()
+  if spans.is_empty() { "none" } else { spans.map(span_text).join("; ") }
+}
+
+// As in "Tue 2–4:30 pm" or "Mon 11 am–1 pm".
+pub fn span_text(span: Span) -> Text {
+  start = "{day_names[span.day]} {dial(span.from)}"
+  if span.to == slots_in_day { return "{start} {half_of_day(span.from)}–midnight" }
+  end = "{dial(span.to)} {half_of_day(span.to)}"
+  if half_of_day(span.from) == half_of_day(span.to) { return "{start}–{end}" }
+  "{start} {half_of_day(span.from)}–{end}"
+}
+
+// A time as a clock's face shows it.
+pub fn dial(time: Time) -> Text {
+  hour = (time / 2 + 11) % 12 + 1
+  if time % 2 == 0 { "{hour}" } else { "{hour}:30" }
+}
+
+pub fn half_of_day(time: Time) -> Str {
+  if 24 <= time < 48 { "pm" } else { "am" }
+}
+
+// As in "1 hour" or "2.5 hours".
+pub fn length_text(half_hours: Int) -> Text {
+  if half_hours % 2 == 0 {
+    (half_hours / 2).with_noun("hour", "hours")
+  } else {
+    "{half_hours / 2}.5 hours"
+  }
+}

@@ -1,0 +1,64 @@
+fn read_back(answer: Str) -> Text {
+  week_text(parse(answer)) catch problem { problem.reason }
+}
+
+test "days can be listed, or given as a range" {
+  expect read_back("Mon, Wed 2-4") == "Mon 2–4 pm; Wed 2–4 pm"
+  expect read_back("TTh 10-11\nFridays: 1-2.") == "Tue 10–11 am; Thu 10–11 am; Fri 1–2 pm"
+  expect read_back("sat to mon mornings") == "Mon 9 am–12 pm; Sat 9 am–12 pm; Sun 9 am–12 pm"
+  expect read_back("Thurs - 9-10 and 3-4; ") == "Thu 9–10 am; Thu 3–4 pm"
+  expect parse("weekdays all day") == parse("M-F 9am-9pm")
+  expect parse("weekend afternoons, evenings") == parse("Sat/Sun noon-9")
+}
+
+test "times are read as a timetable's would be" {
+  expect read_back("Mon 9-5") == "Mon 9 am–5 pm"
+  expect read_back("Mon 6-8") == "Mon 6–8 pm"
+  expect read_back("Mon 12-1") == "Mon 12–1 pm"
+  expect read_back("Mon 11–1 p.m.") == "Mon 11 am–1 pm"
+  expect read_back("Mon 9-11pm") == "Mon 9–11 pm"
+  expect read_back("Mon 9-22") == "Mon 9 am–10 pm"
+  expect read_back("Mon 07:00-9.30") == "Mon 7–9:30 am"
+  expect read_back("Mon 10pm-1am") == "Mon 10 pm–midnight"
+}
+
+test "odd minutes are rounded inward" {
+  expect read_back("Mon 9:10-11:50") == "Mon 9:30–11:30 am"
+  expect read_back("Mon 9:10-9:50") == "none"
+}
+
+test "an answer with any doubt in it isn't read at all" {
+  expect read_back("weekdays 9-5 except Tue 2-4") == "“except” isn't a day or a time."
+  expect read_back("Mon 7-9") == "Say whether 7 is am or pm."
+  expect read_back("Mon 4pm-2pm") == "A time ends before it starts."
+  answer = each(
+    "",
+    "Mon",
+    "2-4",
+    "Mon 2",
+    "Mon 2-4, Fri",
+    "Mon; Tue 2-4",
+    "Mon 2-4?",
+    "Mon until 4",
+    "Mon 2-4-6",
+    "busy Mon 2-4",
+    "Mon 9-25",
+    "Mon 1.5-3",
+    "Mon evening 8-10",
+    "Mon 13pm-14pm",
+    "Mon 1-99999999999999999999",
+    "月曜 2-4",
+  )
+  expect parse(answer) fails Unreadable { .. }
+}
+
+test "any week reads back as it was written" (spans: List<Span>) {
+  week = Week.from_spans(spans)
+  expect parse(week_text(week)) == week
+}
+
+test "any text is either read or explained" (text: Text) {
+  expect not read_back(text).is_empty() and not read_back("Mon 1{text}").is_empty()
+}
+
+expect length_text(2) == "1 hour" and length_text(5) == "2.5 hours"
