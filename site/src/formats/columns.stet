@@ -1,0 +1,48 @@
+// Guesses what each column of a survey holds, from its heading.
+import unicode
+import ./hours_tokens
+
+pub table Purpose | label: Str {
+  student         | "Name"
+  email           | "Email"
+  hours           | "Free hours"
+  skills          | "Skills"
+  topics          | "Topics"
+  ignored         | "Leave out"
+}
+
+pub data Column { heading: Text, purpose: Purpose }
+
+pub fn guess(heading: Str) -> Purpose {
+  text = " {unicode.lower(heading.cut('[').0.trim())} "
+  if mentions(text, ["email", "e-mail"]) { return :email }
+  if mentions(text, ["skill", "good at", "strength"]) { return :skills }
+  if mentions(text, ["topic", "choice", " rank"]) { return :topics }
+
+  // The hours when someone is busy must never be taken for free ones.
+  if mentions(text, ["unavail", "busy", "conflict", "not ", "n't", "n’t", "never", "least"]) {
+    return :ignored
+  }
+
+  if mentions(text, [" free", "availab", " meet"]) or text == " hours " or names_days(heading) {
+    return :hours
+  }
+
+  if mentions(text, ["team", "group", "partner", "project"]) { return :ignored }
+  if mentions(text, [" name", "surname"]) or text == " student " { :student } else { :ignored }
+}
+
+fn mentions(text: Str, parts: [Str]) -> Bool { parts.any(part => text.contains(part)) }
+
+pub fn names_days(text: Str) -> Bool {
+  tokens = hours_tokens.split(text) catch _ { return false }
+  tokens is [:days(_)]
+}
+
+// A form's grid question has a column for each of its rows, with a heading such as "When are you
+// free? [Monday]". This is that row's label.
+pub fn Column.grid_label(self) -> Text? {
+  if names_days(@heading) { return @heading }
+  inside = try @heading.cut_last('[').1
+  try inside.strip_suffix("]")
+}

@@ -1,0 +1,158 @@
+// Turns rows that were pasted from a spreadsheet into each student's answers.
+import csv
+import unicode
+import ./columns { Column, Purpose }
+
+pub data Problem { message: Text }
+
+// One student's answers, as they wrote them. Any but the name may be blank.
+pub data Response {
+  name: Text,
+  email: Text = "",
+  hours: Text = "",
+  skills: List<Text> = [],
+  topics: List<Text> = [],
+}
+
+pub data Sheet { columns: List<Column>, rows: List<List<Text>> }
+
+// A cell that isn't blank, with its column's grid label.
+data Answer { label: Text?, text: Text }
+
+// `corrections` has the purposes that the instructor has chosen, by heading.
+pub fn read_sheet(text: Str, corrections: Map<Text, Purpose> = Map()) -> Sheet {
+  separator = csv.guess_separator(text)
+  repaired =
+    csv.repair(text, separator, csv.Leniency { quotes: :allow_bare, trim_around_quotes: true })
+  var rows = csv.rows(repaired, separator) catch error {
+    fail Problem { message: "Line {error.line} can't be read: {error.kind.message()}." }
+  }
+
+  if rows.is_empty() { return Sheet { columns: [], rows } }
+  headings: List<Text> = rows.remove(0).map(cell => Text(unicode.trim(cell)))
+  found = headings.map(heading => Column {
+    heading,
+    purpose: corrections.get(heading) else columns.guess(heading),
+  })
+
+  Sheet { columns: found, rows }
+}
+
+pub fn Sheet.responses(self) -> List<Response> {
+  if not @columns.is_empty() and not @columns.any(column => column.purpose is :student | :email) {
+    fail Problem { message: "No column has names in it. The first row has to be the headings." }
+  }
+
+  var found = List<Response>()
+  for at, row in @rows {
+    if row.all(cell => cell.is_blank()) { continue }
+    if row[min(row.size, @columns.size)..].any(cell => not cell.is_blank()) {
+      fail Problem {
+        message: "Row {at + 2} has too many cells. Put quotes round any with a comma.",
+      }
+    }
+
+    response = @response(row)
+    if response.name.is_empty() { fail Problem { message: "Row {at + 2} has no name." } }
+    found.push(response)
+  }
+
+  found
+}
+
+fn Sheet.response(self, row: [Text]) -> Response {
+  email = @answers(row, :email).first()?.text else ""
+  name = @answers(row, :student).map(answer => answer.text).join(" ")
+  Response {
+    name: if name.is_empty() { email } else { name },
+    email,
+    hours: hours_from(@answers(row, :hours)),
+    skills: @answers(row, :skills).flat_map(skills_from),
+    topics: topics_from(
+      @answers(row, :topics),
+      @columns.count(column => column.purpose == :topics),
+    ),
+  }
+}
+
+fn Sheet.answers(self, row: [Text], purpose: Purpose) -> List<Answer> {
+  var found = List<Answer>()
+  for at, column in @columns {
+    text = unicode.trim(row.get(at) else break)
+    if column.purpose == purpose and not text.is_empty() {
+      found.push(Answer { label: column.grid_label(), text })
+    }
+  }
+
+  found
+}
+
+fn hours_from(answers: [Answer]) -> Text {
+  offers = answers.filter(answer => answer.label is none or not means_nothing(answer.text))
+  if offers.is_empty() and not answers.is_empty() { return "none" }
+  parts = offers.map(answer => match answer.label {
+    some(label) if columns.names_days(label) => "{label} {answer.text}"
+    some(label) => "{answer.text} {label}"
+    none => answer.text
+  })
+
+  parts.join("; ")
+}
+
+fn skills_from(answer: Answer) -> List<Text> {
+  label = answer.label else return split_list(answer.text)
+  if unicode.lower(answer.text) is "yes" | "y" | "x" | "true" { [label] } else { [] }
+}
+
+// A ranking is a list in one cell, a column for each choice, or a grid with a number for each
+// topic.
+fn topics_from(answers: [Answer], column_count: Int) -> List<Text> {
+  if column_count == 1 { return answers.flat_map(answer => split_list(answer.text)) }
+  numbered = answers.filter_map(answer => some((try number_in(answer.text), try answer.label)))
+  choices = answers.filter(answer => answer.label is none and not means_nothing(answer.text))
+  numbered.sorted().map(((_, topic)) => topic) + choices.map(answer => answer.text)
+}
+
+const digits = ascii_set("0123456789")
+
+fn number_in(text: Str) -> Int? {
+  start = try text.bytes.find_in(digits)
+  text[start..text.bytes.skip(start, digits)].to_int()
+}
+
+// Commas only separate the items if nothing else does, since a topic's title may have one.
+pub fn split_list(text: Str) -> List<Text> {
+  uniform = text.trim().replace("\n", ";").replace(">", ";")
+  items = uniform.split(if uniform.has(';') { ';' } else { ',' }).list()
+  items.map(item => unnumbered(unicode.trim(item))).filter(item => not means_nothing(item))
+}
+
+// Takes the number off "1. Robots" or "2) Maps".
+fn unnumbered(item: Str) -> Text {
+  rest = item[item.bytes.skip(0, digits)..]
+  rest.strip_prefix(". ") else rest.strip_prefix(") ") else item
+}
+
+fn means_nothing(text: Str) -> Bool {
+  unicode.lower(text) is "" | "-" | "none" | "n/a" | "no" | "busy" | "not available" | "unavailable"
+}
+
+// Reads a class list, which has a name on each line, perhaps with an email address.
+pub fn read_class_list(text: Str) -> List<Response> {
+  var found = List<Response>()
+  for line in text.replace("<", " ").replace(">", " ").replace(",", ", ").lines() {
+    words = line.words().list()
+    email = without_commas(words.first_where(word => word.has('@')) else "")
+    name = without_commas(words.filter(word => not word.has('@')).join(" "))
+    if name.size + email.size > 0 {
+      found.push(Response { name: if name.is_empty() { email } else { name }, email })
+    }
+  }
+
+  found
+}
+
+// Drops the commas at either end, and keeps the one in "Lee, Ann".
+fn without_commas(text: Str) -> Text {
+  text.split(',').list().filter(part => not part.is_blank()).join(",").trim()
+}

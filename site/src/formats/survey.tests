@@ -1,0 +1,77 @@
+fn read(lines: [Str]) -> List<Response> { read_sheet(lines.join("\n")).responses() }
+
+fn problem_with(lines: [Str]) -> Text {
+  _ = read(lines) catch problem { return problem.message }
+  ""
+}
+
+test "rows are read from a spreadsheet or from a CSV file" {
+  ann = Response {
+    name: "Ann",
+    hours: "Mon 2-4",
+    skills: ["Art", "Code"],
+    topics: ["Bees", "Maps"],
+  }
+
+  expect read([
+    "Timestamp\tYour name\tWhen are you free?\tSkills\tTopics",
+    "1/8\t Ann \tMon 2-4\tArt, Code\tBees > Maps",
+  ]) == [ann]
+  expect read([
+    "Name,Free hours,Skills,Topics",
+    `Ann,Mon 2-4,"Art, Code",1. Bees; 2. Maps`,
+    ",,,",
+    "Bo",
+  ]) == [ann, Response { name: "Bo" }]
+}
+
+test "hours can be a grid, with either days or times for its rows" {
+  by_day = read([
+    "Name,Free? [Monday],Tuesday,Free? [Friday]",
+    `Ann,"9-10, 2-3",none,Morning`,
+    "Bo,,,",
+    "Cy,,n/a,",
+  ])
+  expect by_day.map(row => row.hours) == ["Monday 9-10, 2-3; Friday Morning", "", "none"]
+  by_time = read(["Name,Free? [9-10],Free? [2-3]", `Ann,"Monday, Friday",Tuesday`])
+  expect by_time[0].hours == "Monday, Friday 9-10; Tuesday 2-3"
+}
+
+test "topics can have a column for each choice, or a rank for each topic" {
+  expect read(["Name,First choice,Second choice", `Ann,"Maps, old",Bees`])[0].topics
+    == ["Maps, old", "Bees"]
+  expect read(["Name,Rank [Bees],Rank [Maps],Rank [Owls]", "Ann,2nd,1st,"])[0].topics
+    == ["Maps", "Bees"]
+}
+
+test "a name can be in two columns, and skills in a grid" {
+  rows = read(["First name,Last name,Team name,Skills [Art],Skills [Code]", "Ann,Lee,Owls,No,Yes"])
+  expect rows == [Response { name: "Ann Lee", skills: ["Code"] }]
+}
+
+test "a column of busy hours isn't taken for free ones" {
+  heading = each("Unavailable", "When are you NOT free?", "When can't you meet?", "Busy [Monday]")
+  expect read(["Name,{heading}", "Ann,Mon 2-4"]) == [Response { name: "Ann" }]
+}
+
+test "a sheet that could be misread is refused" {
+  expect problem_with(["Ann,Mon 2-4"]).starts_with("No column has names")
+  expect problem_with(["Name,Free", "Ann,Mon 2-4", "Bo,Mon 9-5, except noon"])
+    .starts_with("Row 3 has too many")
+  expect problem_with(["Name,Free", ",Mon 2-4"]) == "Row 2 has no name."
+  expect problem_with(["Name,Free", `Ann,"Mon`]).starts_with("Line 2 can't be read")
+}
+
+test "a class list has a name on each line" {
+  expect read_class_list("Ann Lee\n\nLee, Bo <bo@example.edu>\ncy@example.edu,Cy") == [
+    Response { name: "Ann Lee" },
+    Response { name: "Lee, Bo", email: "bo@example.edu" },
+    Response { name: "Cy", email: "cy@example.edu" },
+  ]
+}
+
+test "whatever is pasted, every response has a name" (text: Text) {
+  expect read_class_list(text).all(response => not response.name.is_empty())
+  responses = read(["Name,Free,Skills,Topics", text]) catch _ { return }
+  expect responses.all(response => not response.name.is_empty())
+}
