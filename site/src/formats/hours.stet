@@ -32,6 +32,14 @@ pub fn parse(answer: Str) -> Week fails Unreadable {
   }
 }
 
+// Why an answer can't be read. A blank one is no mistake, and only means that the hours are
+// unknown.
+pub fn problem_with(answer: Str) -> Text? {
+  if answer.is_blank() { return none }
+  _ = parse(answer) catch problem { return problem.reason }
+  none
+}
+
 fn read_days(tokens: [Token], edit at: Size) -> List<Day> {
   var days = List<Day>()
   loop {

@@ -1,0 +1,86 @@
+// Adds responses to a class, and matches each to the student who gave it.
+import unicode
+import ../rules/cohort { Cohort }
+import ../rules/skills
+import ../rules/student { Student }
+import ../rules/topics
+import ../rules/words { distinct }
+import ./hours
+import ./survey { Response }
+
+// Returns a note for each thing that the instructor should check.
+pub fn add(edit cohort: Cohort, responses: [Response]) -> List<Text> {
+  var notes = List<Text>(), seen = Set<Int>()
+  for response in responses {
+    if matches(cohort, response).is_empty() {
+      cohort.enroll(Student { id: 0, name: response.name, email: response.email })
+    }
+
+    [found] = matches(cohort, response) else {
+      notes.push(
+        "Several students are called {response.name}, so a row with no email was left out."
+      )
+      continue
+    }
+
+    if seen.has(found.id) {
+      notes.push(
+        "{found.name} is there twice, so the later row counts. If they're two people, give their emails."
+      )
+    }
+
+    seen.add(found.id)
+    student = updated(found, response, cohort)
+    if student.is_unknown() and hours.problem_with(response.hours) is some(reason) {
+      notes.push("{student.name} is marked unknown. {reason}")
+    }
+
+    cohort.revise(student)
+  }
+
+  notes
+}
+
+// An email address settles who someone is. A name only counts where there aren't two to compare.
+fn matches(cohort: Cohort, response: Response) -> List<Student> {
+  email = response.email
+  by_email = cohort.students.filter(one => email != "" and one.email.equals_no_case_ascii(email))
+  if not by_email.is_empty() { return by_email }
+  name = name_key(response.name)
+  cohort.students.filter(one => (email == "" or one.email == "") and name_key(one.name) == name)
+}
+
+// A class list often has "Lee, Ann" for the student who calls herself "Ann Lee".
+fn name_key(name: Str) -> Text {
+  (family, given) = name.cut(',')
+  unicode.name_key("{given else ""} {family}".words().list().join(" "))
+}
+
+// A blank answer leaves the earlier one as it was.
+fn updated(take student: Student, response: Response, cohort: Cohort) -> Student {
+  // Skipping the question about hours never gives anyone hours.
+  claim if response.hours == "" { result.hours == old student.hours }
+
+  if response.email != "" { student.email = response.email }
+  if not response.skills.is_empty() {
+    student.skills = respelled(response.skills, skills.in_class(cohort))
+  }
+
+  if not response.topics.is_empty() {
+    student.topics = respelled(response.topics, topics.in_class(cohort))
+  }
+
+  // Pasting the same unreadable answer again mustn't undo the instructor's correction of it.
+  if response.hours == "" or response.hours == student.unread_hours { return student }
+  student.hours = some(hours.parse(response.hours)) catch _ { none }
+  student.unread_hours = if student.is_unknown() { response.hours } else { "" }
+  student
+}
+
+// Spells each name as the class already does, so that "python" and "Python" are one skill.
+pub fn respelled(names: [Text], known: [Text]) -> List<Text> {
+  distinct(names.map(name => {
+    wanted = unicode.name_key(name)
+    (known + names).first_where(other => unicode.name_key(other) == wanted) else name
+  }))
+}
