@@ -1,4 +1,5 @@
 // The whole class: its students, its teams, and what every team needs.
+import json { Json }
 import ./student { Student }
 import ./week { Length }
 
@@ -37,18 +38,23 @@ pub type Cohort {
   pub readonly teams: List<Team> = [],
   pub needs: Needs = Needs {},
 }
+  // allow(slow-guard): A class has hundreds of students at most.
   claim every i in 0..@students.size {
     every j in 0..i { @students[i].id != @students[j].id }
   }
+  // allow(slow-guard): A class has hundreds of students at most.
   claim every i in 0..@teams.size {
     every j in 0..i { @teams[i].id != @teams[j].id }
   }
   // Nobody is lost on a team that doesn't exist.
+  // allow(slow-guard): A class has hundreds of students at most.
   claim every student in @students {
     if student.team is some(id) {
       any team in @teams { team.id == id }
     }
   }
+
+pub Cohort is Json
 
 pub fn Cohort.new() -> Cohort { Cohort {} }
 

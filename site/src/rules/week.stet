@@ -1,4 +1,5 @@
 // A week in half hours, and the stretches of it that are free.
+import json { Json }
 
 pub const days_in_week = 7
 pub const slots_in_day = 48
@@ -20,6 +21,7 @@ pub fn Span.length(self) -> Length { @to - @from }
 
 // A set of half hours. Each is a bit, since a search for teams compares many thousands of weeks.
 pub type Week { half_days: [u32; 14] }
+pub Week is Json
 
 pub fn Week.has(self, day: Day, slot: Slot) -> Bool {
   (@half_days[day * 2 + slot / slots_in_half_day] >> (slot % slots_in_half_day)) & 1 == 1

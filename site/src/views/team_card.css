@@ -1,0 +1,31 @@
+.team {
+  display: flex;
+  flex-direction: column;
+  gap: 0.65rem;
+  min-width: 0;
+  padding: 0.85rem;
+  border: 1px solid var(--border);
+  border-radius: 0.8rem;
+  background: var(--card);
+  box-shadow: 0 1px 2px #0000000d;
+}
+
+header { display: flex; align-items: center; gap: 0.5rem; height: 1.75rem; white-space: nowrap }
+h2 { margin: 0; font-size: 1.15rem }
+.headcount { color: var(--muted-foreground); font-size: 0.8rem }
+.headcount.wrong { color: var(--caution); font-weight: 600 }
+.verdict { margin-inline-start: auto }
+
+.schedule { display: grid; grid-template-columns: minmax(0, 1fr) 7.4rem; gap: 0.65rem; margin-bottom: 0.2rem }
+
+/* The grid sets the height, so that a card doesn't jump about under a drag. */
+.times { contain: size; font-size: 0.78rem; line-height: 1.15 }
+.times h3 { margin: 0.1rem 0 0.4rem; color: var(--muted-foreground); font: 500 0.65rem var(--font-sans) }
+.times p { margin: 0; color: var(--muted-foreground) }
+.times ol { margin: 0; padding: 0; list-style: none }
+.times li { margin: 0 0 0.45rem }
+.times li:first-child { color: var(--primary-text); font-weight: 600 }
+
+.skills { display: flex; flex-wrap: wrap; gap: 0.2rem 0.7rem; margin: 0; padding: 0; font-size: 0.78rem }
+.skills li { display: flex; align-items: center; gap: 0.2rem; margin: 0; color: var(--primary-text) }
+.skills .missing { color: var(--caution); font-weight: 600 }

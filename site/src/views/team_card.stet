@@ -1,0 +1,95 @@
+// One team: its week, its meeting times, its members and its skills.
+import icons { Icon }
+import ../formats/hours { span_text, week_text }
+import ../rules/cohort { team_name }
+import ../rules/meetings { shared_hours }
+import ../rules/standing { Standing }
+import ../rules/week { Length }
+import ../rules/words { listed }
+import ../state
+import ./week_grid { Block, WeekGrid, frame_for, shaded }
+
+live frame = frame_for(state.cohort.students)
+
+// The children are the list of members.
+pub view TeamCard(team: Standing, children: view()) {
+  <article class="team" id="team-{team.team}" aria-label={team_name(team.team)}>
+    <header>
+      <h2>{team_name(team.team)}</h2>
+      <Headcount team={team}/>
+      <Verdict team={team}/>
+    </header>
+    <Schedule team={team}/>
+    <Skills team={team}/>
+    children()
+  </article>
+}
+
+view Headcount(team: Standing) {
+  <span class="headcount" class.wrong={team.fit != :right and team.outlook != :empty}>
+    {team.members.size.with_noun("student", "students")}
+  </span>
+}
+
+view Verdict(team: Standing) {
+  match (team.outlook, team.fit) {
+    (:empty, _) => <span class="badge verdict">"Empty"</span>
+    (:blocked(_) | :tangled, _) => <span class="badge verdict danger">"Can't meet"</span>
+    (:waiting, _) => <span class="badge verdict">"Hours unknown"</span>
+    (_, :too_small) => <span class="badge verdict warning">"Too small"</span>
+    (_, :too_large) => <span class="badge verdict warning">"Too large"</span>
+    _ if team.is_ready() => <span class="badge verdict success">"Ready"</span>
+    else => <span class="badge verdict warning">"Skill gap"</span>
+  }
+}
+
+view Schedule(team: Standing) {
+  <div class="schedule">
+    <WeekGrid
+      blocks={blocks_for(team, state.cohort.needs.meeting_length)}
+      frame={@frame}
+      label="Shared hours: {week_text(shared_hours(team.members))}"
+    />
+    <div class="times">
+      <h3>"Best times"</h3>
+      if team.times.is_empty() {
+        <p>
+          if team.outlook is :empty | :waiting { "None yet" } else { "None" }
+        </p>
+      } else {
+        <ol>
+          for at, span in team.times key at { <li>{span_text(span)}</li> }
+        </ol>
+      }
+    </div>
+  </div>
+}
+
+fn blocks_for(team: Standing, length: Length) -> List<Block> {
+  shared = shared_hours(team.members)
+  var blocks = shaded(shared.spans(length), :free) + shaded(team.near_misses(length), :near)
+  blocks += shaded(shared.spans().filter(span => span.length() < length), :brief)
+
+  // Several blockers' hours would be drawn over each other, and explain nothing.
+  if team.blockers() is [blocker] and blocker.hours is some(week) {
+    blocks += shaded(week.spans(), :clash)
+  }
+
+  blocks
+}
+
+view Skills(team: Standing) {
+  if team.needed_skills.is_empty() { return }
+  <ul class="skills" aria-label="Skills needed">
+    for skill in team.needed_skills {
+      if team.missing_skills.has(skill) {
+        <li class="missing"><Icon name={icons.x}/>"No {skill}"</li>
+      } else {
+        holders = team.members.filter(member => member.skills.has(skill))
+        <li data-tip={listed(holders.map(holder => holder.name))}>
+          <Icon name={icons.check}/>{skill}
+        </li>
+      }
+    }
+  </ul>
+}

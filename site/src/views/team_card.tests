@@ -1,0 +1,40 @@
+// The answers here were worked out by hand from formats/sample.tsv.
+import test_tabs { BrowserTab, css }
+import ./helpers { on_card, open_sample, times }
+
+with test_tabs
+
+test "each card gives its team's verdict, times and skills" {
+  tab = open_sample()
+  expect tab.texts(css(".verdict"))
+    == ["Ready", "Can't meet", "Ready", "Skill gap", "Hours unknown", "Ready"]
+  expect times(tab, 1) == ["Mon 1–4:30 pm", "Wed 1–4:30 pm", "Fri 12–3 pm"]
+  expect times(tab, 2).is_empty()
+  expect on_card(tab, 4, ".skills li") == ["Coding", "No Design", "Writing"]
+}
+
+test "a team with someone unknown has no times, and nothing shaded as free" {
+  tab = open_sample()
+  expect times(tab, 5).is_empty()
+  expect tab.count(css("#team-5 .block.free")) == 0 and tab.count(css("#team-5 .block.near")) == 3
+  expect tab.count(css("#team-1 .block.free")) == 4
+}
+
+// Measures each block as a day and two times in half hours. The sample's grids run from 9 to 9.
+fn drawn(tab: BrowserTab, team: Int, shade: Str) -> List<(Int, Int, Int)> {
+  days = tab.bounding_boxes(css("#team-{team} .day"))
+  tab.bounding_boxes(css("#team-{team} .block.{shade}")).map(block => {
+    day = days.find_where(column => column.overlaps(block)) else panic("a block is in no day")
+    from = 18.0 + 24.0 * (block.y - days[day].y) / days[day].height
+    to = from + 24.0 * block.height / days[day].height
+    (Int(day), from.round().to_int_clamped(0, 48), to.round().to_int_clamped(0, 48))
+  })
+}
+
+test "a grid draws each stretch on its day and at its hours" {
+  tab = open_sample()
+  expect on_card(tab, 1, ".axis span") == ["9a", "12p", "3p", "6p", "9p"]
+  expect drawn(tab, 1, "free") == [(0, 26, 33), (1, 20, 24), (2, 26, 33), (4, 24, 30)]
+  expect drawn(tab, 2, "near") == [(0, 20, 24), (1, 19, 26), (3, 19, 26), (4, 20, 24)]
+  expect drawn(tab, 2, "clash") == [(0, 34, 42), (1, 34, 42), (2, 34, 42), (3, 34, 42), (5, 20, 32)]
+}
