@@ -3,13 +3,13 @@
 @palette { color: #0f7b6c; gray: warm }
 
 :root {
-  --font-heading: "Iowan Old Style", Charter, Georgia, serif;
+  --page-margin: clamp(0.75rem, 2vw, 1.25rem);
   --desk: light-dark(#f7f4ee, #151412);
   --free: light-dark(#179683, #3cc4ad);
   --clash: light-dark(#c8402f, #f58a7a);
   --caution: light-dark(#9a5b00, #f0b54f);
 }
 
-body { background: var(--desk) }
+html, body { background: var(--desk) }
 
-.app > main { max-width: 110rem; margin-inline: auto; padding: 1rem 1.25rem 3rem }
+.app > main { max-width: 110rem; margin-inline: auto; padding: 1rem var(--page-margin) 3rem }

@@ -1,10 +1,29 @@
 // Common Hour builds project teams that have the skills they need, and an hour in which to meet.
+import widgets/shortcuts { Command }
 import widgets/tooltips
 import ./state
 import ./views/board { Board }
+import ./views/top_bar { TopBar }
+
+type Shortcut = undo | redo
+
+const commands = [
+  Command { id: Shortcut.undo, label: "Undo", keys: "mod+z" },
+  Command { id: Shortcut.redo, label: "Redo", keys: "mod+shift+z" },
+]
 
 view Page() {
-  <div class="app">
+  var listener = shortcuts.Listener()
+
+  fn press(key: KeyEvent) {
+    match @listener.press(key, commands) else return {
+      :undo => state.go_back()
+      :redo => state.go_forward()
+    }
+  }
+
+  <div class="app" on.keydown={press(event)}>
+    <TopBar/>
     <main>
       if state.cohort.students.is_empty() {
         <button on.click={state.open_sample()}>"Try a sample class"</button>

@@ -99,6 +99,16 @@ pub fn Cohort.place(edit self, id: Int, team: Int?) {
   @students[at].team = team
 }
 
+// Changes only the order in which the students are listed. With no `next`, this one goes last.
+pub fn Cohort.list_before(edit self, id: Int, next: Int?) {
+  claim is_permutation(@students, old @students)
+
+  from = @students.find_where(student => student.id == id) else return
+  moved = @students.remove(from)
+  to = @students.find_where(student => student.id == next) else @students.size
+  @students.insert(to, moved)
+}
+
 pub fn Cohort.add_team(edit self) {
   @teams.push(Team { id: (@teams.map(team => team.id).max() else 0) + 1 })
 }

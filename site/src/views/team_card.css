@@ -15,6 +15,8 @@ h2 { margin: 0; font-size: 1.15rem }
 .headcount { color: var(--muted-foreground); font-size: 0.8rem }
 .headcount.wrong { color: var(--caution); font-weight: 600 }
 .verdict { margin-inline-start: auto }
+.welcoming { background: var(--primary); color: var(--primary-foreground) }
+.team:has(.welcoming) { border-color: var(--free); box-shadow: 0 0 0 2px var(--free) }
 
 .schedule { display: grid; grid-template-columns: minmax(0, 1fr) 7.4rem; gap: 0.65rem; margin-bottom: 0.2rem }
 

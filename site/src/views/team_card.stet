@@ -1,9 +1,10 @@
 // One team: its week, its meeting times, its members and its skills.
 import icons { Icon }
-import ../formats/hours { span_text, week_text }
+import ../formats/hours { length_text, span_text, week_text }
 import ../rules/cohort { team_name }
 import ../rules/meetings { shared_hours }
 import ../rules/standing { Standing }
+import ../rules/student { Student }
 import ../rules/week { Length }
 import ../rules/words { listed }
 import ../state
@@ -11,18 +12,27 @@ import ./week_grid { Block, WeekGrid, frame_for, shaded }
 
 live frame = frame_for(state.cohort.students)
 
-// The children are the list of members.
-pub view TeamCard(team: Standing, children: view()) {
+// The children are the list of members. `held` is the student who's being moved, if anyone is.
+pub view TeamCard(team: Standing, held: Student?, children: view()) {
   <article class="team" id="team-{team.team}" aria-label={team_name(team.team)}>
     <header>
       <h2>{team_name(team.team)}</h2>
       <Headcount team={team}/>
-      <Verdict team={team}/>
+      if held is some(guest) and is_bystander(team, guest) {
+        <Forecast team={team} guest={guest}/>
+      } else {
+        <Verdict team={team}/>
+      }
     </header>
     <Schedule team={team}/>
     <Skills team={team}/>
     children()
   </article>
+}
+
+// Whether the team is neither the one that a student is leaving, nor the one that they're over.
+fn is_bystander(team: Standing, held: Student) -> Bool {
+  held.team != team.team and not team.members.any(member => member.id == held.id)
 }
 
 view Headcount(team: Standing) {
@@ -40,6 +50,23 @@ view Verdict(team: Standing) {
     (_, :too_large) => <span class="badge verdict warning">"Too large"</span>
     _ if team.is_ready() => <span class="badge verdict success">"Ready"</span>
     else => <span class="badge verdict warning">"Skill gap"</span>
+  }
+}
+
+// What the team would have left if the guest joined it.
+view Forecast(team: Standing, guest: Student) {
+  needs = state.cohort.needs
+  joined = team.members + [guest]
+  left = shared_hours(joined).spans(needs.meeting_length).sum(span => Int(span.length()))
+
+  if standing.of(state.cohort, team.team, joined).outlook == :waiting {
+    <span class="badge verdict">"Can't tell"</span>
+  } else if left == 0 {
+    <span class="badge verdict danger">"Would clash"</span>
+  } else if joined.size > needs.largest {
+    <span class="badge verdict warning">"Full"</span>
+  } else {
+    <span class="badge verdict welcoming">"{length_text(left)} left"</span>
   }
 }
 

@@ -1,0 +1,57 @@
+import test_tabs { css, open_tab, wait }
+import ./helpers { hold_over, members, move_to, on_card, open_sample, times, unplaced }
+
+with test_tabs
+
+test "a team's week shrinks while a student is held over it, and stays so after the drop" {
+  tab = open_sample()
+  hold_over(tab, "Yara Mansour", "#team-1")
+  expect times(tab, 1) == ["Mon 2–4:30 pm", "Wed 2–4:30 pm", "Fri 1–3 pm"]
+  expect tab.count(css("#team-1 .block.free")) == 3
+  expect tab.texts(css(".verdict"))
+    == ["Ready", "Would clash", "2 hours left", "Would clash", "Can't tell", "5 hours left"]
+  tab.pointer_up()
+  tab.reload()
+  expect members(tab, 1) == "Yara Amara Ben Chloe Dev" and unplaced(tab) == "Zoe Arjun"
+  expect times(tab, 1) == ["Mon 2–4:30 pm", "Wed 2–4:30 pm", "Fri 1–3 pm"]
+}
+
+test "Escape calls off a drag, and its preview" {
+  tab = open_sample()
+  hold_over(tab, "Hugo Lindqvist", "#team-1")
+  expect times(tab, 1).is_empty() and on_card(tab, 2, ".verdict") == ["Too small"]
+  tab.press("escape")
+  tab.pointer_up()
+  wait(1s)
+  expect times(tab, 1).size == 3 and times(tab, 2).is_empty()
+  expect members(tab, 2) == "Elena Farid Grace Hugo"
+}
+
+test "adding someone unknown takes a team's times away, until that's undone" {
+  tab = open_sample()
+  move_to(tab, "Zoe Andersen", "#team-1")
+  expect times(tab, 1).is_empty() and on_card(tab, 1, ".member .badge") == ["Unknown"]
+  tab.press("ctrl+z")
+  expect times(tab, 1).size == 3
+  tab.click("Redo")
+  expect times(tab, 1).is_empty() and tab.is_disabled("Redo")
+}
+
+test "two tabs keep each other's moves, and can't undo them" {
+  first = open_sample()
+  second = open_tab("/")
+  move_to(first, "Hugo Lindqvist", ".tray")
+  move_to(second, "Dev Patel", ".tray")
+  expect unplaced(first) == "Dev Hugo Yara Zoe Arjun" and first.is_disabled("Undo")
+  second.click("Undo")
+  expect unplaced(first) == "Hugo Yara Zoe Arjun" and second.is_disabled("Undo")
+}
+
+test "a student can be moved with the keys alone" {
+  tab = open_sample()
+  tab.press_in("Move Yara Mansour", "space")
+  expect on_card(tab, 1, ".verdict") == ["7 hours left"]
+  tab.press("right")
+  tab.press("space")
+  expect members(tab, 1) == "Yara Amara Ben Chloe Dev"
+}
