@@ -1,5 +1,6 @@
 // Common Hour builds project teams that have the skills they need, and an hour in which to meet.
 import widgets/shortcuts { Command }
+import widgets/toasts
 import widgets/tooltips
 import ./state
 import ./views/board { Board }
@@ -31,6 +32,7 @@ view Page() {
         <Board/>
       }
     </main>
+    <toasts.ToastList/>
     <tooltips.Tooltips/>
   </div>
 }

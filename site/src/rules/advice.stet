@@ -34,8 +34,15 @@ pub fn for_student(cohort: Cohort, student: Student) -> List<Exchange> {
 
 // The skills that a team needs and has now, and wouldn't have after the exchange.
 pub fn skills_lost(cohort: Cohort, exchange: Exchange, team: Int) -> List<Text> {
-  missing_now = skills.missing(skills.needed_by(cohort, team), cohort.members(team))
-  missing_after(cohort, exchange, team).filter(skill => not missing_now.has(skill))
+  missing_after(cohort, exchange, team).filter(skill => not missing_now(cohort, team).has(skill))
+}
+
+pub fn skills_gained(cohort: Cohort, exchange: Exchange, team: Int) -> List<Text> {
+  missing_now(cohort, team).filter(skill => not missing_after(cohort, exchange, team).has(skill))
+}
+
+fn missing_now(cohort: Cohort, team: Int) -> List<Text> {
+  skills.missing(skills.needed_by(cohort, team), cohort.members(team))
 }
 
 fn missing_after(cohort: Cohort, exchange: Exchange, team: Int) -> List<Text> {

@@ -41,6 +41,9 @@
   background: var(--card);
 }
 
+.advice:empty { display: none }
+.advice[inert] { opacity: 0.3 }
+
 @media (max-width: 46rem) {
   .board { grid-template-columns: minmax(0, 1fr) }
   .tray { position: static; max-height: none }

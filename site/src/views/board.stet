@@ -5,6 +5,7 @@ import ../rules/standing { Standing }
 import ../rules/student { Student, without }
 import ../state
 import ./member_row { MemberRow }
+import ./suggestion { Diagnosis }
 import ./team_card { TeamCard }
 import ./week_grid { Legend }
 
@@ -61,6 +62,8 @@ pub view Board() {
               />
             }
           </sortable.Column>
+          // Advice is about the teams as they are, so it steps back during a drag.
+          <div class="advice" inert={@held is not none}><Diagnosis team={settled}/></div>
         </TeamCard>
       }
     </div>

@@ -1,0 +1,31 @@
+import test_tabs { css }
+import ./helpers { members, on_card, open_sample, times }
+
+with test_tabs
+
+test "the one who prevents a meeting is named, and the swap does what it says" {
+  tab = open_sample()
+  expect on_card(tab, 2, ".diagnosis p") == ["Hugo Lindqvist's schedule prevents a meeting."]
+  expect on_card(tab, 2, ".member:has(.danger) .name") == ["Hugo Lindqvist"]
+  expect on_card(tab, 2, ".suggestion strong") == ["Swap Hugo Lindqvist with Luis Ortega"]
+  expect on_card(tab, 2, ".suggestion small")
+    == ["Team 2 meets Tue 9:30 am–12 pm", "Team 3 meets Tue 5–8:30 pm"]
+  tab.click(css("#team-2 .suggestion"))
+  expect members(tab, 2) == "Elena Farid Grace Luis" and members(tab, 3) == "Hugo Imani Jonas Keiko"
+  expect times(tab, 2)[0] == "Tue 9:30 am–12 pm" and times(tab, 3)[0] == "Tue 5–8:30 pm"
+  expect on_card(tab, 2, ".diagnosis").is_empty()
+}
+
+test "a missing skill is filled from a team that can spare it" {
+  tab = open_sample()
+  expect on_card(tab, 4, ".diagnosis p") == ["Nobody has listed Design."]
+  expect on_card(tab, 4, ".suggestion small")[0].ends_with(", gains Design")
+  tab.click(css("#team-4 .suggestion"))
+  expect on_card(tab, 4, ".verdict") == ["Ready"] and on_card(tab, 6, ".verdict") == ["Ready"]
+}
+
+test "nothing is suggested for a team that's waiting for someone's hours" {
+  tab = open_sample()
+  expect on_card(tab, 5, ".diagnosis p") == ["Hours are unknown for Sam Whitfield."]
+  expect on_card(tab, 5, ".suggestion").is_empty()
+}
