@@ -25,7 +25,10 @@ pub fn of(team: Standing) -> List<Text> {
 }
 
 fn clash(team: Standing) -> Text? {
-  if team.outlook == :tangled { return "There's no time to meet, and no one person is the reason." }
+  if team.outlook == :tangled {
+    return "There's no time to meet, and no one person is the reason."
+  }
+
   match names(team.blockers()) {
     [] => none
     [name] => "{name}'s schedule prevents a meeting."

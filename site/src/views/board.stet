@@ -7,6 +7,7 @@ import ../state
 import ./member_row { MemberRow }
 import ./suggestion { Diagnosis }
 import ./team_card { TeamCard }
+import ./toolbar { Toolbar }
 import ./week_grid { Legend }
 
 live teams = standing.of_all(state.cohort)
@@ -36,6 +37,7 @@ pub view Board() {
 
   live target: Int? = if @board.planned is some(move) { team_of_list(move.to.list) } else { none }
 
+  <Toolbar/>
   <div class="board">
     <aside class="tray" aria-label="Students without a team">
       <h2>"Not on a team " <span class="badge">{@lists[0].size}</span></h2>

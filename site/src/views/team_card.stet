@@ -8,6 +8,7 @@ import ../rules/student { Student }
 import ../rules/week { Length }
 import ../rules/words { listed }
 import ../state
+import ./team_settings { TeamSettings }
 import ./week_grid { Block, WeekGrid, frame_for, shaded }
 
 live frame = frame_for(state.cohort.students)
@@ -24,6 +25,7 @@ pub view TeamCard(team: Standing, held: Student?, children: view()) {
         <Verdict team={team}/>
       }
     </header>
+    <TeamSettings id={team.team}/>
     <Schedule team={team}/>
     <Skills team={team}/>
     children()

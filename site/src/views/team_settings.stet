@@ -1,0 +1,66 @@
+// A team's topic, as a button that opens the few things that can be set for one team.
+import icons { Icon }
+import widgets/menus
+import ../rules/cohort { Team, team_name }
+import ../rules/skills
+import ../rules/student { Student }
+import ../rules/topics
+import ../state
+import ./name_picker { NamePicker }
+
+live assigned = topics.assign(state.cohort)
+
+pub view TeamSettings(id: Int) {
+  at = state.cohort.teams.find_where(team => team.id == id) else return
+  topic = @assigned[at]
+
+  <menus.Popover
+    class="plain topic"
+    popup_label="Settings for {team_name(id)}"
+    data-tip="Topic and settings"
+  >
+    view label() {
+      <strong>{topic else "No topic yet"}</strong>
+      if state.cohort.teams[at].chosen_topic is not none { <Icon name={icons.pin}/> }
+      <small>
+        if topic is some(title) { {popularity(state.cohort.members(id), title)} }
+      </small>
+      <Icon name={icons.chevron_down}/>
+    }
+    <Fields team={state.cohort.teams[at]}/>
+  </menus.Popover>
+}
+
+fn popularity(members: [Student], topic: Text) -> Text {
+  "ranked by {members.count(member => member.topics.has(topic))}, first by {members.count(member => member.topics.first() == topic)}"
+}
+
+view Fields(team: Team) {
+  fn choose_topic(title: Text) {
+    chosen_topic: Text? = if title.is_empty() { none } else { title }
+    state.change(cohort => cohort.revise_team(Team { ..team, chosen_topic }))
+  }
+
+  <div class="stack">
+    <label>
+      "Topic"
+      <select value={team.chosen_topic else ""} on.change={choose_topic(value)}>
+        <option value="">"Go by their rankings"</option>
+        for title in topics.in_class(state.cohort) {
+          <option value={title}>
+            "{title} ({popularity(state.cohort.members(team.id), title)})"
+          </option>
+        }
+      </select>
+    </label>
+    <NamePicker
+      label="Extra skills for this team"
+      chosen={team.extra_skills}
+      known={skills.in_class(state.cohort)}
+      on.change={state.change(cohort => cohort.revise_team(Team { ..team, extra_skills: value }))}
+    />
+    <button class="danger ghost" on.click={state.change(cohort => cohort.remove_team(team.id))}>
+      <Icon name={icons.trash_2}/>"Remove this team"
+    </button>
+  </div>
+}

@@ -1,0 +1,65 @@
+// What every team needs, and the buttons that make teams.
+import icons { Icon }
+import widgets/toasts
+import ../formats/hours { length_text }
+import ../rules/cohort { Headcount, team_name }
+import ../rules/skills
+import ../rules/week { Length }
+import ../state
+import ./name_picker { NamePicker }
+
+const meeting_lengths: List<Length> = [2, 3, 4, 6]
+
+live needs = state.cohort.needs
+
+pub view Toolbar() {
+  <div class="toolbar">
+    <SizeField
+      label="Smallest team"
+      size={@needs.smallest}
+      on.change={state.change(cohort => cohort.needs = cohort.needs.with_smallest(value))}
+    />
+    <SizeField
+      label="Largest team"
+      size={@needs.largest}
+      on.change={state.change(cohort => cohort.needs = cohort.needs.with_largest(value))}
+    />
+    <label>
+      "Meeting length"
+      <select
+        value={@needs.meeting_length}
+        on.change={state.change(cohort => cohort.needs.meeting_length = value)}
+      >
+        for length in meeting_lengths { <option value="{length}">{length_text(length)}</option> }
+      </select>
+    </label>
+    <div class="needed">
+      <NamePicker
+        label="Skills that every team needs"
+        chosen={@needs.skills}
+        known={skills.in_class(state.cohort)}
+        on.change={state.change(cohort => cohort.needs.skills = value)}
+      />
+    </div>
+    <div class="row end">
+      <button on.click={add_team()}><Icon name={icons.plus}/>"Add a team"</button>
+    </div>
+  </div>
+}
+
+// The new card may be below the fold, so a toast says that it's there.
+fn add_team() {
+  state.change(cohort => cohort.add_team())
+  if state.cohort.teams.last() is some(team) { toasts.show("Added {team_name(team.id)}.") }
+}
+
+view SizeField(label: Str, size: Headcount, on.change: Headcount) {
+  <label>
+    {label}
+    <select value={size} on.change={on.change(value)}>
+      for choice in 2..=max(size, max(12, state.cohort.students.size / 2)) {
+        <option value="{choice}">"{choice}"</option>
+      }
+    </select>
+  </label>
+}
