@@ -3,8 +3,9 @@ import widgets/shortcuts { Command }
 import widgets/toasts
 import widgets/tooltips
 import ./state
-import ./views/board { Board }
+import ./views/student_dialog { StudentDialog }
 import ./views/top_bar { TopBar }
+import ./views/workspace { Workspace }
 
 type Shortcut = undo | redo
 
@@ -29,9 +30,10 @@ view Page() {
       if state.cohort.students.is_empty() {
         <button on.click={state.open_sample()}>"Try a sample class"</button>
       } else {
-        <Board/>
+        <Workspace/>
       }
     </main>
+    <StudentDialog/>
     <toasts.ToastList/>
     <tooltips.Tooltips/>
   </div>

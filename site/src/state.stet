@@ -3,6 +3,7 @@ import storage
 import extra/undo
 import ./formats/sample
 import ./rules/cohort { Cohort }
+import ./rules/standing
 
 var history = undo.History<Cohort>.new(max_steps: 200)
 
@@ -10,6 +11,7 @@ var history = undo.History<Cohort>.new(max_steps: 200)
 live saved = storage.slot("class", Cohort(), on.outside_change: @history.clear())
 
 pub live cohort = @saved.value
+pub live standings = standing.of_all(@cohort)
 pub live can_undo = @history.can_undo()
 pub live can_redo = @history.can_redo()
 

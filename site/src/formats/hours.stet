@@ -32,6 +32,11 @@ pub fn parse(answer: Str) -> Week fails Unreadable {
   }
 }
 
+// The hours, or none if they're unknown because the answer is blank or can't be read.
+pub fn if_readable(answer: Str) -> Week? {
+  some(parse(answer)) catch Unreadable(_) { none }
+}
+
 // Why an answer can't be read. A blank one is no mistake, and only means that the hours are
 // unknown.
 pub fn problem_with(answer: Str) -> Text? {

@@ -72,7 +72,7 @@ fn updated(take student: Student, response: Response, cohort: Cohort) -> Student
 
   // Pasting the same unreadable answer again mustn't undo the instructor's correction of it.
   if response.hours == "" or response.hours == student.unread_hours { return student }
-  student.hours = some(hours.parse(response.hours)) catch _ { none }
+  student.hours = hours.if_readable(response.hours)
   student.unread_hours = if student.is_unknown() { response.hours } else { "" }
   student
 }

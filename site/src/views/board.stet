@@ -10,13 +10,12 @@ import ./team_card { TeamCard }
 import ./toolbar { Toolbar }
 import ./week_grid { Legend }
 
-live teams = standing.of_all(state.cohort)
-
 // The first list has those who aren't on a team, and then each team has one.
-live lists: List<List<Student>> = [state.cohort.unplaced()] + @teams.map(team => team.members)
+live lists: List<List<Student>> =
+  [state.cohort.unplaced()] + state.standings.map(team => team.members)
 
 fn team_of_list(list: Size) -> Int? {
-  if list == 0 { none } else { @teams[list - 1].team }
+  if list == 0 { none } else { state.standings[list - 1].team }
 }
 
 fn drop_student(move: sortable.Move<Int>) {
@@ -48,7 +47,7 @@ pub view Board() {
       <Legend/>
     </aside>
     <div class="teams">
-      for at, settled in @teams {
+      for at, settled in state.standings {
         team = if_dropped(settled, @held, @target)
         <TeamCard team={team} held={@held}>
           <sortable.Column

@@ -1,6 +1,7 @@
 .member { display: flex; flex: 1; align-items: center; gap: 0.5rem; min-width: 0; height: 1.5rem }
 .name, small { overflow: hidden; text-overflow: ellipsis; white-space: nowrap }
-.name { font-weight: 500 }
+.name { display: block; flex: 0 1 auto; font-weight: 500; cursor: pointer }
+.name:hover { text-decoration: underline }
 small { flex: 1 1 0; color: var(--muted-foreground); font-size: 0.72rem; text-align: end }
 .badge { flex: none; font-size: 0.7rem }
 .unknown { border: 1px dashed var(--muted-foreground); background: none }
