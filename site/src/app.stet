@@ -3,6 +3,7 @@ import widgets/shortcuts { Command }
 import widgets/toasts
 import widgets/tooltips
 import ./state
+import ./views/paste_dialog { PasteDialog }
 import ./views/student_dialog { StudentDialog }
 import ./views/top_bar { TopBar }
 import ./views/workspace { Workspace }
@@ -33,6 +34,7 @@ view Page() {
         <Workspace/>
       }
     </main>
+    <PasteDialog/>
     <StudentDialog/>
     <toasts.ToastList/>
     <tooltips.Tooltips/>

@@ -37,3 +37,8 @@ pub fn move_to(tab: BrowserTab, name: Str, place: Str) {
   tab.pointer_up()
   wait(500ms)
 }
+
+pub fn paste_rows(tab: BrowserTab, rows: [Str]) {
+  tab.click("Paste answers")
+  tab.paste("Survey answers", rows.join("\n"))
+}

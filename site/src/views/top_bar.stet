@@ -1,6 +1,7 @@
 // The page's name, and the buttons that apply to the whole class.
 import icons { Icon }
 import ../state
+import ./paste_dialog
 
 pub view TopBar() {
   <header class="top">
@@ -22,6 +23,9 @@ pub view TopBar() {
       on.click={state.go_forward()}
     >
       <Icon name={icons.redo_2}/>
+    </button>
+    <button aria-label="Paste answers" on.click={paste_dialog.open()}>
+      <Icon name={icons.clipboard_paste}/><span class="wide-only">"Paste answers"</span>
     </button>
   </header>
 }

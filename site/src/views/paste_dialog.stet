@@ -1,0 +1,141 @@
+// Where survey answers are pasted. It shows how they were read before anything is added.
+import uploads
+import extra/data_table
+import widgets/dialog
+import ../formats/columns { Column, Purpose }
+import ../formats/paste { Paste }
+import ../formats/sample
+import ../rules/student { Student }
+import ../state
+import ./roster
+
+const example = """
+  Name, Free hours, Skills, Topics
+  Ann Lee, Mon/Wed 2-4; Fri morning, Coding; Data, Bees > Maps
+  """
+
+var is_open = false
+
+// This outlasts the dialog, so that a stray Escape loses nothing.
+var draft = Paste {}
+
+pub fn open() { @is_open = true }
+
+fn add_to_class() {
+  state.change(cohort => cohort = @draft.applied_to(cohort).cohort)
+  @draft = Paste {}
+  @is_open = false
+}
+
+pub view PasteDialog() {
+  if not @is_open { return }
+  <dialog.AlertDialog class="paste" aria-label="Paste survey answers" on.close={@is_open = false}>
+    <h2>"Paste survey answers"</h2>
+    <Form/>
+  </dialog.AlertDialog>
+}
+
+view Form() {
+  live outcome = @draft.applied_to(state.cohort)
+  live changed = @outcome.cohort.students.filter(one => state.cohort.student(one.id) != one)
+  live added = @outcome.cohort.students.size - state.cohort.students.size
+
+  <form on.submit={add_to_class()}>
+    <Sources/>
+    <ColumnChoices found={@outcome.columns}/>
+    if @outcome.problem is some(message) { <p class="alert danger" role="alert">{message}</p> }
+    if not @outcome.notes.is_empty() {
+      <ul class="alert warning notes">
+        for at, note in @outcome.notes key at { <li>{note}</li> }
+      </ul>
+    }
+    if not @changed.is_empty() { <Preview students={@changed}/> }
+    <footer>
+      <span class="count" role="status">
+        "{@added} new, {@changed.size - @added} updated. "
+        "Hours unknown: {@changed.count(one => one.is_unknown())}."
+      </span>
+      <button type="button" on.click={@is_open = false}>"Cancel"</button>
+      <button class="primary" disabled={@changed.is_empty()}>"Add to class"</button>
+    </footer>
+  </form>
+}
+
+view Sources() {
+  var is_file_unreadable = false
+
+  action read_file(file: File) {
+    restart if running
+
+    text = await Files.read_text(file)
+    @is_file_unreadable = text is none
+    @draft.answers = text else return
+  }
+
+  <div class="sources">
+    <uploads.DropZone on.files={for file in value { read_file(file) }}>
+      <label>
+        "Survey answers"
+        <textarea
+          aria-label="Survey answers"
+          wrap="off"
+          placeholder={example}
+          value={edit @draft.answers}
+        ></textarea>
+        <small>
+          "Copy the rows from your spreadsheet, with their headings. Pasting again later adds late answers, and keeps your teams."
+        </small>
+      </label>
+      <div class="row">
+        <uploads.FileButton
+          class="small"
+          accept=".csv,.tsv,.txt"
+          multiple={false}
+          on.files={for file in value { read_file(file) }}
+        >
+          "Open a CSV file"
+        </uploads.FileButton>
+        if @draft.answers.is_blank() {
+          <button type="button" class="small ghost" on.click={@draft.answers = sample.answers}>
+            "Show an example"
+          </button>
+        }
+        if @is_file_unreadable {
+          <small class="danger" role="alert">"Save that file as CSV (UTF-8) first."</small>
+        }
+      </div>
+    </uploads.DropZone>
+    <label>
+      "Class list (optional)"
+      <textarea
+        aria-label="Class list"
+        placeholder="One name on each line"
+        value={edit @draft.class_list}
+      ></textarea>
+      <small>"Anyone here who skipped the survey is added as unknown."</small>
+    </label>
+  </div>
+}
+
+view ColumnChoices(found: [Column]) {
+  if found.is_empty() { return }
+  <fieldset class="choices">
+    <legend>"How each column is read"</legend>
+    for at, column in found key at {
+      <label>
+        <span title={column.heading}>{column.heading}</span>
+        <select value={column.purpose} on.change={@draft.corrections[column.heading] = value}>
+          for purpose in Purpose.all { <option value={purpose.name}>{purpose.label}</option> }
+        </select>
+      </label>
+    }
+  </fieldset>
+}
+
+view Preview(students: [Student]) {
+  live rows = students.map(roster.row_for)
+  live shown = roster.columns.filter(column => column.field != "team")
+  live table = data_table.table(@rows, row => "{row.id}", @shown, is_paged: false)
+
+  <data_table.Table table={@table} label="As they were read" style.max-height="18rem"/>
+}
