@@ -6,6 +6,8 @@
   gap: 0.85rem;
 }
 
+.teams > .empty { grid-column: 1 / -1 }
+
 .tray {
   position: sticky;
   top: 1rem;

@@ -47,6 +47,14 @@ pub view Board() {
       <Legend/>
     </aside>
     <div class="teams">
+      if state.standings.is_empty() {
+        <div class="empty">
+          <h2>"No teams yet"</h2>
+          <p>
+            "Say above what a team needs. Then press Arrange teams for a first draft, or add teams and fill them yourself."
+          </p>
+        </div>
+      }
       for at, settled in state.standings {
         team = if_dropped(settled, @held, @target)
         <TeamCard team={team} held={@held}>

@@ -6,6 +6,7 @@ import ../rules/cohort { Headcount, team_name }
 import ../rules/skills
 import ../rules/week { Length }
 import ../state
+import ./arrange_button { ArrangeButton }
 import ./name_picker { NamePicker }
 
 const meeting_lengths: List<Length> = [2, 3, 4, 6]
@@ -43,6 +44,7 @@ pub view Toolbar() {
     </div>
     <div class="row end">
       <button on.click={add_team()}><Icon name={icons.plus}/>"Add a team"</button>
+      <ArrangeButton/>
     </div>
   </div>
 }
