@@ -1,9 +1,12 @@
 // The page's name, and the buttons that apply to the whole class.
 import icons { Icon }
 import ../state
+import ./export_dialog { ExportDialog }
 import ./paste_dialog
 
 pub view TopBar() {
+  var is_exporting = false
+
   <header class="top">
     <h1><Icon name={icons.calendar_check}/>"Common Hour"</h1>
     <button
@@ -27,5 +30,13 @@ pub view TopBar() {
     <button aria-label="Paste answers" on.click={paste_dialog.open()}>
       <Icon name={icons.clipboard_paste}/><span class="wide-only">"Paste answers"</span>
     </button>
+    <button
+      aria-label="Export"
+      disabled={state.standings.all(team => team.outlook == :empty)}
+      on.click={@is_exporting = true}
+    >
+      <Icon name={icons.share}/><span class="wide-only">"Export"</span>
+    </button>
   </header>
+  if @is_exporting { <ExportDialog on.close={@is_exporting = false}/> }
 }

@@ -1,0 +1,47 @@
+import ../rules/helpers { cohort_of, person, unknown }
+
+fn mixed_class() -> Cohort {
+  var cohort = cohort_of([
+    [
+      Student { ..person("Ann", 9, 12, topics: ["Bees"]), email: "ann@example.edu" },
+      person("Bo", 10, 14),
+    ],
+    [],
+    [person("Cy", 9, 12, topics: ["Maps"]), unknown("Di")],
+    [person("Ed", 9, 10, topics: ["Owls"]), person("Flo", 10, 11)],
+  ])
+
+  cohort.enroll(unknown("=Gus"))
+  cohort
+}
+
+test "the message has everyone, and times only where all can come" {
+  expect message(mixed_class()).trim() == """
+    Team 1: Bees
+    Best times: Mon 10 am–12 pm
+    - Ann <ann@example.edu>
+    - Bo
+
+    Team 3: Maps
+    Best times: none until everyone's hours are known
+    - Cy
+    - Di (hours unknown)
+
+    Team 4: Owls
+    Best times: none that everyone shares
+    - Ed
+    - Flo
+
+    Not on a team yet
+    - =Gus (hours unknown)
+    """
+}
+
+test "the spreadsheet has a row for each student, and no formulas" {
+  rows = csv.rows(spreadsheet(mixed_class()), ',')
+  expect rows.map(row => row[1]) == ["Student", "Ann", "Bo", "Cy", "Di", "Ed", "Flo", "'=Gus"]
+  expect rows[1] == ["Team 1", "Ann", "ann@example.edu", "Bees", "Mon 10 am–12 pm", ""]
+  expect rows[3][3..]
+    == ["Maps", "none until everyone's hours are known", "Hours are unknown for Di."]
+  expect rows[5][5] == "The schedules of Ed and Flo clash, so one of them has to move."
+}
