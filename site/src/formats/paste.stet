@@ -18,7 +18,7 @@ pub data Outcome {
   problem: Text? = none,
 }
 
-pub fn Paste.applied_to(self, cohort: Cohort) -> Outcome {
+pub fn Paste.applied_to(self, take cohort: Cohort) -> Outcome {
   sheet = survey.read_sheet(@answers, corrections: @corrections) catch problem {
     return Outcome { cohort, problem: problem.message }
   }

@@ -93,7 +93,7 @@ pub fn Search.advance(edit self, tries: Int) {
 fn Search.try_a_change(edit self) {
   (from, to) = (@rng.below(@groups.size), @rng.below(@groups.size))
   if from == to { return }
-  var giver = @groups[from], taker = @groups[to]
+  var giver = copy @groups[from], taker = copy @groups[to]
   has_room =
     giver.members.size > @cohort.needs.smallest and taker.members.size < @cohort.needs.largest
   student = giver.members.swap_remove(@rng.below(giver.members.size))

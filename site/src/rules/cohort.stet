@@ -15,11 +15,11 @@ pub data Needs {
 pub fn Needs.allows_size(self, size: Int) -> Bool { @smallest <= size <= @largest }
 
 // Each of these pushes the other limit along if it has to.
-pub fn Needs.with_smallest(self, size: Headcount) -> Needs {
+pub fn Needs.with_smallest(take self, size: Headcount) -> Needs {
   Needs { ..self, smallest: size, largest: max(size, @largest) }
 }
 
-pub fn Needs.with_largest(self, size: Headcount) -> Needs {
+pub fn Needs.with_largest(take self, size: Headcount) -> Needs {
   Needs { ..self, smallest: min(size, @smallest), largest: size }
 }
 
