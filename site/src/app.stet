@@ -1,4 +1,5 @@
 // Common Hour builds project teams that have the skills they need, and an hour in which to meet.
+import widgets/dialog
 import widgets/shortcuts { Command }
 import widgets/toasts
 import widgets/tooltips
@@ -6,6 +7,7 @@ import ./state
 import ./views/paste_dialog { PasteDialog }
 import ./views/student_dialog { StudentDialog }
 import ./views/top_bar { TopBar }
+import ./views/welcome { Welcome }
 import ./views/workspace { Workspace }
 
 type Shortcut = undo | redo
@@ -29,13 +31,14 @@ view Page() {
     <TopBar/>
     <main>
       if state.cohort.students.is_empty() {
-        <button on.click={state.open_sample()}>"Try a sample class"</button>
+        <Welcome/>
       } else {
         <Workspace/>
       }
     </main>
     <PasteDialog/>
     <StudentDialog/>
+    <dialog.ConfirmDialog/>
     <toasts.ToastList/>
     <tooltips.Tooltips/>
   </div>
