@@ -13,6 +13,11 @@ pub table Purpose | label: Str {
 
 pub data Column { heading: Text, purpose: Purpose }
 
+const signs_of_busy = [
+  "unavail", "unable", "busy", "conflict", "avoid", " bad ", "not ", "n't", "n’t", " cant ",
+  "never", "least",
+]
+
 pub fn guess(heading: Str) -> Purpose {
   text = " {unicode.lower(heading.cut('[').0.trim())} "
   if mentions(text, ["email", "e-mail"]) { return :email }
@@ -20,9 +25,7 @@ pub fn guess(heading: Str) -> Purpose {
   if mentions(text, ["topic", "choice", " rank"]) { return :topics }
 
   // The hours when someone is busy must never be taken for free ones.
-  if mentions(text, ["unavail", "busy", "conflict", "not ", "n't", "n’t", "never", "least"]) {
-    return :ignored
-  }
+  if mentions(text, signs_of_busy) { return :ignored }
 
   if mentions(text, [" free", "availab", " meet"]) or text == " hours " or names_days(heading) {
     return :hours

@@ -78,7 +78,12 @@ fn read_stretches(tokens: [Token], edit at: Size) -> List<Stretch> {
   loop {
     match tokens[at..] {
       [:time(start), :dash, :time(end), ..] => {
-        exact.push(stretch_between(start, end))
+        stretch = stretch_between(start, end)
+
+        // In "2-4, 8-10", the order suggests that 8 isn't the morning after all.
+        is_guess = start.notation == :bare and end.notation == :bare
+        if is_guess and exact.any(earlier => earlier.from > stretch.from) { fail toss_up(start) }
+        exact.push(stretch)
         at += 2
       }
       [:part_of_day(from, to), ..] => parts.push(Stretch { from: from * 60, to: to * 60 })
@@ -101,14 +106,20 @@ fn read_stretches(tokens: [Token], edit at: Size) -> List<Stretch> {
   exact + parts
 }
 
+fn toss_up(time: ClockTime) -> Unreadable {
+  Unreadable { reason: "Say whether {time.hour} is am or pm." }
+}
+
 fn stretch_between(start: ClockTime, end: ClockTime) -> Stretch {
   ends = readings(end).map(minutes => if minutes == 0 { midnight } else { minutes })
-  from = start_of(start, end.notation, ends[0])
-    else fail Unreadable { reason: "Say whether {start.hour} is am or pm." }
+  from = start_of(start, end.notation, ends[0]) else fail toss_up(start)
   if ends.filter(to => to > from).min() is some(to) { return Stretch { from, to } }
 
   // A late night counts up to midnight.
-  if from >= 18 * 60 and ends[0] <= 4 * 60 { return Stretch { from, to: midnight } }
+  if start.notation != :bare and from >= 18 * 60 and ends[0] <= 4 * 60 {
+    return Stretch { from, to: midnight }
+  }
+
   fail Unreadable { reason: "A time ends before it starts." }
 }
 
@@ -129,6 +140,8 @@ fn start_of(start: ClockTime, end_notation: hours_tokens.Notation, end: Int) -> 
   if start.notation != :bare { return readings(start)[0] }
   as_written = start.hour * 60 + start.minute
   match (end_notation, start.hour) {
+    // People often write "9-12am" for a morning that ends at noon.
+    (:am, _) if end == midnight or end < 60 => none
     (:am | :pm, _) => readings(start).filter(from => from < end).max()
     (:twenty_four_hour, 6..=12) | (:bare, 8..=12) => as_written
     (:bare, 1..=6) => as_written + noon
@@ -147,7 +160,7 @@ pub fn span_text(span: Span) -> Text {
   start = "{day_names[span.day]} {dial(span.from)}"
   if span.to == slots_in_day { return "{start} {half_of_day(span.from)}–midnight" }
   end = "{dial(span.to)} {half_of_day(span.to)}"
-  if half_of_day(span.from) == half_of_day(span.to) { return "{start}–{end}" }
+  if span.from > 0 and half_of_day(span.from) == half_of_day(span.to) { return "{start}–{end}" }
   "{start} {half_of_day(span.from)}–{end}"
 }
 

@@ -52,6 +52,12 @@ test "an answer with any doubt in it isn't read at all" {
   expect parse(answer) fails Unreadable { .. }
 }
 
+test "morning or evening isn't guessed where the answer hints at the other" {
+  expect read_back("Mon 2-4, 8-10") == "Say whether 8 is am or pm."
+  expect read_back(each("Mon 9-12am", "Mon 9-12:30am")) == "Say whether 9 is am or pm."
+  expect read_back("Mon 6-2") == "A time ends before it starts."
+}
+
 test "any week reads back as it was written" (spans: List<Span>) {
   week = Week.from_spans(spans)
   expect parse(week_text(week)) == week

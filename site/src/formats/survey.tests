@@ -50,7 +50,13 @@ test "a name can be in two columns, and skills in a grid" {
 }
 
 test "a column of busy hours isn't taken for free ones" {
-  heading = each("Unavailable", "When are you NOT free?", "When can't you meet?", "Busy [Monday]")
+  heading = each(
+    "Unavailable",
+    "Unable to meet",
+    "When are you NOT free?",
+    "When can't you meet?",
+    "Busy [Monday]",
+  )
   expect read(["Name,{heading}", "Ann,Mon 2-4"]) == [Response { name: "Ann" }]
 }
 
