@@ -10,6 +10,7 @@ import ./survey { Response }
 
 // Returns a note for each thing that the instructor should check.
 pub fn add(edit cohort: Cohort, responses: [Response]) -> List<Text> {
+  before = copy cohort
   var notes = List<Text>(), seen = Set<Int>()
   for response in responses {
     if matches(cohort, response).is_empty() {
@@ -30,7 +31,13 @@ pub fn add(edit cohort: Cohort, responses: [Response]) -> List<Text> {
     }
 
     seen.add(found.id)
-    student = updated(found, response, cohort)
+    var student = updated(found, response, cohort)
+
+    // Pasting the same answer again mustn't undo the instructor's correction of it.
+    if before.student(found.id) is some(was) and was.written_hours == student.written_hours {
+      student.hours = was.hours
+    }
+
     if student.is_unknown() and hours.problem_with(response.hours) is some(reason) {
       notes.push("{student.name} is marked unknown. {reason}")
     }
@@ -70,10 +77,9 @@ fn updated(take student: Student, response: Response, cohort: Cohort) -> Student
     student.topics = respelled(response.topics, topics.in_class(cohort))
   }
 
-  // Pasting the same unreadable answer again mustn't undo the instructor's correction of it.
-  if response.hours == "" or response.hours == student.unread_hours { return student }
+  if response.hours == "" { return student }
   student.hours = hours.if_readable(response.hours)
-  student.unread_hours = if student.is_unknown() { response.hours } else { "" }
+  student.written_hours = response.hours
   student
 }
 

@@ -40,6 +40,15 @@ test "pasting an unreadable answer again keeps the instructor's correction" {
   expect hours_of(cohort) == ["Mon 7–9 pm"]
 }
 
+test "pasting the whole sheet again doesn't bring back hours that she took away" {
+  var cohort = Cohort()
+  rows = ["Ann,,Fri 9-5", "Ann,,Mon 9-5"]
+  _ = paste(edit cohort, rows)
+  cohort.revise(Student { ..cohort.students[0], hours: hours.parse("Mon 2-4") })
+  _ = paste(edit cohort, rows)
+  expect hours_of(cohort) == ["Mon 2–4 pm"]
+}
+
 test "namesakes are told apart by email, and never guessed between" {
   var cohort = Cohort()
   notes =

@@ -7,8 +7,8 @@ pub data Student {
   email: Text = "",
   // This is none if their hours are unknown. A student who is never free has an empty week.
   hours: Week? = none,
-  // What they wrote about their hours, if it couldn't be read.
-  unread_hours: Text = "",
+  // What they wrote about their hours. The instructor may have corrected `hours` since.
+  written_hours: Text = "",
   skills: List<Text> = [],
   // Their favorite comes first.
   topics: List<Text> = [],

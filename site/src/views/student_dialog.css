@@ -12,3 +12,4 @@ h2 { outline: none }
 .suits { gap: 0.5rem; padding-top: 1rem; border-top: 1px solid var(--border) }
 .suits h3, .suits p { grid-column: 1 / -1; margin: 0; font-size: 0.875rem }
 .remove { margin-inline-end: auto }
+.written { margin: 0; font-size: 0.8rem; font-style: italic }

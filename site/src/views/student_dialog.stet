@@ -66,7 +66,7 @@ view Form(student: Student) {
           frame={frame_for([@revised])}
           label="Their week"
         />
-        <HoursField text={edit @hours_text} problem={@problem} unread={student.unread_hours}/>
+        <HoursField text={edit @hours_text} problem={@problem} written={student.written_hours}/>
       </div>
       <Details draft={edit @draft}/>
     </div>
@@ -82,7 +82,7 @@ view Form(student: Student) {
   </form>
 }
 
-view HoursField(edit text: Text, problem: Text?, unread: Str) {
+view HoursField(edit text: Text, problem: Text?, written: Str) {
   <label>
     "Free hours"
     <textarea
@@ -97,8 +97,8 @@ view HoursField(edit text: Text, problem: Text?, unread: Str) {
       <small>"Write them like “Mon, Wed 2-4; Fri morning”. Blank means unknown."</small>
     }
   </label>
-  if not unread.is_empty() {
-    <p class="alert">"Their answer couldn't be read: “{unread}”"</p>
+  if not written.is_empty() {
+    <p class="written">"They wrote: “{written}”"</p>
   }
 }
 

@@ -28,6 +28,7 @@ test "hours that can't be read aren't saved, and Cancel forgets them" {
   tab.click("Cancel")
   tab.click("Tomás Silva")
   expect tab.value("Free hours") == "Tue 12–4 pm; Wed 4–9 pm; Fri 12–5 pm"
+  expect tab.is_visible("They wrote: “Tue 12-4; Wed 4-9; Fri afternoon”")
 }
 
 test "a student is offered the teams that suit, until their answers are edited" {
