@@ -1,6 +1,6 @@
 // Chooses which of the safe exchanges to suggest.
 import ./cohort { Cohort }
-import ./exchange { Exchange, safe_for }
+import ./exchange { Exchange, safe_among, safe_for }
 import ./meetings { best_times }
 import ./skills
 import ./standing { Standing }
@@ -14,8 +14,12 @@ pub fn for_team(cohort: Cohort, team: Standing) -> Exchange? {
   // Whichever team ended up with someone unknown would have no meeting time.
   if team.is_ready() or not team.unknown().is_empty() { return none }
 
-  safe = involving(cohort, team)
   only_lacks_skills = team.outlook == :meets and team.fit == :right
+  joiners = cohort.students.filter(one => {
+    not only_lacks_skills or one.skills.any(skill => team.missing_skills.has(skill))
+  })
+
+  safe = involving(cohort, team, joiners)
   helpful = safe.filter(exchange => not only_lacks_skills or fills_a_gap(cohort, exchange, team))
   helpful.min_by(exchange => drawbacks(cohort, exchange))
 }
@@ -50,13 +54,13 @@ fn missing_after(cohort: Cohort, exchange: Exchange, team: Int) -> List<Text> {
 }
 
 // The safe ways for someone to join or leave a team. If it can't meet, a blocker has to leave.
-fn involving(cohort: Cohort, team: Standing) -> List<Exchange> {
+fn involving(cohort: Cohort, team: Standing, joiners: [Student]) -> List<Exchange> {
   claim every exchange in result { exchange.is_safe(cohort) }
 
-  arrivals = cohort.students.map(one => Exchange { student: one.id, from: one.team, to: team.team })
+  arrivals = joiners.map(one => Exchange { student: one.id, from: one.team, to: team.team })
   var safe = arrivals.filter(exchange => exchange.is_safe(cohort))
   leavers = if team.outlook == :meets { team.members } else { team.blockers() }
-  for member in leavers { safe.extend(safe_for(cohort, member)) }
+  for member in leavers { safe.extend(safe_among(cohort, member, joiners)) }
   safe
 }
 

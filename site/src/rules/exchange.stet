@@ -85,9 +85,16 @@ pub fn make(edit cohort: Cohort, exchange: Exchange) -> Bool {
 pub fn safe_for(cohort: Cohort, student: Student) -> List<Exchange> {
   claim every exchange in result { exchange.is_safe(cohort) }
 
+  safe_among(cohort, student, cohort.students)
+}
+
+// The same, but the only swaps that are tried are with these partners.
+pub fn safe_among(cohort: Cohort, student: Student, partners: [Student]) -> List<Exchange> {
+  claim every exchange in result { exchange.is_safe(cohort) }
+
   from = student.team
   var tried = cohort.teams.map(team => Exchange { student: student.id, from, to: team.id })
-  for other in cohort.students {
+  for other in partners {
     // A swap with someone who has no team would only leave someone else without one.
     if from is not none and other.team is some(to) {
       tried.push(Exchange { student: student.id, from, to, partner: other.id })
