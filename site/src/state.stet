@@ -12,6 +12,7 @@ live saved = storage.slot("class", Cohort(), on.outside_change: @history.clear()
 
 pub live cohort = @saved.value
 pub live standings = standing.of_all(@cohort)
+pub live is_unreadable = @saved.is_unreadable
 pub live can_undo = @history.can_undo()
 pub live can_redo = @history.can_redo()
 

@@ -5,3 +5,6 @@
 small { flex: 1 1 0; color: var(--muted-foreground); font-size: 0.72rem; text-align: end }
 .badge { flex: none; font-size: 0.7rem }
 .unknown { border: 1px dashed var(--muted-foreground); background: none }
+
+/* The badge leaves too little room for skills. */
+.member:has(.unknown) small { visibility: hidden }

@@ -21,10 +21,10 @@ pub fn row_for(student: Student) -> Row {
 }
 
 pub const columns: List<data_table.Column> = [
-  column("name", "Name"),
+  column("name", "Name", width: 170),
   column("team", "Team"),
   column("hours", "Free hours", sortable: false, cell_class: "wrap"),
-  column("skills", "Skills", cell_class: "wrap"),
+  column("skills", "Skills", width: 160, cell_class: "wrap"),
   column("topics", "Topics", cell_class: "wrap"),
 ]
 
@@ -32,13 +32,15 @@ pub view Roster() {
   live rows = state.cohort.students.map(row_for)
   live table = data_table.table(@rows, row => "{row.id}", columns, default_sort: "name")
 
-  <DataTable table={@table} label="Students">
-    view cell(row, field) {
-      if field == "name" {
-        <button class="link" on.click={student_dialog.open(row.id)}>{row.name}</button>
-      } else {
-        "{@table.cell_text(row, field)}"
+  <div class="roster">
+    <DataTable table={@table} label="Students">
+      view cell(row, field) {
+        if field == "name" {
+          <button class="link" on.click={student_dialog.open(row.id)}>{row.name}</button>
+        } else {
+          "{@table.cell_text(row, field)}"
+        }
       }
-    }
-  </DataTable>
+    </DataTable>
+  </div>
 }

@@ -44,7 +44,7 @@ view Fields(team: Team) {
   <div class="stack">
     <label>
       "Topic"
-      <select value={team.chosen_topic else ""} on.change={choose_topic(value)}>
+      <select autofocus value={team.chosen_topic else ""} on.change={choose_topic(value)}>
         <option value="">"Go by their rankings"</option>
         for title in topics.in_class(state.cohort) {
           <option value={title}>

@@ -17,6 +17,11 @@ const cast: List<Student> = [
 ]
 
 pub view Welcome() {
+  if state.is_unreadable {
+    <p class="alert warning" role="alert">
+      "The class that was saved in this browser couldn't be read."
+    </p>
+  }
   <div class="welcome">
     <div class="pitch">
       <h2>"Project teams that can " <em>"really meet."</em></h2>

@@ -23,3 +23,9 @@ test "starting a new class asks first, and can be undone" {
   tab.click("Undo")
   expect tab.count(css(".team")) == 6
 }
+
+test "a saved class with someone on a missing team isn't loaded, and the page says so" {
+  tab = open_tab("/")
+  tab.store(:local, "class", `{"students":[{"id":1,"name":"Ann","team":9}]}`)
+  expect tab.is_visible("The class that was saved in this browser couldn't be read.")
+}
