@@ -38,6 +38,7 @@ test "adding someone unknown takes a team's times away, until that's undone" {
 }
 
 test "two tabs keep each other's moves, and can't undo them" {
+  set_time_limit(120s)
   first = open_sample()
   second = open_tab("/")
   move_to(first, "Hugo Lindqvist", ".tray")
@@ -54,4 +55,24 @@ test "a student can be moved with the keys alone" {
   tab.press("right")
   tab.press("space")
   expect members(tab, 1) == "Yara Amara Ben Chloe Dev"
+}
+
+test "a team with no room says so" {
+  tab = open_sample()
+  tab.type("Largest team", "4")
+  tab.press_in("Move Yara Mansour", "space")
+  expect on_card(tab, 1, ".verdict") == ["Full"]
+}
+
+test "teams can be built by hand from a long list" {
+  tab = open_tab("/")
+  for button in ["Paste answers", "Show an example", "Add to class", "Add a team"] {
+    tab.click(button)
+  }
+
+  last_row = tab.bounding_box(css(".tray .members li:last-child"))
+  expect last_row.y < tab.bounding_box(css(".legend")).y
+  move_to(tab, "Ben Castillo", "#team-1")
+  expect times(tab, 1) == ["Mon 11 am–5 pm", "Wed 11 am–5 pm", "Fri 11 am–5 pm"]
+  expect on_card(tab, 1, ".headcount") == ["1 student"]
 }

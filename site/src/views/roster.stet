@@ -32,7 +32,7 @@ pub view Roster() {
   live rows = state.cohort.students.map(row_for)
   live table = data_table.table(@rows, row => "{row.id}", columns, default_sort: "name")
 
-  <div class="roster">
+  <div class="card">
     <DataTable table={@table} label="Students">
       view cell(row, field) {
         if field == "name" {

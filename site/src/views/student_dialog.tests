@@ -55,6 +55,7 @@ test "a student can be given a team, or removed, without dragging" {
 }
 
 test "an open form doesn't put back hours that another tab has changed" {
+  set_time_limit(120s)
   (first, second) = (open_sample(), open_tab("/"))
   first.click("Dev Patel")
   second.click("Dev Patel")

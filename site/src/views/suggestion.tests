@@ -29,3 +29,25 @@ test "nothing is suggested for a team that's waiting for someone's hours" {
   expect on_card(tab, 5, ".diagnosis p") == ["Hours are unknown for Sam Whitfield."]
   expect on_card(tab, 5, ".suggestion").is_empty()
 }
+
+test "a suggestion owns up to a skill that it would cost" {
+  tab = open_sample()
+  tab.type("Skills that every team needs", "Presenting,")
+
+  // The card now prefers a swap that costs nothing, and the one with Luis comes second.
+  expect on_card(tab, 2, ".suggestion small")[1] == "Team 6 meets Mon 5–6 pm"
+  tab.click("Hugo Lindqvist")
+  expect tab.texts(css("dialog .suggestion small"))[3]
+    == "Team 3 meets Tue 5–8:30 pm, but loses Presenting"
+}
+
+test "the page says when nobody is to blame, and when it has nothing to suggest" {
+  tab = open_sample()
+  tab.click("Grace Kim")
+  tab.type("Free hours", "Sun 1-3")
+  tab.click("Save")
+  expect on_card(tab, 2, ".diagnosis > *") == [
+    "There's no time to meet, and no one person is the reason.",
+    "No single move or swap leaves both teams in good shape.",
+  ]
+}
