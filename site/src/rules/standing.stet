@@ -56,6 +56,17 @@ pub fn of(cohort: Cohort, team: Int, members: [Student]) -> Standing {
 }
 
 pub fn of_all(cohort: Cohort) -> List<Standing> {
+  // Nobody in the class is ever told to meet when they aren't free.
+  claim every team in result {
+    every student in cohort.students {
+      if student.team == team.team {
+        every span in team.times {
+          every slot in span.from..span.to { student.is_free(span.day, slot) }
+        }
+      }
+    }
+  }
+
   cohort.teams.map(team => of(cohort, team.id, cohort.members(team.id)))
 }
 
