@@ -22,7 +22,15 @@
 .tray h2 { margin: 0; font-size: 1rem }
 .tray p { margin: 0; color: var(--muted-foreground); font-size: 0.8rem }
 
-.members { display: flex; flex: 1; flex-direction: column; gap: 3px; min-height: 4.5rem; margin: 0; padding: 0 }
+.members {
+  display: flex;
+  flex: 1;
+  flex-direction: column;
+  gap: 3px;
+  min-height: 4.5rem;
+  margin: 0;
+  padding: 0;
+}
 
 .members:not(:has(:global(li)))::before {
   content: "Drag students here";

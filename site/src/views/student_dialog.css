@@ -1,5 +1,12 @@
 /* It hangs from the top, so that its fields stay put when the suggestions come and go. */
-.student { --week-height: 8.5rem; width: 48rem; max-width: calc(100vw - 1.5rem); margin-top: 3dvh; max-height: 94dvh }
+.student {
+  --week-height: 8.5rem;
+  width: 48rem;
+  max-width: calc(100vw - 1.5rem);
+  margin-top: 3dvh;
+  max-height: 94dvh;
+}
+
 h2 { outline: none }
 
 .halves, .suits {

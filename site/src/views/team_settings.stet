@@ -32,7 +32,9 @@ pub view TeamSettings(id: Int) {
 }
 
 fn popularity(members: [Student], topic: Text) -> Text {
-  "ranked by {members.count(member => member.topics.has(topic))}, first by {members.count(member => member.topics.first() == topic)}"
+  ranked = members.count(member => member.topics.has(topic))
+  first = members.count(member => member.topics.first() == topic)
+  "ranked by {ranked}, first by {first}"
 }
 
 view Fields(team: Team) {

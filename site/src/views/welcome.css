@@ -8,7 +8,14 @@
 }
 
 .pitch { display: grid; gap: 1.1rem }
-.pitch h2 { margin: 0; font-size: clamp(2.2rem, 5vw, 3.4rem); letter-spacing: -0.03em; line-height: 1.05 }
+
+.pitch h2 {
+  margin: 0;
+  font-size: clamp(2.2rem, 5vw, 3.4rem);
+  letter-spacing: -0.03em;
+  line-height: 1.05;
+}
+
 .pitch em { color: var(--primary-text); font-style: normal }
 .pitch p { margin: 0; color: var(--muted-foreground); font-size: 1.15rem; line-height: 1.5 }
 .pitch button { min-height: 2.75rem; padding-inline: 1.1rem; font-size: 0.95rem }

@@ -1,4 +1,11 @@
-.heading { display: flex; flex-wrap: wrap; align-items: center; justify-content: space-between; gap: 0.5rem }
+.heading {
+  display: flex;
+  flex-wrap: wrap;
+  align-items: center;
+  justify-content: space-between;
+  gap: 0.5rem;
+}
+
 .panel { margin: 0; padding: 0.9rem 0 0 }
 
 .tally {
