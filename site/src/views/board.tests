@@ -76,3 +76,11 @@ test "teams can be built by hand from a long list" {
   expect times(tab, 1) == ["Mon 11 am–5 pm", "Wed 11 am–5 pm", "Fri 11 am–5 pm"]
   expect on_card(tab, 1, ".headcount") == ["1 student"]
 }
+
+test "a student lands on the right team after an earlier team has been removed" {
+  tab = open_sample()
+  tab.click(css("#team-1 .topic"))
+  tab.click("Remove this team")
+  move_to(tab, "Dev Patel", "#team-3")
+  expect members(tab, 3) == "Dev Imani Jonas Keiko Luis"
+}

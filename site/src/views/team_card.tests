@@ -38,3 +38,11 @@ test "a grid draws each stretch on its day and at its hours" {
   expect drawn(tab, 2, "near") == [(0, 20, 24), (1, 19, 26), (3, 19, 26), (4, 20, 24)]
   expect drawn(tab, 2, "clash") == [(0, 34, 42), (1, 34, 42), (2, 34, 42), (3, 34, 42), (5, 20, 32)]
 }
+
+test "the grids grow to take in early and late hours" {
+  tab = open_sample()
+  tab.click("Dev Patel")
+  tab.type("Free hours", "Mon 7am-10pm")
+  tab.click("Save")
+  expect on_card(tab, 1, ".axis span") == ["6a", "9a", "12p", "3p", "6p", "9p", "12a"]
+}
