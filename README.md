@@ -22,7 +22,7 @@ These are proved for every class, in site/src/rules. They start from each studen
 - **A meeting time is listed only if every member is free for all of it.** A team's best times are each long enough for a meeting, and a team that could meet always gets at least one.
 - **A student whose hours are unknown is never assumed free.** Their team gets no meeting times.
 - **A suggested exchange leaves both teams within size and with a shared meeting time.** Each is checked when it's suggested, and again when it's made. It's proved that passing the check guarantees that result, and that nobody else moves.
-- A group's blockers are exactly those without whom it could meet. Choosing the group to ask that of, which leaves out unknown members, is only tested.
+- When a group can't meet, those named as in the way are exactly the ones without whom it could. Choosing the group to ask that of, which leaves out unknown members, is only tested.
 - A needed skill is called missing just when no member has it.
 - Nobody is on a team that doesn't exist, and moving a student or removing a team loses nobody.
 
