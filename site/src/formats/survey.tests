@@ -68,6 +68,12 @@ test "a sheet that could be misread is refused" {
   expect problem_with(["Name,Free", `Ann,"Mon`]).starts_with("Line 2 can't be read")
 }
 
+test "only an address can stand in for a name" {
+  expect problem_with(["Email,Name,Free", "n/a,,Mon 2-4"]) == "Row 2 has no name."
+  expect read(["Email,Name,Your email", "anonymous,,ann@x.edu"])
+    == [Response { name: "ann@x.edu", email: "ann@x.edu" }]
+}
+
 test "a class list has a name on each line" {
   expect read_class_list("Ann Lee\n\nLee, Bo <bo@example.edu>\ncy@example.edu,Cy") == [
     Response { name: "Ann Lee" },
