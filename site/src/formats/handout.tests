@@ -45,3 +45,16 @@ test "the spreadsheet has a row for each student, and no formulas" {
     == ["Maps", "none until everyone's hours are known", "Hours are unknown for Di."]
   expect rows[5][5] == "The schedules of Ed and Flo clash, so one of them has to move."
 }
+
+test "an email is exported just when it's an address" (text: Text) {
+  var blank = cohort_of([[unknown("Ann")]])
+  blank.enroll(unknown("Bo"))
+  other = text.replace("@", "")
+  for student in blank.students {
+    var cohort = copy blank
+    cohort.revise(Student { ..student, email: other })
+    expect message(cohort) == message(blank) and spreadsheet(cohort) == spreadsheet(blank)
+    cohort.revise(Student { ..student, email: "{other}@x.edu" })
+    expect message(cohort).contains("@x.edu") and spreadsheet(cohort).contains("@x.edu")
+  }
+}

@@ -50,6 +50,12 @@ pub fn add(edit cohort: Cohort, responses: [Response]) -> List<Text> {
 
 // An email address settles who someone is. A name only counts where there aren't two to compare.
 fn matches(cohort: Cohort, response: Response) -> List<Student> {
+  // A row never goes to a student with another name, unless they have an address in common.
+  claim every one in result {
+    name_key(one.name) == name_key(response.name)
+      or (one.email.has('@') and one.email.equals_no_case_ascii(response.email))
+  }
+
   email = response.email
   by_email = cohort.students.filter(one => email != "" and one.email.equals_no_case_ascii(email))
   if not by_email.is_empty() { return by_email }

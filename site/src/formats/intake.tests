@@ -58,3 +58,35 @@ test "namesakes are told apart by email, and never guessed between" {
     and notes[0].starts_with("Several")
     and notes[1].starts_with("Al is there twice")
 }
+
+// Cells with the same mailbox are one address, and those with none aren't addresses.
+table EmailCell | text: Str   | mailbox: Int? {
+  blank         | ""          | none
+  anonymous     | "anonymous" | none
+  not_given     | "n/a"       | none
+  no_at_sign    | "a.x.edu"   | none
+  address       | "a@x.edu"   | 1
+  capitals      | "A@X.edu"   | 1
+  other_address | "b@x.edu"   | 2
+}
+
+test "rows with different names are one student just when they share an address" (
+  cells: List<EmailCell>,
+) {
+  rows = List.filled_by(cells.size, at => "Student {at},{cells[at].text},,Skill {at}")
+
+  // A student has the name in their first row, and the skill in their last.
+  var expected = List<Text>()
+  for at, cell in cells {
+    own = List
+      .filled_by(cells.size, row => row)
+      .filter(row => row == at or (cell.mailbox is not none and cells[row].mailbox == cell.mailbox))
+    if own[0] == at { expected.push("Student {at}: Skill {own[own.size - 1]}") }
+  }
+
+  var cohort = Cohort()
+  for _ in 0..2 {
+    _ = paste(edit cohort, rows)
+    expect cohort.students.map(one => "{one.name}: {one.skills.join(", ")}") == expected
+  }
+}
