@@ -17,7 +17,7 @@ Changes can be undone until the page is reloaded, or another tab changes the cla
 
 ## The rules, and what's proved
 
-These are proved for every class, in site/src/rules. They start from each student's hours as they were read.
+These are proved for every class, in site/src/rules and site/src/formats. Those about teams start from each student's hours as they were read.
 
 - **A meeting time is listed only if every member is free for all of it.** A team's best times are each long enough for a meeting, and a team that could meet always gets at least one.
 - **A student whose hours are unknown is never assumed free.** Their team gets no meeting times.
@@ -25,6 +25,7 @@ These are proved for every class, in site/src/rules. They start from each studen
 - When a group can't meet, those named as in the way are exactly the ones without whom it could. Choosing the group to ask that of, which leaves out unknown members, is only tested.
 - A needed skill is called missing just when no member has it.
 - Nobody is on a team that doesn't exist, and moving a student or removing a team loses nobody.
+- A row only matches a student who has its name or its address. How names are compared, and that a row does find its student, are only tested.
 
 These are only tested:
 
@@ -41,7 +42,8 @@ These are only tested:
 - **A team with someone unknown** shows the others' shared hours in dashes, as times to ask about. They're never listed or exported, and no exchange is suggested with that team.
 - **The best times** are the three longest shared stretches.
 - **Topics** go by the members' rankings, and repeat only once all are in use. One that you choose stays put.
-- **Pasting again** updates students by email, or else by name, and keeps their teams. A blank answer changes nothing. Hours that you corrected stay corrected unless the student's answer has changed, but skills and topics are replaced.
+- **Only an email with an "@" in it is an address.** Anything else, such as "anonymous", counts as blank, even if it was typed or saved earlier: it matches nobody, and isn't exported. A row with neither a name nor an address is refused.
+- **Pasting again** updates students by address, or else by name, and keeps their teams. A blank answer changes nothing. Hours that you corrected stay corrected unless the student's answer has changed, but skills and topics are replaced.
 - **Arrange teams** deals everyone out afresh, including those who are unknown. It keeps the number of teams if the class fits them, and otherwise adds teams or removes the last ones.
 
 ## The code

@@ -46,7 +46,7 @@ fn bullets(students: [Student]) -> Text {
   var text = ""
   for student in students {
     text += "- {student.name}"
-    if student.email != "" { text += " <{student.email}>" }
+    if student.address() is some(address) { text += " <{address}>" }
     text += if student.is_unknown() { " (hours unknown)\n" } else { "\n" }
   }
 
@@ -61,13 +61,13 @@ pub fn spreadsheet(cohort: Cohort) -> Text {
     (name, times, notes) =
       (team_name(entry.team.team), times_text(entry.team), troubles.of(entry.team).join(" "))
     for member in entry.team.members {
-      writer.write_row([name, member.name, member.email, entry.topic, times, notes])
+      writer.write_row([name, member.name, member.address() else "", entry.topic, times, notes])
     }
   }
 
   for student in cohort.unplaced() {
     notes = if student.is_unknown() { "Hours are unknown." } else { "" }
-    writer.write_row(["No team", student.name, student.email, "", "", notes])
+    writer.write_row(["No team", student.name, student.address() else "", "", "", notes])
   }
 
   "\u{feff}{writer.take_text()}"

@@ -14,7 +14,7 @@ pub fn add(edit cohort: Cohort, responses: [Response]) -> List<Text> {
   var notes = List<Text>(), seen = Set<Int>()
   for response in responses {
     if matches(cohort, response).is_empty() {
-      cohort.enroll(Student { id: 0, name: response.name, email: response.email })
+      cohort.enroll(Student { id: 0, name: response.name, email: response.email else "" })
     }
 
     [found] = matches(cohort, response) else {
@@ -53,14 +53,21 @@ fn matches(cohort: Cohort, response: Response) -> List<Student> {
   // A row never goes to a student with another name, unless they have an address in common.
   claim every one in result {
     name_key(one.name) == name_key(response.name)
-      or (one.email.has('@') and one.email.equals_no_case_ascii(response.email))
+      or (one.email.has('@')
+        and response.email is some(email)
+        and one.email.equals_no_case_ascii(email))
   }
 
-  email = response.email
-  by_email = cohort.students.filter(one => email != "" and one.email.equals_no_case_ascii(email))
-  if not by_email.is_empty() { return by_email }
+  if response.email is some(email) {
+    by_email =
+      cohort.students.filter(one => one.address() is some(own) and own.equals_no_case_ascii(email))
+    if not by_email.is_empty() { return by_email }
+  }
+
   name = name_key(response.name)
-  cohort.students.filter(one => (email == "" or one.email == "") and name_key(one.name) == name)
+  cohort.students.filter(
+    one => (response.email is none or one.address() is none) and name_key(one.name) == name
+  )
 }
 
 // A class list often has "Lee, Ann" for the student who calls herself "Ann Lee".
@@ -74,7 +81,7 @@ fn updated(take student: Student, response: Response, cohort: Cohort) -> Student
   // Skipping the question about hours never gives anyone hours.
   claim if response.hours == "" { result.hours == old student.hours }
 
-  if response.email != "" { student.email = response.email }
+  if response.email is some(email) { student.email = email }
   if not response.skills.is_empty() {
     student.skills = respelled(response.skills, skills.in_class(cohort))
   }

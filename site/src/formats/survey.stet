@@ -1,6 +1,7 @@
 // Turns rows that were pasted from a spreadsheet into each student's answers.
 import csv
 import unicode
+import ../rules/student { Address }
 import ./columns { Column, Purpose }
 
 pub data Problem { message: Text }
@@ -8,7 +9,7 @@ pub data Problem { message: Text }
 // One student's answers, as they wrote them. Any but the name may be blank.
 pub data Response {
   name: Text,
-  email: Text = "",
+  email: Address? = none,
   hours: Text = "",
   skills: List<Text> = [],
   topics: List<Text> = [],
@@ -61,10 +62,10 @@ pub fn Sheet.responses(self) -> List<Response> {
 }
 
 fn Sheet.response(self, row: [Text]) -> Response {
-  email = @answers(row, :email).first()?.text else ""
+  email = @answers(row, :email).filter_map(answer => Address.of(answer.text)).first()
   name = @answers(row, :student).map(answer => answer.text).join(" ")
   Response {
-    name: if name.is_empty() { email } else { name },
+    name: if name.is_empty() { email else "" } else { name },
     email,
     hours: hours_from(@answers(row, :hours)),
     skills: @answers(row, :skills).flat_map(skills_from),
@@ -145,7 +146,10 @@ pub fn read_class_list(text: Str) -> List<Response> {
     email = without_commas(words.first_where(word => word.has('@')) else "")
     name = without_commas(words.filter(word => not word.has('@')).join(" "))
     if name.size + email.size > 0 {
-      found.push(Response { name: if name.is_empty() { email } else { name }, email })
+      found.push(Response {
+        name: if name.is_empty() { email } else { name },
+        email: Address.of(email),
+      })
     }
   }
 

@@ -1,9 +1,13 @@
 // A student, and what the survey says about them.
 import ./week { Day, Slot, Week }
 
+// A form that collects no addresses writes something else for the email, such as "anonymous".
+pub type Address = Text where it.has('@')
+
 pub data Student {
   key id: Int,
   name: Text,
+  // This can be any text, so use `address()` to match or export it.
   email: Text = "",
   // This is none if their hours are unknown. A student who is never free has an empty week.
   hours: Week? = none,
@@ -15,6 +19,8 @@ pub data Student {
   // A team's id is kept here, and not the other way round, so that nobody can be on two teams.
   team: Int? = none,
 }
+
+pub fn Student.address(self) -> Address? { Address.of(@email) }
 
 pub fn Student.is_unknown(self) -> Bool { @hours is none }
 
