@@ -1,5 +1,5 @@
 import test_tabs { BrowserTab, css, open_tab, role }
-import ./helpers { members, open_sample, paste_rows, times, unplaced }
+import ./helpers { members, on_card, open_sample, paste_rows, times, unplaced }
 
 with test_tabs
 
@@ -93,4 +93,82 @@ test "a class that was saved with “anonymous” for an email opens, and treats
   tab.store(:local, "class", `{"students":[{"id":1,"name":"Ann Lee","email":"anonymous"}]}`)
   paste_rows(tab, ["Email,Name,Free", "ann@x.edu,Ann Lee,Mon 2-4"])
   expect tab.texts(css(".count")) == ["0 new, 1 updated. Hours unknown: 0."]
+}
+
+fn options(tab: BrowserTab) -> List<Text> { tab.texts(css(".rivals label")) }
+
+fn tick(tab: BrowserTab, option: Str) { tab.click(role(:checkbox, option)) }
+
+test "of two questions that look like free hours, only the one that she picks is read" {
+  tab = open_tab("/")
+  (free, busy) = ("When are you free?", "When do your other classes meet?")
+  if each(true, false) {
+    paste_rows(tab, [
+      "Name\t{free}\t{busy}",
+      "Ann Lee\tMon 2-4\tTue 9-12",
+      "Bo Wu\tTue 9-12\tMon 2-4",
+    ])
+  } else {
+    paste_rows(tab, [
+      "Name\t{busy}\t{free}",
+      "Ann Lee\tTue 9-12\tMon 2-4",
+      "Bo Wu\tMon 2-4\tTue 9-12",
+    ])
+  }
+
+  expect preview(tab) == ["Ann Lee Unknown", "Bo Wu Unknown"] and tab.is_disabled("Add to class")
+  expect options(tab).sorted() == ["None of these", free, busy]
+  tick(tab, free)
+  expect preview(tab) == ["Ann Lee Mon 2–4 pm", "Bo Wu Tue 9 am–12 pm"]
+  add_as_one_team(tab)
+  expect on_card(tab, 1, ".verdict") == ["Can't meet"]
+  tab.click("Export")
+  expect tab.has_text(css("pre"), "Best times: none that everyone shares")
+}
+
+test "nobody can be added until she has answered about both skills and topics" {
+  tab = open_tab("/")
+  paste_rows(tab, [
+    "Name\tFree hours\tSkills you have\tSkills you want to learn\tTopics you like\tTopics you want to avoid",
+    "Ann Lee\tMon 2-4\tWriting\tCoding\tBees, Maps\tRent",
+    "Bo Wu\tMon 2-4\tDesign\tCoding\tBees, Air\tRent",
+  ])
+  expect preview(tab)[0] == "Ann Lee Mon 2–4 pm" and tab.is_disabled("Add to class")
+  tick(tab, "Skills you have")
+  tab.press("enter")
+  expect tab.is_disabled("Add to class")
+  tick(tab, "Topics you like")
+  expect preview(tab)[0] == "Ann Lee Mon 2–4 pm Writing Bees > Maps"
+  add_as_one_team(tab)
+  tab.type("Skills that every team needs", "Coding,")
+  expect on_card(tab, 1, ".skills li") == ["No Coding"]
+  expect on_card(tab, 1, ".topic strong") == ["Bees"] and times(tab, 1) == ["Mon 2–4 pm"]
+}
+
+test "one pick covers a whole grid, and she can pick several questions" {
+  tab = open_tab("/")
+  paste_rows(tab, [
+    "Name\tFree? [Monday]\tFree? [Tuesday]\tWould you meet online?\tTechnical skills\tOther skills",
+    "Ann Lee\t2-4\t9-11\tYes\tCoding\tWriting",
+  ])
+  expect options(tab) == [
+    "Free? [Monday] … Free? [Tuesday] (2 columns)",
+    "Would you meet online?",
+    "None of these",
+    "Technical skills",
+    "Other skills",
+    "None of these",
+  ]
+  for option in [options(tab)[0], "Technical skills", "Other skills"] { tick(tab, option) }
+  expect preview(tab) == ["Ann Lee Mon 2–4 pm; Tue 9–11 am Coding, Writing"]
+}
+
+test "a survey with one question of each kind asks nothing" {
+  tab = open_tab("/")
+  paste_rows(tab, [
+    "Name\tMonday\tTuesday\tSkill 1\tSkill 2\tFirst choice\tSecond choice",
+    "Ann Lee\t2-4\t9-11\tCoding\tData\tBees\tMaps",
+  ])
+  expect options(tab).is_empty() and not tab.is_disabled("Add to class")
+  expect preview(tab) == ["Ann Lee Mon 2–4 pm; Tue 9–11 am Coding, Data Bees > Maps"]
 }
