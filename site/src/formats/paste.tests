@@ -1,0 +1,49 @@
+import ./hours
+
+// Questions that a form might ask, with Ann's answers, and what those give her. A comma ends a
+// cell.
+table Asked | kind: Purpose | headings: Str                  | cells: Str   | gives: Str {
+  free      | :hours        | "Free?"                        | "Mon 1-2"    | "Mon 1–2 pm"
+  classes   | :hours        | "Your classes meet"            | "Tue 1-2"    | "Tue 1–2 pm"
+  by_day    | :hours        | "Free? [Mon],Free? [Tue]"      | "3-4,3-4"    | "Mon 3–4 pm; Tue 3–4 pm"
+  online    | :hours        | "Free online? [Mon]"           | "5-6"        | "Mon 5–6 pm"
+  days      | :hours        | "Wednesday,Thursday"           | "1-2,1-2"    | "Wed 1–2 pm; Thu 1–2 pm"
+  has       | :skills       | "Skills you have"              | "Art; Law"   | "Art; Law"
+  wants     | :skills       | "Skills to learn"              | "Code"       | "Code"
+  numbered  | :skills       | "Skill 1,Skill 2"              | "Data,Film"  | "Data; Film"
+  ticked    | :skills       | "Skills [Math],Skills [Sound]" | "Yes,Yes"    | "Math; Sound"
+  likes     | :topics       | "Topics you like"              | "Bees; Maps" | "Bees; Maps"
+  avoids    | :topics       | "Topics to avoid"              | "Rent"       | "Rent"
+  choices   | :topics       | "First choice,Second choice"   | "Air,Owls"   | "Air; Owls"
+  ranked    | :topics       | "Rank [Soil],Rank [Tides]"     | "1,2"        | "Soil; Tides"
+}
+
+fn survey_of(form: [Asked]) -> Paste {
+  headings = form.map(asked => ",{asked.headings}").join("")
+  Paste { answers: "Name{headings}\nAnn{form.map(asked => ",{asked.cells}").join("")}" }
+}
+
+fn items(text: Str) -> List<Text> { text.split(';').list().map(item => Text(item.trim())) }
+
+fn given(outcome: Outcome, kind: Purpose) -> List<Text> {
+  ann = outcome.cohort.students[0]
+  match kind {
+    :hours => ann.hours.map(week => items(hours.week_text(week))) else []
+    :skills => ann.skills
+    else => ann.topics
+  }
+}
+
+test "in any form, a question is read just when it's alone of its kind" (drawn: List<Asked>) {
+  var form = List<Asked>()
+  for asked in drawn {
+    if not form.has(asked) { form.push(asked) }
+  }
+
+  outcome = survey_of(form).applied_to(Cohort())
+  for kind in [Purpose.hours, :skills, :topics] {
+    alike = form.filter(asked => asked.kind == kind)
+    wanted = alike.filter(_ => alike.size == 1)
+    expect given(outcome, kind).sorted() == wanted.flat_map(asked => items(asked.gives)).sorted()
+  }
+}
