@@ -1,6 +1,6 @@
 // Guesses what each column of a survey holds, from its heading.
 import unicode
-import ./hours_tokens
+import ./questions { Question, grid_parts, names_days }
 
 pub table Purpose | label: Str {
   student         | "Name"
@@ -11,7 +11,7 @@ pub table Purpose | label: Str {
   ignored         | "Leave out"
 }
 
-pub data Column { heading: Text, purpose: Purpose }
+pub data Column { heading: Text, question: Question, purpose: Purpose }
 
 const signs_of_busy = [
   "unavail", "unable", "busy", "conflict", "avoid", " bad ", "not ", "n't", "n’t", " cant ",
@@ -37,15 +37,8 @@ pub fn guess(heading: Str) -> Purpose {
 
 fn mentions(text: Str, parts: [Str]) -> Bool { parts.any(part => text.contains(part)) }
 
-pub fn names_days(text: Str) -> Bool {
-  tokens = hours_tokens.split(text) catch _ { return false }
-  tokens is [:days(_)]
-}
-
-// A form's grid question has a column for each of its rows, with a heading such as "When are you
-// free? [Monday]". This is that row's label.
+// The label of this column's row in a grid. A column that's headed by a day has that for its label.
 pub fn Column.grid_label(self) -> Text? {
   if names_days(@heading) { return @heading }
-  inside = try @heading.cut_last('[').1
-  try inside.strip_suffix("]")
+  (try grid_parts(@heading)).1
 }

@@ -3,6 +3,7 @@ import csv
 import unicode
 import ../rules/student { Address }
 import ./columns { Column, Purpose }
+import ./questions { Question }
 
 pub data Problem { message: Text }
 
@@ -17,8 +18,8 @@ pub data Response {
 
 pub data Sheet { columns: List<Column>, rows: List<List<Text>> }
 
-// A cell that isn't blank, with its column's grid label.
-data Answer { label: Text?, text: Text }
+// A cell that isn't blank, with its column's question and grid label.
+data Answer { question: Question, label: Text?, text: Text }
 
 // `corrections` has the purposes that the instructor has chosen, by heading.
 pub fn read_sheet(text: Str, corrections: Map<Text, Purpose> = Map()) -> Sheet {
@@ -33,6 +34,7 @@ pub fn read_sheet(text: Str, corrections: Map<Text, Purpose> = Map()) -> Sheet {
   headings: List<Text> = rows.remove(0).map(cell => Text(unicode.trim(cell)))
   found = headings.map(heading => Column {
     heading,
+    question: questions.of(heading),
     purpose: corrections.get(heading) else columns.guess(heading),
   })
 
@@ -71,7 +73,7 @@ fn Sheet.response(self, row: [Text]) -> Response {
     skills: @answers(row, :skills).flat_map(skills_from),
     topics: topics_from(
       @answers(row, :topics),
-      @columns.count(column => column.purpose == :topics),
+      @columns.filter(column => column.purpose == :topics),
     ),
   }
 }
@@ -81,7 +83,7 @@ fn Sheet.answers(self, row: [Text], purpose: Purpose) -> List<Answer> {
   for at, column in @columns {
     text = unicode.trim(row.get(at) else break)
     if column.purpose == purpose and not text.is_empty() {
-      found.push(Answer { label: column.grid_label(), text })
+      found.push(Answer { question: column.question, label: column.grid_label(), text })
     }
   }
 
@@ -92,7 +94,7 @@ fn hours_from(answers: [Answer]) -> Text {
   offers = answers.filter(answer => answer.label is none or not means_nothing(answer.text))
   if offers.is_empty() and not answers.is_empty() { return "none" }
   parts = offers.map(answer => match answer.label {
-    some(label) if columns.names_days(label) => "{label} {answer.text}"
+    some(label) if questions.names_days(label) => "{label} {answer.text}"
     some(label) => "{answer.text} {label}"
     none => answer.text
   })
@@ -107,11 +109,19 @@ fn skills_from(answer: Answer) -> List<Text> {
 
 // A ranking is a list in one cell, a column for each choice, or a grid with a number for each
 // topic.
-fn topics_from(answers: [Answer], column_count: Int) -> List<Text> {
-  if column_count == 1 { return answers.flat_map(answer => split_list(answer.text)) }
-  numbered = answers.filter_map(answer => some((try number_in(answer.text), try answer.label)))
-  choices = answers.filter(answer => answer.label is none and not means_nothing(answer.text))
-  numbered.sorted().map(((_, topic)) => topic) + choices.map(answer => answer.text)
+fn topics_from(answers: [Answer], asked: [Column]) -> List<Text> {
+  var numbered = List<(Int, Text)>(), choices = List<Text>()
+  for answer in answers {
+    if asked.count(column => column.question == answer.question) == 1 {
+      choices += split_list(answer.text)
+    } else if answer.label is some(topic) {
+      numbered.push((number_in(answer.text) else continue, topic))
+    } else if not means_nothing(answer.text) {
+      choices.push(answer.text)
+    }
+  }
+
+  numbered.sorted().map(((_, topic)) => topic) + choices
 }
 
 const digits = ascii_set("0123456789")

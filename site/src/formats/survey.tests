@@ -44,6 +44,16 @@ test "topics can have a column for each choice, or a rank for each topic" {
     == ["Maps", "Bees"]
 }
 
+test "a list of topics is still a list when another question is read beside it" {
+  var corrections = Map<Text, Purpose>()
+  corrections["More"] = :topics
+  sheet = read_sheet(
+    "Name\tChoice 1\tChoice 2\tMore\nAnn\tOwls, old\tAir\tBees, Maps",
+    corrections: corrections,
+  )
+  expect sheet.responses()[0].topics == ["Owls, old", "Air", "Bees", "Maps"]
+}
+
 test "a name can be in two columns, and skills in a grid" {
   rows = read(["First name,Last name,Team name,Skills [Art],Skills [Code]", "Ann,Lee,Owls,No,Yes"])
   expect rows == [Response { name: "Ann Lee", skills: ["Code"] }]

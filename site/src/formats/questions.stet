@@ -1,0 +1,48 @@
+// Tells which of a survey's columns are parts of one question.
+import unicode
+import ./hours_tokens
+
+// Columns are one question just when their headings give equal values.
+pub type Question = days | grid(wording: Text) | plain(wording: Text)
+
+pub fn of(heading: Str) -> Question {
+  if names_days(heading) { return :days }
+  match grid_parts(heading) {
+    some((title, _)) => :grid(wording(title))
+    none => :plain(wording(heading))
+  }
+}
+
+pub fn names_days(text: Str) -> Bool {
+  tokens = hours_tokens.split(text) catch _ { return false }
+  tokens is [:days(_)]
+}
+
+// A form's grid question has a column for each of its rows, with a heading such as "When are you
+// free? [Monday]". These are the grid's title and that row's label.
+pub fn grid_parts(heading: Str) -> (Text, Text)? {
+  (title, inside) = heading.cut_last('[')
+  (title.trim(), try (try inside).strip_suffix("]"))
+}
+
+const numbers: List<Text> = [
+  "one", "two", "three", "four", "five", "six", "seven", "eight", "nine", "ten", "eleven", "twelve",
+  "thirteen", "fourteen", "fifteen", "sixteen", "seventeen", "eighteen", "nineteen", "twenty",
+  "first", "second", "third", "fourth", "fifth", "sixth", "seventh", "eighth", "ninth", "tenth",
+  "eleventh", "twelfth", "thirteenth", "fourteenth", "fifteenth", "sixteenth", "seventeenth",
+  "eighteenth", "nineteenth", "twentieth",
+  // These are what's left of "1st" or "2nd" once the digits have gone.
+  "st", "nd", "rd", "th",
+]
+
+// A heading without its numbers, or the punctuation that comes with them, as in "#1" or "(2)".
+// Other signs stay, since they're all that tells "C++ skills" from "C skills".
+fn wording(heading: Str) -> Text {
+  var text = ""
+  for letter in unicode.lower(heading).chars {
+    is_gap = letter.is_digit() or letter is '(' | ')' | '.' | ':' | '?' | '-' | '_' | ',' | '\u{a0}'
+    text.push_char(if is_gap { ' ' } else { letter })
+  }
+
+  text.words().list().filter(word => word != "#" and not numbers.has(word)).join(" ")
+}
