@@ -7,7 +7,7 @@ A page for building student project teams. It shows whether each team has the sk
 
 ## Using it
 
-1. **Paste the survey's rows,** with their headings, or try the sample class. A preview shows how each column and answer was read. Paste your class list too, and whoever skipped the survey is added as unknown.
+1. **Paste the survey's rows,** with their headings, or try the sample class. A preview shows how each column and answer was read, and asks which to read if questions look alike. Paste your class list too, and whoever skipped the survey is added as unknown.
 2. **Say what a team needs:** its size, its skills and how long it meets for. **Arrange teams** makes a first draft.
 3. **Drag students between teams.** A team's grid shrinks as you hold someone over it, and every other team says what it would have left. With the keyboard, press Space on a student's handle, and use the arrows.
 4. **Take a suggestion.** A team that can't meet names whoever is in the way, and offers a move or a swap if there is one. Click a student to correct their answers, or to see which teams would suit them. Click a topic to choose another, or to give that team an extra skill to cover.
@@ -26,6 +26,7 @@ These are proved for every class, in site/src/rules and site/src/formats. Those 
 - A needed skill is called missing just when no member has it.
 - Nobody is on a team that doesn't exist, and moving a student or removing a team loses nobody.
 - A row only matches a student who has its name or its address. How names are compared, and that a row does find its student, are only tested.
+- Columns of two different questions are both read as hours, as skills or as topics only if you picked both, or set one by hand. Telling which columns are one question is only tested.
 
 These are only tested:
 
@@ -39,6 +40,9 @@ These are only tested:
 - **Hours** are written like `Mon, Wed 2-4; Fri morning`, `MWF 9:30-12`, `weekdays 14:00-17:00` or `none`. A form's grid of days and times works too. They're rounded inward to half hours, stop at midnight, and have no time zone.
 - **Without am or pm,** a start from 1 to 6 is after noon, and one from 8 to 12 is as written. `7-9` isn't guessed at. Morning is 9 to 12, afternoon 12 to 5, evening 5 to 9, and all day 9 to 9.
 - **An answer with any word that isn't understood,** such as "except", makes the student unknown until you enter their hours.
+- **What a lone heading means is a guess,** from its words. If "Skills you want to learn" is the only question about skills, it's read as skills, so check the preview. Any column can be set by hand.
+- **If several questions look like hours, or skills, or topics,** the preview asks which to read: one, several or none. Until you've answered, none of them is read and nobody can be added. Setting one of their columns to be read by hand is an answer too, and you're asked afresh if the questions change.
+- **Columns are one question** if they're one grid (the same words before the brackets), if each is headed by a day, or if their headings, or their grids' titles, differ only by a number or an ordinal. A question about topics with one column holds a list, and with several, a topic in each.
 - **A team with someone unknown** shows the others' shared hours in dashes, as times to ask about. They're never listed or exported, and no exchange is suggested with that team.
 - **The best times** are the three longest shared stretches.
 - **Topics** go by the members' rankings, and repeat only once all are in use. One that you choose stays put.

@@ -11,14 +11,19 @@ pub table Purpose | label: Str {
   ignored         | "Leave out"
 }
 
-pub data Column { heading: Text, question: Question, purpose: Purpose }
+// `guess` is what the heading looks like, and `purpose` is how the column is read.
+pub data Column { heading: Text, question: Question, guess: Purpose, purpose: Purpose }
+
+pub fn Column.new(heading: Str) -> Column {
+  Column { heading, question: questions.of(heading), guess: guess(heading), purpose: :ignored }
+}
 
 const signs_of_busy = [
   "unavail", "unable", "busy", "conflict", "avoid", " bad ", "not ", "n't", "n’t", " cant ",
   "never", "least",
 ]
 
-pub fn guess(heading: Str) -> Purpose {
+fn guess(heading: Str) -> Purpose {
   text = " {unicode.lower(heading.cut('[').0.trim())} "
   if mentions(text, ["email", "e-mail"]) { return :email }
   if mentions(text, ["skill", "good at", "strength"]) { return :skills }

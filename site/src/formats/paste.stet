@@ -1,14 +1,11 @@
 // What a paste would do to a class, which is shown before it's done.
 import ../rules/cohort { Cohort }
-import ./columns { Column, Purpose }
+import ./columns { Column }
 import ./intake
+import ./rivals { Choices }
 import ./survey
 
-pub data Paste {
-  answers: Text = "",
-  class_list: Text = "",
-  corrections: Map<Text, Purpose> = Map(),
-}
+pub data Paste { answers: Text = "", class_list: Text = "", choices: Choices = Choices {} }
 
 // If there's a problem, `cohort` is the class as it was.
 pub data Outcome {
@@ -19,7 +16,7 @@ pub data Outcome {
 }
 
 pub fn Paste.applied_to(self, take cohort: Cohort) -> Outcome {
-  sheet = survey.read_sheet(@answers, corrections: @corrections) catch problem {
+  sheet = survey.read_sheet(@answers, choices: @choices) catch problem {
     return Outcome { cohort, problem: problem.message }
   }
 

@@ -1,3 +1,5 @@
+import ../rules/words { distinct }
+import ./columns { Purpose }
 import ./hours
 
 // Questions that a form might ask, with Ann's answers, and what those give her. A comma ends a
@@ -34,16 +36,25 @@ fn given(outcome: Outcome, kind: Purpose) -> List<Text> {
   }
 }
 
-test "in any form, a question is read just when it's alone of its kind" (drawn: List<Asked>) {
-  var form = List<Asked>()
-  for asked in drawn {
-    if not form.has(asked) { form.push(asked) }
+test "in any form, a question is read just when it's alone of its kind or picked" (
+  drawn: List<Asked>,
+  clicks: List<(Asked, Bool)>,
+) {
+  form = distinct(drawn)
+  var draft = survey_of(form), picked = Set<Asked>()
+  for (asked, is_picked) in clicks {
+    found = draft.applied_to(Cohort()).columns
+    offered = rivals.among(found).first_where(one => one.kind == asked.kind) else continue
+    at = form.filter(other => other.kind == asked.kind).find(asked) else continue
+    draft.choices.pick(offered, offered.questions[at], is_picked, found)
+    if is_picked { picked.add(asked) } else { picked.swap_remove(asked) }
   }
 
-  outcome = survey_of(form).applied_to(Cohort())
+  outcome = draft.applied_to(Cohort())
   for kind in [Purpose.hours, :skills, :topics] {
     alike = form.filter(asked => asked.kind == kind)
-    wanted = alike.filter(_ => alike.size == 1)
+    wanted = alike.filter(asked => alike.size == 1 or picked.has(asked))
     expect given(outcome, kind).sorted() == wanted.flat_map(asked => items(asked.gives)).sorted()
+    expect rivals.among(outcome.columns).any(one => one.kind == kind) == (alike.size > 1)
   }
 }

@@ -4,6 +4,7 @@ import unicode
 import ../rules/student { Address }
 import ./columns { Column, Purpose }
 import ./questions { Question }
+import ./rivals { Choices }
 
 pub data Problem { message: Text }
 
@@ -21,8 +22,7 @@ pub data Sheet { columns: List<Column>, rows: List<List<Text>> }
 // A cell that isn't blank, with its column's question and grid label.
 data Answer { question: Question, label: Text?, text: Text }
 
-// `corrections` has the purposes that the instructor has chosen, by heading.
-pub fn read_sheet(text: Str, corrections: Map<Text, Purpose> = Map()) -> Sheet {
+pub fn read_sheet(text: Str, choices: Choices = Choices {}) -> Sheet {
   separator = csv.guess_separator(text)
   repaired =
     csv.repair(text, separator, csv.Leniency { quotes: :allow_bare, trim_around_quotes: true })
@@ -32,13 +32,7 @@ pub fn read_sheet(text: Str, corrections: Map<Text, Purpose> = Map()) -> Sheet {
 
   if rows.is_empty() { return Sheet { columns: [], rows } }
   headings: List<Text> = rows.remove(0).map(cell => Text(unicode.trim(cell)))
-  found = headings.map(heading => Column {
-    heading,
-    question: questions.of(heading),
-    purpose: corrections.get(heading) else columns.guess(heading),
-  })
-
-  Sheet { columns: found, rows }
+  Sheet { columns: choices.columns_for(headings), rows }
 }
 
 pub fn Sheet.responses(self) -> List<Response> {

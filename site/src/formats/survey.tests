@@ -1,4 +1,6 @@
-fn read(lines: [Str]) -> List<Response> { read_sheet(lines.join("\n")).responses() }
+fn read(lines: [Str], choices: Choices = Choices {}) -> List<Response> {
+  read_sheet(lines.join("\n"), choices: choices).responses()
+}
 
 fn problem_with(lines: [Str]) -> Text {
   _ = read(lines) catch problem { return problem.message }
@@ -26,12 +28,18 @@ test "rows are read from a spreadsheet or from a CSV file" {
 }
 
 test "hours can be a grid, with either days or times for its rows" {
-  by_day = read([
-    "Name,Free? [Monday],Tuesday,Free? [Friday]",
-    `Ann,"9-10, 2-3",none,Morning`,
-    "Bo,,,",
-    "Cy,,n/a,",
-  ])
+  both: List<Question> = [questions.of("Free? [Monday]"), :days]
+  var choices = Choices {}
+  choices.picks[rivals.Rivals { kind: :hours, questions: both }] = both
+  by_day = read(
+    [
+      "Name,Free? [Monday],Tuesday,Free? [Friday]",
+      `Ann,"9-10, 2-3",none,Morning`,
+      "Bo,,,",
+      "Cy,,n/a,",
+    ],
+    choices: choices,
+  )
   expect by_day.map(row => row.hours) == ["Monday 9-10, 2-3; Friday Morning", "", "none"]
   by_time = read(["Name,Free? [9-10],Free? [2-3]", `Ann,"Monday, Friday",Tuesday`])
   expect by_time[0].hours == "Monday, Friday 9-10; Tuesday 2-3"
@@ -45,12 +53,10 @@ test "topics can have a column for each choice, or a rank for each topic" {
 }
 
 test "a list of topics is still a list when another question is read beside it" {
-  var corrections = Map<Text, Purpose>()
-  corrections["More"] = :topics
-  sheet = read_sheet(
-    "Name\tChoice 1\tChoice 2\tMore\nAnn\tOwls, old\tAir\tBees, Maps",
-    corrections: corrections,
-  )
+  var choices = Choices {}
+  choices.corrections["More"] = :topics
+  sheet =
+    read_sheet("Name\tChoice 1\tChoice 2\tMore\nAnn\tOwls, old\tAir\tBees, Maps", choices: choices)
   expect sheet.responses()[0].topics == ["Owls, old", "Air", "Bees", "Maps"]
 }
 

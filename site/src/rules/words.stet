@@ -1,10 +1,10 @@
 // Small helpers for lists of names.
 
-// The texts in their order, without repeats.
-pub fn distinct(texts: [Text]) -> List<Text> {
-  var kept = List<Text>()
-  for text in texts {
-    if not kept.has(text) { kept.push(text) }
+// The items in their order, without repeats.
+pub fn distinct<T: Equal + Copy>(items: [T]) -> List<T> {
+  var kept = List<T>()
+  for item in items {
+    if not kept.has(item) { kept.push(item) }
   }
 
   kept

@@ -19,6 +19,10 @@ form { grid-template-columns: minmax(0, 1fr); max-width: none }
 .sources .row { margin-top: 0.5rem }
 textarea { field-sizing: fixed; height: 8rem; font: 0.78rem/1.5 ui-monospace, monospace }
 
+.rivals { display: grid; gap: 0.35rem; overflow-wrap: anywhere }
+.rivals label { margin: 0 }
+.rivals.unanswered legend { color: var(--caution) }
+
 .choices { display: grid; grid-template-columns: repeat(auto-fill, minmax(9rem, 1fr)); gap: 0.5rem }
 .choices label { margin: 0 }
 
@@ -45,4 +49,5 @@ footer {
 
 @media (max-width: 46rem) {
   .sources { grid-template-columns: minmax(0, 1fr) }
+  .count { flex-basis: 100% }
 }

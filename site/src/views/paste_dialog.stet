@@ -4,6 +4,7 @@ import extra/data_table
 import widgets/dialog
 import ../formats/columns { Column, Purpose }
 import ../formats/paste { Paste }
+import ../formats/rivals { Rivals }
 import ../formats/sample
 import ../rules/student { Student }
 import ../state
@@ -39,9 +40,12 @@ view Form() {
   live outcome = @draft.applied_to(state.cohort)
   live changed = @outcome.cohort.students.filter(one => state.cohort.student(one.id) != one)
   live added = @outcome.cohort.students.size - state.cohort.students.size
+  live asked = rivals.among(@outcome.columns)
+  live is_answered = @asked.all(one => @draft.choices.has_answered(one, @outcome.columns))
 
   <form on.submit={add_to_class()}>
     <Sources/>
+    for one in @asked { <RivalChoices asked={one} found={@outcome.columns}/> }
     <ColumnChoices found={@outcome.columns}/>
     if @outcome.problem is some(message) { <p class="alert danger" role="alert">{message}</p> }
     if not @outcome.notes.is_empty() {
@@ -54,9 +58,12 @@ view Form() {
       <span class="count" role="status">
         "{@added} new, {@changed.size - @added} updated. "
         "Hours unknown: {@changed.count(one => one.is_unknown())}."
+        if not @is_answered { <strong>" Choose which questions to read."</strong> }
       </span>
       <button type="button" on.click={@is_open = false}>"Cancel"</button>
-      <button class="primary" disabled={@changed.is_empty()}>"Add to class"</button>
+      <button class="primary" disabled={@changed.is_empty() or not @is_answered}>
+        "Add to class"
+      </button>
     </footer>
   </form>
 }
@@ -117,6 +124,42 @@ view Sources() {
   </div>
 }
 
+view RivalChoices(asked: Rivals, found: [Column]) {
+  being_read = asked.being_read(found)
+  is_answered = @draft.choices.has_answered(asked, found)
+
+  <fieldset class="rivals" class.unanswered={not is_answered}>
+    <legend>
+      "These questions all look like {asked.kind.label.lower_ascii()}. Which should be read?"
+    </legend>
+    for at, question in asked.questions key at {
+      <label>
+        <input
+          type="checkbox"
+          checked={being_read.has(question)}
+          on.change={@draft.choices.pick(asked, question, checked, found)}
+        />
+        {question_label(asked.columns_of(question, found))}
+      </label>
+    }
+    <label>
+      <input
+        type="checkbox"
+        checked={is_answered and being_read.is_empty()}
+        on.change={@draft.choices.pick_none(asked, checked, found)}
+      />
+      "None of these"
+    </label>
+  </fieldset>
+}
+
+fn question_label(parts: [Column]) -> Text {
+  if parts is [only] { return only.heading }
+  in_use = parts.count(column => column.purpose == column.guess)
+  share = if 0 < in_use < parts.size { "{in_use} of " } else { "" }
+  "{parts[0].heading} … {parts[parts.size - 1].heading} ({share}{parts.size} columns)"
+}
+
 view ColumnChoices(found: [Column]) {
   if found.is_empty() { return }
   <fieldset class="choices">
@@ -124,7 +167,10 @@ view ColumnChoices(found: [Column]) {
     for at, column in found key at {
       <label>
         <span title={column.heading}>{column.heading}</span>
-        <select value={column.purpose} on.change={@draft.corrections[column.heading] = value}>
+        <select
+          value={column.purpose}
+          on.change={@draft.choices.corrections[column.heading] = value}
+        >
           for purpose in Purpose.all { <option value={purpose.name}>{purpose.label}</option> }
         </select>
       </label>

@@ -172,3 +172,40 @@ test "a survey with one question of each kind asks nothing" {
   expect options(tab).is_empty() and not tab.is_disabled("Add to class")
   expect preview(tab) == ["Ann Lee Mon 2–4 pm; Tue 9–11 am Coding, Data Bees > Maps"]
 }
+
+test "she can pick none, and is asked again if she takes back her answer" {
+  tab = open_tab("/")
+  paste_rows(tab, ["Name,Free,Skills,Skills to learn", "Ann,Mon 2-4,Art,Code"])
+  tick(tab, "Skills")
+  tick(tab, "None of these")
+  expect preview(tab) == ["Ann Mon 2–4 pm"] and not tab.is_disabled("Add to class")
+  expect not tab.is_checked(role(:checkbox, "Skills"))
+  tick(tab, "None of these")
+  expect tab.is_disabled("Add to class")
+  for _ in 0..2 { tick(tab, "Skills") }
+  expect tab.is_disabled("Add to class") and tab.has_text(css(".count"), "Choose which questions")
+}
+
+test "setting a column by hand never lets in a question that she didn't pick" {
+  tab = open_tab("/")
+  paste_rows(tab, ["Name,Monday,Tuesday,Classes meet", "Ann,2-4,9-11,Fri 1-3"])
+  tab.type("Monday", "Skills")
+  expect preview(tab) == ["Ann Unknown"] and tab.is_disabled("Add to class")
+  tab.type("Monday", "Free hours")
+  expect preview(tab) == ["Ann Mon 2–4 pm"] and not tab.is_disabled("Add to class")
+  tick(tab, "Monday … Tuesday (1 of 2 columns)")
+  expect preview(tab) == ["Ann Unknown"] and tab.value("Monday") == "ignored"
+  tick(tab, "Monday … Tuesday (2 columns)")
+  tab.type("Monday", "Leave out")
+  expect preview(tab) == ["Ann Tue 9–11 am"]
+}
+
+test "a pick outlasts a change to the rows, but not to the questions" {
+  tab = open_tab("/")
+  paste_rows(tab, ["Name,Free [Mon],Classes meet", "Ann,2-4,Fri 1-3"])
+  tick(tab, "Free [Mon]")
+  tab.type("Survey answers", "Name,Free [Mon],Free [Tue],Classes meet\nBo,,9-11,Fri 1-3")
+  expect preview(tab) == ["Bo Tue 9–11 am"]
+  tab.type("Survey answers", "Name,Free [Mon],Free online\nBo,2-4,Fri 1-3")
+  expect preview(tab) == ["Bo Unknown"] and tab.is_disabled("Add to class")
+}
