@@ -209,3 +209,36 @@ test "a pick outlasts a change to the rows, but not to the questions" {
   tab.type("Survey answers", "Name,Free [Mon],Free online\nBo,2-4,Fri 1-3")
   expect preview(tab) == ["Bo Unknown"] and tab.is_disabled("Add to class")
 }
+
+fn evening_grid(last_slot: Str) -> Text {
+  [
+    "Name\tFree? [9-11]\tFree? [6-8]\tFree? [{last_slot}]",
+    "Ann Lee\tTuesday\t\tMonday",
+    "Bo Wu\t\tFriday\tMonday",
+    "Cy Roe\tTuesday\tFriday\t",
+  ].join("\n")
+}
+
+test "whoever ticked a slot that's in doubt is unknown, until its heading has am or pm" {
+  tab = open_tab("/")
+  paste_rows(tab, [evening_grid("8-10")])
+  expect preview(tab) == ["Ann Lee Unknown", "Bo Wu Unknown", "Cy Roe Tue 9–11 am; Fri 6–8 pm"]
+  expect tab.texts(css(".notes li")) == [
+    "Add am or pm to the heading “Free? [8-10]”. Until then, whoever ticked it is marked unknown.",
+  ]
+  tab.click("Add to class")
+  paste_rows(tab, [evening_grid("8-10pm")])
+  expect preview(tab) == ["Ann Lee Mon 8–10 pm; Tue 9–11 am", "Bo Wu Mon 8–10 pm; Fri 6–8 pm"]
+  expect tab.count(css(".notes li")) == 0
+  tab.click("Add to class")
+  expect unplaced(tab) == "Ann Bo Cy"
+}
+
+test "a grid that begins with 8-10 isn't in doubt" {
+  tab = open_tab("/")
+  paste_rows(tab, [
+    "Name\tFree? [8-10]\tFree? [10-12]\tFree? [2-4]",
+    "Ann Lee\tMonday\tMonday\tTuesday",
+  ])
+  expect preview(tab) == ["Ann Lee Mon 8 am–12 pm; Tue 2–4 pm"] and tab.count(css(".notes li")) == 0
+}
