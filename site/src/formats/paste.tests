@@ -1,3 +1,4 @@
+import ../rules/week { Span, Week }
 import ../rules/words { distinct }
 import ./columns { Purpose }
 import ./hours
@@ -57,4 +58,50 @@ test "in any form, a question is read just when it's alone of its kind or picked
     expect given(outcome, kind).sorted() == wanted.flat_map(asked => items(asked.gives)).sorted()
     expect rivals.among(outcome.columns).any(one => one.kind == kind) == (alike.size > 1)
   }
+}
+
+// A grid's slot, with the hours that it means on its own, and whether those are a guess.
+table Slot      | label: Str    | meaning: (Int, Int)? | is_guess: Bool {
+  eight         | "8-10"        | (8, 10)              | true
+  eight_to_nine | "8 to 9"      | (8, 9)               | true
+  ten           | "10:00–12:00" | (10, 12)             | true
+  twelve        | "12-2"        | (12, 14)             | true
+  two           | "2-4"         | (14, 16)             | true
+  six           | "6-8"         | (18, 20)             | true
+  seven         | "7-9"         | none                 | true
+  am_first      | "8am-10"      | (8, 10)              | false
+  pm_last       | "8-10pm"      | (20, 22)             | false
+  zero_first    | "08:00-10:00" | (8, 10)              | false
+  thirteen_last | "11:00-13:00" | (11, 13)             | false
+  morning       | "Morning"     | (9, 12)              | false
+  evening       | "Evening"     | (17, 21)             | false
+}
+
+type Grid = List<(Slot, Bool)> where 1 <= it.size <= 6
+
+test "in any grid, she has the slots that she ticked, or is unknown if one is in doubt" (
+  grid: Grid,
+) {
+  headings = grid.map(((slot, _)) => "\tFree? [{slot.label}]").join("")
+  cells = grid.map(((_, is_ticked)) => if is_ticked { "\tMonday" } else { "\tNo" }).join("")
+  outcome = Paste { answers: "Name{headings}\nAnn{cells}" }.applied_to(Cohort())
+
+  var spans = List<Span>(), is_known = true, latest = 0
+  for (slot, is_ticked) in grid {
+    (from, to) = slot.meaning else {
+      if is_ticked { is_known = false }
+      continue
+    }
+
+    if slot.is_guess and from < latest {
+      expect outcome.notes.any(note => note.contains("“Free? [{slot.label}]”"))
+      if is_ticked { is_known = false }
+    }
+
+    if is_ticked { spans.push(Span { day: 0, from: from * 2, to: to * 2 }) }
+    latest = max(latest, from)
+  }
+
+  expect outcome.cohort.students[0].hours
+    == if is_known { some(Week.from_spans(spans)) } else { none }
 }
