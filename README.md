@@ -27,6 +27,7 @@ These are proved for every class, in site/src/rules and site/src/formats. Those 
 - Nobody is on a team that doesn't exist, and moving a student or removing a team loses nobody.
 - A row only matches a student who has its name or its address. How names are compared, and that a row does find its student, are only tested.
 - Columns of two different questions are both read as hours, as skills or as topics only if you picked both, or set one by hand. Telling which columns are one question is only tested.
+- An answer with a slot that's in doubt is read as unknown. Finding those slots and who ticked them, and putting back hours that you corrected, are only tested.
 
 These are only tested:
 
@@ -39,6 +40,7 @@ These are only tested:
 
 - **Hours** are written like `Mon, Wed 2-4; Fri morning`, `MWF 9:30-12`, `weekdays 14:00-17:00` or `none`. A form's grid of days and times works too. They're rounded inward to half hours, stop at midnight, and have no time zone.
 - **Without am or pm,** a start from 1 to 6 is after noon, and one from 8 to 12 is as written. `7-9` isn't guessed at. Morning is 9 to 12, afternoon 12 to 5, evening 5 to 9, and all day 9 to 9.
+- **In a grid whose headings are times,** a slot isn't guessed at if it has no am or pm, isn't in 24-hour form, and as read would start earlier than any slot to its left in that grid, as `8-10` does after `6-8`. Whoever ticked it is unknown, whatever else they ticked, and the preview asks you to add am or pm to that heading. 24-hour form takes a leading zero or an hour over 12, so `10:00-12:00` isn't in it.
 - **An answer with any word that isn't understood,** such as "except", makes the student unknown until you enter their hours.
 - **What a lone heading means is a guess,** from its words. If "Skills you want to learn" is the only question about skills, it's read as skills, so check the preview. Any column can be set by hand.
 - **If several questions look like hours, or skills, or topics,** the preview asks which to read: one, several or none. Until you've answered, none of them is read and nobody can be added. Setting one of their columns to be read by hand is an answer too, and you're asked afresh if the questions change.

@@ -1,5 +1,7 @@
 // Guesses what each column of a survey holds, from its heading.
 import unicode
+import ../rules/week { Day }
+import ./hours { Stretch }
 import ./questions { Question, grid_parts, names_days }
 
 pub table Purpose | label: Str {
@@ -46,4 +48,22 @@ fn mentions(text: Str, parts: [Str]) -> Bool { parts.any(part => text.contains(p
 pub fn Column.grid_label(self) -> Text? {
   if names_days(@heading) { return @heading }
   (try grid_parts(@heading)).1
+}
+
+// The positions of the columns of hours whose slots could be am or pm. A slot is compared with all
+// those to its left that have its grid and its days, even if they're left out.
+pub fn slots_in_doubt(found: [Column]) -> List<Int> {
+  var doubted = List<Int>(), seen = Map<(Text, List<Day>), List<Stretch>>()
+  for at, column in found {
+    (title, label) = grid_parts(column.heading) else continue
+    (days, stretches) = hours.read_slot(label) else continue
+    edit earlier = seen.get_or_insert((unicode.name_key(title), days), [])
+    if column.purpose == :hours and stretches.any(one => one.is_in_doubt_after(earlier)) {
+      doubted.push(at)
+    }
+
+    earlier.extend(stretches)
+  }
+
+  doubted
 }

@@ -11,8 +11,13 @@ pub const day_names = ["Mon", "Tue", "Wed", "Thu", "Fri", "Sat", "Sun"]
 const noon = 12 * 60
 const midnight = 24 * 60
 
-// Minutes after midnight.
-data Stretch { from: Int, to: Int }
+// Minutes after midnight. They're a guess if neither time has am or pm, or is in 24-hour form.
+pub data Stretch { from: Int, to: Int, is_guess: Bool = false }
+
+// In "2-4, 8-10", the order suggests that 8 isn't the morning after all.
+pub fn Stretch.is_in_doubt_after(self, earlier: [Stretch]) -> Bool {
+  @is_guess and earlier.any(other => other.from > @from)
+}
 
 // Reads an answer such as "Mon, Wed 9-11:30 and 2-4; Fri afternoon".
 pub fn parse(answer: Str) -> Week fails Unreadable {
@@ -43,6 +48,15 @@ pub fn problem_with(answer: Str) -> Text? {
   if answer.is_blank() { return none }
   _ = parse(answer) catch problem { return problem.reason }
   none
+}
+
+// Reads the label of a grid's slot, such as "8-10" or "Evening". It may have days, as "Mon 8-10"
+// does.
+pub fn read_slot(label: Str) -> (List<Day>, List<Stretch>)? {
+  tokens = hours_tokens.split(label) catch Unreadable(_) { return none }
+  var at: Size = 0
+  days = read_days(tokens, edit at) catch Unreadable(_) { [] }
+  some((days, read_stretches(tokens, edit at))) catch Unreadable(_) { none }
 }
 
 fn read_days(tokens: [Token], edit at: Size) -> List<Day> {
@@ -79,10 +93,7 @@ fn read_stretches(tokens: [Token], edit at: Size) -> List<Stretch> {
     match tokens[at..] {
       [:time(start), :dash, :time(end), ..] => {
         stretch = stretch_between(start, end)
-
-        // In "2-4, 8-10", the order suggests that 8 isn't the morning after all.
-        is_guess = start.notation == :bare and end.notation == :bare
-        if is_guess and exact.any(earlier => earlier.from > stretch.from) { fail toss_up(start) }
+        if stretch.is_in_doubt_after(exact) { fail toss_up(start) }
         exact.push(stretch)
         at += 2
       }
@@ -113,7 +124,8 @@ fn toss_up(time: ClockTime) -> Unreadable {
 fn stretch_between(start: ClockTime, end: ClockTime) -> Stretch {
   ends = readings(end).map(minutes => if minutes == 0 { midnight } else { minutes })
   from = start_of(start, end.notation, ends[0]) else fail toss_up(start)
-  if ends.filter(to => to > from).min() is some(to) { return Stretch { from, to } }
+  is_guess = start.notation == :bare and end.notation == :bare
+  if ends.filter(to => to > from).min() is some(to) { return Stretch { from, to, is_guess } }
 
   // A late night counts up to midnight.
   if start.notation != :bare and from >= 18 * 60 and ends[0] <= 4 * 60 {

@@ -8,6 +8,10 @@ import ../rules/words { distinct }
 import ./hours
 import ./survey { Response }
 
+// This follows what a student wrote if they ticked a slot that's in doubt. It shows why they're
+// unknown, and keeps that text from ever being read as hours.
+const doubt_mark = " (a slot needs am or pm)"
+
 // Returns a note for each thing that the instructor should check.
 pub fn add(edit cohort: Cohort, responses: [Response]) -> List<Text> {
   before = copy cohort
@@ -34,7 +38,9 @@ pub fn add(edit cohort: Cohort, responses: [Response]) -> List<Text> {
     var student = updated(found, response, cohort)
 
     // Pasting the same answer again mustn't undo the instructor's correction of it.
-    if before.student(found.id) is some(was) and was.written_hours == student.written_hours {
+    if before.student(found.id) is some(was)
+        and is_corrected(was)
+        and answer_of(was) == answer_of(student) {
       student.hours = was.hours
     }
 
@@ -46,6 +52,14 @@ pub fn add(edit cohort: Cohort, responses: [Response]) -> List<Text> {
   }
 
   notes
+}
+
+fn is_corrected(student: Student) -> Bool {
+  student.hours != hours.if_readable(student.written_hours)
+}
+
+fn answer_of(student: Student) -> Text {
+  student.written_hours.strip_suffix(doubt_mark) else student.written_hours
 }
 
 // An email address settles who someone is. A name only counts where there aren't two to compare.
@@ -81,6 +95,9 @@ fn updated(take student: Student, response: Response, cohort: Cohort) -> Student
   // Skipping the question about hours never gives anyone hours.
   claim if response.hours == "" { result.hours == old student.hours }
 
+  // Nor does an answer with a slot that's in doubt, whatever else was ticked.
+  claim if response.hours != "" and response.is_in_doubt { result.is_unknown() }
+
   if response.email is some(email) { student.email = email }
   if not response.skills.is_empty() {
     student.skills = respelled(response.skills, skills.in_class(cohort))
@@ -93,6 +110,11 @@ fn updated(take student: Student, response: Response, cohort: Cohort) -> Student
   if response.hours == "" { return student }
   student.hours = hours.if_readable(response.hours)
   student.written_hours = response.hours
+  if response.is_in_doubt {
+    student.hours = none
+    student.written_hours += doubt_mark
+  }
+
   student
 }
 

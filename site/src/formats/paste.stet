@@ -29,6 +29,13 @@ pub fn Paste.applied_to(self, take cohort: Cohort) -> Outcome {
     outcome.notes.push("No column is being read as free hours.")
   }
 
+  for at in sheet.slots_in_doubt {
+    heading = sheet.columns[at].heading
+    outcome.notes.push(
+      "Add am or pm to the heading “{heading}”. Until then, whoever ticked it is marked unknown."
+    )
+  }
+
   outcome.notes += intake.add(edit outcome.cohort, responses)
   outcome.notes += intake.add(edit outcome.cohort, survey.read_class_list(@class_list))
   outcome

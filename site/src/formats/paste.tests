@@ -1,3 +1,4 @@
+import ../rules/student { Student }
 import ../rules/week { Span, Week }
 import ../rules/words { distinct }
 import ./columns { Purpose }
@@ -104,4 +105,45 @@ test "in any grid, she has the slots that she ticked, or is unknown if one is in
 
   expect outcome.cohort.students[0].hours
     == if is_known { some(Week.from_spans(spans)) } else { none }
+}
+
+// Ann's hours after a paste of her one row, and how many notes there are.
+fn reading(headings: Str, cells: Str) -> (Text, Int) {
+  outcome = Paste { answers: "Name,{headings}\nAnn,{cells}" }.applied_to(Cohort())
+  (hours_in(outcome.cohort), outcome.notes.size)
+}
+
+fn hours_in(cohort: Cohort) -> Text { cohort.students[0].hours.map(hours.week_text) else "unknown" }
+
+test "a slot is only compared with those of its own grid and day" {
+  expect reading("Free in week 1 [6-8],Free in week 2 [8-10]", ",Mon") == ("Mon 8–10 am", 0)
+  expect reading("Free [8-10],Busy [6-8],Busy [8-10]", "Mon,,Tue") == ("Mon 8–10 am", 0)
+  expect reading("Free [Mon 6-8],Free [Tue 8-10]", "Busy,Free") == ("Tue 8–10 am", 0)
+  expect reading("Free [Mon 6-8],Free [Mon 8-10]", "Busy,Free") == ("unknown", 1)
+}
+
+const evenings = "Name,Free [6-8],Free [8-10]\nAnn,Fri,Mon"
+
+test "leaving out the slot before one settles nothing, but one that's left out isn't read" {
+  (heading, expected) = each(("Free [6-8]", "unknown"), ("Free [8-10]", "Fri 6–8 pm"))
+  var draft = Paste { answers: evenings }
+  draft.choices.corrections[heading] = :ignored
+  expect hours_in(draft.applied_to(Cohort()).cohort) == expected
+}
+
+test "pasting a slot that's in doubt takes back a guess at it, but never a correction" {
+  // The second saves the same answer with the morning's hours, as older classes may have it.
+  first = each(evenings, "Name,Free\nAnn,Fri 6-8; Mon 8-10")
+  var cohort = Paste { answers: first }.applied_to(Cohort()).cohort
+  again = Paste { answers: evenings }
+  expect hours_in(again.applied_to(cohort).cohort) == "unknown"
+  cohort.revise(Student { ..cohort.students[0], hours: hours.parse("Mon 8-10pm") })
+  expect hours_in(again.applied_to(cohort).cohort) == "Mon 8–10 pm"
+}
+
+test "she can say by hand that a slot in doubt was the morning after all" {
+  draft = Paste { answers: evenings }
+  var cohort = draft.applied_to(Cohort()).cohort
+  cohort.revise(Student { ..cohort.students[0], hours: hours.parse("Fri 6-8; Mon 8-10am") })
+  expect draft.applied_to(cohort).cohort == cohort
 }

@@ -13,14 +13,16 @@ pub data Response {
   name: Text,
   email: Address? = none,
   hours: Text = "",
+  // They ticked a slot that could be am or pm, so `hours` mustn't be read.
+  is_in_doubt: Bool = false,
   skills: List<Text> = [],
   topics: List<Text> = [],
 }
 
-pub data Sheet { columns: List<Column>, rows: List<List<Text>> }
+pub data Sheet { columns: List<Column>, rows: List<List<Text>>, slots_in_doubt: List<Int> = [] }
 
-// A cell that isn't blank, with its column's question and grid label.
-data Answer { question: Question, label: Text?, text: Text }
+// A cell that isn't blank, and what its column's heading says of it.
+data Answer { question: Question, label: Text?, is_in_doubt: Bool, text: Text }
 
 pub fn read_sheet(text: Str, choices: Choices = Choices {}) -> Sheet {
   separator = csv.guess_separator(text)
@@ -32,7 +34,8 @@ pub fn read_sheet(text: Str, choices: Choices = Choices {}) -> Sheet {
 
   if rows.is_empty() { return Sheet { columns: [], rows } }
   headings: List<Text> = rows.remove(0).map(cell => Text(unicode.trim(cell)))
-  Sheet { columns: choices.columns_for(headings), rows }
+  found = choices.columns_for(headings)
+  Sheet { columns: found, rows, slots_in_doubt: columns.slots_in_doubt(found) }
 }
 
 pub fn Sheet.responses(self) -> List<Response> {
@@ -60,10 +63,12 @@ pub fn Sheet.responses(self) -> List<Response> {
 fn Sheet.response(self, row: [Text]) -> Response {
   email = @answers(row, :email).filter_map(answer => Address.of(answer.text)).first()
   name = @answers(row, :student).map(answer => answer.text).join(" ")
+  times = @answers(row, :hours)
   Response {
     name: if name.is_empty() { email else "" } else { name },
     email,
-    hours: hours_from(@answers(row, :hours)),
+    hours: hours_from(times),
+    is_in_doubt: times.any(answer => answer.is_in_doubt and not means_nothing(answer.text)),
     skills: @answers(row, :skills).flat_map(skills_from),
     topics: topics_from(
       @answers(row, :topics),
@@ -77,7 +82,12 @@ fn Sheet.answers(self, row: [Text], purpose: Purpose) -> List<Answer> {
   for at, column in @columns {
     text = unicode.trim(row.get(at) else break)
     if column.purpose == purpose and not text.is_empty() {
-      found.push(Answer { question: column.question, label: column.grid_label(), text })
+      found.push(Answer {
+        question: column.question,
+        label: column.grid_label(),
+        is_in_doubt: @slots_in_doubt.has(at),
+        text,
+      })
     }
   }
 
