@@ -39,6 +39,11 @@ test "a grid draws each stretch on its day and at its hours" {
   expect drawn(tab, 2, "clash") == [(0, 34, 42), (1, 34, 42), (2, 34, 42), (3, 34, 42), (5, 20, 32)]
 }
 
+test "the legend says that the red bars are free hours" {
+  expect open_sample().texts(css(".legend li:has(.clash)"))
+    == ["When the student who's in the way is free"]
+}
+
 test "the grids grow to take in early and late hours" {
   tab = open_sample()
   tab.click("Dev Patel")

@@ -7,7 +7,7 @@ pub table Shade | meaning: Str {
   free          | "Everyone is free"
   brief         | "Shared, but too short"
   near          | "Suits all but those flagged"
-  clash         | "The hours that clash"
+  clash         | "When the student who's in the way is free"
 }
 
 pub data Block { span: Span, shade: Shade }
