@@ -49,7 +49,7 @@ These are only tested:
 - **The best times** are the three longest shared stretches.
 - **Topics** go by the members' rankings, and repeat only once all are in use. One that you choose stays put.
 - **Only an email with an "@" in it is an address.** Anything else, such as "anonymous", counts as blank, even if it was typed or saved earlier: it matches nobody, and isn't exported. A row with neither a name nor an address is refused.
-- **Pasting again** updates students by address, or else by name, and keeps their teams. A blank answer changes nothing. Hours that you corrected stay corrected unless the student's answer has changed, but skills and topics are replaced.
+- **Pasting again** updates students by address, or else by name, and keeps their teams. Rows that share an address are one student whatever their names, and a row with only that student's name joins them. A blank answer changes nothing. Hours that you corrected stay corrected unless the student's answer has changed, but skills and topics are replaced.
 - **Arrange teams** deals everyone out afresh, including those who are unknown. It keeps the number of teams if the class fits them, and otherwise adds teams or removes the last ones.
 
 ## The code

@@ -16,6 +16,7 @@ pub table Purpose | label: Str {
 // `guess` is what the heading looks like, and `purpose` is how the column is read.
 pub data Column { heading: Text, question: Question, guess: Purpose, purpose: Purpose }
 
+// A column is left out until `Choices.columns_for` has decided how to read it.
 pub fn Column.new(heading: Str) -> Column {
   Column { heading, question: questions.of(heading), guess: guess(heading), purpose: :ignored }
 }

@@ -39,8 +39,11 @@ pub fn Choices.columns_for(self, headings: [Text]) -> List<Column> {
   // Two different questions are pooled only if she picked both, or set one's column by hand.
   claim every a in result {
     every b in result {
-      if a.purpose == b.purpose and a.purpose is :hours | :skills | :topics and a.question != b.question {
-        @corrections.get(a.heading) == a.purpose or @corrections.get(b.heading) == b.purpose
+      if a.purpose == b.purpose
+          and a.purpose is :hours | :skills | :topics
+          and a.question != b.question {
+        @corrections.get(a.heading) == a.purpose
+          or @corrections.get(b.heading) == b.purpose
           or any _, picked in @picks { picked.has(a.question) and picked.has(b.question) }
       }
     }
@@ -52,7 +55,8 @@ pub fn Choices.columns_for(self, headings: [Text]) -> List<Column> {
 
 fn Choices.purpose_of(self, column: Column, found: [Column]) -> Purpose {
   if @corrections.get(column.heading) is some(purpose) { return purpose }
-  has_rival = kinds.has(column.guess) and found.any(other => other.guess == column.guess and other.question != column.question)
+  has_rival = kinds.has(column.guess)
+    and found.any(other => other.guess == column.guess and other.question != column.question)
   if not has_rival { return column.guess }
   picked = @picks.get(of_kind(found, column.guess)) else return :ignored
   if picked.has(column.question) { column.guess } else { :ignored }
@@ -64,7 +68,13 @@ pub fn Choices.has_answered(self, rivals: Rivals, found: [Column]) -> Bool {
 
 // This covers all of the question's columns, even those that were set by hand. Taking back the
 // only pick leaves the rivals unanswered.
-pub fn Choices.pick(edit self, rivals: Rivals, question: Question, is_picked: Bool, found: [Column]) {
+pub fn Choices.pick(
+  edit self,
+  rivals: Rivals,
+  question: Question,
+  is_picked: Bool,
+  found: [Column],
+) {
   for column in rivals.columns_of(question, found) { _ = @corrections.swap_remove(column.heading) }
   var picked = (@picks.swap_remove(rivals) else []).filter(other => other != question)
   if is_picked { picked.push(question) }
