@@ -72,27 +72,42 @@ pub fn Cohort.unplaced(self) -> List<Student> { @students.filter(student => stud
 
 // Adds a student, with a new id and no team.
 pub fn Cohort.enroll(edit self, student: Student) {
+  claim @students.size == old @students.size + 1
+  claim every i, was in old @students { @students[i] == was }
+  claim @students.last() is some(added) and added == Student { ..student, id: added.id, team: none }
+
   id = (@students.map(other => other.id).max() else 0) + 1
   @students.push(Student { ..student, id, team: none })
 }
 
 // Replaces the answers of the student who has this id, and leaves them on their team.
 pub fn Cohort.revise(edit self, revised: Student) {
+  claim @students.size == old @students.size
+  claim every i, was in old @students {
+    @students[i] == if was.id == revised.id { Student { ..revised, team: was.team } } else { was }
+  }
+
   at = @students.find_where(student => student.id == revised.id) else return
   @students[at] = Student { ..revised, team: @students[at].team }
 }
 
 pub fn Cohort.remove_student(edit self, id: Int) {
+  claim every was in old @students { @students.has(was) == (was.id != id) }
+  claim every student in @students { (old @students).has(student) }
+
   at = @students.find_where(student => student.id == id) else return
   _ = @students.remove(at)
 }
 
 // Puts a student on a team, or on none. It does nothing if either of them has gone.
 pub fn Cohort.place(edit self, id: Int, team: Int?) {
+  spec is_possible = team is none or any other in old @teams { other.id == team }
   claim @students.size == old @students.size
   claim every i, was in old @students {
-    @students[i] == was or (was.id == id and @students[i] == Student { ..was, team })
+    @students[i] == if was.id == id and is_possible { Student { ..was, team } } else { was }
   }
+
+  claim @teams == old @teams and @needs == old @needs
 
   if team is some(wanted) and not @has_team(wanted) { return }
   at = @students.find_where(student => student.id == id) else return
@@ -117,8 +132,10 @@ pub fn Cohort.add_team(edit self) {
 pub fn Cohort.remove_team(edit self, id: Int) {
   claim @students.size == old @students.size
   claim every i, was in old @students {
-    @students[i] == was or (was.team == id and @students[i] == Student { ..was, team: none })
+    @students[i] == if was.team == id { Student { ..was, team: none } } else { was }
   }
+
+  claim every team in old @teams { @teams.has(team) == (team.id != id) }
 
   at = @teams.find_where(team => team.id == id) else return
   for edit student in @students {
