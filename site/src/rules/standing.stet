@@ -1,6 +1,6 @@
 // How a team stands: all that its card and the export say about it.
 import ./cohort { Cohort }
-import ./meetings { best_times, blockers, can_meet, shared_hours }
+import ./meetings { best_times, blockers, can_meet, have_meeting_time, shared_hours }
 import ./skills
 import ./student { Student, answered, without }
 import ./week { Length, Span }
@@ -29,12 +29,15 @@ pub data Standing {
 
 // The members are passed in, so that a card can show a move before it has been made.
 pub fn of(cohort: Cohort, team: Int, members: [Student]) -> Standing {
-  claim result.members == members
+  spec length = cohort.needs.meeting_length
+  claim result.team == team and result.members == members
   claim every span in result.times {
-    every member in members {
+    span.length() >= length and every member in members {
       every slot in span.from..span.to { member.is_free(span.day, slot) }
     }
   }
+
+  claim result.times.is_empty() == not have_meeting_time(members, length)
 
   needs = cohort.needs
   needed_skills = skills.needed_by(cohort, team)
@@ -56,6 +59,20 @@ pub fn of(cohort: Cohort, team: Int, members: [Student]) -> Standing {
 }
 
 pub fn of_all(cohort: Cohort) -> List<Standing> {
+  // Every team is there, with just its own members.
+  claim result.size == cohort.teams.size
+  claim every i, team in result {
+    team.team == cohort.teams[i].id
+      and team.members == cohort.students.filter(student => student.team == team.team)
+  }
+
+  // A team has times just when it could meet, and each is long enough for a meeting.
+  spec length = cohort.needs.meeting_length
+  claim every team in result {
+    team.times.is_empty() == not have_meeting_time(team.members, length)
+      and every span in team.times { span.to - span.from >= length }
+  }
+
   // Nobody in the class is ever told to meet when they aren't free.
   claim every team in result {
     every student in cohort.students {

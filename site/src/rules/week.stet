@@ -44,15 +44,36 @@ pub fn Week.full() -> Week {
 }
 
 pub fn Week.from_spans(spans: [Span]) -> Week {
-  var week = Week.empty()
-  for span in spans {
-    for slot in span.from..span.to {
-      week.half_days[span.day * 2 + slot / slots_in_half_day] |= u32(1)
-        << (slot % slots_in_half_day)
+  claim every day: Day {
+    every slot: Slot {
+      result.has(day, slot) == any span in spans { span.day == day and span.from <= slot < span.to }
     }
   }
 
+  var week = Week.empty()
+  for span in spans { week.add_span(span) }
   week
+}
+
+fn Week.add_span(edit self, span: Span) {
+  claim every day: Day {
+    every slot: Slot {
+      @has(day, slot)
+        == ((old self).has(day, slot) or (day == span.day and span.from <= slot < span.to))
+    }
+  }
+
+  for added in span.from..span.to { @add_slot(span.day, added) }
+}
+
+fn Week.add_slot(edit self, on: Day, added: Slot) {
+  claim every day: Day {
+    every slot: Slot {
+      @has(day, slot) == ((old self).has(day, slot) or (day == on and slot == added))
+    }
+  }
+
+  @half_days[on * 2 + added / slots_in_half_day] |= u32(1) << (added % slots_in_half_day)
 }
 
 pub fn Week.overlap(self, other: Week) -> Week {
