@@ -82,7 +82,7 @@ pub fn blockers(members: [Student], length: Length) -> List<Student> {
   members.filter(member => can_meet(without(members, member.id), length))
 }
 
-spec fn is_in_the_way(member: Student, members: [Student], length: Length) -> Bool {
+pub spec fn is_in_the_way(member: Student, members: [Student], length: Length) -> Bool {
   others = members.filter(other => other.id != member.id)
   have_meeting_time(others, length) and not have_meeting_time(members, length)
 }

@@ -1,6 +1,6 @@
 // How a team stands: all that its card and the export say about it.
 import ./cohort { Cohort }
-import ./meetings { best_times, blockers, can_meet, have_meeting_time, shared_hours }
+import ./meetings { best_times, blockers, can_meet, have_meeting_time, is_in_the_way, shared_hours }
 import ./skills
 import ./student { Student, answered, without }
 import ./week { Length, Span }
@@ -10,7 +10,8 @@ pub type Outlook =
   | meets
   // Nobody who answered is in the way, but someone's hours are unknown.
   | waiting
-  // Those who answered have no time, but would have without any one of these.
+  // Those who answered have no time, but would have without any one of these. If only one has
+  // answered, it's their own hours that are too short.
   | blocked(List<Student>)
   // Those who answered have no time, and no one person is the reason.
   | tangled
@@ -38,6 +39,11 @@ pub fn of(cohort: Cohort, team: Int, members: [Student]) -> Standing {
   }
 
   claim result.times.is_empty() == not have_meeting_time(members, length)
+  claim result.outlook.is_true_of(members, length)
+  claim (result.outlook is :meets) == not result.times.is_empty()
+  claim (result.fit == :too_small) == (members.size < cohort.needs.smallest)
+  claim (result.fit == :too_large) == (members.size > cohort.needs.largest)
+  claim result.is_ready() == has_all_it_needs(cohort, team, members)
 
   needs = cohort.needs
   needed_skills = skills.needed_by(cohort, team)
@@ -73,6 +79,13 @@ pub fn of_all(cohort: Cohort) -> List<Standing> {
       and every span in team.times { span.to - span.from >= length }
   }
 
+  // A card's verdict, and whoever it names, are the right ones.
+  claim every team in result {
+    team.outlook.is_true_of(team.members, length)
+      and (team.outlook is :meets) == not team.times.is_empty()
+      and team.is_ready() == has_all_it_needs(cohort, team.team, team.members)
+  }
+
   // Nobody in the class is ever told to meet when they aren't free.
   claim every team in result {
     every student in cohort.students {
@@ -87,7 +100,49 @@ pub fn of_all(cohort: Cohort) -> List<Standing> {
   cohort.teams.map(team => of(cohort, team.id, cohort.members(team.id)))
 }
 
+spec fn has_all_it_needs(cohort: Cohort, id: Int, members: [Student]) -> Bool {
+  have_meeting_time(members, cohort.needs.meeting_length)
+    and cohort.needs.smallest <= members.size <= cohort.needs.largest
+    and have_skills(members, cohort.needs.skills)
+    and every team in cohort.teams { team.id != id or have_skills(members, team.extra_skills) }
+}
+
+spec fn have_skills(members: [Student], needed: [Text]) -> Bool {
+  every skill in needed {
+    any member in members { member.skills.has(skill) }
+  }
+}
+
+// What each outlook says of a team, in terms of its members' own hours.
+pub spec fn Outlook.is_true_of(self, members: [Student], length: Length) -> Bool {
+  known = members.filter(member => member.hours is not none)
+  has_clash = known.size > 0 and not have_meeting_time(known, length)
+  match self {
+    :empty => members.size == 0
+    :meets => have_meeting_time(members, length)
+    :waiting => not has_clash and any member in members { member.hours is none }
+    :tangled => has_clash and every one in known { not is_to_blame(one, known, length) }
+    :blocked(named) => has_clash
+      and named.size > 0
+      and (every one in named { known.has(one) })
+      and every one in known { named.has(one) == is_to_blame(one, known, length) }
+  }
+}
+
+spec fn is_to_blame(one: Student, known: [Student], length: Length) -> Bool {
+  known.size == 1 or is_in_the_way(one, known, length)
+}
+
 fn outlook_of(members: [Student], length: Length) -> Outlook {
+  claim result.is_true_of(members, length)
+
+  // A team that could meet is never told otherwise, and nobody is blamed for hours that are
+  // unknown.
+  claim if have_meeting_time(members, length) { result is :meets }
+  claim if result is :blocked(named) {
+    every one in named { members.has(one) and one.hours is not none }
+  }
+
   if members.is_empty() { return :empty }
   if can_meet(members, length) { return :meets }
   known = answered(members)
@@ -101,9 +156,15 @@ pub fn Standing.is_ready(self) -> Bool {
   @outlook == :meets and @fit == :right and @missing_skills.is_empty()
 }
 
-pub fn Standing.unknown(self) -> List<Student> { @members.filter(member => member.is_unknown()) }
+pub fn Standing.unknown(self) -> List<Student> {
+  claim result == @members.filter(member => member.hours is none)
+
+  @members.filter(member => member.is_unknown())
+}
 
 pub fn Standing.blockers(self) -> List<Student> {
+  claim if @outlook is :blocked(named) { result == named } else { result.is_empty() }
+
   if @outlook is :blocked(found) { found } else { [] }
 }
 

@@ -29,3 +29,10 @@ test "nobody is blamed for a clash that would outlast them" {
   expect standing_of([person("Ann", 9, 10), person("Bo", 10, 11), person("Cy", 11, 12)]).outlook
     == :tangled
 }
+
+test "the only one who answered is named if their own hours are too short" {
+  var cohort = cohort_of([[person("Ann", 9, 10), unknown("Bo")]])
+  expect of_all(cohort)[0].outlook == :waiting
+  cohort.needs.meeting_length = 3
+  expect names(of_all(cohort)[0].blockers()) == "Ann"
+}

@@ -2,6 +2,12 @@
 
 // The items in their order, without repeats.
 pub fn distinct<T: Equal + Copy>(items: [T]) -> List<T> {
+  claim every item in items { result.has(item) }
+  claim every item in result { items.has(item) }
+  claim every i in 0..result.size {
+    every j in 0..i { result[i] != result[j] }
+  }
+
   var kept = List<T>()
   for item in items {
     if not kept.has(item) { kept.push(item) }
