@@ -1,15 +1,28 @@
 // Chooses which of the safe exchanges to suggest.
 import ./cohort { Cohort }
 import ./exchange { Exchange, safe_among, safe_for }
-import ./meetings { best_times }
+import ./meetings { best_times, have_meeting_time }
 import ./skills
 import ./standing { Standing }
 import ./student { Student }
 import ./topics
 
 // The best exchange that mends something that's wrong with this team.
-pub fn for_team(cohort: Cohort, team: Standing) -> Exchange? {
+pub fn for_team(cohort: Cohort, id: Int) -> Exchange? {
   claim if result is some(exchange) { exchange.is_safe(cohort) }
+  claim if result is some(exchange) { exchange.to == id or exchange.from == id }
+
+  // A team that's within size and can meet is only disturbed to gain a skill, and then neither team
+  // loses one.
+  spec members = cohort.members(id)
+  claim if result is some(exchange)
+      and cohort.needs.allows_size(members.size)
+      and have_meeting_time(members, cohort.needs.meeting_length) {
+    missing_after(cohort, exchange, id).size < missing_now(cohort, id).size
+      and every other in exchange.teams() { skills_lost(cohort, exchange, other).is_empty() }
+  }
+
+  team = standing.of(cohort, id, cohort.members(id))
 
   // Whichever team ended up with someone unknown would have no meeting time.
   if team.is_ready() or not team.unknown().is_empty() { return none }
@@ -27,6 +40,12 @@ pub fn for_team(cohort: Cohort, team: Standing) -> Exchange? {
 // The best way onto each team that would suit this student, with the best of them first.
 pub fn for_student(cohort: Cohort, student: Student) -> List<Exchange> {
   claim every exchange in result { exchange.is_safe(cohort) }
+  claim every exchange in result { exchange.student == student.id }
+
+  // No team that would suit them is left out.
+  claim every safe in safe_for(cohort, student) {
+    any exchange in result { exchange.to == safe.to }
+  }
 
   var best = List<Exchange>()
   for exchange in safe_for(cohort, student).sorted_by(each => drawbacks(cohort, each)) {
@@ -55,6 +74,9 @@ fn missing_after(cohort: Cohort, exchange: Exchange, team: Int) -> List<Text> {
 
 // The safe ways for someone to join or leave a team. If it can't meet, a blocker has to leave.
 fn involving(cohort: Cohort, team: Standing, joiners: [Student]) -> List<Exchange> {
+  proved require every one in team.members { one.team == team.team }
+  proved require every one in team.blockers() { one.team == team.team }
+  claim every exchange in result { exchange.to == team.team or exchange.from == team.team }
   claim every exchange in result { exchange.is_safe(cohort) }
 
   arrivals = joiners.map(one => Exchange { student: one.id, from: one.team, to: team.team })

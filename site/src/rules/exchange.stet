@@ -48,6 +48,15 @@ fn is_workable(members: [Student], needs: Needs) -> Bool {
 }
 
 pub fn Exchange.is_safe(self, cohort: Cohort) -> Bool {
+  // It refuses nothing but what's out of date or would break the rule.
+  spec moved = @applied_to(cohort.students)
+  claim result
+    == (@is_current(cohort) and every team in @teams() {
+      members = moved.filter(student => student.team == team)
+      cohort.needs.smallest <= members.size <= cohort.needs.largest
+        and have_meeting_time(members, cohort.needs.meeting_length)
+    })
+
   if @from is some(from) and not is_workable(@members_after(cohort, from), cohort.needs) {
     return false
   }
@@ -84,6 +93,12 @@ pub fn make(edit cohort: Cohort, exchange: Exchange) -> Bool {
 // Every safe way to put this student on another team.
 pub fn safe_for(cohort: Cohort, student: Student) -> List<Exchange> {
   claim every exchange in result { exchange.is_safe(cohort) }
+  claim every exchange in result { exchange.student == student.id }
+  claim every exchange: Exchange {
+    if exchange.is_open_to(student, cohort.students) and exchange.is_safe(cohort) {
+      result.has(exchange)
+    }
+  }
 
   safe_among(cohort, student, cohort.students)
 }
@@ -91,6 +106,28 @@ pub fn safe_for(cohort: Cohort, student: Student) -> List<Exchange> {
 // The same, but the only swaps that are tried are with these partners.
 pub fn safe_among(cohort: Cohort, student: Student, partners: [Student]) -> List<Exchange> {
   claim every exchange in result { exchange.is_safe(cohort) }
+  claim every exchange in result {
+    exchange.student == student.id and exchange.from == student.team
+  }
+
+  // None is missed.
+  claim every exchange: Exchange {
+    if exchange.is_open_to(student, partners) and exchange.is_safe(cohort) { result.has(exchange) }
+  }
+
+  candidates(cohort, student, partners).filter(exchange => exchange.is_safe(cohort))
+}
+
+fn candidates(cohort: Cohort, student: Student, partners: [Student]) -> List<Exchange> {
+  claim every exchange in result {
+    exchange.student == student.id and exchange.from == student.team
+  }
+
+  claim every exchange: Exchange {
+    if exchange.is_open_to(student, partners) and cohort.has_team(exchange.to) {
+      result.has(exchange)
+    }
+  }
 
   from = student.team
   var tried = cohort.teams.map(team => Exchange { student: student.id, from, to: team.id })
@@ -101,5 +138,15 @@ pub fn safe_among(cohort: Cohort, student: Student, partners: [Student]) -> List
     }
   }
 
-  tried.filter(exchange => exchange.is_safe(cohort))
+  tried
+}
+
+// Whether it's a move of this student, or a swap with one of the partners if the student has a
+// team.
+pub spec fn Exchange.is_open_to(self, student: Student, partners: [Student]) -> Bool {
+  @student == student.id
+    and @from == student.team
+    and (@partner is none
+      or (@from is not none
+        and any other in partners { other.id == @partner and other.team == @to }))
 }

@@ -1,4 +1,4 @@
-import ./helpers { Few, Sketch, cohort_of, names, person, sketched, unknown }
+import ./helpers { Few, Sketch, cohort_of, names, person, sketched, unknown, works }
 
 // Cy is an evening person on a morning team, and Flo is free all day.
 fn morning_and_evening() -> Cohort {
@@ -36,21 +36,6 @@ test "no exchange counts on someone whose hours are unknown" {
   var cohort = morning_and_evening()
   cohort.revise(Student { ..unknown("Di"), id: 4 })
   expect cohort.students.all(student => safe_for(cohort, student).is_empty())
-}
-
-// A plain model of a team that works, for meetings of an hour on Monday.
-fn works(cohort: Cohort, team: Int) -> Bool {
-  members = cohort.students.filter(student => student.team == team)
-  if members.size < cohort.needs.smallest or members.size > cohort.needs.largest { return false }
-  for slot in 0..47 {
-    if members.all(
-      member => member.hours is some(week) and week.has(0, slot) and week.has(0, slot + 1)
-    ) {
-      return true
-    }
-  }
-
-  false
 }
 
 test "an exchange is found just when making it by hand would work" (

@@ -56,3 +56,18 @@ pub fn sketched(sketches: [Sketch], smallest: Few) -> Cohort {
 
   cohort
 }
+
+// A plain model of a team that works, for meetings of an hour on Monday.
+pub fn works(cohort: Cohort, team: Int) -> Bool {
+  members = cohort.students.filter(student => student.team == team)
+  if members.size < cohort.needs.smallest or members.size > cohort.needs.largest { return false }
+  for slot in 0..47 {
+    if members.all(
+      member => member.hours is some(week) and week.has(0, slot) and week.has(0, slot + 1)
+    ) {
+      return true
+    }
+  }
+
+  false
+}

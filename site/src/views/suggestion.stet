@@ -11,7 +11,7 @@ import ../rules/words { listed }
 import ../state
 
 pub view Diagnosis(team: Standing) {
-  live remedy = advice.for_team(state.cohort, team)
+  live remedy = advice.for_team(state.cohort, team.team)
 
   if team.is_ready() or team.outlook == :empty { return }
   <div
