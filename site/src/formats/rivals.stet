@@ -9,13 +9,71 @@ const kinds = [Purpose.hours, :skills, :topics]
 pub data Rivals { key kind: Purpose, questions: List<Question> }
 
 pub fn among(found: [Column]) -> List<Rivals> {
+  // She's asked about a kind just when it has two questions, and is offered all of those.
+  claim every column in found {
+    is_rival(column, found) == any rivals in result { rivals.kind == column.guess }
+  }
+
+  claim every rivals in result {
+    rivals.questions.size > 1 and every question: Question {
+      rivals.questions.has(question)
+        == any column in found { column.guess == rivals.kind and column.question == question }
+    }
+  }
+
+  claim every rivals in result {
+    kinds.has(rivals.kind) and rivals == of_kind(found, rivals.kind)
+  }
+
   kinds.map(kind => of_kind(found, kind)).filter(rivals => rivals.questions.size > 1)
+}
+
+spec fn is_rival(column: Column, found: [Column]) -> Bool {
+  column.guess is :hours | :skills | :topics and any other in found {
+    other.guess == column.guess and other.question != column.question
+  }
 }
 
 // This goes by the guesses, so setting one rival's column by hand never lets another in unasked.
 fn of_kind(found: [Column], kind: Purpose) -> Rivals {
-  alike = found.filter(column => column.guess == kind)
-  Rivals { kind, questions: distinct(alike.map(column => column.question)) }
+  claim result.kind == kind
+  claim every question: Question {
+    result.questions.has(question)
+      == any column in found { column.guess == kind and column.question == question }
+  }
+
+  claim every column in found {
+    if column.guess == kind {
+      (result.questions.size > 1)
+        == any other in found { other.guess == kind and other.question != column.question }
+    }
+  }
+
+  alike = distinct(questions_like(found, kind))
+  prove if alike.size > 1 {
+    alike[0] != alike[1] and alike.has(alike[0]) and alike.has(alike[1])
+  }
+
+  Rivals { kind, questions: alike }
+}
+
+fn questions_like(found: [Column], kind: Purpose) -> List<Question> {
+  found.filter(column => column.guess == kind).map(column => column.question)
+}
+
+// The rivals that a pick is looked up by, before the columns have purposes, are those that are
+// shown.
+proof fn purposes_keep_questions(before: [Column], after: [Column], kind: Purpose) {
+  require before.size == after.size
+  require every i, column in before {
+    column.guess == after[i].guess and column.question == after[i].question
+  }
+
+  claim questions_like(before, kind) == questions_like(after, kind)
+
+  if before.size > 0 {
+    purposes_keep_questions(before[..before.size - 1], after[..after.size - 1], kind)
+  }
 }
 
 pub fn Rivals.columns_of(self, question: Question, found: [Column]) -> List<Column> {
@@ -35,7 +93,33 @@ pub data Choices {
   picks: Map<Rivals, List<Question>> = Map(),
 }
 
+spec fn Choices.has_picked(self, rivals: Rivals, question: Question) -> Bool {
+  @picks.get(rivals) is some(picked) and picked.has(question)
+}
+
 pub fn Choices.columns_for(self, headings: [Text]) -> List<Column> {
+  claim result.size == headings.size
+  claim every i, column in result {
+    column == Column { ..Column(headings[i]), purpose: column.purpose }
+  }
+
+  // A column is read as she set it by hand, or else as it looks if it has no rival.
+  claim every column in result {
+    match @corrections.get(column.heading) {
+      some(purpose) => column.purpose == purpose
+      none => is_rival(column, result) or column.purpose == column.guess
+    }
+  }
+
+  // Any other is read just when she has picked it, from the very rivals that she's shown.
+  claim every rivals in among(result) {
+    every column in result {
+      if column.guess == rivals.kind and not @corrections.has(column.heading) {
+        column.purpose == if @has_picked(rivals, column.question) { rivals.kind } else { :ignored }
+      }
+    }
+  }
+
   // Two different questions are pooled only if she picked both, or set one's column by hand.
   claim every a in result {
     every b in result {
@@ -50,10 +134,37 @@ pub fn Choices.columns_for(self, headings: [Text]) -> List<Column> {
   }
 
   guessed = headings.map(heading => Column(heading))
-  guessed.map(column => Column { ..column, purpose: @purpose_of(column, guessed) })
+  found = guessed.map(column => Column { ..column, purpose: @purpose_of(column, guessed) })
+  prove every kind: Purpose { of_kind(found, kind) == of_kind(guessed, kind) } by {
+    purposes_keep_questions(guessed, found, kind)
+  }
+
+  prove every rivals in among(found) { rivals == of_kind(guessed, rivals.kind) }
+  prove every i, column in found { is_rival(column, found) == is_rival(guessed[i], guessed) }
+  prove every column in found {
+    if is_rival(column, found) and not @corrections.has(column.heading) {
+      column.purpose
+        == if @has_picked(of_kind(guessed, column.guess), column.question) {
+          column.guess
+        } else {
+          :ignored
+        }
+    }
+  }
+
+  found
 }
 
 fn Choices.purpose_of(self, column: Column, found: [Column]) -> Purpose {
+  claim result
+    == (@corrections.get(column.heading)
+      else if not is_rival(column, found)
+          or @has_picked(of_kind(found, column.guess), column.question) {
+            column.guess
+          } else {
+            :ignored
+          })
+
   if @corrections.get(column.heading) is some(purpose) { return purpose }
   has_rival = kinds.has(column.guess)
     and found.any(other => other.guess == column.guess and other.question != column.question)
@@ -75,6 +186,15 @@ pub fn Choices.pick(
   is_picked: Bool,
   found: [Column],
 ) {
+  claim every other: Question {
+    @has_picked(rivals, other)
+      == if other == question { is_picked } else { (old self).has_picked(rivals, other) }
+  }
+
+  claim every other: Rivals {
+    other == rivals or @picks.get(other) == (old @picks).get(other)
+  }
+
   for column in rivals.columns_of(question, found) { _ = @corrections.swap_remove(column.heading) }
   var picked = (@picks.swap_remove(rivals) else []).filter(other => other != question)
   if is_picked { picked.push(question) }
@@ -82,6 +202,9 @@ pub fn Choices.pick(
 }
 
 pub fn Choices.pick_none(edit self, rivals: Rivals, is_picked: Bool, found: [Column]) {
+  claim every question: Question { not @has_picked(rivals, question) }
+  claim @picks.has(rivals) == is_picked
+
   for question in rivals.being_read(found) { @pick(rivals, question, false, found) }
   if is_picked { @picks[rivals] = [] } else { _ = @picks.swap_remove(rivals) }
 }
