@@ -39,6 +39,8 @@ pub fn parse(answer: Str) -> Week fails Unreadable {
 
 // The hours, or none if they're unknown because the answer is blank or can't be read.
 pub fn if_readable(answer: Str) -> Week? {
+  claim if parse(answer) returns week { result == week } else { result is none }
+
   some(parse(answer)) catch Unreadable(_) { none }
 }
 

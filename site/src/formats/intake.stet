@@ -4,6 +4,7 @@ import ../rules/cohort { Cohort }
 import ../rules/skills
 import ../rules/student { Student }
 import ../rules/topics
+import ../rules/week { Week }
 import ../rules/words { distinct }
 import ./hours
 import ./survey { Response }
@@ -17,49 +18,115 @@ pub fn add(edit cohort: Cohort, responses: [Response]) -> List<Text> {
   before = copy cohort
   var notes = List<Text>(), seen = Set<Int>()
   for response in responses {
-    if matches(cohort, response).is_empty() {
-      cohort.enroll(Student { id: 0, name: response.name, email: response.email else "" })
-    }
-
-    [found] = matches(cohort, response) else {
+    student = add_one(edit cohort, response, before.students) else {
       notes.push(
         "Several students are called {response.name}, so a row with no email was left out."
       )
       continue
     }
 
-    if seen.has(found.id) {
+    if seen.has(student.id) {
       notes.push(
-        "{found.name} is there twice, so the later row counts. If they're two people, give their emails."
+        "{student.name} is there twice, so the later row counts. If they're two people, give their emails."
       )
     }
 
-    seen.add(found.id)
-    var student = updated(found, response, cohort)
-
-    // Pasting the same answer again mustn't undo the instructor's correction of it.
-    if before.student(found.id) is some(was)
-        and is_corrected(was)
-        and answer_of(was) == answer_of(student) {
-      student.hours = was.hours
-    }
-
+    seen.add(student.id)
     if student.is_unknown() and hours.problem_with(response.hours) is some(reason) {
       notes.push("{student.name} is marked unknown. {reason}")
     }
-
-    cohort.revise(student)
   }
 
   notes
 }
 
-fn is_corrected(student: Student) -> Bool {
-  student.hours != hours.if_readable(student.written_hours)
+// Gives a row to its student, who may be new, and returns them as they now are. It returns none if
+// the row could belong to several. `before` is the class as it was before the paste.
+fn add_one(edit cohort: Cohort, row: Response, before: [Student]) -> Student? {
+  claim (result is none) == (matches(old cohort, row).size > 1)
+  claim if result is none { identical(cohort, old cohort) }
+  claim if result is some(student) {
+    cohort.students.has(student) and has_taken(student, row, before)
+  }
+
+  // Nobody else is changed or added.
+  claim cohort.students.size >= old cohort.students.size
+  claim every i, now in cohort.students {
+    match (old cohort.students).get(i) {
+      some(was) =>
+        now == was or (result == now and is_match(was, row) and is_updated(was, now, row))
+      none => result == now
+        and now.team is none
+        and (row.hours != "" or now.hours is none)
+        and not any was in old cohort.students { is_match(was, row) }
+    }
+  }
+
+  found = try find_or_enroll(edit cohort, row)
+  var student = updated(found, row, cohort)
+
+  // Pasting the same answer again mustn't undo the instructor's correction of it.
+  if row.hours != ""
+      and before.first_where(one => one.id == found.id) is some(was)
+      and has_correction_of(was, row) {
+    student.hours = was.hours
+  }
+
+  cohort.revise(student)
+  student
 }
 
-fn answer_of(student: Student) -> Text {
-  student.written_hours.strip_suffix(doubt_mark) else student.written_hours
+fn find_or_enroll(edit cohort: Cohort, row: Response) -> Student? {
+  match matches(cohort, row) {
+    [] => {
+      cohort.enroll(Student { id: 0, name: row.name, email: row.email else "" })
+      cohort.students.last()
+    }
+    [found] => found
+    else => none
+  }
+}
+
+// What a row leaves as it was, even in its own student.
+spec fn is_updated(was: Student, now: Student, row: Response) -> Bool {
+  (now.id, now.name, now.team) == (was.id, was.name, was.team)
+    and now.email == (row.email else was.email)
+    and (row.hours != "" or now.hours == was.hours)
+}
+
+// The row is this student's, and unless it skipped the question, they have the hours that it gives.
+pub spec fn has_taken(student: Student, row: Response, before: [Student]) -> Bool {
+  is_match(student, row)
+    and (row.hours == "" or student.hours == hours_given(row, student.id, before))
+}
+
+pub spec fn hours_given(row: Response, id: Int, before: [Student]) -> Week? {
+  if before.first_where(one => one.id == id) is some(was) and has_correction_of(was, row) {
+    return was.hours
+  }
+
+  if row.is_in_doubt { none } else { hours.if_readable(row.hours) }
+}
+
+// Whether the student gave this very answer before, and the instructor has changed their hours
+// since.
+pub fn has_correction_of(student: Student, row: Response) -> Bool {
+  claim result
+    == ((student.written_hours == row.hours or student.written_hours == row.hours + doubt_mark)
+      and student.hours != hours.if_readable(student.written_hours))
+
+  rest = student.written_hours.strip_prefix(row.hours) else return false
+  (rest == "" or rest == doubt_mark) and student.hours != hours.if_readable(student.written_hours)
+}
+
+pub spec fn is_match(student: Student, row: Response) -> Bool {
+  shares_address(student, row)
+    or (name_key(student.name) == name_key(row.name)
+      and (row.email is none or not student.email.has('@')))
+}
+
+spec fn shares_address(student: Student, row: Response) -> Bool {
+  student.email.has('@') and row.email is some(email) and student.email.equals_no_case_ascii(email)
 }
 
 // An email address settles who someone is. A name only counts where there aren't two to compare.
@@ -70,6 +137,18 @@ fn matches(cohort: Cohort, response: Response) -> List<Student> {
       or (one.email.has('@')
         and response.email is some(email)
         and one.email.equals_no_case_ascii(email))
+  }
+
+  claim every one in result { cohort.students.has(one) and is_match(one, response) }
+
+  // A match is only passed over for someone who has the row's address.
+  claim every one in cohort.students {
+    result.has(one)
+      == if any other in cohort.students { shares_address(other, response) } {
+        shares_address(one, response)
+      } else {
+        is_match(one, response)
+      }
   }
 
   if response.email is some(email) {
@@ -97,6 +176,14 @@ fn updated(take student: Student, response: Response, cohort: Cohort) -> Student
 
   // Nor does an answer with a slot that's in doubt, whatever else was ticked.
   claim if response.hours != "" and response.is_in_doubt { result.is_unknown() }
+
+  // Any other answer is saved beside the hours that it gives, so those never look like a
+  // correction.
+  claim if response.hours != "" and not response.is_in_doubt {
+    result.hours == hours.if_readable(response.hours) and result.written_hours == response.hours
+  }
+
+  claim is_updated(old student, result, response)
 
   if response.email is some(email) { student.email = email }
   if not response.skills.is_empty() {
