@@ -7,7 +7,10 @@ import ../rules/topics
 import ../rules/week { Week }
 import ../rules/words { distinct }
 import ./hours
+import ./matching { fits_several, identifies, is_match, matches }
 import ./survey { Response }
+
+part proofs/intake
 
 // This follows what a student wrote if they ticked a slot that's in doubt. It shows why they're
 // unknown, and keeps that text from ever being read as hours.
@@ -15,10 +18,22 @@ const doubt_mark = " (a slot needs am or pm)"
 
 // Returns a note for each thing that the instructor should check.
 pub fn add(edit cohort: Cohort, responses: [Response]) -> List<Text> {
-  before = copy cohort
+  claim leaves_others_alone(old cohort.students, cohort.students, responses)
+  claim invents_no_hours(old cohort.students, cohort.students, responses)
+  claim takes_every_row(old cohort.students, cohort.students, responses)
+
+  before = copy cohort.students
   var notes = List<Text>(), seen = Set<Int>()
-  for response in responses {
-    student = add_one(edit cohort, response, before.students) else {
+  for at, response in responses {
+    invariant leaves_others_alone(before, cohort.students, responses[..at])
+    invariant invents_no_hours(before, cohort.students, responses[..at])
+    invariant takes_every_row(before, cohort.students, responses[..at])
+
+    spec so_far = cohort.students
+    added = add_one(edit cohort, response, before)
+    proof one_more_row(before, so_far, cohort.students, responses[..at], response)
+    prove responses[..at + 1] == responses[..at] + [response]
+    student = added else {
       notes.push(
         "Several students are called {response.name}, so a row with no email was left out."
       )
@@ -40,6 +55,36 @@ pub fn add(edit cohort: Cohort, responses: [Response]) -> List<Text> {
   notes
 }
 
+// Everyone keeps their name and their team, and those whom no row matches aren't changed at all.
+pub spec fn leaves_others_alone(before: [Student], after: [Student], rows: [Response]) -> Bool {
+  after.size >= before.size and every i, was in before {
+    (after[i].id, after[i].name, after[i].team) == (was.id, was.name, was.team)
+      and (after[i] == was or any row in rows { is_match(was, row) })
+  }
+}
+
+// Everyone's hours are as they were, which for a newcomer is unknown, or come from a row of their
+// own.
+pub spec fn invents_no_hours(before: [Student], after: [Student], rows: [Response]) -> Bool {
+  every i, now in after {
+    now.hours == (if i < before.size { before[i].hours } else { none })
+      or any row in rows { row.hours != "" and has_taken(now, row, before) }
+  }
+}
+
+// Each row reaches a student, unless it fits several, and only a later answer of theirs overrules
+// it.
+pub spec fn takes_every_row(before: [Student], after: [Student], rows: [Response]) -> Bool {
+  every at, row in rows {
+    fits_several(row, after) or any now in after {
+      identifies(row, now)
+        and (has_taken(now, row, before) or any later in at + 1..rows.size {
+          rows[later].hours != "" and identifies(rows[later], now)
+        })
+    }
+  }
+}
+
 // Gives a row to its student, who may be new, and returns them as they now are. It returns none if
 // the row could belong to several. `before` is the class as it was before the paste.
 fn add_one(edit cohort: Cohort, row: Response, before: [Student]) -> Student? {
@@ -48,6 +93,8 @@ fn add_one(edit cohort: Cohort, row: Response, before: [Student]) -> Student? {
   claim if result is some(student) {
     cohort.students.has(student) and has_taken(student, row, before)
   }
+
+  claim is_one_step(before, old cohort.students, cohort.students, row)
 
   // Nobody else is changed or added.
   claim cohort.students.size >= old cohort.students.size
@@ -96,7 +143,7 @@ spec fn is_updated(was: Student, now: Student, row: Response) -> Bool {
 
 // The row is this student's, and unless it skipped the question, they have the hours that it gives.
 pub spec fn has_taken(student: Student, row: Response, before: [Student]) -> Bool {
-  is_match(student, row)
+  identifies(row, student)
     and (row.hours == "" or student.hours == hours_given(row, student.id, before))
 }
 
@@ -117,56 +164,6 @@ pub fn has_correction_of(student: Student, row: Response) -> Bool {
 
   rest = student.written_hours.strip_prefix(row.hours) else return false
   (rest == "" or rest == doubt_mark) and student.hours != hours.if_readable(student.written_hours)
-}
-
-pub spec fn is_match(student: Student, row: Response) -> Bool {
-  shares_address(student, row)
-    or (name_key(student.name) == name_key(row.name)
-      and (row.email is none or not student.email.has('@')))
-}
-
-spec fn shares_address(student: Student, row: Response) -> Bool {
-  student.email.has('@') and row.email is some(email) and student.email.equals_no_case_ascii(email)
-}
-
-// An email address settles who someone is. A name only counts where there aren't two to compare.
-fn matches(cohort: Cohort, response: Response) -> List<Student> {
-  // A row never goes to a student with another name, unless they have an address in common.
-  claim every one in result {
-    name_key(one.name) == name_key(response.name)
-      or (one.email.has('@')
-        and response.email is some(email)
-        and one.email.equals_no_case_ascii(email))
-  }
-
-  claim every one in result { cohort.students.has(one) and is_match(one, response) }
-
-  // A match is only passed over for someone who has the row's address.
-  claim every one in cohort.students {
-    result.has(one)
-      == if any other in cohort.students { shares_address(other, response) } {
-        shares_address(one, response)
-      } else {
-        is_match(one, response)
-      }
-  }
-
-  if response.email is some(email) {
-    by_email =
-      cohort.students.filter(one => one.address() is some(own) and own.equals_no_case_ascii(email))
-    if not by_email.is_empty() { return by_email }
-  }
-
-  name = name_key(response.name)
-  cohort.students.filter(
-    one => (response.email is none or one.address() is none) and name_key(one.name) == name
-  )
-}
-
-// A class list often has "Lee, Ann" for the student who calls herself "Ann Lee".
-fn name_key(name: Str) -> Text {
-  (family, given) = name.cut(',')
-  unicode.name_key("{given else ""} {family}".words().list().join(" "))
 }
 
 // A blank answer leaves the earlier one as it was.

@@ -1,0 +1,77 @@
+// Finds the student who gave a response.
+import unicode
+import ../rules/cohort { Cohort }
+import ../rules/student { Student }
+import ./survey { Response }
+
+// An email address settles who someone is. A name only counts where there aren't two to compare.
+pub fn matches(cohort: Cohort, response: Response) -> List<Student> {
+  // A row never goes to a student with another name, unless they have an address in common.
+  claim every one in result {
+    name_key(one.name) == name_key(response.name)
+      or (one.email.has('@')
+        and response.email is some(email)
+        and one.email.equals_no_case_ascii(email))
+  }
+
+  claim every one in result { cohort.students.has(one) and is_match(one, response) }
+  claim if result.size > 1 {
+    result[0].id != result[1].id and fits_several(response, cohort.students)
+  }
+
+  // A match is only passed over for someone who has the row's address.
+  spec is_address_known = any one in cohort.students { shares_address(one, response) }
+  claim every one in cohort.students {
+    result.has(one)
+      == (shares_address(one, response) or (is_match(one, response) and not is_address_known))
+  }
+
+  if response.email is some(email) {
+    by_email =
+      cohort.students.filter(one => one.address() is some(own) and own.equals_no_case_ascii(email))
+    if not by_email.is_empty() { return by_email }
+  }
+
+  name = name_key(response.name)
+  cohort.students.filter(
+    one => (response.email is none or one.address() is none) and name_key(one.name) == name
+  )
+}
+
+// A class list often has "Lee, Ann" for the student who calls herself "Ann Lee".
+fn name_key(name: Str) -> Text {
+  (family, given) = name.cut(',')
+  unicode.name_key("{given else ""} {family}".words().list().join(" "))
+}
+
+// Whether the row could go to this student.
+pub spec fn is_match(student: Student, row: Response) -> Bool {
+  shares_address(student, row)
+    or (shares_name(student, row) and (row.email is none or not student.email.has('@')))
+}
+
+// Whether the student has the row's address, or its name if it has none. That's so of whoever a row
+// has gone to, and no later row changes it.
+pub spec fn identifies(row: Response, student: Student) -> Bool {
+  if row.email is none { shares_name(student, row) } else { shares_address(student, row) }
+}
+
+// Whether two students match the row equally well.
+pub spec fn fits_several(row: Response, students: [Student]) -> Bool {
+  any one in students {
+    any other in students {
+      one.id != other.id
+        and is_match(one, row)
+        and is_match(other, row)
+        and shares_address(one, row) == shares_address(other, row)
+    }
+  }
+}
+
+spec fn shares_name(student: Student, row: Response) -> Bool {
+  name_key(student.name) == name_key(row.name)
+}
+
+spec fn shares_address(student: Student, row: Response) -> Bool {
+  student.email.has('@') and row.email is some(email) and student.email.equals_no_case_ascii(email)
+}
