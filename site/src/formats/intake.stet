@@ -7,7 +7,7 @@ import ../rules/topics
 import ../rules/week { Week }
 import ../rules/words { distinct }
 import ./hours
-import ./matching { fits_several, identifies, is_match, matches }
+import ./matching { fits_several, identifies, is_match, match_alike, matches, shares_address }
 import ./survey { Response }
 
 part proofs/intake
@@ -21,6 +21,7 @@ pub fn add(edit cohort: Cohort, responses: [Response]) -> List<Text> {
   claim leaves_others_alone(old cohort.students, cohort.students, responses)
   claim invents_no_hours(old cohort.students, cohort.students, responses)
   claim takes_every_row(old cohort.students, cohort.students, responses)
+  claim keeps_identities(old cohort.students, cohort.students)
 
   before = copy cohort.students
   var notes = List<Text>(), seen = Set<Int>()
@@ -28,6 +29,7 @@ pub fn add(edit cohort: Cohort, responses: [Response]) -> List<Text> {
     invariant leaves_others_alone(before, cohort.students, responses[..at])
     invariant invents_no_hours(before, cohort.students, responses[..at])
     invariant takes_every_row(before, cohort.students, responses[..at])
+    invariant keeps_identities(before, cohort.students)
 
     spec so_far = cohort.students
     added = add_one(edit cohort, response, before)
@@ -85,6 +87,16 @@ pub spec fn takes_every_row(before: [Student], after: [Student], rows: [Response
   }
 }
 
+// A row that has been taken, or left out, would still point to the same people.
+pub spec fn keeps_identities(before: [Student], after: [Student]) -> Bool {
+  after.size >= before.size
+    and (every row: Response { not fits_several(row, before) or fits_several(row, after) })
+    and every i, was in before {
+      after[i].id == was.id
+        and every row: Response { not identifies(row, was) or identifies(row, after[i]) }
+    }
+}
+
 // Gives a row to its student, who may be new, and returns them as they now are. It returns none if
 // the row could belong to several. `before` is the class as it was before the paste.
 fn add_one(edit cohort: Cohort, row: Response, before: [Student]) -> Student? {
@@ -94,6 +106,7 @@ fn add_one(edit cohort: Cohort, row: Response, before: [Student]) -> Student? {
     cohort.students.has(student) and has_taken(student, row, before)
   }
 
+  claim keeps_identities(old cohort.students, cohort.students)
   claim is_one_step(before, old cohort.students, cohort.students, row)
 
   // Nobody else is changed or added.
@@ -120,6 +133,7 @@ fn add_one(edit cohort: Cohort, row: Response, before: [Student]) -> Student? {
   }
 
   cohort.revise(student)
+  proof update_keeps_identities(old cohort.students, cohort.students, row)
   student
 }
 

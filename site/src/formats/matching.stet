@@ -59,19 +59,21 @@ pub spec fn identifies(row: Response, student: Student) -> Bool {
 // Whether two students match the row equally well.
 pub spec fn fits_several(row: Response, students: [Student]) -> Bool {
   any one in students {
-    any other in students {
-      one.id != other.id
-        and is_match(one, row)
-        and is_match(other, row)
-        and shares_address(one, row) == shares_address(other, row)
-    }
+    any other in students { match_alike(one, other, row) }
   }
+}
+
+pub spec fn match_alike(one: Student, other: Student, row: Response) -> Bool {
+  one.id != other.id
+    and is_match(one, row)
+    and is_match(other, row)
+    and shares_address(one, row) == shares_address(other, row)
 }
 
 spec fn shares_name(student: Student, row: Response) -> Bool {
   name_key(student.name) == name_key(row.name)
 }
 
-spec fn shares_address(student: Student, row: Response) -> Bool {
+pub spec fn shares_address(student: Student, row: Response) -> Bool {
   student.email.has('@') and row.email is some(email) and student.email.equals_no_case_ascii(email)
 }

@@ -1,9 +1,11 @@
 // What a paste would do to a class, which is shown before it's done.
 import ../rules/cohort { Cohort }
 import ./columns { Column }
+import ./hours
 import ./intake
+import ./matching { fits_several, identifies }
 import ./rivals { Choices }
-import ./survey
+import ./survey { Problem, Response }
 
 pub data Paste { answers: Text = "", class_list: Text = "", choices: Choices = Choices {} }
 
@@ -15,7 +17,61 @@ pub data Outcome {
   problem: Text? = none,
 }
 
+// The survey's rows as they're read, which is where the claims of a paste begin.
+spec fn Paste.rows(self) -> List<Response> fails Problem {
+  survey.read_sheet(@answers, choices: @choices).responses()
+}
+
 pub fn Paste.applied_to(self, take cohort: Cohort) -> Outcome {
+  spec before = old cohort.students
+  spec listed = survey.read_class_list(@class_list)
+  claim if @rows() returns _ {
+    result.problem is none
+  } else {
+    result.problem is not none and identical(result.cohort, old cohort)
+  }
+
+  claim if @rows() returns rows {
+    intake.leaves_others_alone(before, result.cohort.students, rows + listed)
+  }
+
+  // Hours only ever come from the survey's rows, and never from the class list.
+  claim if @rows() returns rows {
+    intake.invents_no_hours(before, result.cohort.students, rows)
+      and intake.takes_every_row(before, result.cohort.students, rows)
+  }
+
+  // Everyone on the class list is in the class, and a newcomer who gave no hours is unknown.
+  claim if result.problem is none {
+    intake.takes_every_row(before, result.cohort.students, listed)
+  }
+
+  claim if @rows() returns rows {
+    every i, student in result.cohort.students {
+      i < before.size
+        or student.hours is none
+        or any row in rows { row.hours != "" and identifies(row, student) }
+    }
+  }
+
+  // So is anyone whose last answer can't be read, unless the instructor has corrected that answer.
+  claim if @rows() returns rows {
+    every at, row in rows {
+      if row.hours != ""
+          and (row.is_in_doubt or hours.if_readable(row.hours) is none)
+          and not fits_several(row, result.cohort.students) {
+        any student in result.cohort.students {
+          identifies(row, student)
+            and (student.hours is none
+              or (any was in before { was.id == student.id and intake.has_correction_of(was, row) })
+              or any later in at + 1..rows.size {
+                rows[later].hours != "" and identifies(rows[later], student)
+              })
+        }
+      }
+    }
+  }
+
   sheet = survey.read_sheet(@answers, choices: @choices) catch problem {
     return Outcome { cohort, problem: problem.message }
   }
@@ -37,6 +93,8 @@ pub fn Paste.applied_to(self, take cohort: Cohort) -> Outcome {
   }
 
   outcome.notes += intake.add(edit outcome.cohort, responses)
+  spec surveyed = outcome.cohort.students
   outcome.notes += intake.add(edit outcome.cohort, survey.read_class_list(@class_list))
+  proof intake.blank_rows_keep_answers(before, surveyed, outcome.cohort.students, responses, listed)
   outcome
 }

@@ -154,6 +154,8 @@ fn means_nothing(text: Str) -> Bool {
 
 // Reads a class list, which has a name on each line, perhaps with an email address.
 pub fn read_class_list(text: Str) -> List<Response> {
+  claim every response in result { response.hours == "" }
+
   var found = List<Response>()
   for line in text.replace("<", " ").replace(">", " ").replace(",", ", ").lines() {
     words = line.words().list()

@@ -1,13 +1,10 @@
 // Carries the claims of a whole paste over each of its rows.
 part of intake
 
-// What the proof needs to know of a row that took the class from `so_far` to `after`.
+// What the proofs need to know of a row that took the class from `so_far` to `after`.
 spec fn is_one_step(before: [Student], so_far: [Student], after: [Student], row: Response) -> Bool {
   after.size >= so_far.size
     and (fits_several(row, after) or any now in after { has_taken(now, row, before) })
-    and (every other: Response {
-      not fits_several(other, so_far) or fits_several(other, after)
-    })
     and every i, now in after {
       match so_far.get(i) {
         some(was) => now == was
@@ -15,6 +12,28 @@ spec fn is_one_step(before: [Student], so_far: [Student], after: [Student], row:
         none => has_taken(now, row, before) and (row.hours != "" or now.hours is none)
       }
     }
+}
+
+// A student only gains an address if nobody else matched, so that never tells two namesakes apart.
+proof fn update_keeps_identities(before: [Student], after: [Student], row: Response) {
+  require after.size >= before.size
+  require every i, was in before {
+    after[i] == was
+      or (is_match(was, row)
+        and is_updated(was, after[i], row)
+        and (shares_address(was, row)
+          or every other in before { other.id == was.id or not is_match(other, row) }))
+  }
+
+  claim keeps_identities(before, after)
+
+  prove every other: Response {
+    every i, one in before {
+      every j, two in before {
+        if match_alike(one, two, other) { match_alike(after[i], after[j], other) }
+      }
+    }
+  }
 }
 
 proof fn one_more_row(
@@ -25,6 +44,7 @@ proof fn one_more_row(
   row: Response,
 ) {
   require is_one_step(before, so_far, after, row)
+  require keeps_identities(so_far, after)
   require leaves_others_alone(before, so_far, rows)
   require invents_no_hours(before, so_far, rows)
   require takes_every_row(before, so_far, rows)
@@ -32,9 +52,37 @@ proof fn one_more_row(
   claim invents_no_hours(before, after, rows + [row])
   claim takes_every_row(before, after, rows + [row])
 
+  prove (rows + [row])[rows.size] == row
   prove every i, was in so_far {
     every earlier in rows {
-      not identifies(earlier, was) or identifies(earlier, after[i])
+      if has_taken(was, earlier, before) {
+        has_taken(after[i], earlier, before)
+          or (row.hours != "" and has_taken(after[i], row, before))
+      }
+    }
+  }
+}
+
+// Rows that have no hours, such as a class list's, undo nothing that the survey's rows did.
+pub proof fn blank_rows_keep_answers(
+  before: [Student],
+  so_far: [Student],
+  after: [Student],
+  rows: [Response],
+  blanks: [Response],
+) {
+  require every blank in blanks { blank.hours == "" }
+  require so_far.size >= before.size and keeps_identities(so_far, after)
+  require invents_no_hours(so_far, after, blanks)
+  require invents_no_hours(before, so_far, rows)
+  require takes_every_row(before, so_far, rows)
+  claim invents_no_hours(before, after, rows)
+  claim takes_every_row(before, after, rows)
+
+  prove every i, was in so_far { after[i].hours == was.hours }
+  prove every i, was in so_far {
+    every row in rows {
+      not has_taken(was, row, before) or has_taken(after[i], row, before)
     }
   }
 }
