@@ -127,7 +127,13 @@ fn stretch_between(start: ClockTime, end: ClockTime) -> Stretch {
   ends = readings(end).map(minutes => if minutes == 0 { midnight } else { minutes })
   from = start_of(start, end.notation, ends[0]) else fail toss_up(start)
   is_guess = start.notation == :bare and end.notation == :bare
-  if ends.filter(to => to > from).min() is some(to) { return Stretch { from, to, is_guess } }
+
+  // After a start in 24-hour form, "12:30" isn't half past midnight.
+  is_24_hour = start.notation == :twenty_four_hour and end.notation == :bare
+  earliest = if is_24_hour { end.hour * 60 } else { 0 }
+  if ends.filter(to => to > from and to >= earliest).min() is some(to) {
+    return Stretch { from, to, is_guess }
+  }
 
   // A late night counts up to midnight.
   if start.notation != :bare and from >= 18 * 60 and ends[0] <= 4 * 60 {

@@ -20,6 +20,9 @@ test "times are read as a timetable's would be" {
   expect read_back("Mon 9-22") == "Mon 9 am–10 pm"
   expect read_back("Mon 07:00-9.30") == "Mon 7–9:30 am"
   expect read_back("Mon 10pm-1am") == "Mon 10 pm–midnight"
+  expect read_back("Mon 00:00-12:30") == "Mon 12 am–12:30 pm"
+  expect read_back("Mon 12am-12:30") == "Mon 12 am–12:30 am"
+  expect read_back("Mon 22:00-12:30") == "Mon 10 pm–midnight"
 }
 
 test "odd minutes are rounded inward" {
@@ -68,3 +71,26 @@ test "any text is either read or explained" (text: Text) {
 }
 
 expect length_text(2) == "1 hour" and length_text(5) == "2.5 hours"
+
+test "a word that isn't understood spoils an answer, wherever it stands" {
+  answer = each("Mon, Wed 9 - 11:30 am and 2-4; Fri afternoon", "sat to mon 14:00-17:00", "none")
+  stranger = each("except", "not", "maybe", "?", "(odd)", "außer")
+  words = answer.words().list()
+  expect if_readable(answer) is not none
+  for at in 0..=words.size {
+    expect if_readable("{words[..at].join(" ")} {stranger} {words[at..].join(" ")}") is none
+  }
+}
+
+type Minute = Int where 0 <= it <= midnight
+
+fn clock_text(time: Minute) -> Text { "{(time / 60).zero_pad(2)}:{(time % 60).zero_pad(2)}" }
+
+test "a half hour is free just when all of it was offered" (one: Minute, other: Minute) {
+  (from, to) = (min(one, other), max(one, other))
+  if from == to { return }
+  week = parse("Tue {clock_text(from)}-{clock_text(to)}")
+  for slot in 0..slots_in_day {
+    expect week.has(1, slot) == (from <= slot * 30 and slot * 30 + 30 <= to)
+  }
+}
