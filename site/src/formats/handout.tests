@@ -1,4 +1,5 @@
-import ../rules/helpers { cohort_of, person, unknown }
+import ../rules/helpers { Few, Sketch, cohort_of, person, sketched, unknown }
+import ../rules/week { Span }
 
 fn mixed_class() -> Cohort {
   var cohort = cohort_of([
@@ -56,5 +57,42 @@ test "an email is exported just when it's an address" (text: Text) {
     expect message(cohort) == message(blank) and spreadsheet(cohort) == spreadsheet(blank)
     cohort.revise(Student { ..student, email: "{other}@x.edu" })
     expect message(cohort).contains("@x.edu") and spreadsheet(cohort).contains("@x.edu")
+  }
+}
+
+// A sketched student is free for one stretch on Monday, so a team shares one at most.
+fn shared_stretch(members: [Student]) -> Span? {
+  slots = List
+    .filled_by(48, slot => Int(slot))
+    .filter(slot => members.all(member => member.hours is some(week) and week.has(0, slot)))
+  Span { day: 0, from: try slots.first(), to: (try slots.last()) + 1 }
+}
+
+test "both exports give each student their team, and just the time that all of it shares" (
+  sketches: List<Sketch>,
+  extra_length: Few,
+) {
+  var cohort = sketched(sketches, 2)
+  cohort.needs.meeting_length = 2 + extra_length
+  rows = csv.rows(spreadsheet(cohort), ',')
+  text = message(cohort)
+  expect rows.size == cohort.students.size + 1
+  for student in cohort.students {
+    [row] = rows.filter(cells => cells[1] == student.name) else panic("they need one row")
+    [section] = text.split_text("\n\n").list().filter(part => part.words().list().has(student.name))
+      else panic("they need one section")
+    team = student.team else {
+      expect row[0] == "No team" and row[4] == "" and section.starts_with("Not on a team yet\n-")
+      continue
+    }
+
+    expect row[0] == "Team {team}"
+    expect section.starts_with("Team {team}: {row[3]}\nBest times: {row[4]}\n")
+    if shared_stretch(cohort.students.filter(other => other.team == team)) is some(span)
+        and span.to - span.from >= 2 + extra_length {
+      expect hours.parse(row[4]).spans() == [span]
+    } else {
+      expect row[4].starts_with("none ")
+    }
   }
 }

@@ -1,5 +1,5 @@
 import ./cohort { Team }
-import ./helpers { cohort_of, person, unknown }
+import ./helpers { Few, cohort_of, person, unknown }
 
 fn fan(topics: List<Text>) -> Student { person("Fan", 9, 12, topics: topics) }
 
@@ -25,4 +25,29 @@ test "topics repeat once they run out, and only an empty team goes without" {
   cohort = cohort_of([[fan(["Bees"])], [], [fan(["Maps"])], [fan(["Maps"])], [unknown("Bo")]])
   expect assigned(cohort) == "Bees - Maps Maps Bees"
   expect assigned(cohort_of([[unknown("Bo")]])) == "-"
+}
+
+// Each member's ranking, and the instructor's choice.
+data Wishes { rankings: List<List<Few>>, chosen: Few? }
+
+test "in any class, a chosen topic stands, and another is only repeated once all are in use" (
+  teams: List<Wishes>,
+) {
+  var cohort =
+    cohort_of(teams.map(team => team.rankings.map(ranking => fan(ranking.map(topic => "{topic}")))))
+  for at, team in teams {
+    cohort.revise_team(Team { id: at + 1, chosen_topic: team.chosen.map(topic => "{topic}") })
+  }
+
+  (given, known) = (assign(cohort), in_class(cohort))
+  for at, team in teams {
+    if team.chosen is some(topic) {
+      expect given[at] == "{topic}"
+    } else if team.rankings.is_empty() or known.is_empty() {
+      expect given[at] is none
+    } else {
+      expect given[at] is not none
+      expect given.count(other => other == given[at]) == 1 or known.all(topic => given.has(topic))
+    }
+  }
 }

@@ -51,3 +51,16 @@ test "the page says when nobody is to blame, and when it has nothing to suggest"
     "No single move or swap leaves both teams in good shape.",
   ]
 }
+
+test "someone who is never free is named even if they're alone on a team" {
+  tab = open_sample()
+  tab.click("Add a team")
+  tab.click("Yara Mansour")
+  tab.type("Free hours", "none")
+  tab.type("Team", "Team 7")
+  tab.click("Save")
+  expect on_card(tab, 7, ".verdict") == ["Can't meet"]
+  expect on_card(tab, 7, ".diagnosis p") == [
+    "Yara Mansour's schedule prevents a meeting. Nobody has listed Coding or Writing. The team is too small.",
+  ]
+}
