@@ -57,11 +57,27 @@ pub fn for_student(cohort: Cohort, student: Student) -> List<Exchange> {
 
 // The skills that a team needs and has now, and wouldn't have after the exchange.
 pub fn skills_lost(cohort: Cohort, exchange: Exchange, team: Int) -> List<Text> {
+  claim every skill in skills.needed_by(cohort, team) {
+    result.has(skill)
+      == (has_skill(cohort.members(team), skill)
+        and not has_skill(exchange.members_after(cohort, team), skill))
+  }
+
   missing_after(cohort, exchange, team).filter(skill => not missing_now(cohort, team).has(skill))
 }
 
 pub fn skills_gained(cohort: Cohort, exchange: Exchange, team: Int) -> List<Text> {
+  claim every skill in skills.needed_by(cohort, team) {
+    result.has(skill)
+      == (has_skill(exchange.members_after(cohort, team), skill)
+        and not has_skill(cohort.members(team), skill))
+  }
+
   missing_now(cohort, team).filter(skill => not missing_after(cohort, exchange, team).has(skill))
+}
+
+spec fn has_skill(members: [Student], skill: Text) -> Bool {
+  any member in members { member.skills.has(skill) }
 }
 
 fn missing_now(cohort: Cohort, team: Int) -> List<Text> {

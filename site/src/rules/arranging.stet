@@ -113,6 +113,12 @@ fn Search.try_a_change(edit self) {
 
 // The class, on the teams that have been found so far.
 pub fn Search.arranged(self) -> Cohort {
+  // Nobody is lost, and nobody's answers are changed.
+  claim result.students.size == @cohort.students.size
+  claim every i, was in @cohort.students {
+    result.students[i] == Student { ..was, team: result.students[i].team }
+  }
+
   var cohort = @cohort
   for group in @groups {
     for member in group.members { cohort.place(member.id, group.team) }
