@@ -7,7 +7,7 @@ import ../rules/topics
 import ../rules/week { Week }
 import ../rules/words { distinct }
 import ./hours
-import ./matching { fits_several, identifies, is_match, match_alike, matches, shares_address }
+import ./matching { fits_several, identifies, is_match, matches, shares_address }
 import ./survey { Response }
 
 part proofs/intake
@@ -26,6 +26,7 @@ pub fn add(edit cohort: Cohort, responses: [Response]) -> List<Text> {
   before = copy cohort.students
   var notes = List<Text>(), seen = Set<Int>()
   for at, response in responses {
+    // The claims hold of the rows so far.
     invariant leaves_others_alone(before, cohort.students, responses[..at])
     invariant invents_no_hours(before, cohort.students, responses[..at])
     invariant takes_every_row(before, cohort.students, responses[..at])
@@ -34,7 +35,6 @@ pub fn add(edit cohort: Cohort, responses: [Response]) -> List<Text> {
     spec so_far = cohort.students
     added = add_one(edit cohort, response, before)
     proof one_more_row(before, so_far, cohort.students, responses[..at], response)
-    prove responses[..at + 1] == responses[..at] + [response]
     student = added else {
       notes.push(
         "Several students are called {response.name}, so a row with no email was left out."

@@ -63,7 +63,7 @@ pub spec fn fits_several(row: Response, students: [Student]) -> Bool {
   }
 }
 
-pub spec fn match_alike(one: Student, other: Student, row: Response) -> Bool {
+spec fn match_alike(one: Student, other: Student, row: Response) -> Bool {
   one.id != other.id
     and is_match(one, row)
     and is_match(other, row)

@@ -139,8 +139,6 @@ pub fn Choices.columns_for(self, headings: [Text]) -> List<Column> {
     purposes_keep_questions(guessed, found, kind)
   }
 
-  prove every rivals in among(found) { rivals == of_kind(guessed, rivals.kind) }
-  prove every i, column in found { is_rival(column, found) == is_rival(guessed[i], guessed) }
   prove every column in found {
     if is_rival(column, found) and not @corrections.has(column.heading) {
       column.purpose

@@ -26,14 +26,6 @@ proof fn update_keeps_identities(before: [Student], after: [Student], row: Respo
   }
 
   claim keeps_identities(before, after)
-
-  prove every other: Response {
-    every i, one in before {
-      every j, two in before {
-        if match_alike(one, two, other) { match_alike(after[i], after[j], other) }
-      }
-    }
-  }
 }
 
 proof fn one_more_row(
@@ -51,16 +43,6 @@ proof fn one_more_row(
   claim leaves_others_alone(before, after, rows + [row])
   claim invents_no_hours(before, after, rows + [row])
   claim takes_every_row(before, after, rows + [row])
-
-  prove (rows + [row])[rows.size] == row
-  prove every i, was in so_far {
-    every earlier in rows {
-      if has_taken(was, earlier, before) {
-        has_taken(after[i], earlier, before)
-          or (row.hours != "" and has_taken(after[i], row, before))
-      }
-    }
-  }
 }
 
 // Rows that have no hours, such as a class list's, undo nothing that the survey's rows did.
@@ -79,7 +61,6 @@ pub proof fn blank_rows_keep_answers(
   claim invents_no_hours(before, after, rows)
   claim takes_every_row(before, after, rows)
 
-  prove every i, was in so_far { after[i].hours == was.hours }
   prove every i, was in so_far {
     every row in rows {
       not has_taken(was, row, before) or has_taken(after[i], row, before)
