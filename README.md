@@ -17,24 +17,32 @@ Changes can be undone until the page is reloaded, or another tab changes the cla
 
 ## The rules, and what's proved
 
-These are proved for every class, in site/src/rules and site/src/formats. Those about teams start from each student's hours as they were read.
+These are proved for every class, in site/src/rules and site/src/formats, for calls that don't panic. Each says where its proof stops.
+
+**Teams.** These start from each student's hours as they were read, and end at the values that the cards and the export are made from.
 
 - **A meeting time is listed only if every member is free for all of it.** A team's best times are each long enough for a meeting, and a team that could meet always gets at least one.
-- **A student whose hours are unknown is never assumed free.** Their team gets no meeting times.
+- **A student whose hours are unknown is never assumed free.** Their team gets no meeting times, and they're never named as in the way.
 - **A suggested exchange leaves both teams within size and with a shared meeting time.** Each is checked when it's suggested, and again when it's made. It's proved that passing the check guarantees that result, and that nobody else moves.
-- When a group can't meet, those named as in the way are exactly the ones without whom it could. Choosing the group to ask that of, which leaves out unknown members, is only tested.
-- A needed skill is called missing just when no member has it.
-- Nobody is on a team that doesn't exist, and moving a student or removing a team loses nobody.
-- A row only matches a student who has its name or its address. How names are compared, and that a row does find its student, are only tested.
-- Columns of two different questions are both read as hours, as skills or as topics only if you picked both, or set one by hand. Telling which columns are one question is only tested.
-- An answer with a slot that's in doubt is read as unknown. Finding those slots and who ticked them, and putting back hours that you corrected, are only tested.
+- A team is judged able to meet just when it has a time, and unable just when those who answered have none. Those named as in the way are exactly the ones without whom the rest who answered could meet. If only one has answered, they're named when their own hours are too short.
+- A team is ready just when it can meet, is within size and has every skill that it needs. A needed skill is called missing just when no member has it.
+- An exchange that's suggested for a team moves someone onto it or off it. If the team is within size and can meet, it gains a needed skill, and neither team loses one. That a team gets a suggestion whenever one would help is only tested, by trying every move and swap.
+- An exchange that's suggested for a student moves that student, and one is found for every team that a safe move or swap leads to. Their order is only tested, and the page shows the first four.
+- Moving a student puts them on that team, if it still exists, and changes nobody else. Removing a team leaves just its members without one. Nobody is on a team that doesn't exist.
 
-These are only tested:
+**Pasting.** These start from the rows as they were read. Splitting the survey and the class list into rows, and deciding what an answer's words mean or that they can't be read, are only tested.
 
-- Reading the survey and its hours, matching answers to students, and marking as unknown those who skipped it.
-- That a safe exchange is found whenever there is one, which is compared with trying each by hand, and which of them is suggested.
-- The order of the times, sharing out topics, and arranging teams. Neither of the last two is sure to find the best answer.
-- All that's drawn or exported, dragging, undo, saving, and two tabs at once. The largest class tested has 270 students, and took about seven seconds to arrange.
+- **A new student is unknown unless a row of theirs gives hours,** so whoever is only on the class list is. After a paste, everyone's hours are as they were, or are what one of their own rows gives.
+- **A student whose last answer can't be read, or has a slot in doubt, is unknown,** unless you've corrected that same answer, and then your correction stays. Finding those slots and who ticked them is only tested.
+- **A student whom no row matches isn't changed at all.** Nobody is removed or changes team, and a paste that's refused changes nothing.
+- Every row reaches a student who has its address, or its name if it has none, and their last answer counts. The exception is a row that fits several students equally well. How names are compared is only tested.
+- You're asked about a kind of question just when there are several of it. Each is then read just when you've picked it, and a column that you set by hand is read as you set it. Guessing from a heading, and telling which columns are one question, are only tested.
+
+These are only tested too:
+
+- Which of the safe exchanges is suggested, and which times are the best.
+- Sharing out topics, and the search that arranges teams. Neither is sure to find the best answer. It's proved that applying an arrangement loses nobody and changes nobody's answers.
+- All that's drawn or written out, what each control does, dragging, undo, saving, and two tabs at once. Both exports are read back for generated classes. The largest class tested has 270 students, and took about seven seconds to arrange.
 
 ## Where the brief is silent
 
@@ -46,10 +54,11 @@ These are only tested:
 - **If several questions look like hours, or skills, or topics,** the preview asks which to read: one, several or none. Until you've answered, none of them is read and nobody can be added. Setting one of their columns to be read by hand is an answer too, and you're asked afresh if the questions change.
 - **Columns are one question** if they're one grid (the same words before the brackets), if each is headed by a day, or if their headings, or their grids' titles, differ only by a number or an ordinal. A question about topics with one column holds a list, and with several, a topic in each.
 - **A team with someone unknown** shows the others' shared hours in dashes, as times to ask about. They're never listed or exported, and no exchange is suggested with that team.
+- **A swap is between two teams,** so someone who has no team is only offered moves.
 - **The best times** are the three longest shared stretches.
 - **Topics** go by the members' rankings, and repeat only once all are in use. One that you choose stays put.
 - **Only an email with an "@" in it is an address.** Anything else, such as "anonymous", counts as blank, even if it was typed or saved earlier: it matches nobody, and isn't exported. A row with neither a name nor an address is refused.
-- **Pasting again** updates students by address, or else by name, and keeps their teams. Rows that share an address are one student whatever their names, and a row with only that student's name joins them. A blank answer changes nothing. Hours that you corrected stay corrected unless the student's answer has changed, but skills and topics are replaced.
+- **Pasting again** updates students by address, or else by name, and keeps their teams. Rows that share an address are one student whatever their names, and a row with only that student's name joins them. A row that fits several students is left out, and the preview says so. A blank answer changes nothing. Hours that you corrected stay corrected unless the student's answer has changed, but skills and topics are replaced.
 - **Arrange teams** deals everyone out afresh, including those who are unknown. It keeps the number of teams if the class fits them, and otherwise adds teams or removes the last ones.
 
 ## The code
