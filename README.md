@@ -32,7 +32,7 @@ These are proved for every class, in site/src/rules and site/src/formats, for ca
 
 **Pasting.** These start from the rows as they were read. Splitting the survey and the class list into rows, and deciding what an answer's words mean or that they can't be read, are only tested.
 
-- **A new student is unknown unless a row of theirs gives hours,** so whoever is only on the class list is. After a paste, everyone's hours are as they were, or are what one of their own rows gives.
+- **A new student is unknown unless a row of theirs gives hours,** so whoever is only on the class list is. A row with no address is theirs if it has their name, so see below about namesakes. After a paste, everyone's hours are as they were, or are what one of their own rows gives.
 - **A student whose last answer can't be read, or has a slot in doubt, is unknown,** unless you've corrected that same answer, and then your correction stays. Finding those slots and who ticked them is only tested.
 - **A student whom no row matches isn't changed at all.** Nobody is removed or changes team, and a paste that's refused changes nothing.
 - Every row reaches a student who has its address, or its name if it has none, and their last answer counts. The exception is a row that fits several students equally well. How names are compared is only tested.
@@ -59,6 +59,7 @@ These are only tested too:
 - **Topics** go by the members' rankings, and repeat only once all are in use. One that you choose stays put.
 - **Only an email with an "@" in it is an address.** Anything else, such as "anonymous", counts as blank, even if it was typed or saved earlier: it matches nobody, and isn't exported. A row with neither a name nor an address is refused.
 - **Pasting again** updates students by address, or else by name, and keeps their teams. Rows that share an address are one student whatever their names, and a row with only that student's name joins them. A row that fits several students is left out, and the preview says so. A blank answer changes nothing. Hours that you corrected stay corrected unless the student's answer has changed, but skills and topics are replaced.
+- **If two students on the class list share a name,** and one of them answered without an address, the first is taken to be that one. The preview asks you to check, since the hours may be the other's.
 - **Arrange teams** deals everyone out afresh, including those who are unknown. It keeps the number of teams if the class fits them, and otherwise adds teams or removes the last ones.
 
 ## The code

@@ -7,7 +7,7 @@ import ../rules/topics
 import ../rules/week { Week }
 import ../rules/words { distinct }
 import ./hours
-import ./matching { fits_several, identifies, is_match, matches, shares_address }
+import ./matching { fits_several, identifies, is_guess, is_match, matches, shares_address }
 import ./survey { Response }
 
 part proofs/intake
@@ -31,6 +31,12 @@ pub fn add(edit cohort: Cohort, responses: [Response]) -> List<Text> {
     invariant invents_no_hours(before, cohort.students, responses[..at])
     invariant takes_every_row(before, cohort.students, responses[..at])
     invariant keeps_identities(before, cohort.students)
+
+    if is_guess(cohort, response, responses) {
+      notes.push(
+        "Several students are called {response.name}. Hours that came with no email went to {response.email else ""}, so check that they're theirs."
+      )
+    }
 
     spec so_far = cohort.students
     added = add_one(edit cohort, response, before)

@@ -59,6 +59,17 @@ test "namesakes are told apart by email, and never guessed between" {
     and notes[1].starts_with("Al is there twice")
 }
 
+test "she's told if a class list has two students who could have given one answer" {
+  var cohort = Cohort()
+  _ = paste(edit cohort, ["Al,,Mon 2-4", "Bo,,Tue 2-4"])
+  listed = survey.read_class_list("Al <a@x.edu>\nAl <b@x.edu>\nBo <bo@x.edu>")
+  expect add(edit cohort, listed) == [
+    "Several students are called Al. Hours that came with no email went to a@x.edu, so check that they're theirs.",
+  ]
+  expect hours_of(cohort) == ["Mon 2–4 pm", "Tue 2–4 pm", "unknown"]
+  expect add(edit cohort, listed).is_empty()
+}
+
 // Cells with the same mailbox are one address, and those with none aren't addresses.
 table EmailCell | text: Str   | mailbox: Int? {
   blank         | ""          | none

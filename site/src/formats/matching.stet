@@ -38,6 +38,20 @@ pub fn matches(cohort: Cohort, response: Response) -> List<Student> {
   )
 }
 
+// Whether the row would give its address to someone whose hours could as well be a namesake's, who
+// has another address in these rows.
+pub fn is_guess(cohort: Cohort, row: Response, rows: [Response]) -> Bool {
+  email = row.email else return false
+  [found] = matches(cohort, row) else return false
+  if found.is_unknown() or found.address() is not none { return false }
+  name = name_key(row.name)
+  rows.any(
+    other => other.email is some(theirs)
+      and not theirs.equals_no_case_ascii(email)
+      and name_key(other.name) == name
+  )
+}
+
 // A class list often has "Lee, Ann" for the student who calls herself "Ann Lee".
 fn name_key(name: Str) -> Text {
   (family, given) = name.cut(',')
