@@ -94,3 +94,10 @@ test "a half hour is free just when all of it was offered" (one: Minute, other: 
     expect week.has(1, slot) == (from <= slot * 30 and slot * 30 + 30 <= to)
   }
 }
+
+test "a leading zero doesn't make a start the morning when its end has pm" {
+  expect read_back("Mon 01:00-03:00 PM") == "Mon 1–3 pm"
+  expect read_back("Mon 09:00-05:00 PM") == "Mon 9 am–5 pm"
+  expect read_back("Mon 00:00-5pm") == "Mon 12 am–5 pm"
+  expect read_back("Mon 08:00-midnight") == "Mon 8 am–midnight"
+}
