@@ -101,3 +101,20 @@ test "a leading zero doesn't make a start the morning when its end has pm" {
   expect read_back("Mon 00:00-5pm") == "Mon 12 am–5 pm"
   expect read_back("Mon 08:00-midnight") == "Mon 8 am–midnight"
 }
+
+test "every stretch on a 12-hour clock is read as it was meant, however it's padded" {
+  (width, minutes) = (each(1, 2), each("", ":00"))
+  for from in 1..23 {
+    for to in from + 1..=23 {
+      (start, end) = ((from + 11) % 12 + 1, (to + 11) % 12 + 1)
+      ending = "{end.zero_pad(width)}{minutes} {if to < 12 { "AM" } else { "PM" }}"
+      meant = Week.from_spans([Span { day: 0, from: from * 2, to: to * 2 }])
+      for half in [if from < 12 { " AM" } else { " PM" }, ""] {
+        // A start only needs its own am or pm if it's more than 12 hours before the end.
+        if half == "" and to - from > 12 { continue }
+        answer = "Mon {start.zero_pad(width)}{minutes}{half}-{ending}"
+        expect (answer, read_back(answer)) == (answer, week_text(meant))
+      }
+    }
+  }
+}
