@@ -157,6 +157,11 @@ fn readings(time: ClockTime) -> List<Int> {
 // A start with no am or pm takes its cue from the end, or else is read as a timetable would be.
 // It's none where that would be a toss-up, as in "7-9".
 fn start_of(start: ClockTime, end_notation: hours_tokens.Notation, end: Int) -> Int? {
+  // In "01:00-03:00 pm", the zero is only padding.
+  if start.notation == :twenty_four_hour and 1 <= start.hour <= 12 and end_notation == :pm {
+    return readings(ClockTime { ..start, notation: :bare }).filter(from => from < end).max()
+  }
+
   if start.notation != :bare { return readings(start)[0] }
   as_written = start.hour * 60 + start.minute
   match (end_notation, start.hour) {
