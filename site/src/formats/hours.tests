@@ -118,3 +118,14 @@ test "every stretch on a 12-hour clock is read as it was meant, however it's pad
     }
   }
 }
+
+test "a day doesn't get hours that the wording or the punctuation keeps from it" {
+  answer = each(
+    "Mon until evening",
+    "Mon: , Tue: 2-4",
+    "Mon: - Tue: 2-4",
+    "Mon -, Wed 2-4",
+    "Mon 9-11, 2-4 on Tue and Thu, Fri all day",
+  )
+  expect parse(answer) fails Unreadable { .. }
+}
