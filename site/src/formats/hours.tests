@@ -129,3 +129,38 @@ test "a day doesn't get hours that the wording or the punctuation keeps from it"
   )
   expect parse(answer) fails Unreadable { .. }
 }
+
+// Ways to write about one day, D, and the hours that the writer offers on it.
+table Phrase  | wording: Str       | offered: (Int, Int)? | is_plain: Bool {
+  bare        | "D 2-4"            | (14, 16)             | true
+  colon       | "D: 3-5pm"         | (15, 17)             | true
+  dash        | "D - evening"      | (17, 21)             | true
+  colon_dash  | "D:- 4-6"          | (16, 18)             | true
+  full_stops  | "D. 1 p.m. - 2."   | (13, 14)             | true
+  words       | "on D from 1 to 3" | (13, 15)             | true
+  until       | "D until evening"  | (9, 17)              | false
+  till        | "D till afternoon" | (9, 12)              | false
+  blank       | "D:"               | none                 | false
+  struck      | "D -"              | none                 | false
+  both        | "D: -"             | none                 | false
+  times_first | "5-6pm on D"       | (17, 18)             | false
+  part_first  | "evenings D"       | (17, 21)             | false
+}
+
+test "an answer of any three phrases gives just what they offer, or is unknown if one is odd" {
+  joint = each(", ", "; ", "\n", " / ", " and ")
+  for first in Phrase.all {
+    for second in Phrase.all {
+      for third in Phrase.all {
+        phrases: List<(Day, Phrase)> = [(0, first), (2, second), (4, third)]
+        answer = phrases.map(((day, one)) => one.wording.replace("D", day_names[day])).join(joint)
+        offered = phrases.filter_map(((day, one)) => {
+          one.offered.map(((from, to)) => Span { day, from: from * 2, to: to * 2 })
+        })
+
+        if if_readable(answer) is none and not phrases.all(((_, one)) => one.is_plain) { continue }
+        expect "{answer}: {read_back(answer)}" == "{answer}: {week_text(Week.from_spans(offered))}"
+      }
+    }
+  }
+}
