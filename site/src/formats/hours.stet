@@ -82,9 +82,7 @@ fn read_days(tokens: [Token], edit at: Size) -> List<Day> {
     }
   }
 
-  if days.is_empty() {
-    fail Unreadable { reason: "Put a day before its times, as in “Mon 2-4”." }
-  }
+  if days.is_empty() { fail hours_tokens.backward() }
 
   days
 }
@@ -113,7 +111,7 @@ fn read_stretches(tokens: [Token], edit at: Size) -> List<Stretch> {
   }
 
   if exact.size + parts.size == 0 or tokens.get(at) is some(:time(_) | :dash) {
-    fail Unreadable { reason: "Give each day a start and an end, as in “Mon 2-4”." }
+    fail hours_tokens.incomplete()
   }
 
   exact + parts

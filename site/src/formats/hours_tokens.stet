@@ -16,10 +16,12 @@ pub type Token =
   // A semicolon or a line break.
   | stop
 
+// A token, or the punctuation between tokens. A word such as "and" counts as a comma.
+type Piece = token(Token) | hyphen | until | comma | colon
+
 const letters = ascii_set_where(c => c is 'a'..='z')
 const clock_characters = ascii_set("0123456789:.")
 const spaces = ascii_set(" ")
-const fillers: List<Text> = ["and", "or", "on", "from", "free"]
 
 const respellings = [
   ("–", "-"), ("—", "-"), ("\u{a0}", " "), ("\u{202f}", " "), ("a.m", "am"), ("p.m", "pm"),
@@ -27,30 +29,85 @@ const respellings = [
 ]
 
 pub fn split(answer: Str) -> List<Token> {
+  pieces = pieces_of(answer)
+  check_punctuation(pieces)
+  pieces.filter_map(piece => match piece {
+    :token(token) => some(token)
+    :hyphen | :until => some(Token.dash)
+    :comma | :colon => none
+  })
+}
+
+fn pieces_of(answer: Str) -> List<Piece> {
   var text = unicode.lower(answer)
   for (written, plain) in respellings { text = text.replace(written, plain) }
 
-  var tokens = List<Token>(), at: Size = 0
+  var pieces = List<Piece>(), at: Size = 0
   while at < text.size {
     if text[at].is_digit() {
-      tokens.push(:time(read_time(text, edit at)))
+      pieces.push(:token(:time(read_time(text, edit at))))
     } else if letters.has(text[at]) {
       word = text[at..text.bytes.skip(at, letters)]
-      if not fillers.has(word) { tokens.push(meaning(word) else fail not_understood(word)) }
+      match word {
+        "and" | "or" => pieces.push(:comma)
+        "to" | "till" | "until" | "through" => pieces.push(:until)
+        "on" | "from" | "free" => {}
+        else => pieces.push(:token(meaning(word) else fail not_understood(word)))
+      }
+
       at += word.size
     } else {
       match text[at] {
-        '-' => tokens.push(:dash)
-        ';' | '\n' => tokens.push(:stop)
-        ' ' | '\t' | '\r' | ',' | '.' | ':' | '/' | '&' => {}
+        '-' => pieces.push(:hyphen)
+        ';' | '\n' => pieces.push(:token(:stop))
+        ',' | '/' | '&' => pieces.push(:comma)
+        ':' => pieces.push(:colon)
+        ' ' | '\t' | '\r' | '.' => {}
         else => fail not_understood(text[at..].cut(' ').0)
       }
 
       at += 1
     }
+
+    // A full stop after a day may only be there to shorten it.
+    if text[at - 1] == '.' and pieces.last() is some(:token(:time(_) | :part_of_day(_, _))) {
+      pieces.push(:comma)
+    }
   }
 
-  tokens
+  pieces
+}
+
+// Refuses an answer whose tokens would say something else without its punctuation.
+fn check_punctuation(pieces: [Piece]) {
+  var phrase_start: Size = 0
+  for at in 0..pieces.size {
+    match pieces[at..] {
+      // "Mon until evening" isn't "Mon - evening", and nor is "Mon until 2-3" an hour.
+      [:until, :token(:part_of_day(_, _)), ..] => fail incomplete()
+      [:until, :token(:time(_)), :hyphen, ..] => fail incomplete()
+
+      // A day that's left blank, as in "Mon: , Tue: 2-4", doesn't share the next one's times.
+      [:colon | :hyphen, :comma, ..] => fail incomplete()
+      [:token(:days(_)), :colon, :token(:days(_)), ..] => fail incomplete()
+      [:colon, :hyphen, :token(:days(_)), ..] => fail incomplete()
+
+      // In "Mon 9-11, 2-4 on Tue, Fri 1-2", the 2-4 isn't Monday's.
+      [:token(:days(_)), :comma, ..] => {
+        if pieces[phrase_start] is :token(:time(_) | :part_of_day(_, _)) { fail backward() }
+      }
+      [:comma | :token(:stop), ..] => phrase_start = at + 1
+      else => {}
+    }
+  }
+}
+
+pub fn incomplete() -> Unreadable {
+  Unreadable { reason: "Give each day a start and an end, as in “Mon 2-4”." }
+}
+
+pub fn backward() -> Unreadable {
+  Unreadable { reason: "Put a day before its times, as in “Mon 2-4”." }
 }
 
 fn not_understood(word: Str) -> Unreadable {
@@ -103,7 +160,6 @@ fn meaning(word: Str) -> Token? {
     "anytime" => :part_of_day(9, 21)
     "noon" => :time(ClockTime { hour: 12, notation: :pm })
     "midnight" => :time(ClockTime { hour: 12, notation: :am })
-    "to" | "till" | "until" | "through" => :dash
     else => none
   }
 }
