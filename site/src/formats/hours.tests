@@ -164,3 +164,8 @@ test "an answer of any three phrases gives just what they offer, or is unknown i
     }
   }
 }
+
+test "a wide word that the student narrows doesn't count in full" {
+  answer = each("Sat any time morning", "Mon-Thu every day 2-4", "Weekends Sat 10-12")
+  expect parse(answer) fails Unreadable { .. }
+}
