@@ -169,3 +169,26 @@ test "a wide word that the student narrows doesn't count in full" {
   answer = each("Sat any time morning", "Mon-Thu every day 2-4", "Weekends Sat 10-12")
   expect parse(answer) fails Unreadable { .. }
 }
+
+fn is_within(one: Week, other: Week) -> Bool { one != other and one.overlap(other) == one }
+
+test "two terms add up, unless one lies within the other and so might narrow it" {
+  (frame, terms) = each(
+    (
+      "_ 2-4",
+      ["Mon", "Sat", "MWF", "Mon-Thu", "Fri-Sat", "M-F", "weekdays", "weekends", "daily"][..],
+    ),
+    ("Mon _", ["morning", "afternoon", "evening", "any time", "all day"][..]),
+  )
+  for one in terms {
+    for other in terms {
+      (first, second) = (parse(frame.replace("_", one)), parse(frame.replace("_", other)))
+      both = if_readable(frame.replace("_", "{one} {other}")).map(week_text)
+      if is_within(first, second) or is_within(second, first) {
+        expect both is none
+      } else {
+        expect both == week_text(Week.from_spans(first.spans() + second.spans()))
+      }
+    }
+  }
+}
