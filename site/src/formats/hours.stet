@@ -4,6 +4,7 @@
 // free at the very time that they said they weren't.
 import unicode
 import ../rules/week { Day, Span, Time, Week, days_in_week, slots_in_day }
+import ../rules/words { distinct }
 import ./hours_tokens { ClockTime, Token, Unreadable }
 
 pub const day_names = ["Mon", "Tue", "Wed", "Thu", "Fri", "Sat", "Sun"]
@@ -62,18 +63,16 @@ pub fn read_slot(label: Str) -> (List<Day>, List<Stretch>)? {
 }
 
 fn read_days(tokens: [Token], edit at: Size) -> List<Day> {
-  var days = List<Day>()
+  var terms = List<List<Day>>()
   loop {
     match tokens[at..] {
       [:days([first]), :dash, :days([last]), ..] => {
-        for step in 0..=(last - first).floor_mod(days_in_week) {
-          days.push((first + step) % days_in_week)
-        }
-
+        count = (last - first).floor_mod(days_in_week) + 1
+        terms.push(List.filled_by(count, step => Day((first + step) % days_in_week)))
         at += 3
       }
       [:days(named), ..] => {
-        days.extend(named)
+        terms.push(named)
         at += 1
       }
       // This dash is only punctuation, as in "Mon - 2-4".
@@ -82,9 +81,15 @@ fn read_days(tokens: [Token], edit at: Size) -> List<Day> {
     }
   }
 
-  if days.is_empty() { fail hours_tokens.backward() }
+  if terms.is_empty() { fail hours_tokens.backward() }
+  different = distinct(terms)
+  for wide in different {
+    if different.any(term => term.size < wide.size and term.all(day => wide.has(day))) {
+      fail narrowed()
+    }
+  }
 
-  days
+  different.flat_map(term => term)
 }
 
 fn read_stretches(tokens: [Token], edit at: Size) -> List<Stretch> {
@@ -110,11 +115,24 @@ fn read_stretches(tokens: [Token], edit at: Size) -> List<Stretch> {
     fail Unreadable { reason: "Give a day either times or words like “evening”, and not both." }
   }
 
+  if parts.any(
+    wide => parts.any(one => one != wide and wide.from <= one.from and one.to <= wide.to)
+  ) {
+    fail narrowed()
+  }
+
   if exact.size + parts.size == 0 or tokens.get(at) is some(:time(_) | :dash) {
     fail hours_tokens.incomplete()
   }
 
   exact + parts
+}
+
+// Adding up "Mon-Thu every day" or "any time morning" would give more than was offered.
+fn narrowed() -> Unreadable {
+  Unreadable {
+    reason: "A word like “daily” or “any time” is beside a narrower one, so keep just one.",
+  }
 }
 
 fn toss_up(time: ClockTime) -> Unreadable {
