@@ -203,3 +203,9 @@ test "after any pastes and corrections, each student has their last answer's hou
         .map(one => Text(if one.is_corrected { correction } else { one.reply.gives }))
   }
 }
+
+test "the times in a heading aren't given to someone who didn't tick them" {
+  expect reading("When are you free? [9am-9pm]", "Tue 1-2") == ("unknown", 1)
+  expect reading("Free [Mon 9-10],Free [Tue 9-10]", "Free,/") == ("unknown", 1)
+  expect reading("Monday,Tuesday", "Wed 2-4,") == ("unknown", 1)
+}
