@@ -209,3 +209,23 @@ test "the times in a heading aren't given to someone who didn't tick them" {
   expect reading("Free [Mon 9-10],Free [Tue 9-10]", "Free,/") == ("unknown", 1)
   expect reading("Monday,Tuesday", "Wed 2-4,") == ("unknown", 1)
 }
+
+test "a cell gives hours only if it completes its heading" {
+  label = each("Tue", "2-4", "Evening", "Tue 2-4")
+  cell = each("Tue", "Wed", "2-4", "Evening", "Tue 2-4", "Wed 1-2", "Tue morning", "Free", "/", "F")
+  offered = match (label, cell) {
+    ("Tue", "2-4" | "Tue 2-4") | ("2-4", "Tue" | "Tue 2-4") => "Tue 2–4 pm"
+    ("Tue 2-4", "Free" | "Tue 2-4") => "Tue 2–4 pm"
+    ("Tue", "Evening") | ("Evening", "Tue") => "Tue 5–9 pm"
+    ("Tue", "Tue morning") => "Tue 9 am–12 pm"
+    ("2-4", "Wed") => "Wed 2–4 pm"
+    ("2-4", "F") => "Fri 2–4 pm"
+    ("Evening", "Wed") => "Wed 5–9 pm"
+    ("Evening", "F") => "Fri 5–9 pm"
+    else => ""
+  }
+
+  // The columns on either side mustn't lend it a day or a time.
+  expect reading("Free [Mon],Free [{label}],Free [Sun]", "1-2,{cell},1-2")
+    == if offered == "" { ("unknown", 1) } else { ("Mon 1–2 pm; {offered}; Sun 1–2 pm", 0) }
+}
