@@ -63,6 +63,7 @@ fn pieces_of(answer: Str) -> List<Piece> {
         ',' | '/' | '&' => pieces.push(:comma)
         ':' => pieces.push(:colon)
         ' ' | '\t' | '\r' | '.' => {}
+        '[' => fail Unreadable { reason: "The answer doesn't fit with “{text[at..].cut(']').0}]”." }
         else => fail not_understood(text[at..].cut(' ').0)
       }
 

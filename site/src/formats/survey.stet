@@ -3,6 +3,7 @@ import csv
 import unicode
 import ../rules/student { Address }
 import ./columns { Column, Purpose }
+import ./hours_tokens { Unreadable }
 import ./questions { Question }
 import ./rivals { Choices }
 
@@ -98,12 +99,31 @@ fn hours_from(answers: [Answer]) -> Text {
   offers = answers.filter(answer => answer.label is none or not means_nothing(answer.text))
   if offers.is_empty() and not answers.is_empty() { return "none" }
   parts = offers.map(answer => match answer.label {
+    // Brackets are never read as hours, so this makes the student unknown.
+    some(label) if not completes(answer.text, label) => "{answer.text} [{label}]"
     some(label) if questions.names_days(label) => "{label} {answer.text}"
     some(label) => "{answer.text} {label}"
     none => answer.text
   })
 
   parts.join("; ")
+}
+
+// Whether a grid's cell gives just what its label lacks: times for a day, days for a time, or a
+// tick for both. It may repeat the label. Words that aren't understood are left for `hours.parse`
+// to name.
+fn completes(cell: Str, label: Str) -> Bool {
+  said = hours_tokens.split(cell) catch Unreadable(_) { return true }
+  asked = hours_tokens.split(label) catch Unreadable(_) { return true }
+  match asked {
+    [] => true
+    [:days(_)] => said is not [:days(_), ..] or said[0] == asked[0]
+    [:days(_), ..] => said == asked or (said.is_empty() and unicode.lower(cell).contains("free"))
+    else => {
+      days_end = said.find_where(token => token is :time(_) | :part_of_day(_, _)) else said.size
+      days_end > 0 and (days_end == said.size or said[days_end..] == asked)
+    }
+  }
 }
 
 fn skills_from(answer: Answer) -> List<Text> {
