@@ -103,3 +103,11 @@ test "whatever is pasted, every response has a name" (text: Text) {
   responses = read(["Name,Free,Skills,Topics", text]) catch _ { return }
   expect responses.all(response => not response.name.is_empty())
 }
+
+test "rows from a spreadsheet are split at their tabs, however many commas they have" {
+  expect read(["Name\tFree (as in Mon, Wed, Fri 2-4)", "Ann\tMon, Tue 2-4", "Bo\tMon, Wed 2-4"])
+    == [
+      Response { name: "Ann", hours: "Mon, Tue 2-4" },
+      Response { name: "Bo", hours: "Mon, Wed 2-4" },
+    ]
+}
