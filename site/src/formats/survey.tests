@@ -111,3 +111,26 @@ test "rows from a spreadsheet are split at their tabs, however many commas they 
       Response { name: "Bo", hours: "Mon, Wed 2-4" },
     ]
 }
+
+table Cell | text: Str {
+  word     | "Ann"
+  pair     | "Mon, Tue"
+  several  | "Mon, Wed, Fri, Sun"
+  clauses  | "Mon 1-2; Tue 3-4; Fri 1-2"
+  bars     | "Art | Law | Code"
+}
+
+type Rows = List<(Cell, Cell)> where 2 <= it.size <= 5
+
+test "any sheet reads back as its cells, whether it's copied or saved as CSV" (drawn: Rows) {
+  rows: List<List<Text>> = drawn.map(((left, right)) => [left.text, right.text])
+  (separator, quote) = each(("\t", ""), (",", "\""), (";", "\""))
+  lines = rows.map(row => row.map(cell => "{quote}{cell}{quote}").join(separator))
+  sheet = read_sheet(lines.join("\n"))
+  expect [sheet.columns.map(column => column.heading)] + sheet.rows == rows
+}
+
+test "a tab in one heading doesn't split a CSV file" {
+  expect read(["Name,1.\tWhen are you free?", "Ann,Mon 2-4"])
+    == [Response { name: "Ann", hours: "Mon 2-4" }]
+}
