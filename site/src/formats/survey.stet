@@ -26,10 +26,7 @@ pub data Sheet { columns: List<Column>, rows: List<List<Text>>, slots_in_doubt: 
 data Answer { question: Question, label: Text?, is_in_doubt: Bool, text: Text }
 
 pub fn read_sheet(text: Str, choices: Choices = Choices {}) -> Sheet {
-  separator = csv.guess_separator(text)
-  repaired =
-    csv.repair(text, separator, csv.Leniency { quotes: :allow_bare, trim_around_quotes: true })
-  var rows = csv.rows(repaired, separator) catch error {
+  var rows = cells_in(text, separator_in(text)) catch error {
     fail Problem { message: "Line {error.line} can't be read: {error.kind.message()}." }
   }
 
@@ -37,6 +34,29 @@ pub fn read_sheet(text: Str, choices: Choices = Choices {}) -> Sheet {
   headings: List<Text> = rows.remove(0).map(cell => Text(unicode.trim(cell)))
   found = choices.columns_for(headings)
   Sheet { columns: found, rows, slots_in_doubt: columns.slots_in_doubt(found) }
+}
+
+// The guess goes by counting, and the commas within cells may well outnumber the real separators.
+fn separator_in(text: Str) -> csv.Separator {
+  if splits_at(text, '\t') { return '\t' }
+
+  // Only the real separator can follow the first cell's closing quote.
+  if text.starts_with("\"") {
+    if splits_at(text, ',') { return ',' }
+    if splits_at(text, ';') { return ';' }
+  }
+
+  csv.guess_separator(text)
+}
+
+fn splits_at(text: Str, separator: csv.Separator) -> Bool {
+  rows = cells_in(text, separator) catch csv.ParseError(_) { return false }
+  rows is [headings, ..] and headings.size > 1 and rows[1..].any(row => row.size > 1)
+}
+
+fn cells_in(text: Str, separator: csv.Separator) -> List<List<Text>> {
+  leniency = csv.Leniency { quotes: :allow_bare, trim_around_quotes: true }
+  csv.rows(csv.repair(text, separator, leniency), separator)
 }
 
 pub fn Sheet.responses(self) -> List<Response> {
