@@ -229,3 +229,10 @@ test "a cell gives hours only if it completes its heading" {
   expect reading("Free [Mon],Free [{label}],Free [Sun]", "1-2,{cell},1-2")
     == if offered == "" { ("unknown", 1) } else { ("Mon 1–2 pm; {offered}; Sun 1–2 pm", 0) }
 }
+
+test "an answer with no email goes to neither of two namesakes" {
+  draft = Paste { answers: "Name,Free\nAl,Mon 2-4", class_list: "Al <a@x.edu>\nAl <b@x.edu>" }
+  outcome = draft.applied_to(Cohort())
+  expect outcome.cohort.students.map(one => one.is_unknown()) == [true, true]
+  expect outcome.notes == ["Several students are called Al, so a row with no email was left out."]
+}
