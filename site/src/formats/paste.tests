@@ -236,3 +236,44 @@ test "an answer with no email goes to neither of two namesakes" {
   expect outcome.cohort.students.map(one => one.is_unknown()) == [true, true]
   expect outcome.notes == ["Several students are called Al, so a row with no email was left out."]
 }
+
+table Namesake | email: Str | free: Str {
+  one          | "a@x.edu"  | "Mon 2–4 pm"
+  other        | "b@x.edu"  | "Tue 2–4 pm"
+  either       | ""         | "Fri 2–4 pm"
+}
+
+// Each row either answers or skips the question.
+fn paste_of(rows: [(Namesake, Bool)], listed: [Namesake]) -> Paste {
+  lines = rows.map(((al, answers)) => "\nAl,{al.email},{if answers { al.free } else { "" }}")
+  Paste {
+    answers: "Name,Email,Free{lines.join("")}",
+    class_list: listed.map(al => "Al {al.email}").join("\n"),
+  }
+}
+
+test "two namesakes have just the hours that came with their own addresses, in any order" (
+  earlier: Bool?,
+  rows: List<(Namesake, Bool)>,
+  listed: List<Namesake>,
+) {
+  var cohort = Cohort()
+  if earlier is some(answers) {
+    cohort = paste_of([(:either, answers)], []).applied_to(cohort).cohort
+  }
+
+  both = [Namesake.one, :other]
+  draft = paste_of(rows, listed + both.filter(al => not rows.any(row => row.0 == al)))
+  for _ in 0..2 {
+    cohort = draft.applied_to(cohort).cohort
+    for al in both {
+      found = cohort.students.filter(one => one.email == al.email)
+      expect found.map(one => one.hours.map(hours.week_text) else "unknown")
+        == [if rows.has((al, true)) { al.free } else { "unknown" }]
+    }
+
+    // An answer that was in the class already isn't lost, and otherwise there's no third Al.
+    if earlier == true { expect hours_in(cohort) == Namesake.either.free }
+    if earlier is none { expect cohort.students.size == 2 }
+  }
+}
