@@ -7,7 +7,7 @@ import ../rules/topics
 import ../rules/week { Week }
 import ../rules/words { distinct }
 import ./hours
-import ./matching { fits_several, identifies, is_guess, is_match, matches, shares_address }
+import ./matching { could_be_mistaken, fits_several, identifies, is_match, matches, shares_address }
 import ./survey { Response }
 
 part proofs/intake
@@ -16,27 +16,22 @@ part proofs/intake
 // unknown, and keeps that text from ever being read as hours.
 const doubt_mark = " (a slot needs am or pm)"
 
-// Returns a note for each thing that the instructor should check.
-pub fn add(edit cohort: Cohort, responses: [Response]) -> List<Text> {
+// Returns a note for each thing that the instructor should check. `later` has the rows that will be
+// added next, which may show that a name is shared.
+pub fn add(edit cohort: Cohort, responses: [Response], later: [Response] = []) -> List<Text> {
   claim leaves_others_alone(old cohort.students, cohort.students, responses)
   claim invents_no_hours(old cohort.students, cohort.students, responses)
   claim takes_every_row(old cohort.students, cohort.students, responses)
   claim keeps_identities(old cohort.students, cohort.students)
 
   before = copy cohort.students
-  var notes = List<Text>(), seen = Set<Int>()
+  var notes = enroll_namesakes(edit cohort, responses + later), seen = Set<Int>()
   for at, response in responses {
     // The claims hold of the rows so far.
     invariant leaves_others_alone(before, cohort.students, responses[..at])
     invariant invents_no_hours(before, cohort.students, responses[..at])
     invariant takes_every_row(before, cohort.students, responses[..at])
     invariant keeps_identities(before, cohort.students)
-
-    if is_guess(cohort, response, responses) {
-      notes.push(
-        "Several students are called {response.name}. Hours that came with no email went to {response.email else ""}, so check that they're theirs."
-      )
-    }
 
     spec so_far = cohort.students
     added = add_one(edit cohort, response, before)
@@ -61,6 +56,34 @@ pub fn add(edit cohort: Cohort, responses: [Response]) -> List<Text> {
   }
 
   notes
+}
+
+// Namesakes are enrolled before any row is given out, so that hours with no address go to neither,
+// whatever the rows' order.
+fn enroll_namesakes(edit cohort: Cohort, rows: [Response]) -> List<Text> {
+  claim only_adds_unknowns(old cohort.students, cohort.students)
+
+  var notes = List<Text>()
+  for row in rows {
+    invariant only_adds_unknowns(old cohort.students, cohort.students)
+
+    if not could_be_mistaken(cohort, row, rows) { continue }
+    for found in matches(cohort, row) {
+      notes.push(
+        "Several students are called {found.name}, so the one with no email is kept apart. Give those answers to the right student, and then remove that one."
+      )
+    }
+
+    cohort.enroll(Student { id: 0, name: row.name, email: row.email else "" })
+  }
+
+  distinct(notes)
+}
+
+spec fn only_adds_unknowns(before: [Student], after: [Student]) -> Bool {
+  after.size >= before.size and every i, now in after {
+    if i < before.size { now == before[i] } else { now.hours is none }
+  }
 }
 
 // Everyone keeps their name and their team, and those whom no row matches aren't changed at all.

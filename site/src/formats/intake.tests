@@ -64,9 +64,9 @@ test "she's told if a class list has two students who could have given one answe
   _ = paste(edit cohort, ["Al,,Mon 2-4", "Bo,,Tue 2-4"])
   listed = survey.read_class_list("Al <a@x.edu>\nAl <b@x.edu>\nBo <bo@x.edu>")
   expect add(edit cohort, listed) == [
-    "Several students are called Al. Hours that came with no email went to a@x.edu, so check that they're theirs.",
+    "Several students are called Al, so the one with no email is kept apart. Give those answers to the right student, and then remove that one.",
   ]
-  expect hours_of(cohort) == ["Mon 2–4 pm", "Tue 2–4 pm", "unknown"]
+  expect hours_of(cohort) == ["Mon 2–4 pm", "Tue 2–4 pm", "unknown", "unknown"]
   expect add(edit cohort, listed).is_empty()
 }
 

@@ -38,18 +38,22 @@ pub fn matches(cohort: Cohort, response: Response) -> List<Student> {
   )
 }
 
-// Whether the row would give its address to someone whose hours could as well be a namesake's, who
-// has another address in these rows.
-pub fn is_guess(cohort: Cohort, row: Response, rows: [Response]) -> Bool {
+// Whether the row has a new address, and there are hours under its name alone that could as well
+// belong to a namesake with another address. Either may be in the class or among the rows.
+pub fn could_be_mistaken(cohort: Cohort, row: Response, rows: [Response]) -> Bool {
   email = row.email else return false
-  [found] = matches(cohort, row) else return false
-  if found.is_unknown() or found.address() is not none { return false }
+  if cohort.students.any(one => one.email.equals_no_case_ascii(email)) { return false }
   name = name_key(row.name)
-  rows.any(
-    other => other.email is some(theirs)
-      and not theirs.equals_no_case_ascii(email)
-      and name_key(other.name) == name
+  has_hours_by_name = rows.any(
+    one => one.email is none and one.hours != "" and name_key(one.name) == name
   )
+    or cohort.students.any(
+      one => one.address() is none and not one.is_unknown() and name_key(one.name) == name
+    )
+  if not has_hours_by_name { return false }
+  addresses = rows.filter(one => name_key(one.name) == name).filter_map(one => one.email)
+    + cohort.students.filter(one => name_key(one.name) == name).filter_map(one => one.address())
+  addresses.any(other => not other.equals_no_case_ascii(email))
 }
 
 // A class list often has "Lee, Ann" for the student who calls herself "Ann Lee".

@@ -92,9 +92,10 @@ pub fn Paste.applied_to(self, take cohort: Cohort) -> Outcome {
     )
   }
 
-  outcome.notes += intake.add(edit outcome.cohort, responses)
+  class_list = survey.read_class_list(@class_list)
+  outcome.notes += intake.add(edit outcome.cohort, responses, later: class_list)
   spec surveyed = outcome.cohort.students
-  outcome.notes += intake.add(edit outcome.cohort, survey.read_class_list(@class_list))
+  outcome.notes += intake.add(edit outcome.cohort, class_list)
   proof intake.blank_rows_keep_answers(before, surveyed, outcome.cohort.students, responses, listed)
   outcome
 }
