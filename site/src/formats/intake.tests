@@ -101,3 +101,10 @@ test "rows with different names are one student just when they share an address"
     expect cohort.students.map(one => "{one.name}: {one.skills.join(", ")}") == expected
   }
 }
+
+test "the note about a row that's left out says what its students have in common" {
+  var cohort = Cohort()
+  for name in ["Ann", "Bo"] { cohort.enroll(Student { id: 0, name, email: "a@x.edu" }) }
+  expect paste(edit cohort, ["Ann,a@x.edu,Mon 2-4"])
+    == ["Several students have the email a@x.edu, so a row with it was left out."]
+}
