@@ -108,3 +108,18 @@ test "the note about a row that's left out says what its students have in common
   expect paste(edit cohort, ["Ann,a@x.edu,Mon 2-4"])
     == ["Several students have the email a@x.edu, so a row with it was left out."]
 }
+
+test "whatever two students share, the note about a row that fits both is true" {
+  var cohort = Cohort()
+  cohort.enroll(Student { id: 0, name: "Al", email: each("", "a@x.edu") })
+  cohort.enroll(Student { id: 0, name: each("Al", "Bo"), email: each("", "a@x.edu", "b@x.edu") })
+  email = each("", "a@x.edu")
+  notes = paste(edit cohort, ["Al,{email},Mon 2-4"])
+  expect notes.size == if cohort.students.all(one => one.is_unknown()) { 1 } else { 0 }
+  for note in notes {
+    is_email_shared = email != "" and cohort.students.all(one => one.email == email)
+    expect note.contains("have the email") == is_email_shared
+    expect note.contains("are called Al") == not is_email_shared
+    expect note.contains(if email == "" { "no email" } else { email })
+  }
+}
