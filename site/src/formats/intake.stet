@@ -37,9 +37,7 @@ pub fn add(edit cohort: Cohort, responses: [Response], later: [Response] = []) -
     added = add_one(edit cohort, response, before)
     proof one_more_row(before, so_far, cohort.students, responses[..at], response)
     student = added else {
-      notes.push(
-        "Several students are called {response.name}, so a row with no email was left out."
-      )
+      notes.push(why_left_out(cohort, response))
       continue
     }
 
@@ -56,6 +54,14 @@ pub fn add(edit cohort: Cohort, responses: [Response], later: [Response] = []) -
   }
 
   notes
+}
+
+fn why_left_out(cohort: Cohort, row: Response) -> Text {
+  if row.email is some(email) and matches(cohort, row).any(one => one.address() is not none) {
+    return "Several students have the email {email}, so a row with it was left out."
+  }
+
+  "Several students are called {row.name}, so a row with {row.email else "no email"} was left out."
 }
 
 // Namesakes are enrolled before any row is given out, so that hours with no address go to neither,
