@@ -277,3 +277,17 @@ test "two namesakes have just the hours that came with their own addresses, in a
     if earlier is none { expect cohort.students.size == 2 }
   }
 }
+
+test "punctuation in a class list doesn't make a second student" {
+  class_list = each("Ann Lee (ann@x.edu)", `"Lee, Ann","ann@x.edu"`, "Ann Lee;ann@x.edu")
+  draft = Paste { answers: "Name,Email,Free\nAnn Lee,ann@x.edu,Mon 2-4", class_list }
+  expect draft.applied_to(Cohort()).cohort.students.size == 1
+}
+
+test "she's told when a line of the class list has several students" {
+  outcome =
+    Paste { class_list: "Ann <ann@x.edu>; Bo <bo@x.edu>; Cy <cy@x.edu>" }.applied_to(Cohort())
+  expect outcome.notes == [
+    "Line 1 of the class list has 3 emails, and only the first is read. Give each student a line.",
+  ]
+}
