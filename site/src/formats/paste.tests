@@ -291,3 +291,35 @@ test "she's told when a line of the class list has several students" {
     "Line 1 of the class list has 3 emails, and only the first is read. Give each student a line.",
   ]
 }
+
+test "however a class list is laid out, it adds just the student who skipped the survey" {
+  layout = each(
+    "N <E>",
+    "N (E)",
+    "N [E]",
+    "N,E",
+    "N;E",
+    "N\tE",
+    "E N",
+    "N <E>;",
+    `"N","E"`,
+    `"N" <E>`,
+    `E,"N"`,
+  )
+  spelling = each("G Lee", "Lee, G", "G\u{a0}Lee")
+  lines = ["Ann", "Bo"].map(given => {
+    layout.replace("E", "{given}@x.edu").replace("N", spelling.replace("G", given))
+  })
+
+  outcome = Paste {
+    answers: "Name,Email,Free\nAnn Lee,{each("", "Ann@x.edu")},Mon 2-4",
+    class_list: lines.join(each("\n", "\r\n")),
+  }.applied_to(Cohort())
+
+  expect outcome.cohort.students.map(one => "{one.name} {one.email} {one.is_unknown()}") == [
+    "Ann Lee Ann@x.edu false",
+    "{if spelling.has(',') { "Lee, Bo" } else { "Bo Lee" }} Bo@x.edu true",
+  ]
+  expect outcome.notes.is_empty()
+  expect Paste { class_list: lines.join(", ") }.applied_to(Cohort()).notes.size == 1
+}
