@@ -59,7 +59,7 @@ pub fn could_be_mistaken(cohort: Cohort, row: Response, rows: [Response]) -> Boo
 // A class list often has "Lee, Ann" for the student who calls herself "Ann Lee".
 fn name_key(name: Str) -> Text {
   (family, given) = name.cut(',')
-  unicode.name_key("{given else ""} {family}".words().list().join(" "))
+  unicode.name_key(unicode.words("{given else ""} {family}").join(" "))
 }
 
 // Whether the row could go to this student.

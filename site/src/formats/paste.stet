@@ -92,6 +92,7 @@ pub fn Paste.applied_to(self, take cohort: Cohort) -> Outcome {
     )
   }
 
+  outcome.notes += survey.class_list_notes(@class_list)
   class_list = survey.read_class_list(@class_list)
   outcome.notes += intake.add(edit outcome.cohort, responses, later: class_list)
   spec surveyed = outcome.cohort.students
