@@ -323,3 +323,16 @@ test "however a class list is laid out, it adds just the student who skipped the
   expect outcome.notes.is_empty()
   expect Paste { class_list: lines.join(", ") }.applied_to(Cohort()).notes.size == 1
 }
+
+test "a student's hours don't go to the partner whose email she gave" {
+  draft = Paste {
+    answers: "Name,Email,Free,Email of a partner\nBo,bo@x.edu,,\nAnn,,Mon 2-4,bo@x.edu",
+  }
+
+  expect draft.applied_to(Cohort()).cohort.students.map(one => "{one.name} {one.is_unknown()}")
+    == ["Bo true", "Ann false"]
+}
+
+test "a “not” in a heading counts, even if it's stressed" {
+  expect reading("When can you *not* meet?", "Tue 1-2") == ("unknown", 1)
+}
