@@ -134,3 +134,18 @@ test "a tab in one heading doesn't split a CSV file" {
   expect read(["Name,1.\tWhen are you free?", "Ann,Mon 2-4"])
     == [Response { name: "Ann", hours: "Mon 2-4" }]
 }
+
+test "a question about someone else never changes who a row is from" {
+  who = each("partner", "teammate", "team member", "classmate", "friend", "advisor", "parent")
+  heading = each("{who}'s _", "_ of a {who}", "Your {who}’s _")
+    .replace("_", each("name", "e-mail", "Email"))
+  (email, other) = (each("", "ann@x.edu"), "Bo bo@x.edu")
+  expect read(["{heading},Name,Your email (for teammates)", "{other},Ann,{email}"])
+    == [Response { name: "Ann", email: Address.of(email) }]
+}
+
+test "a heading that says “not” is left out, however it's punctuated" {
+  word = each("*not* ", "NOT ", "(not) ", "_not_ ", "not-", "not\u{a0}", "non-", "un-")
+  expect read(["Name,Times {word}{each("free", "available")}", "Ann,Mon 2-4"])
+    == [Response { name: "Ann" }]
+}
