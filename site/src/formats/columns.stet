@@ -23,23 +23,35 @@ pub fn Column.new(heading: Str) -> Column {
 
 const signs_of_busy = [
   "unavail", "unable", "busy", "conflict", "avoid", " bad ", "not ", "n't", "n’t", " cant ",
-  "never", "least",
+  "never", "least", " un-", "non-avail", "non-free",
+]
+
+const other_people = [
+  "partner", "teammate", "team member", "classmate", "friend", "advis", "parent",
 ]
 
 fn guess(heading: Str) -> Purpose {
   text = " {unicode.lower(heading.cut('[').0.trim())} "
-  if mentions(text, ["email", "e-mail"]) { return :email }
+
+  // Someone else's address would give this student's answers to that person.
+  is_anothers =
+    mentions(text, other_people) and not mentions(text, ["your email", "your e-mail", "your name"])
+  if mentions(text, ["email", "e-mail"]) {
+    return if is_anothers { :ignored } else { :email }
+  }
+
   if mentions(text, ["skill", "good at", "strength"]) { return :skills }
   if mentions(text, ["topic", "choice", " rank"]) { return :topics }
 
   // The hours when someone is busy must never be taken for free ones.
-  if mentions(text, signs_of_busy) { return :ignored }
+  says_not = unicode.split_where(text, letter => not unicode.is_letter(letter)).has("not")
+  if says_not or mentions(text, signs_of_busy) { return :ignored }
 
   if mentions(text, [" free", "availab", " meet"]) or text == " hours " or names_days(heading) {
     return :hours
   }
 
-  if mentions(text, ["team", "group", "partner", "project"]) { return :ignored }
+  if is_anothers or mentions(text, ["team", "group", "partner", "project"]) { return :ignored }
   if mentions(text, [" name", "surname"]) or text == " student " { :student } else { :ignored }
 }
 
