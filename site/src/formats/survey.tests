@@ -149,3 +149,8 @@ test "a heading that says “not” is left out, however it's punctuated" {
   expect read(["Name,Times {word}{each("free", "available")}", "Ann,Mon 2-4"])
     == [Response { name: "Ann" }]
 }
+
+test "a grid of topics may have the places for its rows" {
+  expect read(["Name,Topics [1st choice],Topics [2nd choice]", "Ann,Bees,3D maps"])[0].topics
+    == ["Bees", "3D maps"]
+}
