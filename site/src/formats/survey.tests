@@ -154,3 +154,26 @@ test "a grid of topics may have the places for its rows" {
   expect read(["Name,Topics [1st choice],Topics [2nd choice]", "Ann,Bees,3D maps"])[0].topics
     == ["Bees", "3D maps"]
 }
+
+test "a ranking reads back in its order, however the form lays it out" {
+  titles: List<Text> = ["Bees", "3D maps", "First aid"]
+  order = each([0, 1, 2], [0, 2, 1], [1, 0, 2], [1, 2, 0], [2, 0, 1], [2, 1, 0])
+  ranked = order.map(at => titles[at])
+  places = each(
+    "1,2,3",
+    "1st,2nd,3rd",
+    "First choice,Second choice,Third choice",
+    "Choice #1,Choice #2,Choice #3",
+  )
+    .split(',')
+    .list()
+  place_of = titles.map(title => ranked.find(title) else panic("every topic is ranked"))
+  (headings, cells) = each(
+    (Text("Topics"), ranked.join(" > ")),
+    (Text("Topics"), place_of.map(place => "{place + 1}. {ranked[place]}").join("; ")),
+    (places.map(place => "Topic {place}").join(","), ranked.join(",")),
+    (places.map(place => "Topics [{place}]").join(","), ranked.join(",")),
+    (titles.map(title => "Topics [{title}]").join(","), place_of.map(at => places[at]).join(",")),
+  )
+  expect read(["Name,{headings}", "Ann,{cells}"])[0].topics == ranked
+}
