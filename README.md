@@ -53,7 +53,7 @@ These are only tested too:
 - **An answer with any word that isn't understood,** such as "except", makes the student unknown until you enter their hours. So does a day with no start (`Mon until evening`), a day left blank (`Mon: , Tue: 2-4`), times before their day (`2-4 on Tue`), or a wide word beside a narrower one (`Mon-Thu every day`).
 - **What a lone heading means is a guess,** from its words. If "Skills you want to learn" is the only question about skills, it's read as skills, so check the preview. A name or an email that looks like someone else's, such as a partner's, is left out. Any column can be set by hand.
 - **If several questions look like hours, or skills, or topics,** the preview asks which to read: one, several or none. Until you've answered, none of them is read and nobody can be added. Setting one of their columns to be read by hand is an answer too, and you're asked afresh if the questions change.
-- **Columns are one question** if they're one grid (the same words before the brackets), if each is headed by a day, or if their headings, or their grids' titles, differ only by a number or an ordinal. A question about topics with one column holds a list, and with several, a topic in each.
+- **Columns are one question** if they're one grid (the same words before the brackets), if each is headed by a day, or if their headings, or their grids' titles, differ only by a number or an ordinal. A question about topics with one column holds a list, and with several, a topic in each, from left to right. A grid's rows may be the topics or the places, and a numbered list goes by its numbers.
 - **A team with someone unknown** shows the others' shared hours in dashes, as times to ask about. They're never listed or exported, and no exchange is suggested with that team.
 - **A swap is between two teams,** so someone who has no team is only offered moves.
 - **The best times** are the three longest shared stretches.

@@ -1,4 +1,4 @@
-// Tells which of a survey's columns are parts of one question.
+// Tells which of a survey's columns are parts of one question, and reads the numbers in them.
 import unicode
 import ./hours_tokens
 
@@ -25,15 +25,32 @@ pub fn grid_parts(heading: Str) -> (Text, Text)? {
   (title.trim(), try (try inside).strip_suffix("]"))
 }
 
-const numbers: List<Text> = [
-  "one", "two", "three", "four", "five", "six", "seven", "eight", "nine", "ten", "eleven", "twelve",
-  "thirteen", "fourteen", "fifteen", "sixteen", "seventeen", "eighteen", "nineteen", "twenty",
+pub const digits = ascii_set("0123456789")
+
+const ordinals: List<Text> = [
   "first", "second", "third", "fourth", "fifth", "sixth", "seventh", "eighth", "ninth", "tenth",
   "eleventh", "twelfth", "thirteenth", "fourteenth", "fifteenth", "sixteenth", "seventeenth",
   "eighteenth", "nineteenth", "twentieth",
+]
+
+const numbers: List<Text> = ordinals + [
+  "one", "two", "three", "four", "five", "six", "seven", "eight", "nine", "ten", "eleven", "twelve",
+  "thirteen", "fourteen", "fifteen", "sixteen", "seventeen", "eighteen", "nineteen", "twenty",
   // These are what's left of "1st" or "2nd" once the digits have gone.
   "st", "nd", "rd", "th",
 ]
+
+pub fn number_in(text: Str) -> Int? {
+  start = try text.bytes.find_in(digits)
+  text[start..text.bytes.skip(start, digits)].to_int()
+}
+
+// A place in a ranking, if that's all that the text says, as "2nd" or "First choice" does.
+pub fn place_named(text: Str) -> Int? {
+  if wording(text) is not "" | "choice" | "preference" | "rank" { return none }
+  if number_in(text) is some(place) { return place }
+  ordinals.find_where(word => unicode.lower(text).contains(word)).map(at => Int(at) + 1)
+}
 
 // A heading without its numbers, or the punctuation that comes with them, as in "#1" or "(2)".
 // Other signs stay, since they're all that tells "C++ skills" from "C skills".

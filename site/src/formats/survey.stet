@@ -4,7 +4,7 @@ import unicode
 import ../rules/student { Address }
 import ./columns { Column, Purpose }
 import ./hours_tokens { Unreadable }
-import ./questions { Question }
+import ./questions { Question, digits }
 import ./rivals { Choices }
 
 pub data Problem { message: Text }
@@ -151,15 +151,15 @@ fn skills_from(answer: Answer) -> List<Text> {
   if unicode.lower(answer.text) is "yes" | "y" | "x" | "true" { [label] } else { [] }
 }
 
-// A ranking is a list in one cell, a column for each choice, or a grid with a number for each
-// topic.
+// A ranking is a list in one cell, a column for each choice, or a grid that pairs topics with
+// places.
 fn topics_from(answers: [Answer], asked: [Column]) -> List<Text> {
   var numbered = List<(Int, Text)>(), choices = List<Text>()
   for answer in answers {
     if asked.count(column => column.question == answer.question) == 1 {
       choices += split_list(answer.text)
-    } else if answer.label is some(topic) {
-      numbered.push((number_in(answer.text) else continue, topic))
+    } else if answer.label is some(label) {
+      numbered.push(place_and_topic(label, answer.text) else continue)
     } else if not means_nothing(answer.text) {
       choices.push(answer.text)
     }
@@ -168,18 +168,24 @@ fn topics_from(answers: [Answer], asked: [Column]) -> List<Text> {
   numbered.sorted().map(((_, topic)) => topic) + choices
 }
 
-const digits = ascii_set("0123456789")
-
-fn number_in(text: Str) -> Int? {
-  start = try text.bytes.find_in(digits)
-  text[start..text.bytes.skip(start, digits)].to_int()
+// A grid's rows may be the topics, or the places.
+fn place_and_topic(label: Str, cell: Str) -> (Int, Text)? {
+  if means_nothing(cell) { return none }
+  if questions.place_named(cell) is some(place) { return (place, label) }
+  if questions.place_named(label) is some(place) { return (place, cell) }
+  (try questions.number_in(cell), label)
 }
 
 // Commas only separate the items if nothing else does, since a topic's title may have one.
 pub fn split_list(text: Str) -> List<Text> {
   uniform = text.trim().replace("\n", ";").replace(">", ";")
-  items = uniform.split(if uniform.has(';') { ';' } else { ',' }).list()
-  items.map(item => unnumbered(unicode.trim(item))).filter(item => not means_nothing(item))
+  parts = uniform.split(if uniform.has(';') { ';' } else { ',' }).list()
+  var items = parts.map(part => Text(unicode.trim(part))).filter(item => not item.is_empty())
+  if items.all(item => unnumbered(item) != item) {
+    items.sort_by(item => questions.number_in(item) else Int.max_value())
+  }
+
+  items.map(item => unnumbered(item)).filter(item => not means_nothing(item))
 }
 
 // Takes the number off "1. Robots" or "2) Maps".
