@@ -242,3 +242,10 @@ test "a grid that begins with 8-10 isn't in doubt" {
   ])
   expect preview(tab) == ["Ann Lee Mon 8 am–12 pm; Tue 2–4 pm"] and tab.count(css(".notes li")) == 0
 }
+
+test "of two columns with one heading, she can leave out just the second" {
+  tab = open_tab("/")
+  paste_rows(tab, ["Name,Monday,Monday", "Ann,2-4,9-11"])
+  tab.type(css(".choices label:last-child select"), "Leave out")
+  expect preview(tab) == ["Ann Mon 2–4 pm"]
+}
