@@ -249,3 +249,16 @@ test "of two columns with one heading, she can leave out just the second" {
   tab.type(css(".choices label:last-child select"), "Leave out")
   expect preview(tab) == ["Ann Mon 2–4 pm"]
 }
+
+test "setting a column by hand changes that column alone, whatever the headings" {
+  headings = each("Name,Name,Name", ",,Name", "Free,Free (2),Free")
+  tab = open_tab("/")
+  paste_rows(tab, [headings, "Ann,Bo,Cy"])
+  fields = [1, 2, 3].map(place => css(".choices label:nth-of-type({place}) select"))
+  var expected = fields.map(field => tab.value(field))
+  for at, purpose in [Purpose.topics, :skills, :email] {
+    tab.type(fields[at], purpose.label)
+    expected[at] = purpose.name
+    expect fields.map(field => tab.value(field)) == expected
+  }
+}
