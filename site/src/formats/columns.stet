@@ -13,12 +13,39 @@ pub table Purpose | label: Str {
   ignored         | "Leave out"
 }
 
-// `guess` is what the heading looks like, and `purpose` is how the column is read.
-pub data Column { heading: Text, question: Question, guess: Purpose, purpose: Purpose }
+// `guess` is what the heading looks like, and `purpose` is how the column is read. `name` is the
+// heading, with a number if an earlier column has it too.
+pub data Column { heading: Text, name: Text, question: Question, guess: Purpose, purpose: Purpose }
 
 // A column is left out until `Choices.columns_for` has decided how to read it.
-pub fn Column.new(heading: Str) -> Column {
-  Column { heading, question: questions.of(heading), guess: guess(heading), purpose: :ignored }
+pub fn Column.new(heading: Str, name: Str) -> Column {
+  Column {
+    heading,
+    name,
+    question: questions.of(heading),
+    guess: guess(heading),
+    purpose: :ignored,
+  }
+}
+
+pub fn under(headings: [Text]) -> List<Column> {
+  claim result.size == headings.size
+  claim every i, column in result {
+    column == Column(headings[i], column.name) and every j in 0..i { result[j].name != column.name }
+  }
+
+  var found = List<Column>()
+  for heading in headings {
+    var name = copy heading, count = 1
+    while found.any(other => other.name == name) {
+      count += 1
+      name = "{heading} ({count})"
+    }
+
+    found.push(Column(heading, name))
+  }
+
+  found
 }
 
 const signs_of_busy = [

@@ -87,7 +87,7 @@ pub fn Rivals.being_read(self, found: [Column]) -> List<Question> {
 
 // What the instructor has said about how to read a survey.
 pub data Choices {
-  // The purposes that she has set by hand, by heading.
+  // The purposes that she has set by hand, by the column's name.
   corrections: Map<Text, Purpose> = Map(),
   // A pick is kept with all of its rivals, so she's asked again if the survey's questions change.
   picks: Map<Rivals, List<Question>> = Map(),
@@ -100,12 +100,17 @@ spec fn Choices.has_picked(self, rivals: Rivals, question: Question) -> Bool {
 pub fn Choices.columns_for(self, headings: [Text]) -> List<Column> {
   claim result.size == headings.size
   claim every i, column in result {
-    column == Column { ..Column(headings[i]), purpose: column.purpose }
+    column == Column { ..Column(headings[i], column.name), purpose: column.purpose }
+  }
+
+  // Setting one column by hand never sets another.
+  claim every i, column in result {
+    every j in 0..i { result[j].name != column.name }
   }
 
   // A column is read as she set it by hand, or else as it looks if it has no rival.
   claim every column in result {
-    match @corrections.get(column.heading) {
+    match @corrections.get(column.name) {
       some(purpose) => column.purpose == purpose
       none => is_rival(column, result) or column.purpose == column.guess
     }
@@ -114,7 +119,7 @@ pub fn Choices.columns_for(self, headings: [Text]) -> List<Column> {
   // Any other is read just when she has picked it, from the very rivals that she's shown.
   claim every rivals in among(result) {
     every column in result {
-      if column.guess == rivals.kind and not @corrections.has(column.heading) {
+      if column.guess == rivals.kind and not @corrections.has(column.name) {
         column.purpose == if @has_picked(rivals, column.question) { rivals.kind } else { :ignored }
       }
     }
@@ -126,21 +131,21 @@ pub fn Choices.columns_for(self, headings: [Text]) -> List<Column> {
       if a.purpose == b.purpose
           and a.purpose is :hours | :skills | :topics
           and a.question != b.question {
-        @corrections.get(a.heading) == a.purpose
-          or @corrections.get(b.heading) == b.purpose
+        @corrections.get(a.name) == a.purpose
+          or @corrections.get(b.name) == b.purpose
           or any _, picked in @picks { picked.has(a.question) and picked.has(b.question) }
       }
     }
   }
 
-  guessed = headings.map(heading => Column(heading))
+  guessed = columns.under(headings)
   found = guessed.map(column => Column { ..column, purpose: @purpose_of(column, guessed) })
   prove every kind: Purpose { of_kind(found, kind) == of_kind(guessed, kind) } by {
     purposes_keep_questions(guessed, found, kind)
   }
 
   prove every column in found {
-    if is_rival(column, found) and not @corrections.has(column.heading) {
+    if is_rival(column, found) and not @corrections.has(column.name) {
       column.purpose
         == if @has_picked(of_kind(guessed, column.guess), column.question) {
           column.guess
@@ -155,7 +160,7 @@ pub fn Choices.columns_for(self, headings: [Text]) -> List<Column> {
 
 fn Choices.purpose_of(self, column: Column, found: [Column]) -> Purpose {
   claim result
-    == (@corrections.get(column.heading)
+    == (@corrections.get(column.name)
       else if not is_rival(column, found)
           or @has_picked(of_kind(found, column.guess), column.question) {
             column.guess
@@ -163,7 +168,7 @@ fn Choices.purpose_of(self, column: Column, found: [Column]) -> Purpose {
             :ignored
           })
 
-  if @corrections.get(column.heading) is some(purpose) { return purpose }
+  if @corrections.get(column.name) is some(purpose) { return purpose }
   has_rival = kinds.has(column.guess)
     and found.any(other => other.guess == column.guess and other.question != column.question)
   if not has_rival { return column.guess }
@@ -193,7 +198,7 @@ pub fn Choices.pick(
     other == rivals or @picks.get(other) == (old @picks).get(other)
   }
 
-  for column in rivals.columns_of(question, found) { _ = @corrections.swap_remove(column.heading) }
+  for column in rivals.columns_of(question, found) { _ = @corrections.swap_remove(column.name) }
   var picked = (@picks.swap_remove(rivals) else []).filter(other => other != question)
   if is_picked { picked.push(question) }
   if not picked.is_empty() { @picks[rivals] = picked }

@@ -166,11 +166,8 @@ view ColumnChoices(found: [Column]) {
     <legend>"How each column is read"</legend>
     for at, column in found key at {
       <label>
-        <span title={column.heading}>{column.heading}</span>
-        <select
-          value={column.purpose}
-          on.change={@draft.choices.corrections[column.heading] = value}
-        >
+        <span title={column.name}>{column.name}</span>
+        <select value={column.purpose} on.change={@draft.choices.corrections[column.name] = value}>
           for purpose in Purpose.all { <option value={purpose.name}>{purpose.label}</option> }
         </select>
       </label>
