@@ -1,4 +1,4 @@
-import test_tabs { BrowserTab, css, open_tab, role }
+import test_tabs { BrowserTab, css, open_tab, role, wait }
 import ./helpers { members, on_card, open_sample, paste_rows, times, unplaced }
 
 with test_tabs
@@ -261,4 +261,12 @@ test "setting a column by hand changes that column alone, whatever the headings"
     expected[at] = purpose.name
     expect fields.map(field => tab.value(field)) == expected
   }
+}
+
+test "the keyboard can find out the whole of a heading that's cut short" {
+  tab = open_tab("/")
+  paste_rows(tab, ["Name,When are you free to meet? [Monday]", "Ann,2-4"])
+  tab.press_in(css(".choices label:first-of-type select"), "tab")
+  wait(1s)
+  expect tab.texts(role(:tooltip)) == ["When are you free to meet? [Monday]"]
 }

@@ -1,5 +1,5 @@
 // The answers here were worked out by hand from formats/sample.tsv.
-import test_tabs { BrowserTab, css }
+import test_tabs { BrowserTab, css, role, wait }
 import ./helpers { on_card, open_sample, times }
 
 with test_tabs
@@ -50,4 +50,12 @@ test "the grids grow to take in early and late hours" {
   tab.type("Free hours", "Mon 7am-10pm")
   tab.click("Save")
   expect on_card(tab, 1, ".axis span") == ["6a", "9a", "12p", "3p", "6p", "9p", "12a"]
+}
+
+test "the keyboard can find out the dashed hours that she's told to ask about" {
+  tab = open_sample()
+  tab.press_in(css("#team-5 .topic"), "tab")
+  wait(1s)
+  expect tab.texts(role(:tooltip))
+    == ["Suits all but those flagged: Tue 1–4 pm; Wed 4–7 pm; Fri 1–5 pm."]
 }
