@@ -59,3 +59,19 @@ test "the keyboard can find out the dashed hours that she's told to ask about" {
   expect tab.texts(role(:tooltip))
     == ["Suits all but those flagged: Tue 1–4 pm; Wed 4–7 pm; Fri 1–5 pm."]
 }
+
+test "every time that the pointer can read on a card is shown to the keyboard" {
+  tab = open_sample()
+  for team in 1..=6 {
+    tab.press_in(css("#team-{team} .topic"), "tab")
+    wait(1s)
+    shown = tab.texts(role(:tooltip)).join("")
+    for day in 2..=8 {
+      blocks = "#team-{team} .day:nth-of-type({day}) .block"
+      for place in 1..=tab.count(css(blocks)) {
+        tip = tab.attribute(css("{blocks}:nth-child({place})"), "data-tip")
+        expect tip is some(time) and shown.contains(time)
+      }
+    }
+  }
+}
