@@ -9,7 +9,7 @@ A page for building student project teams. It shows whether each team has the sk
 
 1. **Paste the survey's rows,** with their headings, or try the sample class. A preview shows how each column and answer was read, and asks which to read if questions look alike. Paste your class list too, and whoever skipped the survey is added as unknown.
 2. **Say what a team needs:** its size, its skills and how long it meets for. **Arrange teams** makes a first draft.
-3. **Drag students between teams.** A team's grid shrinks as you hold someone over it, and every other team says what it would have left. With the keyboard, press Space on a student's handle, and use the arrows.
+3. **Drag students between teams.** A team's grid shrinks as you hold someone over it, and every other team says what it would have left. With the keyboard, press Space on a student's handle, and use the arrows. Tab to a grid to read its exact times.
 4. **Take a suggestion.** A team that can't meet names whoever is in the way, and offers a move or a swap if there is one. Click a student to correct their answers, or to see which teams would suit them. Click a topic to choose another, or to give that team an extra skill to cover.
 5. **Export** the teams, with their topics and best times, as a message or a CSV file.
 

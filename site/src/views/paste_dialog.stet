@@ -167,7 +167,11 @@ view ColumnChoices(found: [Column]) {
     for at, column in found key at {
       <label>
         <span title={column.name}>{column.name}</span>
-        <select value={column.purpose} on.change={@draft.choices.corrections[column.name] = value}>
+        <select
+          data-tip={column.name}
+          value={column.purpose}
+          on.change={@draft.choices.corrections[column.name] = value}
+        >
           for purpose in Purpose.all { <option value={purpose.name}>{purpose.label}</option> }
         </select>
       </label>

@@ -65,6 +65,7 @@ view Form(student: Student) {
           blocks={shaded(@revised.hours?.spans() else [], :free)}
           frame={frame_for([@revised])}
           label="Their week"
+          is_team={false}
         />
         <HoursField text={edit @hours_text} problem={@problem} written={student.written_hours}/>
       </div>

@@ -34,8 +34,22 @@ pub fn frame_for(students: [Student]) -> Frame {
 
 fn Frame.percent(self, half_hours: Int) -> F64 { F64(half_hours * 100) / F64(@to - @from) }
 
-pub view WeekGrid(blocks: [Block], frame: Frame, label: Str) {
-  <div class="week" role="img" aria-label={label}>
+// Each block has a tooltip for the pointer, and this one is for the keyboard.
+fn in_words(blocks: [Block]) -> Text? {
+  var sentences = List<Text>()
+  for shade in Shade.all {
+    times = blocks.filter(block => block.shade == shade).map(block => span_text(block.span))
+    if not times.is_empty() { sentences.push("{shade.meaning}: {times.join("; ")}.") }
+  }
+
+  if sentences.is_empty() { none } else { sentences.join(" ") }
+}
+
+// One student's grid stands beside their hours in writing, so only a team's takes the focus.
+pub view WeekGrid(blocks: [Block], frame: Frame, label: Str, is_team: Bool = true) {
+  tip = if is_team { in_words(blocks) } else { none }
+
+  <div class="week" role="img" aria-label={label} tabindex={tip.map(_ => 0)} data-tip={tip}>
     <div class="axis">
       for line in frame.from / line_gap..=frame.to / line_gap {
         time = line * line_gap
