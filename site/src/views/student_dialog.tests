@@ -1,5 +1,5 @@
 import test_tabs { css, open_tab, role }
-import ./helpers { members, on_card, open_sample, times, unplaced }
+import ./helpers { members, on_card, open_sample, paste_rows, times, unplaced }
 
 with test_tabs
 
@@ -64,4 +64,15 @@ test "an open form doesn't put back hours that another tab has changed" {
   first.type("Name", "Devi Patel")
   first.click("Save")
   expect times(second, 1) == ["Mon 2–3 pm"] and members(second, 1) == "Amara Ben Chloe Devi"
+}
+
+test "a dialog that another tab closed doesn't open again on someone else" {
+  set_time_limit(120s)
+  (first, second) = (open_sample(), open_tab("/"))
+  first.click("Arjun Mehta")
+  second.click("Arjun Mehta")
+  second.click("Remove from class")
+  paste_rows(second, ["Name", "Ann"])
+  second.click("Add to class")
+  expect first.count(css("dialog")) == 0
 }
