@@ -76,3 +76,16 @@ test "a dialog that another tab closed doesn't open again on someone else" {
   second.click("Add to class")
   expect first.count(css("dialog")) == 0
 }
+
+test "a dialog is open just until its student has gone, whatever another tab saves" {
+  set_time_limit(120s)
+  saves = [each(true, false), each(true, false), each(true, false)]
+  tab = open_tab("/")
+  with_ann = `{"students":[{"id":1,"name":"Ann"}]}`
+  tab.store(:local, "class", with_ann)
+  tab.click("Ann")
+  for at, has_ann in saves {
+    tab.store(:local, "class", if has_ann { with_ann } else { `{"students":[]}` })
+    expect tab.is_visible(css("dialog")) == not saves[..at + 1].has(false)
+  }
+}
