@@ -19,6 +19,13 @@ pub fn open(id: Int) { @shown = id }
 
 fn close() { @shown = none }
 
+// Another tab may remove the student, and a newcomer may then be given their id.
+task close_once_gone {
+  run while @shown is some(id) and state.cohort.student(id) is none
+
+  close()
+}
+
 pub view StudentDialog() {
   student = state.cohort.student(@shown else return) else return
 
