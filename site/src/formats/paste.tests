@@ -336,3 +336,12 @@ test "a student's hours don't go to the partner whose email she gave" {
 test "a “not” in a heading counts, even if it's stressed" {
   expect reading("When can you *not* meet?", "Tue 1-2") == ("unknown", 1)
 }
+
+test "she's told when pasting again keeps hours that an older page misread" {
+  var cohort = Cohort()
+  written_hours: Text = "Mon 01:00-03:00 PM"
+  cohort.enroll(Student { id: 0, name: "Ann", hours: hours.parse("Mon 1am-3pm"), written_hours })
+  expect Paste { answers: "Name,Free\nAnn,{written_hours}" }.applied_to(cohort).notes == [
+    "Hours that differ from the answer are kept as your corrections, for Ann. Check any that you didn't make.",
+  ]
+}
