@@ -179,10 +179,12 @@ test "after any pastes and corrections, each student has their last answer's hou
     match step {
       :paste(rows, listed) => {
         lines = rows.map(((pupil, reply)) => "\n{pupil.in_survey},{reply.cells}")
-        cohort = Paste {
+        outcome = Paste {
           answers: "Name,Email,Free [6-8],Free [8-10]{lines.join("")}",
           class_list: listed.map(pupil => pupil.on_list).join("\n"),
-        }.applied_to(cohort).cohort
+        }.applied_to(cohort)
+
+        cohort = outcome.cohort
 
         before = copy model
         for (pupil, reply) in rows + listed.map(pupil => (pupil, Reply.skipped)) {
@@ -190,6 +192,10 @@ test "after any pastes and corrections, each student has their last answer's hou
           is_corrected = before.get(pupil) == Expected { reply, is_corrected: true }
           model[pupil] = Expected { reply, is_corrected }
         }
+
+        // She's told whenever an answer that she pasted is overruled.
+        expect outcome.notes.any(note => note.contains("kept as your corrections"))
+          == rows.any(((pupil, reply)) => reply != :skipped and model[pupil].is_corrected)
       }
       :correct(pupil) => {
         at = model.keys().find(pupil) else continue
