@@ -215,6 +215,17 @@ pub fn has_correction_of(student: Student, row: Response) -> Bool {
   (rest == "" or rest == doubt_mark) and student.hours != hours.if_readable(student.written_hours)
 }
 
+// The students whose hours overrule their answer in these rows. Hours that an older version of the
+// page misread look just like a correction, so the instructor is told.
+pub fn overruling(cohort: Cohort, rows: [Response]) -> List<Student> {
+  corrected = cohort.students.filter(one => one.hours != hours.if_readable(one.written_hours))
+  corrected.filter(one => {
+    rows.any(
+      row => row.hours != "" and has_correction_of(one, row) and matches(cohort, row) == [one]
+    )
+  })
+}
+
 // A blank answer leaves the earlier one as it was.
 fn updated(take student: Student, response: Response, cohort: Cohort) -> Student {
   // Skipping the question about hours never gives anyone hours.

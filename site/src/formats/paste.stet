@@ -1,5 +1,6 @@
 // What a paste would do to a class, which is shown before it's done.
 import ../rules/cohort { Cohort }
+import ../rules/words
 import ./columns { Column }
 import ./hours
 import ./intake
@@ -98,5 +99,12 @@ pub fn Paste.applied_to(self, take cohort: Cohort) -> Outcome {
   spec surveyed = outcome.cohort.students
   outcome.notes += intake.add(edit outcome.cohort, class_list)
   proof intake.blank_rows_keep_answers(before, surveyed, outcome.cohort.students, responses, listed)
+  corrected = intake.overruling(outcome.cohort, responses).map(student => student.name)
+  if not corrected.is_empty() {
+    outcome.notes.push(
+      "Hours that differ from the answer are kept as your corrections, for {words.listed(corrected)}. Check any that you didn't make."
+    )
+  }
+
   outcome
 }
