@@ -221,7 +221,7 @@ pub fn overruling(cohort: Cohort, rows: [Response]) -> List<Student> {
   corrected = cohort.students.filter(one => one.hours != hours.if_readable(one.written_hours))
   corrected.filter(one => {
     rows.any(
-      row => row.hours != "" and has_correction_of(one, row) and matches(cohort, row) == [one]
+      row => row.hours != "" and has_correction_of(one, row) and matches(cohort, row).has(one)
     )
   })
 }
