@@ -21,7 +21,7 @@ These are proved for every class, in site/src/rules and site/src/formats, for ca
 
 **Teams.** These start from each student's hours as they were read, and end at the values that the cards and the export are made from.
 
-- **A meeting time is listed only if every member is free for all of it.** A team's best times are each long enough for a meeting, and a team that could meet always gets at least one.
+- **A meeting time is listed only if every member is free for all of it.** A team's best times are each long enough for a meeting, and a team that could meet always gets at least one. The stretches that they're chosen from leave out no shared time that's long enough.
 - **A student whose hours are unknown is never assumed free.** Their team gets no meeting times, and they're never named as in the way.
 - **A suggested exchange leaves both teams within size and with a shared meeting time.** Each is checked when it's suggested, and again when it's made. It's proved that passing the check guarantees that result, and that nobody else moves.
 - A team is judged able to meet just when it has a time, and unable just when those who answered have none. Those named as in the way are exactly the ones without whom the rest who answered could meet. If only one has answered, they're named when their own hours are too short.
@@ -33,15 +33,15 @@ These are proved for every class, in site/src/rules and site/src/formats, for ca
 **Pasting.** These start from the rows as they were read. Splitting the survey and the class list into rows, and deciding what an answer's words mean or that they can't be read, are only tested.
 
 - **A new student is unknown unless a row of theirs gives hours,** so whoever is only on the class list is. A row with no address is theirs if it has their name, so see below about namesakes. After a paste, everyone's hours are as they were, or are what one of their own rows gives.
-- **A student whose last answer can't be read, or has a slot in doubt, is unknown,** unless you've corrected that same answer, and then your correction stays. Finding those slots and who ticked them is only tested.
-- **A student whom no row matches isn't changed at all.** Nobody is removed or changes team, and a paste that's refused changes nothing.
-- Every row reaches a student who has its address, or its name if it has none, and their last answer counts. The exception is a row that fits several students equally well. How names are compared is only tested.
+- **A student whose last answer can't be read, or has a slot in doubt, is unknown,** unless you've corrected that same answer, and then your correction stays. A correction is any saved hours that differ from what that answer gives today. Finding those slots and who ticked them is only tested.
+- **A student whom no row matches isn't changed at all.** Nobody is removed or changes team, the teams and their needs stay as they are, and a paste that's refused changes nothing.
+- Every row reaches a student who has its address, or its name if it has none, and their last answer counts. The exception is a row that fits several students equally well. How names are compared, that nobody is added twice, and that a row with no address goes to neither of two namesakes are only tested.
 - You're asked about a kind of question just when there are several of it. Each is then read just when you've picked it, and a column that you set by hand is read as you set it. Guessing from a heading, and telling which columns are one question, are only tested.
 
 These are only tested too:
 
 - Which of the safe exchanges is suggested, and which times are the best.
-- Sharing out topics, and the search that arranges teams. Neither is sure to find the best answer. It's proved that applying an arrangement loses nobody and changes nobody's answers.
+- Sharing out topics, and the search that arranges teams. Neither is sure to find the best answer. It's proved that arranging loses nobody and changes nobody's answers.
 - All that's drawn or written out, what each control does, dragging, undo, saving, and two tabs at once. Both exports are read back for generated classes. The largest class tested has 270 students, and took about seven seconds to arrange.
 
 ## Where the brief is silent

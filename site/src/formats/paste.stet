@@ -36,6 +36,8 @@ pub fn Paste.applied_to(self, take cohort: Cohort) -> Outcome {
     intake.leaves_others_alone(before, result.cohort.students, rows + listed)
   }
 
+  claim result.cohort.teams == old cohort.teams and result.cohort.needs == old cohort.needs
+
   // Hours only ever come from the survey's rows, and never from the class list.
   claim if @rows() returns rows {
     intake.invents_no_hours(before, result.cohort.students, rows)

@@ -57,6 +57,8 @@ fn Group.rescore(edit self, length: Length) {
 pub type Search { cohort: Cohort, groups: List<Group>, rng: random.Rng, tries_left: Int }
 
 pub fn Search.new(take cohort: Cohort, seed: Int) -> Search {
+  claim changes_only_teams(old cohort.students, result.cohort.students)
+
   count = team_count(cohort.students.size, cohort.needs, cohort.teams.size)
   while cohort.teams.size < count { cohort.add_team() }
   while cohort.teams.size > count { cohort.remove_team(cohort.teams[count].id) }
@@ -84,6 +86,8 @@ pub fn Search.percent_done(self) -> Int {
 }
 
 pub fn Search.advance(edit self, tries: Int) {
+  claim identical(@cohort, old @cohort)
+
   for _ in 0..min(tries, @tries_left) {
     @try_a_change()
     @tries_left -= 1
@@ -113,11 +117,7 @@ fn Search.try_a_change(edit self) {
 
 // The class, on the teams that have been found so far.
 pub fn Search.arranged(self) -> Cohort {
-  // Nobody is lost, and nobody's answers are changed.
-  claim result.students.size == @cohort.students.size
-  claim every i, was in @cohort.students {
-    result.students[i] == Student { ..was, team: result.students[i].team }
-  }
+  claim changes_only_teams(@cohort.students, result.students)
 
   var cohort = @cohort
   for group in @groups {
@@ -125,4 +125,10 @@ pub fn Search.arranged(self) -> Cohort {
   }
 
   cohort
+}
+
+// Nobody is lost, and nobody's answers are changed.
+spec fn changes_only_teams(before: [Student], after: [Student]) -> Bool {
+  after.size == before.size
+    and every i, was in before { after[i] == Student { ..was, team: after[i].team } }
 }

@@ -34,6 +34,14 @@ pub fn Exchange.members_after(self, cohort: Cohort, team: Int) -> List<Student> 
 
 // Whether everyone is still where the exchange expects them, which another tab could change.
 fn Exchange.is_current(self, cohort: Cohort) -> Bool {
+  // The claims that no exchange is missed rest on this, so it mustn't refuse anything else.
+  claim result
+    == (@from != @to
+      and (any team in cohort.teams { team.id == @to })
+      and (any one in cohort.students { one.id == @student and one.team == @from })
+      and (@partner is none
+        or any one in cohort.students { one.id == @partner and one.team == @to }))
+
   if @from == @to or not cohort.has_team(@to) { return false }
   if @partner is some(partner) and not is_on(cohort, partner, @to) { return false }
   is_on(cohort, @student, @from)

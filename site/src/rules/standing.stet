@@ -44,6 +44,12 @@ pub fn of(cohort: Cohort, team: Int, members: [Student]) -> Standing {
   claim (result.fit == :too_small) == (members.size < cohort.needs.smallest)
   claim (result.fit == :too_large) == (members.size > cohort.needs.largest)
   claim result.is_ready() == has_all_it_needs(cohort, team, members)
+  claim result.needed_skills == skills.needed_by(cohort, team)
+  claim every skill: Text {
+    result.missing_skills.has(skill)
+      == (result.needed_skills.has(skill)
+        and every member in members { not member.skills.has(skill) })
+  }
 
   needs = cohort.needs
   needed_skills = skills.needed_by(cohort, team)

@@ -105,13 +105,20 @@ pub fn Week.spans(self, shortest: Length = 1) -> List<Span> {
     any from: Slot { @covers(day, from, shortest) }
   }
 
+  // No time that's long enough is left out.
+  claim every day: Day { @lists_all_before(day, slots_in_day, shortest, result) }
+
   var found = List<Span>()
   for day in 0..days_in_week {
+    invariant every earlier in 0..day { @lists_all_before(earlier, slots_in_day, shortest, found) }
+
     var from = 0
     for time in 0..=slots_in_day {
       invariant if found.is_empty() {
         every earlier in 0..from { not @covers(day, earlier, shortest) }
       }
+
+      invariant @lists_all_before(day, from, shortest, found)
 
       if time < slots_in_day and @has(day, time) { continue }
       if time - from >= shortest { found.push(Span { day, from, to: time }) }
@@ -120,4 +127,13 @@ pub fn Week.spans(self, shortest: Length = 1) -> List<Span> {
   }
 
   found
+}
+
+// Whether each free stretch of this length that begins before `end` lies within one of the spans.
+spec fn Week.lists_all_before(self, day: Day, end: Int, length: Length, spans: [Span]) -> Bool {
+  every from in 0..end {
+    not @covers(day, from, length) or any span in spans {
+      span.day == day and span.from <= from and from + length <= span.to
+    }
+  }
 }
