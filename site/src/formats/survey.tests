@@ -177,3 +177,8 @@ test "a ranking reads back in its order, however the form lays it out" {
   )
   expect read(["Name,{headings}", "Ann,{cells}"])[0].topics == ranked
 }
+
+test "no part of an address is left in a name, even if another address lies within it" {
+  addresses = [each("di@x.edu", "odi@x.edu"), each("di@x.edu", "odi@x.edu", "di@x.edu.au")]
+  expect read_class_list("Di {addresses.join(" ")}")[0].name == "Di"
+}
