@@ -240,7 +240,9 @@ fn addresses_in(line: Str) -> List<Address> {
 // Drops the addresses and the punctuation round them, and keeps the comma in "Lee, Ann".
 fn name_in(line: Str) -> Text {
   var rest: Text = line.replace(";", ",")
-  for address in addresses_in(line) { rest = rest.replace(address, "") }
+
+  // The longest go first, since one may lie within another.
+  for address in addresses_in(line).sorted_by(one => -one.size) { rest = rest.replace(address, "") }
   for leftover in ["<", ">", "()", "[]"] { rest = rest.replace(leftover, " ") }
   parts = rest.split(',').list().map(part => unicode.words(unquoted(part.trim())).join(" "))
   parts.filter(part => not part.is_empty()).join(", ")
