@@ -47,13 +47,15 @@ These are only tested too:
 ## Where the brief is silent
 
 - **Hours** are written like `Mon, Wed 2-4; Fri morning`, `MWF 9:30-12`, `weekdays 14:00-17:00` or `none`. A form's grid of days and times works too. They're rounded inward to half hours, stop at midnight, and have no time zone.
-- **Without am or pm,** a start from 1 to 6 is after noon, and one from 8 to 12 is as written. `7-9` isn't guessed at. Morning is 9 to 12, afternoon 12 to 5, evening 5 to 9, and all day 9 to 9.
+- **Without am or pm,** a start from 1 to 6 is after noon, and one from 8 to 12 is as written. `7-9` isn't guessed at. Morning is 9 to 12, afternoon 12 to 5, evening 5 to 9, and all day 9 to 9. A start takes its cue from an end with pm, so `01:00-03:00 pm` is two hours.
+- **An answer's parts add up,** so `weekdays 9-5; Fri 9-12` includes Friday afternoon. `9am-12am` runs to midnight.
 - **In a grid whose headings are times,** a slot isn't guessed at if it has no am or pm, isn't in 24-hour form, and as read would start earlier than any slot to its left in that grid, as `8-10` does after `6-8`. Whoever ticked it is unknown, whatever else they ticked, and the preview asks you to add am or pm to that heading. 24-hour form takes a leading zero or an hour over 12, so `10:00-12:00` isn't in it.
 - **A grid's cell has to complete its heading:** times under a day, days under a time, or "Free" under both. Anything else, such as `Tue 1-2` under `[9am-9pm]`, makes the student unknown.
 - **An answer with any word that isn't understood,** such as "except", makes the student unknown until you enter their hours. So does a day with no start (`Mon until evening`), a day left blank (`Mon: , Tue: 2-4`), times before their day (`2-4 on Tue`), or a wide word beside a narrower one (`Mon-Thu every day`).
-- **What a lone heading means is a guess,** from its words. If "Skills you want to learn" is the only question about skills, it's read as skills, so check the preview. A name or an email that looks like someone else's, such as a partner's, is left out. Any column can be set by hand.
+- **What a lone heading means is a guess,** from its words. If "Skills you want to learn" is the only question about skills, it's read as skills, so check the preview. A name or an email that looks like someone else's, such as a partner's, is left out. Any column can be set by hand, and a repeated heading is shown as "Monday (2)".
 - **If several questions look like hours, or skills, or topics,** the preview asks which to read: one, several or none. Until you've answered, none of them is read and nobody can be added. Setting one of their columns to be read by hand is an answer too, and you're asked afresh if the questions change.
 - **Columns are one question** if they're one grid (the same words before the brackets), if each is headed by a day, or if their headings, or their grids' titles, differ only by a number or an ordinal. A question about topics with one column holds a list, and with several, a topic in each, from left to right. A grid's rows may be the topics or the places, and a numbered list goes by its numbers.
+- **Skills** are a list, split at semicolons, line breaks or ">", or else at commas. In a grid, only "yes", "y", "x" or "true" gives the skill, and a rating doesn't.
 - **A team with someone unknown** shows the others' shared hours in dashes, as times to ask about. They're never listed or exported, and no exchange is suggested with that team.
 - **A swap is between two teams,** so someone who has no team is only offered moves.
 - **The best times** are the three longest shared stretches.
