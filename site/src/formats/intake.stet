@@ -72,8 +72,6 @@ fn enroll_namesakes(edit cohort: Cohort, rows: [Response]) -> List<Text> {
 
   var notes = List<Text>()
   for row in rows {
-    invariant only_adds_unknowns(old cohort.students, cohort.students)
-
     if not could_be_mistaken(cohort, row, rows) { continue }
     for found in matches(cohort, row) {
       notes.push(

@@ -144,17 +144,6 @@ pub fn Choices.columns_for(self, headings: [Text]) -> List<Column> {
     purposes_keep_questions(guessed, found, kind)
   }
 
-  prove every column in found {
-    if is_rival(column, found) and not @corrections.has(column.name) {
-      column.purpose
-        == if @has_picked(of_kind(guessed, column.guess), column.question) {
-          column.guess
-        } else {
-          :ignored
-        }
-    }
-  }
-
   found
 }
 

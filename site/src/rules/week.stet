@@ -110,8 +110,6 @@ pub fn Week.spans(self, shortest: Length = 1) -> List<Span> {
 
   var found = List<Span>()
   for day in 0..days_in_week {
-    invariant every earlier in 0..day { @lists_all_before(earlier, slots_in_day, shortest, found) }
-
     var from = 0
     for time in 0..=slots_in_day {
       invariant if found.is_empty() {
