@@ -192,3 +192,7 @@ test "two terms add up, unless one lies within the other and so might narrow it"
     }
   }
 }
+
+test "a day's own hours aren't added to those that they may be an exception to" {
+  expect parse(each("Weekdays 9-5; Fri 9-12", "Fri 3-6; Mon-Fri 9-5")) fails Unreadable { .. }
+}
