@@ -196,3 +196,53 @@ test "two terms add up, unless one lies within the other and so might narrow it"
 test "a day's own hours aren't added to those that they may be an exception to" {
   expect parse(each("Weekdays 9-5; Fri 9-12", "Fri 3-6; Mon-Fri 9-5")) fails Unreadable { .. }
 }
+
+table Days | wording: Str   | initials: Str {
+  monday   | "Mon"          | "M"
+  friday   | "Fri"          | "F"
+  ends     | "Mon, Fri"     | "MF"
+  late     | "Thu-Sat"      | "RFS"
+  repeated | "MWF, Mon-Wed" | "MTWF"
+  weekdays | "Weekdays"     | "MTWRF"
+}
+
+// The picture has a character for each hour from 9 am to 6 pm.
+table Hours | wording: Str  | picture: Str {
+  early     | "9-11"        | "##......."
+  morning   | "morning"     | "###......"
+  midday    | "12-2"        | "...##...."
+  late      | "3-6"         | "......###"
+  whole     | "9-5"         | "########."
+  joined    | "9-12, 12-5"  | "########."
+  gapped    | "9-12 or 2-5" | "###..###."
+}
+
+type Answer = List<(Days, Hours)> where 1 <= it.size <= 4
+
+test "any parts add up, unless one with fewer days has some of another's hours but not all" (
+  parts: Answer,
+) {
+  var spans = List<Span>(), is_known = true
+  for (days, times) in parts {
+    for day, initial in "MTWRFS".bytes {
+      if not days.initials.has(initial) { continue }
+      for at, mark in times.picture.bytes {
+        if mark == '#' { spans.push(Span { day, from: 18 + at * 2, to: 20 + at * 2 }) }
+      }
+
+      for (more_days, wide) in parts {
+        if more_days.initials.size <= days.initials.size { continue }
+        marks = List.filled_by(9, at => (wide.picture[at] == '#', times.picture[at] == '#'))
+        if more_days.initials.has(initial)
+            and marks.has((true, true))
+            and marks.has((true, false)) {
+          is_known = false
+        }
+      }
+    }
+  }
+
+  answer = parts.map(((days, times)) => "{days.wording} {times.wording}").join(each("; ", ", "))
+  expect (answer, if_readable(answer).map(week_text))
+    == (answer, if is_known { some(week_text(Week.from_spans(spans))) } else { none })
+}
