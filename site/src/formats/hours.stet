@@ -20,22 +20,37 @@ pub fn Stretch.is_in_doubt_after(self, earlier: [Stretch]) -> Bool {
   @is_guess and earlier.any(other => other.from > @from)
 }
 
+// Some days, and the times that follow them in an answer.
+data Part { days: List<Day>, stretches: List<Stretch> }
+
+// "Fri 9-12" may be an exception to "weekdays 9-5", since it has some of those hours but not all.
+fn Part.may_narrow(self, other: Part) -> Bool {
+  if @days.size >= other.days.size or not @days.any(day => other.days.has(day)) { return false }
+
+  // Nothing changes between one edge and the next.
+  edges = (@stretches + other.stretches).flat_map(one => [one.from, one.to])
+  offered = edges.filter(minute => other.has(minute))
+  offered.any(minute => @has(minute)) and not offered.all(minute => @has(minute))
+}
+
+fn Part.has(self, minute: Int) -> Bool { @stretches.any(one => one.from <= minute < one.to) }
+
 // Reads an answer such as "Mon, Wed 9-11:30 and 2-4; Fri afternoon".
 pub fn parse(answer: Str) -> Week fails Unreadable {
   if unicode.name_key(answer) is "none" | "never" { return Week.empty() }
 
-  tokens = hours_tokens.split(answer)
-  var spans = List<Span>(), at: Size = 0
-  loop {
-    days = read_days(tokens, edit at)
-    for stretch in read_stretches(tokens, edit at) {
+  parts = read_parts(hours_tokens.split(answer))
+  var spans = List<Span>()
+  for part in parts {
+    if parts.any(other => part.may_narrow(other)) { fail exception() }
+    for stretch in part.stretches {
       // Rounding inward never adds a minute that the student didn't offer.
       (from, to) = (stretch.from.ceil_div(30), stretch.to / 30)
-      if from < to { spans.extend(days.map(day => Span { day, from, to })) }
+      if from < to { spans.extend(part.days.map(day => Span { day, from, to })) }
     }
-
-    if at == tokens.size { return Week.from_spans(spans) }
   }
+
+  Week.from_spans(spans)
 }
 
 // The hours, or none if they're unknown because the answer is blank or can't be read.
@@ -60,6 +75,15 @@ pub fn read_slot(label: Str) -> (List<Day>, List<Stretch>)? {
   var at: Size = 0
   days = read_days(tokens, edit at) catch Unreadable(_) { [] }
   some((days, read_stretches(tokens, edit at))) catch Unreadable(_) { none }
+}
+
+fn read_parts(tokens: [Token]) -> List<Part> {
+  var parts = List<Part>(), at: Size = 0
+  loop {
+    days = distinct(read_days(tokens, edit at))
+    parts.push(Part { days, stretches: read_stretches(tokens, edit at) })
+    if at == tokens.size { return parts }
+  }
 }
 
 fn read_days(tokens: [Token], edit at: Size) -> List<Day> {
@@ -132,6 +156,12 @@ fn read_stretches(tokens: [Token], edit at: Size) -> List<Stretch> {
 fn narrowed() -> Unreadable {
   Unreadable {
     reason: "A word like “daily” or “any time” is beside a narrower one, so keep just one.",
+  }
+}
+
+fn exception() -> Unreadable {
+  Unreadable {
+    reason: "Hours for fewer days may be an exception to the rest, so give each day its hours once.",
   }
 }
 
