@@ -35,14 +35,23 @@ fn Part.may_narrow(self, other: Part) -> Bool {
 
 fn Part.has(self, minute: Int) -> Bool { @stretches.any(one => one.from <= minute < one.to) }
 
+fn any_may_narrow(parts: [Part]) -> Bool {
+  parts.any(part => parts.any(other => part.may_narrow(other)))
+}
+
+// Whether an answer is refused because one of its parts may be an exception to another.
+pub fn has_exception(answer: Str) -> Bool {
+  any_may_narrow(read_parts(hours_tokens.split(answer))) catch Unreadable(_) { false }
+}
+
 // Reads an answer such as "Mon, Wed 9-11:30 and 2-4; Fri afternoon".
 pub fn parse(answer: Str) -> Week fails Unreadable {
   if unicode.name_key(answer) is "none" | "never" { return Week.empty() }
 
   parts = read_parts(hours_tokens.split(answer))
+  if any_may_narrow(parts) { fail exception() }
   var spans = List<Span>()
   for part in parts {
-    if parts.any(other => part.may_narrow(other)) { fail exception() }
     for stretch in part.stretches {
       // Rounding inward never adds a minute that the student didn't offer.
       (from, to) = (stretch.from.ceil_div(30), stretch.to / 30)

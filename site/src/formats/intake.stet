@@ -206,12 +206,19 @@ pub spec fn hours_given(row: Response, id: Int, before: [Student]) -> Week? {
 // Whether the student gave this very answer before, and the instructor has changed their hours
 // since.
 pub fn has_correction_of(student: Student, row: Response) -> Bool {
-  claim result
-    == ((student.written_hours == row.hours or student.written_hours == row.hours + doubt_mark)
-      and student.hours != hours.if_readable(student.written_hours))
+  spec gave_it =
+    wrote(student, row.hours) or (row.older_wording is some(older) and wrote(student, older))
+  claim result == (gave_it and student.hours != hours.if_readable(student.written_hours))
 
-  rest = student.written_hours.strip_prefix(row.hours) else return false
-  (rest == "" or rest == doubt_mark) and student.hours != hours.if_readable(student.written_hours)
+  (wrote(student, row.hours) or wrote(student, row.older_wording else return false))
+    and student.hours != hours.if_readable(student.written_hours)
+}
+
+fn wrote(student: Student, answer: Str) -> Bool {
+  claim result == (student.written_hours == answer or student.written_hours == answer + doubt_mark)
+
+  rest = student.written_hours.strip_prefix(answer) else return false
+  rest == "" or rest == doubt_mark
 }
 
 // The students whose hours overrule their answer in these rows. Hours that an older version of the

@@ -351,3 +351,34 @@ test "she's told when pasting again keeps hours that an older page misread" {
     "Hours that differ from the answer are kept as your corrections, for Ann. Check any that you didn't make.",
   ]
 }
+
+test "slots that overlap add up, whichever days are ticked" {
+  slots = [("9-11", 9, 11), ("10-12", 10, 12), ("All day", 9, 21)]
+  ticks = slots.map(_ => Text(each("No", "Monday", "Tuesday", "Monday, Tuesday")))
+  var spans = List<Span>()
+  for at, (_, from, to) in slots {
+    for day, name in ["Monday", "Tuesday"] {
+      if ticks[at].contains(name) { spans.push(Span { day, from: from * 2, to: to * 2 }) }
+    }
+  }
+
+  headings = slots.map(slot => "Free [{slot.0}]").join(",")
+  expect reading(headings, ticks.map(days => "\"{days}\"").join(","))
+    == (hours.week_text(Week.from_spans(spans)), 0)
+}
+
+test "hours that are typed into a grid may be an exception too" {
+  expect reading("Free [Weekdays],Free [Friday]", "9-5,9-12") == ("unknown", 1)
+  expect reading("Free [9-5],Free [9-12]", "Weekdays,Fri") == ("unknown", 1)
+}
+
+test "a correction outlasts a paste of overlapping ticks that an older page saved" {
+  var cohort = Cohort()
+  written_hours: Text = "Monday, Tuesday 9-11; Monday 10-12"
+  cohort.enroll(Student { id: 0, name: "Ann", hours: hours.parse(correction), written_hours })
+  draft = Paste { answers: "Name\tFree [9-11]\tFree [10-12]\nAnn\tMonday, Tuesday\tMonday" }
+  for _ in 0..2 {
+    cohort = draft.applied_to(cohort).cohort
+    expect hours_in(cohort) == correction
+  }
+}

@@ -3,6 +3,7 @@ import csv
 import unicode
 import ../rules/student { Address }
 import ./columns { Column, Purpose }
+import ./hours
 import ./hours_tokens { Unreadable }
 import ./questions { Question, digits }
 import ./rivals { Choices }
@@ -14,6 +15,8 @@ pub data Response {
   name: Text,
   email: Address? = none,
   hours: Text = "",
+  // If `hours` had to be written day by day, this is how an older page would have saved them.
+  older_wording: Text? = none,
   // They ticked a slot that could be am or pm, so `hours` mustn't be read.
   is_in_doubt: Bool = false,
   skills: List<Text> = [],
@@ -85,10 +88,13 @@ fn Sheet.response(self, row: [Text]) -> Response {
   email = @answers(row, :email).filter_map(answer => Address.of(answer.text)).first()
   name = @answers(row, :student).map(answer => answer.text).join(" ")
   times = @answers(row, :hours)
+  written = hours_from(times)
+  reworded = if times.size > 1 and hours.has_exception(written) { day_by_day(times) } else { none }
   Response {
     name: if name.is_empty() { email else "" } else { name },
     email,
-    hours: hours_from(times),
+    hours: reworded else written,
+    older_wording: reworded.map(_ => written),
     is_in_doubt: times.any(answer => answer.is_in_doubt and not means_nothing(answer.text)),
     skills: @answers(row, :skills).flat_map(skills_from),
     topics: topics_from(
@@ -125,6 +131,24 @@ fn hours_from(answers: [Answer]) -> Text {
     some(label) => "{answer.text} {label}"
     none => answer.text
   })
+
+  parts.join("; ")
+}
+
+// The same hours with a part for each tick, if they're nothing but days that were ticked under
+// times. Slots may overlap, and this keeps one from being taken for an exception to another.
+fn day_by_day(answers: [Answer]) -> Text? {
+  var parts = List<Text>()
+  for answer in answers {
+    label = try answer.label
+    if means_nothing(answer.text) { continue }
+    ticks = hours_tokens.split(answer.text) catch Unreadable(_) { return none }
+    if ticks.is_empty() { return none }
+    for tick in ticks {
+      :days([day]) = tick else return none
+      parts.push("{hours.day_names[day]} {label}")
+    }
+  }
 
   parts.join("; ")
 }
