@@ -246,3 +246,7 @@ test "any parts add up, unless one with fewer days has some of another's hours b
   expect (answer, if_readable(answer).map(week_text))
     == (answer, if is_known { some(week_text(Week.from_spans(spans))) } else { none })
 }
+
+test "“9am-12am” isn't taken to run to midnight" {
+  expect parse("Mon 9am-12am") fails Unreadable { .. }
+}
