@@ -250,3 +250,29 @@ test "any parts add up, unless one with fewer days has some of another's hours b
 test "“9am-12am” isn't taken to run to midnight" {
   expect parse("Mon 9am-12am") fails Unreadable { .. }
 }
+
+test "a stretch to or from midnight is read, unless it has “12am” and is over twelve hours" {
+  (edge, is_plain) = each(("12am", false), ("12:00 A.M.", false), ("Midnight", true))
+  expect (if_readable("Mon {edge}-midnight") is not none) == is_plain
+  expect (if_readable("Mon midnight-{edge}") is not none) == is_plain
+  for time in 1..slots_in_day {
+    for other in ["{dial(time)} {half_of_day(time)}", clock_text(time * 30)] {
+      // These aren't in 24-hour form, and have rules of their own.
+      if "10:00" <= other <= "12:30" and not other.has('m') { continue }
+      for (from, to, wording) in [(0, time, "{edge}-{other}"), (time, 48, "{other}-{edge}")] {
+        meant = Week.from_spans([Span { day: 0, from, to }])
+        expect (wording, if_readable("Mon {wording}"))
+          == (wording, if is_plain or to - from <= 24 { some(meant) } else { none })
+      }
+    }
+  }
+}
+
+test "every span reads back as it was written, so that a student's dialog can save it" {
+  for from in 0..slots_in_day {
+    for to in from + 1..=slots_in_day {
+      week = Week.from_spans([Span { day: 0, from, to }])
+      expect parse(week_text(week)) == week
+    }
+  }
+}
