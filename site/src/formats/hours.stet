@@ -13,7 +13,7 @@ const noon = 12 * 60
 const midnight = 24 * 60
 
 // Minutes after midnight. They're a guess if neither time has am or pm, or is in 24-hour form.
-pub data Stretch { from: Int, to: Int, is_guess: Bool = false }
+pub data Stretch { from: Int, to: Int, is_guess: Bool = false, has_12am: Bool = false }
 
 // In "2-4, 8-10", the order suggests that 8 isn't the morning after all.
 pub fn Stretch.is_in_doubt_after(self, earlier: [Stretch]) -> Bool {
@@ -53,6 +53,10 @@ pub fn parse(answer: Str) -> Week fails Unreadable {
   var spans = List<Span>()
   for part in parts {
     for stretch in part.stretches {
+      if stretch.has_12am and stretch.to - stretch.from > 12 * 60 {
+        fail Unreadable { reason: "Write “noon” or “midnight” in place of 12am." }
+      }
+
       // Rounding inward never adds a minute that the student didn't offer.
       (from, to) = (stretch.from.ceil_div(30), stretch.to / 30)
       if from < to { spans.extend(part.days.map(day => Span { day, from, to })) }
@@ -187,7 +191,7 @@ fn stretch_between(start: ClockTime, end: ClockTime) -> Stretch {
   is_24_hour = start.notation == :twenty_four_hour and end.notation == :bare
   earliest = if is_24_hour { end.hour * 60 } else { 0 }
   if ends.filter(to => to > from and to >= earliest).min() is some(to) {
-    return Stretch { from, to, is_guess }
+    return Stretch { from, to, is_guess, has_12am: start.is_12am() or end.is_12am() }
   }
 
   // A late night counts up to midnight.
@@ -237,10 +241,17 @@ pub fn week_text(week: Week) -> Text {
 
 // As in "Tue 2–4:30 pm" or "Mon 11 am–1 pm".
 pub fn span_text(span: Span) -> Text {
+  end: Text = if span.to == slots_in_day {
+    "midnight"
+  } else {
+    "{dial(span.to)} {half_of_day(span.to)}"
+  }
+
+  // So long a stretch wouldn't be read back with "12 am".
+  if span.from == 0 and span.to * 30 > noon { return "{day_names[span.day]} midnight–{end}" }
   start = "{day_names[span.day]} {dial(span.from)}"
-  if span.to == slots_in_day { return "{start} {half_of_day(span.from)}–midnight" }
-  end = "{dial(span.to)} {half_of_day(span.to)}"
-  if span.from > 0 and half_of_day(span.from) == half_of_day(span.to) { return "{start}–{end}" }
+  is_inside_day = span.from > 0 and span.to < slots_in_day
+  if is_inside_day and half_of_day(span.from) == half_of_day(span.to) { return "{start}–{end}" }
   "{start} {half_of_day(span.from)}–{end}"
 }
 

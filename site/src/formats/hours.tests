@@ -20,7 +20,7 @@ test "times are read as a timetable's would be" {
   expect read_back("Mon 9-22") == "Mon 9 am–10 pm"
   expect read_back("Mon 07:00-9.30") == "Mon 7–9:30 am"
   expect read_back("Mon 10pm-1am") == "Mon 10 pm–midnight"
-  expect read_back("Mon 00:00-12:30") == "Mon 12 am–12:30 pm"
+  expect read_back("Mon 00:00-12:30") == "Mon midnight–12:30 pm"
   expect read_back("Mon 12am-12:30") == "Mon 12 am–12:30 am"
   expect read_back("Mon 22:00-12:30") == "Mon 10 pm–midnight"
 }
@@ -98,7 +98,7 @@ test "a half hour is free just when all of it was offered" (one: Minute, other: 
 test "a leading zero doesn't make a start the morning when its end has pm" {
   expect read_back("Mon 01:00-03:00 PM") == "Mon 1–3 pm"
   expect read_back("Mon 09:00-05:00 PM") == "Mon 9 am–5 pm"
-  expect read_back("Mon 00:00-5pm") == "Mon 12 am–5 pm"
+  expect read_back("Mon 00:00-5pm") == "Mon midnight–5 pm"
   expect read_back("Mon 08:00-midnight") == "Mon 8 am–midnight"
 }
 

@@ -6,7 +6,11 @@ import ../rules/week { Day }
 pub data Unreadable { reason: Text }
 
 pub type Notation = am | pm | twenty_four_hour | bare
-pub data ClockTime { hour: Int, minute: Int = 0, notation: Notation }
+
+// Only `is_word` tells "midnight" from "12am", which people also write for noon.
+pub data ClockTime { hour: Int, minute: Int = 0, notation: Notation, is_word: Bool = false }
+
+pub fn ClockTime.is_12am(self) -> Bool { self == ClockTime { hour: 12, notation: :am } }
 
 pub type Token =
   | days(List<Day>)
@@ -160,7 +164,7 @@ fn meaning(word: Str) -> Token? {
     "evening" => :part_of_day(17, 21)
     "anytime" => :part_of_day(9, 21)
     "noon" => :time(ClockTime { hour: 12, notation: :pm })
-    "midnight" => :time(ClockTime { hour: 12, notation: :am })
+    "midnight" => :time(ClockTime { hour: 12, notation: :am, is_word: true })
     else => none
   }
 }

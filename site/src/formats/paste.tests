@@ -382,3 +382,9 @@ test "a correction outlasts a paste of overlapping ticks that an older page save
     expect hours_in(cohort) == correction
   }
 }
+
+test "a slot with “12am” is as doubtful in a heading, and still puts the next slot in doubt" {
+  expect reading("Free [9am-12am]", "Mon") == ("unknown", 1)
+  expect reading("Free [9am-12am],Free [8-10]", ",Mon") == ("unknown", 1)
+  expect reading("Free [8pm-12am]", "Mon 8pm-midnight") == ("Mon 8 pm–midnight", 0)
+}

@@ -157,8 +157,8 @@ fn day_by_day(answers: [Answer]) -> Text? {
 // tick for both. It may repeat the label. Words that aren't understood are left for `hours.parse`
 // to name.
 fn completes(cell: Str, label: Str) -> Bool {
-  said = hours_tokens.split(cell) catch Unreadable(_) { return true }
-  asked = hours_tokens.split(label) catch Unreadable(_) { return true }
+  said = tokens_to_compare(cell) catch Unreadable(_) { return true }
+  asked = tokens_to_compare(label) catch Unreadable(_) { return true }
   match asked {
     [] => true
     [:days(_)] => said is not [:days(_), ..] or said[0] == asked[0]
@@ -168,6 +168,13 @@ fn completes(cell: Str, label: Str) -> Bool {
       days_end > 0 and (days_end == said.size or said[days_end..] == asked)
     }
   }
+}
+
+fn tokens_to_compare(text: Str) -> List<hours_tokens.Token> {
+  hours_tokens.split(text).map(token => match token {
+    :time(time) => :time(hours_tokens.ClockTime { ..time, is_word: false })
+    else => token
+  })
 }
 
 fn skills_from(answer: Answer) -> List<Text> {

@@ -270,3 +270,34 @@ test "the keyboard can find out the whole of a heading that's cut short" {
   wait(1s)
   expect tab.texts(role(:tooltip)) == ["When are you free to meet? [Monday]"]
 }
+
+test "typed hours that could mean two things are unknown, each with its reason" {
+  tab = open_tab("/")
+  paste_rows(tab, [
+    "Name\tFree hours",
+    "Ann\tWeekdays 9-5; Fri 9-12",
+    "Bo\tFri 3-6; Mon-Fri 9-5",
+    "Cy\tMon 9am-12am",
+    "Di\tMon, Fri 9-12; Fri 2-4",
+    "Ed\tMon, Fri 9-12; Fri 9-5",
+    "Fay\tMon 9-11; Mon 10-12",
+    "Gus\tMon 8pm-12am",
+    "Hal\tMon 9am-midnight",
+  ])
+  expect preview(tab) == [
+    "Ann Unknown",
+    "Bo Unknown",
+    "Cy Unknown",
+    "Di Mon 9 am–12 pm; Fri 9 am–12 pm; Fri 2–4 pm",
+    "Ed Mon 9 am–12 pm; Fri 9 am–5 pm",
+    "Fay Mon 9 am–12 pm",
+    "Gus Mon 8 pm–midnight",
+    "Hal Mon 9 am–midnight",
+  ]
+  reason = "Hours for fewer days may be an exception to the rest, so give each day its hours once."
+  expect tab.texts(css(".notes li")) == [
+    "Ann is marked unknown. {reason}",
+    "Bo is marked unknown. {reason}",
+    "Cy is marked unknown. Write “noon” or “midnight” in place of 12am.",
+  ]
+}
