@@ -388,3 +388,9 @@ test "a slot with “12am” is as doubtful in a heading, and still puts the nex
   expect reading("Free [9am-12am],Free [8-10]", ",Mon") == ("unknown", 1)
   expect reading("Free [8pm-12am]", "Mon 8pm-midnight") == ("Mon 8 pm–midnight", 0)
 }
+
+test "a grid of evenings doesn't give a morning" {
+  expect reading("Which evenings are you free? [8-10]", "Monday") == ("unknown", 1)
+  expect reading("Which evenings are you free? [8-10pm]", "Monday") == ("Mon 8–10 pm", 0)
+  expect reading("When are you free? [8-10]", "Monday") == ("Mon 8–10 am", 0)
+}
