@@ -394,3 +394,48 @@ test "a grid of evenings doesn't give a morning" {
   expect reading("Which evenings are you free? [8-10pm]", "Monday") == ("Mon 8–10 pm", 0)
   expect reading("When are you free? [8-10]", "Monday") == ("Mon 8–10 am", 0)
 }
+
+// A grid's title, and the half of the day that it's about.
+table Title  | text: Str                          | half: Str? {
+  plain      | "When are you free?"               | none
+  mornings   | "Free MORNINGS"                    | "am"
+  afternoon  | "Free (afternoon)"                 | "pm"
+  evenings   | "Which evenings are you free?"     | "pm"
+  night      | "Free at night?"                   | "pm"
+  weeknights | "Free on weeknights?"              | "pm"
+  both_late  | "Free evenings/nights"             | "pm"
+  two_halves | "Free mornings or evenings?"       | none
+  two_parts  | "Free afternoons and evenings"     | none
+  fortnight  | "Free this fortnight?"             | none
+  midnight   | "Free mornings (from midnight on)" | "am"
+}
+
+test "no time is guessed to start in the other half of the day from its grid's title" {
+  (label, cell) = each(
+    ("_", "Monday"),
+    ("Monday", "_"),
+    ("Mon _", "Free"),
+    ("Monday", "Mon _"),
+    ("_", "Mon _"),
+    ("Sunday", "1:10-1:20pm; Mon _"),
+  )
+  for title in Title.all {
+    for slot in Slot.all {
+      (from, to) = slot.meaning else continue
+      heading = "{title.text} [{label.replace("_", slot.label)}]"
+      answers = "Name\t{heading}\nAnn\t{cell.replace("_", slot.label)}\nBo\tNo"
+      outcome = Paste { answers }.applied_to(Cohort())
+      is_in_doubt = slot.is_guess and title.half == if from < 12 { "pm" } else { "am" }
+      meant = hours.span_text(Span { day: 0, from: from * 2, to: to * 2 })
+      expect "{answers}: {hours_in(outcome.cohort)}"
+        == "{answers}: {if is_in_doubt { "unknown" } else { meant }}"
+      expect outcome.notes.size == if is_in_doubt { 1 } else { 0 }
+      expect outcome.notes.all(note => note.contains("am or pm") and note.contains(heading))
+      expect outcome.cohort.students[1].hours == Week.empty()
+    }
+  }
+}
+
+test "a question that isn't a grid is read the same, whatever its heading says" {
+  expect reading("Which evenings are you free?", "Mon 8-10") == ("Mon 8–10 am", 0)
+}
