@@ -1,7 +1,7 @@
 // Guesses what each column of a survey holds, from its heading.
 import unicode
 import ../rules/week { Day }
-import ./hours { Stretch }
+import ./hours { Half, Stretch }
 import ./questions { Question, grid_parts, names_days }
 
 pub table Purpose | label: Str {
@@ -15,7 +15,15 @@ pub table Purpose | label: Str {
 
 // `guess` is what the heading looks like, and `purpose` is how the column is read. `name` is the
 // heading, with a number if an earlier column has it too.
-pub data Column { heading: Text, name: Text, question: Question, guess: Purpose, purpose: Purpose }
+pub data Column {
+  heading: Text,
+  name: Text,
+  question: Question,
+  guess: Purpose,
+  purpose: Purpose,
+  // The half of the day that its grid's title is about.
+  half: Half?,
+}
 
 // A column is left out until `Choices.columns_for` has decided how to read it.
 pub fn Column.new(heading: Str, name: Str) -> Column {
@@ -25,6 +33,7 @@ pub fn Column.new(heading: Str, name: Str) -> Column {
     question: questions.of(heading),
     guess: guess(heading),
     purpose: :ignored,
+    half: half_named(heading),
   }
 }
 
@@ -84,24 +93,44 @@ fn guess(heading: Str) -> Purpose {
 
 fn mentions(text: Str, parts: [Str]) -> Bool { parts.any(part => text.contains(part)) }
 
+// This is none unless a grid's title names just one part of the day. It goes by whole words, since
+// a fortnight isn't a night.
+fn half_named(heading: Str) -> Half? {
+  title = unicode.lower((try grid_parts(heading)).0)
+  words = unicode.split_where(title, letter => not unicode.is_letter(letter))
+  singular = words.map(word => word.strip_suffix("s") else word)
+  match (singular.has("morning"), singular.has("afternoon"), singular.any(means_evening)) {
+    (true, false, false) => :am
+    (false, true, false) | (false, false, true) => :pm
+    else => none
+  }
+}
+
+fn means_evening(word: Str) -> Bool {
+  word is "evening" | "night" | "weeknight" | "tonight" | "nighttime" | "nightly"
+}
+
+// Whether the text has a time that would be guessed to start in the wrong half of the day.
+pub fn Column.title_doubts(self, text: Str) -> Bool {
+  @half is some(half) and hours.stretches_in(text).any(one => one.is_in_doubt_during(half))
+}
+
 // The label of this column's row in a grid. A column that's headed by a day has that for its label.
 pub fn Column.grid_label(self) -> Text? {
   if names_days(@heading) { return @heading }
   (try grid_parts(@heading)).1
 }
 
-// The positions of the columns of hours whose slots could be am or pm. A slot is compared with all
-// those to its left that have its grid and its days, even if they're left out.
+// The positions of the columns of hours whose slots could be am or pm. A slot is compared with its
+// title, and with all those to its left that have its grid and its days, even if they're left out.
 pub fn slots_in_doubt(found: [Column]) -> List<Int> {
   var doubted = List<Int>(), seen = Map<(Text, List<Day>), List<Stretch>>()
   for at, column in found {
     (title, label) = grid_parts(column.heading) else continue
     (days, stretches) = hours.read_slot(label) else continue
     edit earlier = seen.get_or_insert((unicode.name_key(title), days), [])
-    if column.purpose == :hours and stretches.any(one => one.is_in_doubt_after(earlier)) {
-      doubted.push(at)
-    }
-
+    is_in_doubt = column.title_doubts(label) or stretches.any(one => one.is_in_doubt_after(earlier))
+    if column.purpose == :hours and is_in_doubt { doubted.push(at) }
     earlier.extend(stretches)
   }
 

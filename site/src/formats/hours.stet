@@ -15,6 +15,13 @@ const midnight = 24 * 60
 // Minutes after midnight. They're a guess if neither time has am or pm, or is in 24-hour form.
 pub data Stretch { from: Int, to: Int, is_guess: Bool = false, has_12am: Bool = false }
 
+pub type Half = am | pm
+
+// Whether only a guess makes it start in the other half of the day.
+pub fn Stretch.is_in_doubt_during(self, half: Half) -> Bool {
+  @is_guess and (@from < noon) != (half == :am)
+}
+
 // In "2-4, 8-10", the order suggests that 8 isn't the morning after all.
 pub fn Stretch.is_in_doubt_after(self, earlier: [Stretch]) -> Bool {
   @is_guess and earlier.any(other => other.from > @from)
@@ -88,6 +95,18 @@ pub fn read_slot(label: Str) -> (List<Day>, List<Stretch>)? {
   var at: Size = 0
   days = read_days(tokens, edit at) catch Unreadable(_) { [] }
   some((days, read_stretches(tokens, edit at))) catch Unreadable(_) { none }
+}
+
+// Every stretch of clock times that can be read in a text, whatever stands round it.
+pub fn stretches_in(text: Str) -> List<Stretch> {
+  tokens = hours_tokens.split(text) catch Unreadable(_) { return [] }
+  var found = List<Stretch>()
+  for at in 0..tokens.size {
+    [:time(start), :dash, :time(end), ..] = tokens[at..] else continue
+    found.push(stretch_between(start, end) catch Unreadable(_) { continue })
+  }
+
+  found
 }
 
 fn read_parts(tokens: [Token]) -> List<Part> {

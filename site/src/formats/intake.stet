@@ -5,14 +5,14 @@ import ../rules/skills
 import ../rules/student { Student }
 import ../rules/topics
 import ../rules/week { Week }
-import ../rules/words { distinct }
+import ../rules/words { distinct, listed }
 import ./hours
 import ./matching { could_be_mistaken, fits_several, identifies, is_match, matches, shares_address }
 import ./survey { Response }
 
 part proofs/intake
 
-// This follows what a student wrote if they ticked a slot that's in doubt. It shows why they're
+// This follows what a student wrote if they gave a slot that's in doubt. It shows why they're
 // unknown, and keeps that text from ever being read as hours.
 const doubt_mark = " (a slot needs am or pm)"
 
@@ -49,12 +49,19 @@ pub fn add(edit cohort: Cohort, responses: [Response], later: [Response] = []) -
     }
 
     seen.add(student.id)
-    if student.is_unknown() and hours.problem_with(response.hours) is some(reason) {
+    if student.is_unknown() and why_unknown(response) is some(reason) {
       notes.push("{student.name} is marked unknown. {reason}")
     }
   }
 
   notes
+}
+
+// A heading that's in doubt has one note for all who ticked it, and so none here.
+fn why_unknown(row: Response) -> Text? {
+  problem = hours.problem_with(row.hours)
+  if row.cells_in_doubt.is_empty() { return problem }
+  "Add am or pm to {listed(row.cells_in_doubt)}. {problem else ""}".trim()
 }
 
 fn why_left_out(cohort: Cohort, row: Response) -> Text {

@@ -439,3 +439,10 @@ test "no time is guessed to start in the other half of the day from its grid's t
 test "a question that isn't a grid is read the same, whatever its heading says" {
   expect reading("Which evenings are you free?", "Mon 8-10") == ("Mon 8–10 am", 0)
 }
+
+test "pasting a grid of evenings again takes back the morning that an older page saved" {
+  older = Paste { answers: "Name,Free\nAnn,Monday 8-10" }.applied_to(Cohort()).cohort
+  grid = each("[8-10]\nAnn,Monday", "[Monday]\nAnn,8-10")
+  expect hours_in(Paste { answers: "Name,Free evenings {grid}" }.applied_to(older).cohort)
+    == "unknown"
+}

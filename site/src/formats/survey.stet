@@ -5,7 +5,7 @@ import ../rules/student { Address }
 import ./columns { Column, Purpose }
 import ./hours
 import ./hours_tokens { Unreadable }
-import ./questions { Question, digits }
+import ./questions { digits }
 import ./rivals { Choices }
 
 pub data Problem { message: Text }
@@ -17,8 +17,10 @@ pub data Response {
   hours: Text = "",
   // If `hours` had to be written day by day, this is how an older page would have saved them.
   older_wording: Text? = none,
-  // They ticked a slot that could be am or pm, so `hours` mustn't be read.
+  // They gave a slot that could be am or pm, so `hours` mustn't be read.
   is_in_doubt: Bool = false,
+  // Names each cell where they wrote such a slot, which its heading doesn't have.
+  cells_in_doubt: List<Text> = [],
   skills: List<Text> = [],
   topics: List<Text> = [],
 }
@@ -26,7 +28,7 @@ pub data Response {
 pub data Sheet { columns: List<Column>, rows: List<List<Text>>, slots_in_doubt: List<Int> = [] }
 
 // A cell that isn't blank, and what its column's heading says of it.
-data Answer { question: Question, label: Text?, is_in_doubt: Bool, text: Text }
+data Answer { column: Column, label: Text?, is_in_doubt: Bool, text: Text }
 
 pub fn read_sheet(text: Str, choices: Choices = Choices {}) -> Sheet {
   var rows = cells_in(text, separator_in(text)) catch error {
@@ -90,12 +92,17 @@ fn Sheet.response(self, row: [Text]) -> Response {
   times = @answers(row, :hours)
   written = hours_from(times)
   reworded = if times.size > 1 and hours.has_exception(written) { day_by_day(times) } else { none }
+  offers = times.filter(answer => not means_nothing(answer.text))
+  doubted = offers.filter(
+    answer => not answer.is_in_doubt and answer.column.title_doubts(answer.as_hours())
+  )
   Response {
     name: if name.is_empty() { email else "" } else { name },
     email,
     hours: reworded else written,
     older_wording: reworded.map(_ => written),
-    is_in_doubt: times.any(answer => answer.is_in_doubt and not means_nothing(answer.text)),
+    is_in_doubt: not doubted.is_empty() or offers.any(answer => answer.is_in_doubt),
+    cells_in_doubt: doubted.map(answer => "“{answer.text}” under “{answer.column.heading}”"),
     skills: @answers(row, :skills).flat_map(skills_from),
     topics: topics_from(
       @answers(row, :topics),
@@ -110,7 +117,7 @@ fn Sheet.answers(self, row: [Text], purpose: Purpose) -> List<Answer> {
     text = unicode.trim(row.get(at) else break)
     if column.purpose == purpose and not text.is_empty() {
       found.push(Answer {
-        question: column.question,
+        column,
         label: column.grid_label(),
         is_in_doubt: @slots_in_doubt.has(at),
         text,
@@ -124,15 +131,17 @@ fn Sheet.answers(self, row: [Text], purpose: Purpose) -> List<Answer> {
 fn hours_from(answers: [Answer]) -> Text {
   offers = answers.filter(answer => answer.label is none or not means_nothing(answer.text))
   if offers.is_empty() and not answers.is_empty() { return "none" }
-  parts = offers.map(answer => match answer.label {
-    // Brackets are never read as hours, so this makes the student unknown.
-    some(label) if not completes(answer.text, label) => "{answer.text} [{label}]"
-    some(label) if questions.names_days(label) => "{label} {answer.text}"
-    some(label) => "{answer.text} {label}"
-    none => answer.text
-  })
+  offers.map(answer => answer.as_hours()).join("; ")
+}
 
-  parts.join("; ")
+fn Answer.as_hours(self) -> Text {
+  match @label {
+    // Brackets are never read as hours, so this makes the student unknown.
+    some(label) if not completes(@text, label) => "{@text} [{label}]"
+    some(label) if questions.names_days(label) => "{label} {@text}"
+    some(label) => "{@text} {label}"
+    none => @text
+  }
 }
 
 // The same hours with a part for each tick, if they're nothing but days that were ticked under
@@ -187,7 +196,7 @@ fn skills_from(answer: Answer) -> List<Text> {
 fn topics_from(answers: [Answer], asked: [Column]) -> List<Text> {
   var numbered = List<(Int, Text)>(), choices = List<Text>()
   for answer in answers {
-    if asked.count(column => column.question == answer.question) == 1 {
+    if asked.count(column => column.question == answer.column.question) == 1 {
       choices += split_list(answer.text)
     } else if answer.label is some(label) {
       numbered.push(place_and_topic(label, answer.text) else continue)

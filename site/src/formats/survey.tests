@@ -28,7 +28,7 @@ test "rows are read from a spreadsheet or from a CSV file" {
 }
 
 test "hours can be a grid, with either days or times for its rows" {
-  both: List<Question> = [questions.of("Free? [Monday]"), :days]
+  both: List<questions.Question> = [questions.of("Free? [Monday]"), :days]
   var choices = Choices {}
   choices.picks[rivals.Rivals { kind: :hours, questions: both }] = both
   by_day = read(

@@ -301,3 +301,18 @@ test "typed hours that could mean two things are unknown, each with its reason" 
     "Cy is marked unknown. Write “noon” or “midnight” in place of 12am.",
   ]
 }
+
+test "a grid of evenings asks for am or pm, in its heading or in a student's cell" {
+  title = "Which evenings are you free?"
+  tab = open_tab("/")
+  paste_rows(tab, ["Name\t{title} [8-10]", "Ann\tMonday"])
+  expect preview(tab) == ["Ann Unknown"]
+  expect tab.has_text(css(".notes"), "Add am or pm to the heading “{title} [8-10]”.")
+  tab.type(
+    "Survey answers",
+    "Name\t{title} [Monday]\t{title} [Tuesday]\nAnn\t8-10\t6-8\nBo\t6-8\t20:00-22:00",
+  )
+  expect preview(tab) == ["Ann Unknown", "Bo Mon 6–8 pm; Tue 8–10 pm"]
+  expect tab.texts(css(".notes li"))
+    == ["Ann is marked unknown. Add am or pm to “8-10” under “{title} [Monday]”."]
+}
