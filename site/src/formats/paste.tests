@@ -446,3 +446,7 @@ test "pasting a grid of evenings again takes back the morning that an older page
   expect hours_in(Paste { answers: "Name,Free evenings {grid}" }.applied_to(older).cohort)
     == "unknown"
 }
+
+test "times when it's impossible to meet aren't taken for free hours" {
+  expect reading("Times when it is impossible to meet", "Mon 2-4") == ("unknown", 1)
+}
