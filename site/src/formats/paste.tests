@@ -6,20 +6,23 @@ import ./hours
 
 // Questions that a form might ask, with Ann's answers, and what those give her. A comma ends a
 // cell.
-table Asked | kind: Purpose | headings: Str                  | cells: Str   | gives: Str {
-  free      | :hours        | "Free?"                        | "Mon 1-2"    | "Mon 1–2 pm"
-  classes   | :hours        | "Your classes meet"            | "Tue 1-2"    | "Tue 1–2 pm"
-  by_day    | :hours        | "Free? [Mon],Free? [Tue]"      | "3-4,3-4"    | "Mon 3–4 pm; Tue 3–4 pm"
-  online    | :hours        | "Free online? [Mon]"           | "5-6"        | "Mon 5–6 pm"
-  days      | :hours        | "Wednesday,Thursday"           | "1-2,1-2"    | "Wed 1–2 pm; Thu 1–2 pm"
-  has       | :skills       | "Skills you have"              | "Art; Law"   | "Art; Law"
-  wants     | :skills       | "Skills to learn"              | "Code"       | "Code"
-  numbered  | :skills       | "Skill 1,Skill 2"              | "Data,Film"  | "Data; Film"
-  ticked    | :skills       | "Skills [Math],Skills [Sound]" | "Yes,Yes"    | "Math; Sound"
-  likes     | :topics       | "Topics you like"              | "Bees; Maps" | "Bees; Maps"
-  avoids    | :topics       | "Topics to avoid"              | "Rent"       | "Rent"
-  choices   | :topics       | "First choice,Second choice"   | "Air,Owls"   | "Air; Owls"
-  ranked    | :topics       | "Rank [Soil],Rank [Tides]"     | "1,2"        | "Soil; Tides"
+table Asked | kind: Purpose | headings: Str                  | cells: Str        | gives: Str {
+  free      | :hours        | "Free?"                        | "Mon 1-2"         | "Mon 1–2 pm"
+  classes   | :hours        | "Your classes meet"            | "Tue 1-2"         | "Tue 1–2 pm"
+  cannot    | :hours        | "Impossible to meet [Fri]"     | "1-2"             | "Fri 1–2 pm"
+  meetings  | :hours        | "Meeting 1,Meeting 2"          | "Sat 1-2,Sat 3-4" | "Sat 1–2 pm; Sat 3–4 pm"
+  to_meet   | :hours        | "Available to meet"            | "Sun 1-2"         | "Sun 1–2 pm"
+  by_day    | :hours        | "Free? [Mon],Free? [Tue]"      | "3-4,3-4"         | "Mon 3–4 pm; Tue 3–4 pm"
+  online    | :hours        | "Free online? [Mon]"           | "5-6"             | "Mon 5–6 pm"
+  days      | :hours        | "Wednesday,Thursday"           | "1-2,1-2"         | "Wed 1–2 pm; Thu 1–2 pm"
+  has       | :skills       | "Skills you have"              | "Art; Law"        | "Art; Law"
+  wants     | :skills       | "Skills to learn"              | "Code"            | "Code"
+  numbered  | :skills       | "Skill 1,Skill 2"              | "Data,Film"       | "Data; Film"
+  ticked    | :skills       | "Skills [Math],Skills [Sound]" | "Yes,Yes"         | "Math; Sound"
+  likes     | :topics       | "Topics you like"              | "Bees; Maps"      | "Bees; Maps"
+  avoids    | :topics       | "Topics to avoid"              | "Rent"            | "Rent"
+  choices   | :topics       | "First choice,Second choice"   | "Air,Owls"        | "Air; Owls"
+  ranked    | :topics       | "Rank [Soil],Rank [Tides]"     | "1,2"             | "Soil; Tides"
 }
 
 fn survey_of(form: [Asked]) -> Paste {
@@ -38,7 +41,7 @@ fn given(outcome: Outcome, kind: Purpose) -> List<Text> {
   }
 }
 
-test "in any form, a question is read just when it's alone of its kind or picked" (
+test "in any form, a question is read just when it's picked, or alone of its kind and clear" (
   drawn: List<Asked>,
   clicks: List<(Asked, Bool)>,
 ) {
@@ -55,9 +58,10 @@ test "in any form, a question is read just when it's alone of its kind or picked
   outcome = draft.applied_to(Cohort())
   for kind in [Purpose.hours, :skills, :topics] {
     alike = form.filter(asked => asked.kind == kind)
-    wanted = alike.filter(asked => alike.size == 1 or picked.has(asked))
+    is_asked = alike.size > 1 or alike is [:classes | :cannot | :meetings]
+    wanted = alike.filter(asked => not is_asked or picked.has(asked))
     expect given(outcome, kind).sorted() == wanted.flat_map(asked => items(asked.gives)).sorted()
-    expect rivals.among(outcome.columns).any(one => one.kind == kind) == (alike.size > 1)
+    expect rivals.among(outcome.columns).any(one => one.kind == kind) == is_asked
   }
 }
 
