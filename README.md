@@ -36,7 +36,7 @@ These are proved for every class, in site/src/rules and site/src/formats, for ca
 - **A student whose last answer can't be read, or has a slot in doubt, is unknown,** unless you've corrected that same answer, and then your correction stays. A correction is any saved hours that differ from what that answer gives today. Finding those slots and who ticked them is only tested.
 - **A student whom no row matches isn't changed at all.** Nobody is removed or changes team, the teams and their needs stay as they are, and a paste that's refused changes nothing.
 - Every row reaches a student who has its address, or its name if it has none, and their last answer counts. The exception is a row that fits several students equally well. How names are compared, that nobody is added twice, and that a row with no address goes to neither of two namesakes are only tested.
-- You're asked about a kind of question just when there are several of it. Each is then read just when you've picked it, and a column that you set by hand is read as you set it. Guessing from a heading, and telling which columns are one question, are only tested.
+- You're asked about a kind of question just when there are several of it, or one looks like hours only because it speaks of meeting. Each is then read just when you've picked it, and a column that you set by hand is read as you set it. Guessing from a heading, finding that it only speaks of meeting, and telling which columns are one question, are only tested.
 
 These are only tested too:
 
@@ -56,6 +56,7 @@ These are only tested too:
 - **An answer with any word that isn't understood,** such as "except", makes the student unknown until you enter their hours. So does a day with no start (`Mon until evening`), a day left blank (`Mon: , Tue: 2-4`), times before their day (`2-4 on Tue`), or a wide word beside a narrower one (`Mon-Thu every day`).
 - **What a lone heading means is a guess,** from its words. If "Skills you want to learn" is the only question about skills, it's read as skills, so check the preview. A name or an email that looks like someone else's, such as a partner's, is left out. Any column can be set by hand, and a repeated heading is shown as "Monday (2)".
 - **If several questions look like hours, or skills, or topics,** the preview asks which to read: one, several or none. Until you've answered, none of them is read and nobody can be added. Setting one of their columns to be read by hand is an answer too, and you're asked afresh if the questions change.
+- **A lone question that looks like hours only because it speaks of meeting** is asked about in the same way, as "When can you meet?" is. One that says "free" or "available" is read unasked, unless it has a word such as "not" or "busy", so "Times when it's impossible to be free" would still be misread.
 - **Columns are one question** if they're one grid (the same words before the brackets), if each is headed by a day, or if their headings, or their grids' titles, differ only by a number or an ordinal. A question about topics with one column holds a list, and with several, a topic in each, from left to right. A grid's rows may be the topics or the places, and a numbered list goes by its numbers.
 - **Skills** are a list, split at semicolons, line breaks or ">", or else at commas. In a grid, only "yes", "y", "x" or "true" gives the skill, and a rating doesn't.
 - **A team with someone unknown** shows the others' shared hours in dashes, as times to ask about. They're never listed or exported, and no exchange is suggested with that team.

@@ -20,6 +20,8 @@ pub data Column {
   name: Text,
   question: Question,
   guess: Purpose,
+  // It looks like hours only because it speaks of meeting, so they may be busy ones.
+  is_unclear: Bool,
   purpose: Purpose,
   // The half of the day that its grid's title is about.
   half: Half?,
@@ -27,11 +29,13 @@ pub data Column {
 
 // A column is left out until `Choices.columns_for` has decided how to read it.
 pub fn Column.new(heading: Str, name: Str) -> Column {
+  looks_like = guess(heading)
   Column {
     heading,
     name,
     question: questions.of(heading),
-    guess: guess(heading),
+    guess: looks_like,
+    is_unclear: looks_like == :hours and not says_free(heading),
     purpose: :ignored,
     half: half_named(heading),
   }
@@ -67,7 +71,7 @@ const other_people = [
 ]
 
 fn guess(heading: Str) -> Purpose {
-  text = " {unicode.lower(heading.cut('[').0.trim())} "
+  text = padded(heading)
 
   // Someone else's address would give this student's answers to that person.
   is_anothers =
@@ -83,13 +87,18 @@ fn guess(heading: Str) -> Purpose {
   says_not = unicode.split_where(text, letter => not unicode.is_letter(letter)).has("not")
   if says_not or mentions(text, signs_of_busy) { return :ignored }
 
-  if mentions(text, [" free", "availab", " meet"]) or text == " hours " or names_days(heading) {
-    return :hours
-  }
-
+  if says_free(heading) or text.contains(" meet") { return :hours }
   if is_anothers or mentions(text, ["team", "group", "partner", "project"]) { return :ignored }
   if mentions(text, [" name", "surname"]) or text == " student " { :student } else { :ignored }
 }
+
+fn says_free(heading: Str) -> Bool {
+  text = padded(heading)
+  mentions(text, [" free", "availab"]) or text == " hours " or names_days(heading)
+}
+
+// The words before any brackets, with a space at each end to match the edge of a word.
+fn padded(heading: Str) -> Text { " {unicode.lower(heading.cut('[').0.trim())} " }
 
 fn mentions(text: Str, parts: [Str]) -> Bool { parts.any(part => text.contains(part)) }
 

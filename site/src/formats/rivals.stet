@@ -1,5 +1,6 @@
 // Questions are rivals if they all look like free hours, or like skills, or like topics. Only the
-// instructor can say which of them to read.
+// instructor can say which of them to read. She's asked in the same way about a lone question
+// that's unclear.
 import ../rules/words { distinct }
 import ./columns { Column, Purpose }
 import ./questions { Question }
@@ -9,13 +10,13 @@ const kinds = [Purpose.hours, :skills, :topics]
 pub data Rivals { key kind: Purpose, questions: List<Question> }
 
 pub fn among(found: [Column]) -> List<Rivals> {
-  // She's asked about a kind just when it has two questions, and is offered all of those.
+  // She's asked about a kind just when it has two questions or an unclear one, and is offered all.
   claim every column in found {
-    is_rival(column, found) == any rivals in result { rivals.kind == column.guess }
+    is_asked_about(column, found) == any rivals in result { rivals.kind == column.guess }
   }
 
   claim every rivals in result {
-    rivals.questions.size > 1 and every question: Question {
+    rivals.need_answer(found) and every question: Question {
       rivals.questions.has(question)
         == any column in found { column.guess == rivals.kind and column.question == question }
     }
@@ -25,12 +26,16 @@ pub fn among(found: [Column]) -> List<Rivals> {
     kinds.has(rivals.kind) and rivals == of_kind(found, rivals.kind)
   }
 
-  kinds.map(kind => of_kind(found, kind)).filter(rivals => rivals.questions.size > 1)
+  kinds.map(kind => of_kind(found, kind)).filter(rivals => rivals.need_answer(found))
 }
 
-spec fn is_rival(column: Column, found: [Column]) -> Bool {
+fn Rivals.need_answer(self, found: [Column]) -> Bool {
+  @questions.size > 1 or found.any(column => column.guess == @kind and column.is_unclear)
+}
+
+spec fn is_asked_about(column: Column, found: [Column]) -> Bool {
   column.guess is :hours | :skills | :topics and any other in found {
-    other.guess == column.guess and other.question != column.question
+    other.guess == column.guess and (other.question != column.question or other.is_unclear)
   }
 }
 
@@ -108,11 +113,11 @@ pub fn Choices.columns_for(self, headings: [Text]) -> List<Column> {
     every j in 0..i { result[j].name != column.name }
   }
 
-  // A column is read as she set it by hand, or else as it looks if it has no rival.
+  // A column is read as she set it by hand, or else as it looks if she isn't asked about it.
   claim every column in result {
     match @corrections.get(column.name) {
       some(purpose) => column.purpose == purpose
-      none => is_rival(column, result) or column.purpose == column.guess
+      none => is_asked_about(column, result) or column.purpose == column.guess
     }
   }
 
@@ -138,6 +143,14 @@ pub fn Choices.columns_for(self, headings: [Text]) -> List<Column> {
     }
   }
 
+  // What may be busy hours are never read as free ones unless she has said so.
+  claim every column in result {
+    if column.is_unclear and column.purpose == :hours {
+      @corrections.get(column.name) == :hours
+        or any _, picked in @picks { picked.has(column.question) }
+    }
+  }
+
   guessed = columns.under(headings)
   found = guessed.map(column => Column { ..column, purpose: @purpose_of(column, guessed) })
   prove every kind: Purpose { of_kind(found, kind) == of_kind(guessed, kind) } by {
@@ -150,7 +163,7 @@ pub fn Choices.columns_for(self, headings: [Text]) -> List<Column> {
 fn Choices.purpose_of(self, column: Column, found: [Column]) -> Purpose {
   claim result
     == (@corrections.get(column.name)
-      else if not is_rival(column, found)
+      else if not is_asked_about(column, found)
           or @has_picked(of_kind(found, column.guess), column.question) {
             column.guess
           } else {
@@ -158,9 +171,12 @@ fn Choices.purpose_of(self, column: Column, found: [Column]) -> Purpose {
           })
 
   if @corrections.get(column.name) is some(purpose) { return purpose }
-  has_rival = kinds.has(column.guess)
-    and found.any(other => other.guess == column.guess and other.question != column.question)
-  if not has_rival { return column.guess }
+  needs_pick = kinds.has(column.guess)
+    and found.any(
+      other => other.guess == column.guess
+        and (other.question != column.question or other.is_unclear)
+    )
+  if not needs_pick { return column.guess }
   picked = @picks.get(of_kind(found, column.guess)) else return :ignored
   if picked.has(column.question) { column.guess } else { :ignored }
 }

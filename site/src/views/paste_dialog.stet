@@ -127,10 +127,15 @@ view Sources() {
 view RivalChoices(asked: Rivals, found: [Column]) {
   being_read = asked.being_read(found)
   is_answered = @draft.choices.has_answered(asked, found)
+  is_lone = asked.questions.size == 1
 
   <fieldset class="rivals" class.unanswered={not is_answered}>
     <legend>
-      "These questions all look like {asked.kind.label.lower_ascii()}. Which should be read?"
+      if is_lone {
+        "This question speaks of meeting, but may ask for busy hours. Read it as free hours?"
+      } else {
+        "These questions all look like {asked.kind.label.lower_ascii()}. Which should be read?"
+      }
     </legend>
     for at, question in asked.questions key at {
       <label>
@@ -148,7 +153,7 @@ view RivalChoices(asked: Rivals, found: [Column]) {
         checked={is_answered and being_read.is_empty()}
         on.change={@draft.choices.pick_none(asked, checked, found)}
       />
-      "None of these"
+      if is_lone { "Don't read it" } else { "None of these" }
     </label>
   </fieldset>
 }

@@ -316,3 +316,26 @@ test "a grid of evenings asks for am or pm, in its heading or in a student's cel
   expect tab.texts(css(".notes li"))
     == ["Ann is marked unknown. Add am or pm to “8-10” under “{title} [Monday]”."]
 }
+
+test "she's asked about a lone question that only speaks of meeting" {
+  tab = open_tab("/")
+  paste_rows(tab, ["Name\tWhen are you free to meet?", "Ann\tMon 2-4"])
+  expect options(tab).is_empty() and preview(tab) == ["Ann Mon 2–4 pm"]
+
+  tab.type("Survey answers", "Name\tWhen can you meet?\nAnn\tMon 2-4")
+  expect preview(tab) == ["Ann Unknown"] and tab.is_disabled("Add to class")
+  if each(true, false) {
+    tick(tab, "When can you meet?")
+  } else {
+    tab.type(css(".choices label:last-child select"), "Free hours")
+  }
+
+  expect preview(tab) == ["Ann Mon 2–4 pm"] and not tab.is_disabled("Add to class")
+
+  tab.type("Survey answers", "Name\tTimes when it is impossible to meet\nAnn\tMon 2-4")
+  expect options(tab) == ["Times when it is impossible to meet", "Don't read it"]
+  expect preview(tab) == ["Ann Unknown"] and tab.is_disabled("Add to class")
+  tick(tab, "Don't read it")
+  tab.click("Add to class")
+  expect unplaced(tab) == "Ann" and tab.count(css(".tray .unknown")) == 1
+}
