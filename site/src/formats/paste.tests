@@ -454,3 +454,18 @@ test "pasting a grid of evenings again takes back the morning that an older page
 test "times when it's impossible to meet aren't taken for free hours" {
   expect reading("Times when it is impossible to meet", "Mon 2-4") == ("unknown", 1)
 }
+
+const al_and_bo = "Name\tFree hours\nAl\tMon 2-4\nBo\tMon 2-4"
+
+test "a class list that repeats a name is refused, unless each of those lines has an address" {
+  class_list = each("Al\nAl\nBo", "Al a1@x.example\nAl\nBo")
+  refused = Paste { answers: al_and_bo, class_list }.applied_to(Cohort())
+  expect refused.cohort.students.is_empty()
+  expect refused.problem
+    == "The class list has Al on more than one line. Add an email address to each of those lines, or remove a line."
+
+  draft = Paste { answers: al_and_bo, class_list: "Al a1@x.example\nAl a2@x.example\nBo" }
+  students = draft.applied_to(Cohort()).cohort.students
+  expect students.map(one => "{one.name} {one.hours.map(hours.week_text) else "unknown"}")
+    == ["Al unknown", "Al unknown", "Bo Mon 2–4 pm"]
+}
