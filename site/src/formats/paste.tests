@@ -469,3 +469,46 @@ test "a class list that repeats a name is refused, unless each of those lines ha
   expect students.map(one => "{one.name} {one.hours.map(hours.week_text) else "unknown"}")
     == ["Al unknown", "Al unknown", "Bo Mon 2–4 pm"]
 }
+
+table Line     | text: Str          | name: Str | mailbox: Str? {
+  al           | "Al Lee"           | "al"      | none
+  al_reversed  | "LEE,  al"         | "al"      | none
+  al_a         | "Al Lee <a@x.edu>" | "al"      | "a"
+  al_a_again   | "A@X.edu, al lee"  | "al"      | "a"
+  al_b         | "Lee, Al b@x.edu"  | "al"      | "b"
+  bo           | "Bo"               | "bo"      | none
+  bo_c         | "Bo c@x.edu"       | "bo"      | "c"
+  only_address | "d@x.edu"          | "d@"      | "d"
+}
+
+type Lines = List<Line> where it.size <= 5
+
+test "a class list's lines are one student just when they share an address, or it's refused" (
+  lists: List<Lines>,
+) {
+  var cohort = Cohort()
+  for lines in lists {
+    draft = Paste { class_list: lines.map(line => line.text).join("\n") }
+    outcome = draft.applied_to(cohort)
+    unclear = lines.filter(
+      line => line.mailbox is none and lines.count(other => other.name == line.name) > 1
+    )
+    expect (outcome.problem is none) == unclear.is_empty()
+    if outcome.problem is some(message) {
+      expect outcome.cohort == cohort
+      for line in Line.all {
+        expect message.lower_ascii().contains(line.name)
+          == unclear.any(one => one.name == line.name)
+      }
+    } else {
+      people = distinct(lines.map(line => "{line.name} {line.mailbox else ""}"))
+      expect draft.applied_to(Cohort()).cohort.students.size == people.size
+      for mailbox in lines.filter_map(line => line.mailbox) {
+        expect outcome.cohort.students.count(one => one.email.lower_ascii() == "{mailbox}@x.edu")
+          == 1
+      }
+    }
+
+    cohort = outcome.cohort
+  }
+}
