@@ -35,7 +35,8 @@ These are proved for every class, in site/src/rules and site/src/formats, for ca
 - **A new student is unknown unless a row of theirs gives hours,** so whoever is only on the class list is. A row with no address is theirs if it has their name, so see below about namesakes. After a paste, everyone's hours are as they were, or are what one of their own rows gives.
 - **A student whose last answer can't be read, or has a slot in doubt, is unknown,** unless you've corrected that same answer, and then your correction stays. A correction is any saved hours that differ from what that answer gives today. Finding those slots and who ticked them is only tested.
 - **A student whom no row matches isn't changed at all.** Nobody is removed or changes team, the teams and their needs stay as they are, and a paste that's refused changes nothing.
-- Every row reaches a student who has its address, or its name if it has none, and their last answer counts. The exception is a row that fits several students equally well. How names are compared, that nobody is added twice, and that a row with no address goes to neither of two namesakes are only tested.
+- **Namesakes on a class list become one student only if they share an address.** A paste is refused just when its survey can't be read, or its class list repeats a name and one of those lines has no address.
+- Every row of any other paste reaches a student who has its address, or its name if it has none, and their last answer counts. The exception is a row that fits several students equally well. How names are compared, that nobody is added twice, and that a row with no address goes to neither of two namesakes are only tested.
 - You're asked about a kind of question just when there are several of it, or one looks like hours only because it speaks of meeting. Each is then read just when you've picked it, and a column that you set by hand is read as you set it. Guessing from a heading, finding that it only speaks of meeting, and telling which columns are one question, are only tested.
 
 These are only tested too:
@@ -64,7 +65,7 @@ These are only tested too:
 - **The best times** are the three longest shared stretches.
 - **Topics** go by the members' rankings, and repeat only once all are in use. One that you choose stays put.
 - **Only an email with an "@" in it is an address.** Anything else, such as "anonymous", counts as blank, even if it was typed or saved earlier: it matches nobody, and isn't exported. A row with neither a name nor an address is refused.
-- **A class list** has a student on each line, and no headings. If a line has several addresses, the first is read, and the preview says so.
+- **A class list** has a student on each line, and no headings. If a line has several addresses, the first is read, and the preview says so. If it repeats a name, the whole paste is refused unless each of those lines has an address. Two survey rows with one name and no address are still one student, with a warning.
 - **Pasting again** updates students by address, or else by name, and keeps their teams. Rows that share an address are one student whatever their names, and a row with only that student's name joins them. A row that fits several students is left out, and the preview says so. A blank answer changes nothing. Hours that you corrected stay corrected unless the student's answer has changed, but skills and topics are replaced. Any hours that differ from their answer count as corrected, even if an older version of the page misread it, so the preview names those students.
 - **If two addresses share a name,** hours that came with that name alone go to neither, and the preview says so. If those hours are in the class already, they stay as a third student until you've sorted it out. Namesakes can't be told apart until both addresses have been pasted, and hours that one was given before then stay his.
 - **Arrange teams** deals everyone out afresh, including those who are unknown. It keeps the number of teams if the class fits them, and otherwise adds teams or removes the last ones.

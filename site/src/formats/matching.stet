@@ -56,6 +56,50 @@ pub fn could_be_mistaken(cohort: Cohort, row: Response, rows: [Response]) -> Boo
   addresses.any(other => not other.equals_no_case_ascii(email))
 }
 
+// The names that are on several rows, of which one has no address to tell it from the others.
+pub fn repeated_names(rows: [Response]) -> List<Text> {
+  claim result.is_empty() == namesakes_have_addresses(rows)
+
+  keys = rows.map(row => name_key(row.name))
+  var found = Map<Text, Text>()
+  for at, row in rows {
+    invariant found.is_empty()
+      == every i in 0..at { not is_repeated(keys, i) or rows[i].email is not none }
+
+    if row.email is none and is_repeated(keys, at) { found[keys[at]] = row.name }
+  }
+
+  found.values()
+}
+
+fn is_repeated(keys: [Text], at: Size) -> Bool {
+  require at < keys.size
+  claim result == any i, other in keys { i != at and other == keys[at] }
+
+  keys[..at].has(keys[at]) or keys[at + 1..].has(keys[at])
+}
+
+pub spec fn namesakes_have_addresses(rows: [Response]) -> Bool {
+  every i, row in rows {
+    every j, other in rows {
+      i == j or name_key(row.name) != name_key(other.name) or row.email is not none
+    }
+  }
+}
+
+// Whether two rows with one name both point to this student, without an address in common.
+pub spec fn merges_namesakes(student: Student, rows: [Response]) -> Bool {
+  any i, row in rows {
+    any j, other in rows {
+      i != j
+        and name_key(row.name) == name_key(other.name)
+        and identifies(row, student)
+        and identifies(other, student)
+        and not (shares_address(student, row) and shares_address(student, other))
+    }
+  }
+}
+
 // A class list often has "Lee, Ann" for the student who calls herself "Ann Lee".
 fn name_key(name: Str) -> Text {
   (family, given) = name.cut(',')

@@ -26,7 +26,7 @@ spec fn Paste.rows(self) -> List<Response> fails Problem {
 pub fn Paste.applied_to(self, take cohort: Cohort) -> Outcome {
   spec before = old cohort.students
   spec listed = survey.read_class_list(@class_list)
-  claim if @rows() returns _ {
+  claim if @rows() returns _ and matching.namesakes_have_addresses(listed) {
     result.problem is none
   } else {
     result.problem is not none and identical(result.cohort, old cohort)
@@ -41,7 +41,8 @@ pub fn Paste.applied_to(self, take cohort: Cohort) -> Outcome {
   // Hours only ever come from the survey's rows, and never from the class list.
   claim if @rows() returns rows {
     intake.invents_no_hours(before, result.cohort.students, rows)
-      and intake.takes_every_row(before, result.cohort.students, rows)
+      and (result.problem is not none
+        or intake.takes_every_row(before, result.cohort.students, rows))
   }
 
   // Everyone on the class list is in the class, and a newcomer who gave no hours is unknown.
@@ -58,7 +59,7 @@ pub fn Paste.applied_to(self, take cohort: Cohort) -> Outcome {
   }
 
   // So is anyone whose last answer can't be read, unless the instructor has corrected that answer.
-  claim if @rows() returns rows {
+  claim if result.problem is none and @rows() returns rows {
     every at, row in rows {
       if row.hours != ""
           and (row.is_in_doubt or hours.if_readable(row.hours) is none)
@@ -75,12 +76,24 @@ pub fn Paste.applied_to(self, take cohort: Cohort) -> Outcome {
     }
   }
 
+  // No student stands for two namesakes on the class list, unless those share an address.
+  claim if result.problem is none {
+    every student in result.cohort.students { not matching.merges_namesakes(student, listed) }
+  }
+
   sheet = survey.read_sheet(@answers, choices: @choices) catch problem {
     return Outcome { cohort, problem: problem.message }
   }
 
   responses = sheet.responses() catch problem {
     return Outcome { cohort, columns: sheet.columns, problem: problem.message }
+  }
+
+  class_list = survey.read_class_list(@class_list)
+  repeated = matching.repeated_names(class_list)
+  if not repeated.is_empty() {
+    problem = "The class list has {words.listed(repeated)} on more than one line. Add an email address to each of those lines, or remove a line."
+    return Outcome { cohort, columns: sheet.columns, problem }
   }
 
   var outcome = Outcome { cohort, columns: sheet.columns }
@@ -96,7 +109,6 @@ pub fn Paste.applied_to(self, take cohort: Cohort) -> Outcome {
   }
 
   outcome.notes += survey.class_list_notes(@class_list)
-  class_list = survey.read_class_list(@class_list)
   outcome.notes += intake.add(edit outcome.cohort, responses, later: class_list)
   spec surveyed = outcome.cohort.students
   outcome.notes += intake.add(edit outcome.cohort, class_list)

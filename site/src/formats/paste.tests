@@ -183,10 +183,18 @@ test "after any pastes and corrections, each student has their last answer's hou
     match step {
       :paste(rows, listed) => {
         lines = rows.map(((pupil, reply)) => "\n{pupil.in_survey},{reply.cells}")
-        outcome = Paste {
+        draft = Paste {
           answers: "Name,Email,Free [6-8],Free [8-10]{lines.join("")}",
           class_list: listed.map(pupil => pupil.on_list).join("\n"),
-        }.applied_to(cohort)
+        }
+
+        // Ann's line has no address, so a repeat of it has to be removed.
+        var outcome = draft.applied_to(cohort)
+        if listed.count(pupil => pupil == :ann) > 1 {
+          expect outcome.problem is not none and outcome.cohort == cohort
+          class_list = distinct(listed).map(pupil => pupil.on_list).join("\n")
+          outcome = Paste { ..draft, class_list }.applied_to(cohort)
+        }
 
         cohort = outcome.cohort
 
@@ -273,7 +281,14 @@ test "two namesakes have just the hours that came with their own addresses, in a
   }
 
   both = [Namesake.one, :other]
-  draft = paste_of(rows, listed + both.filter(al => not rows.any(row => row.0 == al)))
+  var lines = listed + both.filter(al => not rows.any(row => row.0 == al))
+  if lines.size > 1 and lines.has(:either) {
+    refused = paste_of(rows, lines).applied_to(cohort)
+    expect refused.problem is not none and refused.cohort == cohort
+    lines.retain(al => al != :either)
+  }
+
+  draft = paste_of(rows, lines)
   for _ in 0..2 {
     cohort = draft.applied_to(cohort).cohort
     for al in both {
