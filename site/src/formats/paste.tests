@@ -527,3 +527,17 @@ test "a class list's lines are one student just when they share an address, or i
     cohort = outcome.cohort
   }
 }
+
+test "she's asked whose hours they are when a namesake comes later, and only then" {
+  first = Paste { answers: al_and_bo, class_list: "Al a1@x.example\nBo" }.applied_to(Cohort())
+  draft = Paste { class_list: "Al a2@x.example" }
+  second = draft.applied_to(first.cohort)
+  expect second.notes == [
+    "This adds another Al, and Al (a1@x.example) already has hours. Check whose hours those are.",
+  ]
+  expect second.cohort.students.map(
+    one => "{one.name} {one.hours.map(hours.week_text) else "unknown"}"
+  ) == ["Al Mon 2–4 pm", "Bo Mon 2–4 pm", "Al unknown"]
+  third = draft.applied_to(second.cohort)
+  expect first.notes.is_empty() and third.notes.is_empty() and third.cohort == second.cohort
+}
