@@ -541,3 +541,24 @@ test "she's asked whose hours they are when a namesake comes later, and only the
   third = draft.applied_to(second.cohort)
   expect first.notes.is_empty() and third.notes.is_empty() and third.cohort == second.cohort
 }
+
+type Pastes = List<(List<(Namesake, Bool)>, List<Namesake>)> where it.size <= 4
+
+test "after any pastes, she's asked about just those with hours who gain a namesake" (
+  pastes: Pastes,
+) {
+  var cohort = Paste { answers: "Name,Free\nCy,Mon 2-4" }.applied_to(Cohort()).cohort
+  for (rows, listed) in pastes {
+    outcome = paste_of(rows, listed).applied_to(cohort)
+    added = outcome.cohort.students[cohort.students.size..]
+    expected =
+      cohort.students.filter(one => not one.is_unknown() and added.any(new => new.name == one.name))
+    asked = outcome.notes.filter(note => note.contains("whose hours"))
+    expect asked.size == expected.size
+    for at, one in expected {
+      expect asked[at].contains(one.name) and asked[at].contains(one.email)
+    }
+
+    cohort = outcome.cohort
+  }
+}
