@@ -67,7 +67,9 @@ These are only tested too:
 - **Only an email with an "@" in it is an address.** Anything else, such as "anonymous", counts as blank, even if it was typed or saved earlier: it matches nobody, and isn't exported. A row with neither a name nor an address is refused.
 - **A class list** has a student on each line, and no headings. If a line has several addresses, the first is read, and the preview says so. If it repeats a name, the whole paste is refused unless each of those lines has an address. Two survey rows with one name and no address are still one student, with a warning.
 - **Pasting again** updates students by address, or else by name, and keeps their teams. Rows that share an address are one student whatever their names, and a row with only that student's name joins them. A row that fits several students is left out, and the preview says so. A blank answer changes nothing. Hours that you corrected stay corrected unless the student's answer has changed, but skills and topics are replaced. Any hours that differ from their answer count as corrected, even if an older version of the page misread it, so the preview names those students.
-- **If two addresses share a name,** hours that came with that name alone go to neither, and the preview says so. If those hours are in the class already, they stay as a third student until you've sorted it out. Namesakes can't be told apart until both addresses have been pasted, and hours that one was given before then stay his.
+- **If two addresses share a name,** hours that came with that name alone go to neither, and the preview says so. If those hours are in the class already, they stay as a third student until you've sorted it out. Namesakes can't be told apart until both addresses have been pasted.
+- **When a paste adds a namesake of someone who already has hours,** the preview names them, and asks you to check whose hours those are. The hours stay, and you're only asked that once.
+- **A student's old name isn't remembered.** If you rename one who has no address, pasting again adds them afresh.
 - **Arrange teams** deals everyone out afresh, including those who are unknown. It keeps the number of teams if the class fits them, and otherwise adds teams or removes the last ones.
 
 ## The code

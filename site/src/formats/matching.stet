@@ -100,6 +100,18 @@ pub spec fn merges_namesakes(student: Student, rows: [Response]) -> Bool {
   }
 }
 
+// Those who have hours, and the same name as a newcomer.
+pub fn namesakes_with_hours(students: [Student], newcomers: [Student]) -> List<Student> {
+  claim every one in students {
+    result.has(one)
+      == (one.hours is not none
+        and any other in newcomers { name_key(other.name) == name_key(one.name) })
+  }
+
+  names = newcomers.map(one => name_key(one.name))
+  students.filter(one => not one.is_unknown() and names.has(name_key(one.name)))
+}
+
 // A class list often has "Lee, Ann" for the student who calls herself "Ann Lee".
 fn name_key(name: Str) -> Text {
   (family, given) = name.cut(',')

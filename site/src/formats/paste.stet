@@ -1,5 +1,6 @@
 // What a paste would do to a class, which is shown before it's done.
 import ../rules/cohort { Cohort }
+import ../rules/student { Student }
 import ../rules/words
 import ./columns { Column }
 import ./hours
@@ -96,6 +97,7 @@ pub fn Paste.applied_to(self, take cohort: Cohort) -> Outcome {
     return Outcome { cohort, columns: sheet.columns, problem }
   }
 
+  earlier = copy cohort.students
   var outcome = Outcome { cohort, columns: sheet.columns }
   if not responses.is_empty() and not sheet.columns.any(column => column.purpose == :hours) {
     outcome.notes.push("No column is being read as free hours.")
@@ -113,6 +115,7 @@ pub fn Paste.applied_to(self, take cohort: Cohort) -> Outcome {
   spec surveyed = outcome.cohort.students
   outcome.notes += intake.add(edit outcome.cohort, class_list)
   proof intake.blank_rows_keep_answers(before, surveyed, outcome.cohort.students, responses, listed)
+  outcome.notes += namesake_notes(earlier, outcome.cohort.students[earlier.size..])
   corrected = intake.overruling(outcome.cohort, responses).map(student => student.name)
   if not corrected.is_empty() {
     outcome.notes.push(
@@ -121,4 +124,10 @@ pub fn Paste.applied_to(self, take cohort: Cohort) -> Outcome {
   }
 
   outcome
+}
+
+fn namesake_notes(earlier: [Student], newcomers: [Student]) -> List<Text> {
+  matching.namesakes_with_hours(earlier, newcomers).map(one => {
+    "This adds another {one.name}, and {one.name} ({one.address() else "no email"}) already has hours. Check whose hours those are."
+  })
 }

@@ -339,3 +339,18 @@ test "she's asked about a lone question that only speaks of meeting" {
   tab.click("Add to class")
   expect unplaced(tab) == "Ann" and tab.count(css(".tray .unknown")) == 1
 }
+
+test "a class list's repeated name is refused, and a later namesake is pointed out" {
+  tab = open_tab("/")
+  paste_rows(tab, ["Name\tFree hours", "Al\tMon 2-4", "Bo\tMon 2-4"])
+  tab.type("Class list", "Al\nAl\nBo")
+  expect tab.has_text(role(:alert), "has Al on more than one line")
+    and tab.is_disabled("Add to class")
+  tab.type("Class list", "Al a1@x.example\nBo")
+  tab.click("Add to class")
+  tab.click("Paste answers")
+  tab.type("Class list", "Al a2@x.example")
+  expect tab.has_text(css(".notes"), "Al (a1@x.example) already has hours. Check whose")
+  tab.click("Add to class")
+  expect unplaced(tab) == "Al Bo Al" and tab.count(css(".tray .unknown")) == 1
+}
