@@ -562,3 +562,8 @@ test "after any pastes, she's asked about just those with hours who gain a names
     cohort = outcome.cohort
   }
 }
+
+test "a check mark in a grid gives the skill" {
+  draft = Paste { answers: "Name,Skills [Coding],Skills [Design]\nAnn,{each("✓", "✔")}," }
+  expect given(draft.applied_to(Cohort()), :skills) == ["Coding"]
+}
