@@ -15,6 +15,8 @@ pub data Paste { answers: Text = "", class_list: Text = "", choices: Choices = C
 pub data Outcome {
   cohort: Cohort,
   columns: List<Column> = [],
+  // Each different answer in the grids of skills that are read.
+  ratings: List<Text> = [],
   notes: List<Text> = [],
   problem: Text? = none,
 }

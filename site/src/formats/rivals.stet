@@ -4,6 +4,7 @@
 import ../rules/words { distinct }
 import ./columns { Column, Purpose }
 import ./questions { Question }
+import ./ratings { Ticks }
 
 const kinds = [Purpose.hours, :skills, :topics]
 
@@ -96,6 +97,7 @@ pub data Choices {
   corrections: Map<Text, Purpose> = Map(),
   // A pick is kept with all of its rivals, so she's asked again if the survey's questions change.
   picks: Map<Rivals, List<Question>> = Map(),
+  ticks: Ticks = Ticks(),
 }
 
 spec fn Choices.has_picked(self, rivals: Rivals, question: Question) -> Bool {

@@ -1,0 +1,23 @@
+// Which answers in a grid of skills give the skill. Only the instructor knows what's good enough.
+import unicode
+
+// The ticks that she has changed, by the answer's key.
+pub type Ticks { changed: Map<Text, Bool> }
+
+pub fn Ticks.new() -> Ticks { Ticks { changed: Map() } }
+
+// Answers are the same if they differ only in case, or in whether a mark is drawn as an emoji.
+pub fn key_of(answer: Str) -> Text { unicode.name_key(answer.replace("\u{fe0f}", "")) }
+
+pub fn Ticks.has(self, answer: Str) -> Bool {
+  wanted = key_of(answer)
+  @changed.get(wanted) else (wanted is "yes" | "y" | "x" | "true" | "✓" | "✔")
+}
+
+pub fn Ticks.set(edit self, answer: Str, is_ticked: Bool) {
+  claim every other: Text {
+    @has(other) == if key_of(other) == key_of(answer) { is_ticked } else { (old self).has(other) }
+  }
+
+  @changed[key_of(answer)] = is_ticked
+}
