@@ -38,6 +38,7 @@ These are proved for every class, in site/src/rules and site/src/formats, for ca
 - **Namesakes on a class list become one student only if they share an address.** A paste is refused just when its survey can't be read, or its class list repeats a name and one of those lines has no address.
 - Every row of any other paste reaches a student who has its address, or its name if it has none, and their last answer counts. The exception is a row that fits several students equally well. How names are compared, that nobody is added twice, and that a row with no address goes to neither of two namesakes are only tested.
 - You're asked about a kind of question just when there are several of it, or one looks like hours only because it speaks of meeting. Each is then read just when you've picked it, and a column that you set by hand is read as you set it. Guessing from a heading, finding that it only speaks of meeting, and telling which columns are one question, are only tested.
+- **A row gets a skill from a grid just when its answer is one that's ticked,** and changing one answer's tick changes no other's. Finding a row's cells, listing the answers, which start ticked or count as the same, and passing a row's skills to its student are only tested.
 
 These are only tested too:
 
@@ -59,7 +60,8 @@ These are only tested too:
 - **If several questions look like hours, or skills, or topics,** the preview asks which to read: one, several or none. Until you've answered, none of them is read and nobody can be added. Setting one of their columns to be read by hand is an answer too, and you're asked afresh if the questions change.
 - **A lone question that looks like hours only because it speaks of meeting** is asked about in the same way, as "When can you meet?" is. One that says "free" or "available" is read unasked, unless it has a word such as "not" or "busy", so "Times when it's impossible to be free" would still be misread.
 - **Columns are one question** if they're one grid (the same words before the brackets), if each is headed by a day, or if their headings, or their grids' titles, differ only by a number or an ordinal. A question about topics with one column holds a list, and with several, a topic in each, from left to right. A grid's rows may be the topics or the places, and a numbered list goes by its numbers.
-- **Skills** are a list, split at semicolons, line breaks or ">", or else at commas. In a grid, only "yes", "y", "x" or "true" gives the skill, and a rating doesn't.
+- **Skills** are a list, split at semicolons, line breaks or ">", or else at commas.
+- **In a grid of skills, you tick the answers that give the skill.** The preview lists each different one in the grids that are read, ignoring case. "Yes", "y", "x", "true", "✓" and "✔" start ticked, and you needn't change any. One set of ticks covers every grid, and lasts until the students are added. So tick them again when you paste again, since anyone who answered a grid has their skills replaced, even by none.
 - **A team with someone unknown** shows the others' shared hours in dashes, as times to ask about. They're never listed or exported, and no exchange is suggested with that team.
 - **A swap is between two teams,** so someone who has no team is only offered moves.
 - **The best times** are the three longest shared stretches.

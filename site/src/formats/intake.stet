@@ -256,9 +256,7 @@ fn updated(take student: Student, response: Response, cohort: Cohort) -> Student
   claim is_updated(old student, result, response)
 
   if response.email is some(email) { student.email = email }
-  if not response.skills.is_empty() {
-    student.skills = respelled(response.skills, skills.in_class(cohort))
-  }
+  if response.skills is some(given) { student.skills = respelled(given, skills.in_class(cohort)) }
 
   if not response.topics.is_empty() {
     student.topics = respelled(response.topics, topics.in_class(cohort))

@@ -100,7 +100,7 @@ pub fn Paste.applied_to(self, take cohort: Cohort) -> Outcome {
   }
 
   earlier = copy cohort.students
-  var outcome = Outcome { cohort, columns: sheet.columns }
+  var outcome = Outcome { cohort, columns: sheet.columns, ratings: sheet.ratings() }
   if not responses.is_empty() and not sheet.columns.any(column => column.purpose == :hours) {
     outcome.notes.push("No column is being read as free hours.")
   }

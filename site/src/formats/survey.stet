@@ -6,6 +6,7 @@ import ./columns { Column, Purpose }
 import ./hours
 import ./hours_tokens { Unreadable }
 import ./questions { digits }
+import ./ratings { Ticks }
 import ./rivals { Choices }
 
 pub data Problem { message: Text }
@@ -21,11 +22,17 @@ pub data Response {
   is_in_doubt: Bool = false,
   // Names each cell where they wrote such a slot, which its heading doesn't have.
   cells_in_doubt: List<Text> = [],
-  skills: List<Text> = [],
+  // This is none if they gave no answer, and empty if none of their ratings is good enough.
+  skills: List<Text>? = none,
   topics: List<Text> = [],
 }
 
-pub data Sheet { columns: List<Column>, rows: List<List<Text>>, slots_in_doubt: List<Int> = [] }
+pub data Sheet {
+  columns: List<Column>,
+  rows: List<List<Text>>,
+  slots_in_doubt: List<Int> = [],
+  ticks: Ticks = Ticks(),
+}
 
 // A cell that isn't blank, and what its column's heading says of it.
 data Answer { column: Column, label: Text?, is_in_doubt: Bool, text: Text }
@@ -38,7 +45,12 @@ pub fn read_sheet(text: Str, choices: Choices = Choices {}) -> Sheet {
   if rows.is_empty() { return Sheet { columns: [], rows } }
   headings: List<Text> = rows.remove(0).map(cell => Text(unicode.trim(cell)))
   found = choices.columns_for(headings)
-  Sheet { columns: found, rows, slots_in_doubt: columns.slots_in_doubt(found) }
+  Sheet {
+    columns: found,
+    rows,
+    slots_in_doubt: columns.slots_in_doubt(found),
+    ticks: choices.ticks,
+  }
 }
 
 // The guess goes by counting, and the commas within cells may well outnumber the real separators.
@@ -103,7 +115,7 @@ fn Sheet.response(self, row: [Text]) -> Response {
     older_wording: reworded.map(_ => written),
     is_in_doubt: not doubted.is_empty() or offers.any(answer => answer.is_in_doubt),
     cells_in_doubt: doubted.map(answer => "“{answer.text}” under “{answer.column.heading}”"),
-    skills: @answers(row, :skills).flat_map(skills_from),
+    skills: skills_from(@answers(row, :skills), @ticks),
     topics: topics_from(
       @answers(row, :topics),
       @columns.filter(column => column.purpose == :topics),
@@ -186,9 +198,40 @@ fn tokens_to_compare(text: Str) -> List<hours_tokens.Token> {
   })
 }
 
-fn skills_from(answer: Answer) -> List<Text> {
-  label = answer.label else return split_list(answer.text)
-  if unicode.lower(answer.text) is "yes" | "y" | "x" | "true" { [label] } else { [] }
+// Each different answer in the grids of skills, as it was first written.
+pub fn Sheet.ratings(self) -> List<Text> {
+  var found = Map<Text, Text>()
+  for row in @rows {
+    for answer in @answers(row, :skills) {
+      if answer.label is not none {
+        _ = found.get_or_insert(ratings.key_of(answer.text), answer.text)
+      }
+    }
+  }
+
+  found.values()
+}
+
+fn skills_from(answers: [Answer], ticks: Ticks) -> List<Text>? {
+  // A grid gives a skill just when the answer is one that's ticked.
+  claim every skill: Text {
+    (result is some(skills) and skills.has(skill)) == any answer in answers {
+      match answer.label {
+        some(label) => label == skill and ticks.has(answer.text)
+        none => split_list(answer.text).has(skill)
+      }
+    }
+  }
+
+  var found = List<Text>()
+  for answer in answers {
+    match answer.label {
+      some(label) => if ticks.has(answer.text) { found.push(label) }
+      none => found += split_list(answer.text)
+    }
+  }
+
+  if found.is_empty() and answers.all(answer => answer.label is none) { none } else { found }
 }
 
 // A ranking is a list in one cell, a column for each choice, or a grid that pairs topics with

@@ -34,6 +34,9 @@ textarea { field-sizing: fixed; height: 8rem; font: 0.78rem/1.5 ui-monospace, mo
   white-space: nowrap;
 }
 
+.ratings { display: flex; flex-wrap: wrap; gap: 0.35rem 1.5rem; overflow-wrap: anywhere }
+.ratings label { margin: 0 }
+
 .notes { display: block; max-height: 7rem; margin: 0; overflow-y: auto; list-style: none }
 
 footer {

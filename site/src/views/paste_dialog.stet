@@ -47,6 +47,7 @@ view Form() {
     <Sources/>
     for one in @asked { <RivalChoices asked={one} found={@outcome.columns}/> }
     <ColumnChoices found={@outcome.columns}/>
+    <RatingChoices ratings={@outcome.ratings}/>
     if @outcome.problem is some(message) { <p class="alert danger" role="alert">{message}</p> }
     if not @outcome.notes.is_empty() {
       <ul class="alert warning notes">
@@ -179,6 +180,23 @@ view ColumnChoices(found: [Column]) {
         >
           for purpose in Purpose.all { <option value={purpose.name}>{purpose.label}</option> }
         </select>
+      </label>
+    }
+  </fieldset>
+}
+
+view RatingChoices(ratings: [Text]) {
+  if ratings.is_empty() { return }
+  <fieldset class="ratings">
+    <legend>"Which answers give a student the skill?"</legend>
+    for rating in ratings {
+      <label>
+        <input
+          type="checkbox"
+          checked={@draft.choices.ticks.has(rating)}
+          on.change={@draft.choices.ticks.set(rating, checked)}
+        />
+        {rating}
       </label>
     }
   </fieldset>

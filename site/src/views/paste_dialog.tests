@@ -354,3 +354,30 @@ test "a class list's repeated name is refused, and a later namesake is pointed o
   tab.click("Add to class")
   expect unplaced(tab) == "Al Bo Al" and tab.count(css(".tray .unknown")) == 1
 }
+
+test "she ticks the answers that give a skill, and the preview and the class follow" {
+  rows = [
+    "Name\tFree hours\tSkills [Coding]\tSkills [Design]",
+    "Ann\tMon 2-4\tExpert\tBeginner",
+    "Bo\tMon 2-4\t✓\texpert",
+    "Cy\tMon 2-4\t\tBeginner",
+  ]
+  tab = open_tab("/")
+  paste_rows(tab, rows)
+  answers = tab.texts(css(".ratings label"))
+  expect answers == ["Expert", "Beginner", "✓"]
+  expect answers.map(answer => tab.is_checked(role(:checkbox, answer))) == [false, false, true]
+  expect preview(tab) == ["Ann Mon 2–4 pm", "Bo Mon 2–4 pm Coding", "Cy Mon 2–4 pm"]
+  expect not tab.is_disabled("Add to class")
+
+  tick(tab, "Expert")
+  expected: List<Text> = ["Ann Mon 2–4 pm Coding", "Bo Mon 2–4 pm Coding, Design", "Cy Mon 2–4 pm"]
+  expect preview(tab) == expected
+  tab.click("Add to class")
+  tab.click("Students")
+  expect tab.texts(css("tbody tr:has(td + td)")) == expected
+
+  paste_rows(tab, rows)
+  expect not tab.is_checked(role(:checkbox, "Expert"))
+  expect preview(tab) == ["Ann Mon 2–4 pm", "Bo Mon 2–4 pm Coding"]
+}
