@@ -182,3 +182,14 @@ test "no part of an address is left in a name, even if another address lies with
   addresses = [each("di@x.edu", "odi@x.edu"), each("di@x.edu", "odi@x.edu", "di@x.edu.au")]
   expect read_class_list("Di {addresses.join(" ")}")[0].name == "Di"
 }
+
+test "a list isn't cut inside parentheses" {
+  rows = read([
+    "Name\tFree hours\tSkills\tTopics",
+    "Ann\tMon 2-4\tPython (>3 years), Art\tEnergy (wind, solar), Bees",
+    "Bo\tMon 2-4\tCoding (C; R), Design\tMaps (old, Bees",
+  ])
+  expect rows[0].skills == ["Python (>3 years)", "Art"]
+  expect rows[0].topics == ["Energy (wind, solar)", "Bees"]
+  expect rows[1].skills == ["Coding (C; R)", "Design"] and rows[1].topics == ["Maps (old", "Bees"]
+}
