@@ -60,7 +60,7 @@ These are only tested too:
 - **If several questions look like hours, or skills, or topics,** the preview asks which to read: one, several or none. Until you've answered, none of them is read and nobody can be added. Setting one of their columns to be read by hand is an answer too, and you're asked afresh if the questions change.
 - **A lone question that looks like hours only because it speaks of meeting** is asked about in the same way, as "When can you meet?" is. One that says "free" or "available" is read unasked, unless it has a word such as "not" or "busy", so "Times when it's impossible to be free" would still be misread.
 - **Columns are one question** if they're one grid (the same words before the brackets), if each is headed by a day, or if their headings, or their grids' titles, differ only by a number or an ordinal. A question about topics with one column holds a list, and with several, a topic in each, from left to right. A grid's rows may be the topics or the places, and a numbered list goes by its numbers.
-- **Skills** are a list, split at semicolons, line breaks or ">", or else at commas.
+- **A pasted list of skills or topics** is split at semicolons, line breaks or ">", or else at commas. Nothing between "(" and its ")" separates items or decides the separator. A "(" that's never closed protects nothing, and nor do other brackets. In a CSV file, a cell with a comma still needs its quotes.
 - **In a grid of skills, you tick the answers that give the skill.** The preview lists each different one in the grids that are read, ignoring case. "Yes", "y", "x", "true", "✓" and "✔" start ticked, and you needn't change any. One set of ticks covers every grid, and lasts until the students are added. So tick them again when you paste again, since anyone who answered a grid has their skills replaced, even by none.
 - **A team with someone unknown** shows the others' shared hours in dashes, as times to ask about. They're never listed or exported, and no exchange is suggested with that team.
 - **A swap is between two teams,** so someone who has no team is only offered moves.

@@ -261,14 +261,32 @@ fn place_and_topic(label: Str, cell: Str) -> (Int, Text)? {
 
 // Commas only separate the items if nothing else does, since a topic's title may have one.
 pub fn split_list(text: Str) -> List<Text> {
-  uniform = text.trim().replace("\n", ";").replace(">", ";")
-  parts = uniform.split(if uniform.has(';') { ';' } else { ',' }).list()
+  var parts = split_outside_parentheses(text.trim(), ";\n>")
+  if parts.size == 1 { parts = split_outside_parentheses(text, ",") }
   var items = parts.map(part => Text(unicode.trim(part))).filter(item => not item.is_empty())
   if items.all(item => unnumbered(item) != item) {
     items.sort_by(item => questions.number_in(item) else Int.max_value())
   }
 
   items.map(item => unnumbered(item)).filter(item => not means_nothing(item))
+}
+
+fn split_outside_parentheses(text: Str, separators: Str) -> List<Text> {
+  // A ")" takes back the cuts since its "(", so one that's never closed protects nothing.
+  var cuts = List<Int>(), counts_at_open = List<Int>()
+  for at, byte in text.bytes {
+    if separators.has(byte) { cuts.push(at) }
+    if byte == '(' { counts_at_open.push(cuts.size) }
+    if byte == ')' { cuts.truncate(counts_at_open.pop() else continue) }
+  }
+
+  var parts = List<Text>(), from = 0
+  for cut in cuts + [text.size] {
+    parts.push(text[from..cut])
+    from = cut + 1
+  }
+
+  parts
 }
 
 // Takes the number off "1. Robots" or "2) Maps".
