@@ -117,7 +117,9 @@ pub fn Paste.applied_to(self, take cohort: Cohort) -> Outcome {
   spec surveyed = outcome.cohort.students
   outcome.notes += intake.add(edit outcome.cohort, class_list)
   proof intake.blank_rows_keep_answers(before, surveyed, outcome.cohort.students, responses, listed)
-  outcome.notes += namesake_notes(earlier, outcome.cohort.students[earlier.size..])
+
+  // These go first, since a long list of notes scrolls, and she won't be asked again.
+  outcome.notes = namesake_notes(earlier, outcome.cohort.students[earlier.size..]) + outcome.notes
   corrected = intake.overruling(outcome.cohort, responses).map(student => student.name)
   if not corrected.is_empty() {
     outcome.notes.push(

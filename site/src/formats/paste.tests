@@ -554,7 +554,7 @@ test "after any pastes, she's asked about just those with hours who gain a names
     expected =
       cohort.students.filter(one => not one.is_unknown() and added.any(new => new.name == one.name))
     asked = outcome.notes.filter(note => note.contains("whose hours"))
-    expect asked.size == expected.size
+    expect asked.size == expected.size and outcome.notes[..asked.size] == asked
     for at, one in expected {
       expect asked[at].contains(one.name) and asked[at].contains(one.email)
     }
