@@ -33,10 +33,10 @@ These are proved for every class, in site/src/rules and site/src/formats, for ca
 **Pasting.** These start from the rows as they were read. Splitting the survey and the class list into rows, and deciding what an answer's words mean or that they can't be read, are only tested.
 
 - **A new student is unknown unless a row of theirs gives hours,** so whoever is only on the class list is. A row with no address is theirs if it has their name, so see below about namesakes. After a paste, everyone's hours are as they were, or are what one of their own rows gives.
-- **A student whose last answer can't be read, or has a slot in doubt, is unknown,** unless you've corrected that same answer, and then your correction stays. A correction is any saved hours that differ from what that answer gives today. Finding those slots and who ticked them is only tested.
+- **A student whose last answer can't be read, or has a slot in doubt, is unknown,** unless you've corrected that same answer, and then your correction stays. A correction is any saved hours that differ from what that answer gives today. Finding those slots and who gave them is only tested.
 - **A student whom no row matches isn't changed at all.** Nobody is removed or changes team, the teams and their needs stay as they are, and a paste that's refused changes nothing.
 - **Namesakes on a class list become one student only if they share an address.** A paste is refused just when its survey can't be read, or its class list repeats a name and one of those lines has no address.
-- Every row of any other paste reaches a student who has its address, or its name if it has none, and their last answer counts. The exception is a row that fits several students equally well. How names are compared, that nobody is added twice, and that a row with no address goes to neither of two namesakes are only tested.
+- Every row of any other paste reaches a student who has its address, or its name if it has none, and their last answer counts. The exception is a row that fits several students equally well. How names are compared, that nobody is added twice, that you're asked about a namesake's hours, and that a row with no address goes to neither of two namesakes are only tested.
 - You're asked about a kind of question just when there are several of it, or one looks like hours only because it speaks of meeting. Each is then read just when you've picked it, and a column that you set by hand is read as you set it. Guessing from a heading, finding that it only speaks of meeting, and telling which columns are one question, are only tested.
 - **A row gets a skill from a grid just when its answer is one that's ticked,** and changing one answer's tick changes no other's. Finding a row's cells, listing the answers, which start ticked or count as the same, and passing a row's skills to its student are only tested.
 
@@ -60,7 +60,7 @@ These are only tested too:
 - **If several questions look like hours, or skills, or topics,** the preview asks which to read: one, several or none. Until you've answered, none of them is read and nobody can be added. Setting one of their columns to be read by hand is an answer too, and you're asked afresh if the questions change.
 - **A lone question that looks like hours only because it speaks of meeting** is asked about in the same way, as "When can you meet?" is. One that says "free" or "available" is read unasked, unless it has a word such as "not" or "busy", so "Times when it's impossible to be free" would still be misread.
 - **Columns are one question** if they're one grid (the same words before the brackets), if each is headed by a day, or if their headings, or their grids' titles, differ only by a number or an ordinal. A question about topics with one column holds a list, and with several, a topic in each, from left to right. A grid's rows may be the topics or the places, and a numbered list goes by its numbers.
-- **A pasted list of skills or topics** is split at semicolons, line breaks or ">", or else at commas. Nothing between "(" and its ")" separates items or decides the separator. A "(" that's never closed protects nothing, and nor do other brackets. In a CSV file, a cell with a comma still needs its quotes.
+- **A pasted list of skills or topics** is split at semicolons, line breaks or ">", or else at commas. Nothing between "(" and its ")" separates items or decides the separator. A "(" that's never closed protects nothing, and nor do other brackets. In a CSV file, a cell with a comma still needs its quotes. Where you type a skill or a topic yourself, a comma or a semicolon ends it at once, even after a "(", so pick such a name from the list.
 - **In a grid of skills, you tick the answers that give the skill.** The preview lists each different one in the grids that are read, ignoring case. "Yes", "y", "x", "true", "✓" and "✔" start ticked, and you needn't change any. One set of ticks covers every grid, and lasts until the students are added. So tick them again when you paste again, since anyone who answered a grid has their skills replaced, even by none.
 - **A team with someone unknown** shows the others' shared hours in dashes, as times to ask about. They're never listed or exported, and no exchange is suggested with that team.
 - **A swap is between two teams,** so someone who has no team is only offered moves.
@@ -71,6 +71,7 @@ These are only tested too:
 - **Pasting again** updates students by address, or else by name, and keeps their teams. Rows that share an address are one student whatever their names, and a row with only that student's name joins them. A row that fits several students is left out, and the preview says so. A blank answer changes nothing. Hours that you corrected stay corrected unless the student's answer has changed, but skills and topics are replaced. Any hours that differ from their answer count as corrected, even if an older version of the page misread it, so the preview names those students.
 - **If two addresses share a name,** hours that came with that name alone go to neither, and the preview says so. If those hours are in the class already, they stay as a third student until you've sorted it out. Namesakes can't be told apart until both addresses have been pasted.
 - **When a paste adds a namesake of someone who already has hours,** the preview names them, and asks you to check whose hours those are. The hours stay, and you're only asked that once.
+- **A saved class opens with its hours as they were,** even those that the page would no longer guess at. Leaving a question out when you paste again doesn't take back the hours that it gave.
 - **A student's old name isn't remembered.** If you rename one who has no address, pasting again adds them afresh.
 - **Arrange teams** deals everyone out afresh, including those who are unknown. It keeps the number of teams if the class fits them, and otherwise adds teams or removes the last ones.
 

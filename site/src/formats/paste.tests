@@ -615,3 +615,21 @@ test "any grid lists its answers, and gives a skill for just those that are tick
     is_ticked[clicked.sense] = is_on
   }
 }
+
+test "hours that an older page guessed at stay when they're pasted again, and she's told" {
+  (written, saved) =
+    each(("Weekdays 9-5; Fri 9-12", "Weekdays 9-5"), ("Mon 9am-12am", "Mon 9am-midnight"))
+  var cohort = Cohort()
+  cohort.enroll(Student { id: 0, name: "Ann", hours: hours.parse(saved), written_hours: written })
+  outcome = Paste { answers: "Name,Free\nAnn,{written}" }.applied_to(cohort)
+  expect outcome.cohort == cohort
+  expect outcome.notes is [note] and note.contains("kept as your corrections, for Ann")
+}
+
+test "a student whom she has renamed is added afresh, unless they have an address" {
+  email = each("", "ann@x.edu")
+  draft = Paste { answers: "Name,Email\nAnn,{email}" }
+  var cohort = draft.applied_to(Cohort()).cohort
+  cohort.revise(Student { ..cohort.students[0], name: "Anne" })
+  expect draft.applied_to(cohort).cohort.students.size == if email == "" { 2 } else { 1 }
+}

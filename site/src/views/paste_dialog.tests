@@ -381,3 +381,12 @@ test "she ticks the answers that give a skill, and the preview and the class fol
   expect not tab.is_checked(role(:checkbox, "Expert"))
   expect preview(tab) == ["Ann Mon 2–4 pm", "Bo Mon 2–4 pm Coding"]
 }
+
+test "a skill with a comma in its parentheses can be picked as one that teams need" {
+  tab = open_tab("/")
+  paste_rows(tab, ["Name\tSkills", "Ann\tCode (C, R), Art"])
+  add_as_one_team(tab)
+  tab.type("Skills that every team needs", "Cod")
+  tab.click(role(:option, "Code (C, R)"))
+  expect on_card(tab, 1, ".skills li") == ["Code (C, R)"]
+}
