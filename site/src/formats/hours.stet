@@ -32,12 +32,16 @@ data Part { days: List<Day>, stretches: List<Stretch> }
 
 // "Fri 9-12" may be an exception to "weekdays 9-5", since it has some of those hours but not all.
 fn Part.may_narrow(self, other: Part) -> Bool {
-  if @days.size >= other.days.size or not @days.any(day => other.days.has(day)) { return false }
+  @days.size < other.days.size
+    and @stretches.any(own => other.stretches.any(one => own.from < one.to and one.from < own.to))
+    and @days.any(day => other.days.has(day))
+    and not @covers(other)
+}
 
-  // Nothing changes between one edge and the next.
+// Nothing changes between one stretch's edge and the next, so only the edges are tried.
+fn Part.covers(self, other: Part) -> Bool {
   edges = (@stretches + other.stretches).flat_map(one => [one.from, one.to])
-  offered = edges.filter(minute => other.has(minute))
-  offered.any(minute => @has(minute)) and not offered.all(minute => @has(minute))
+  edges.all(minute => @has(minute) or not other.has(minute))
 }
 
 fn Part.has(self, minute: Int) -> Bool { @stretches.any(one => one.from <= minute < one.to) }
