@@ -17,7 +17,7 @@ pub fn among(found: [Column]) -> List<Rivals> {
   }
 
   claim every rivals in result {
-    rivals.need_answer(found) and every question: Question {
+    not rivals.questions.is_empty() and every question: Question {
       rivals.questions.has(question)
         == any column in found { column.guess == rivals.kind and column.question == question }
     }

@@ -191,6 +191,7 @@ fn completes(cell: Str, label: Str) -> Bool {
   }
 }
 
+// A cell that says "midnight" still repeats a label that says "12am".
 fn tokens_to_compare(text: Str) -> List<hours_tokens.Token> {
   hours_tokens.split(text).map(token => match token {
     :time(time) => :time(hours_tokens.ClockTime { ..time, is_word: false })
