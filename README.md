@@ -11,9 +11,24 @@ A page for building student project teams. It shows whether each team has the sk
 2. **Say what a team needs:** its size, its skills and how long it meets for. **Arrange teams** makes a first draft.
 3. **Drag students between teams.** A team's grid shrinks as you hold someone over it, and every other team says what it would have left. With the keyboard, press Space on a student's handle, and use the arrows. Tab to a grid to read its exact times.
 4. **Take a suggestion.** A team that can't meet names whoever is in the way, and offers a move or a swap if there is one. Click a student to correct their answers, or to see which teams would suit them. Click a topic to choose another, or to give that team an extra skill to cover.
-5. **Export** the teams, with their topics and best times, as a message or a CSV file.
+5. **Keep your decisions.** Lock a student by the padlock on their row, a team from its topic's menu, or all teams from **Locks**. **Pairs** keeps two students together or apart.
+6. **Export** the teams, with their topics and best times, as a message or a CSV file.
 
 Changes can be undone until the page is reloaded, or another tab changes the class.
+
+## Locks and pairs
+
+- **You can lock a student who's on a team.** You can still move them by hand. They stay locked on their new team, and are unlocked if they're left with none.
+- **Locking a team** locks its present members, and holds the topic that it shows, if it shows one. Others may still join, and aren't locked until you lock it again. Unlocking it frees its members, and its topic unless you chose that yourself. You can choose another topic for a locked team, and taking that choice back returns to the held one. Unlocking its members one by one leaves the topic held.
+- **Any two students can be kept together, or apart.** Together chains, so Ann with Bo and Bo with Cy make one group. A pair that would leave two of a group kept apart is refused, with their names. So to turn a pair into its opposite, remove it first.
+- **Apart is broken when both are on one team, and together when two of a group are on different teams.** Having no team breaks nothing, though a chain still runs through someone who has none. A team with a member in a broken pair isn't ready. Its card names the students, and says "Pair broken" unless it can't meet. Its times are listed all the same.
+- **While you hold a student,** each team on which they'd be in a broken pair says so, even if that pair is broken already.
+- **Arrange teams** places everyone, leaves locked students where they are, and keeps every pair. Next it seeks the fewest students over or under the size limits, then meeting times, and then skills and topics. So if you lock all teams and arrange, only the latecomers are placed.
+- **Arranging keeps the number of teams** unless the pairs need more, or another number leaves fewer students over or under the limits. It never adds a team just for a meeting time, so a latecomer can cost a locked team its time. To give latecomers a team of their own, add it first. It removes only teams with nobody locked, last first, even if their topic is held.
+- **Arranging refuses just when no teams, of any number or size, could keep both the locks and the pairs.** That's when two of a group are locked on different teams, or when locks hold two who are kept apart on one team, themselves or through their groups. It then changes nothing, and names those students.
+- **A suggestion never moves a locked student, and leaves neither of its teams with a broken pair.** It's still one move or one swap, so a group is never moved as one. A team with a broken pair is offered one that mends all of its pairs, if there is one, even at the cost of a skill. If some move or swap would do but for your locks or pairs, and no other would, the page says so.
+- **The CSV file's Notes give a team's broken pairs,** so that file is for you. The message for the class says nothing of locks or pairs.
+- **Locks and pairs are saved with the class,** and survive renaming and pasting again. Each change is one step of Undo. Removing a student removes their pairs, and any chain through them. A class that was saved earlier opens with none.
 
 ## The rules, and what's proved
 
@@ -61,11 +76,11 @@ These are only tested too:
 - **A lone question that looks like hours only because it speaks of meeting** is asked about in the same way, as "When can you meet?" is. One that says "free" or "available" is read unasked, unless it has a word such as "not" or "busy", so "Times when it's impossible to be free" would still be misread.
 - **Columns are one question** if they're one grid (the same words before the brackets), if each is headed by a day, or if their headings, or their grids' titles, differ only by a number or an ordinal. A question about topics with one column holds a list, and with several, a topic in each, from left to right. A grid's rows may be the topics or the places, and a numbered list goes by its numbers.
 - **A pasted list of skills or topics** is split at semicolons, line breaks or ">", or else at commas. Nothing between "(" and its ")" separates items or decides the separator. A "(" that's never closed protects nothing, and nor do other brackets. In a CSV file, a cell with a comma still needs its quotes. Where you type a skill or a topic yourself, a comma or a semicolon ends it at once, even after a "(", so pick such a name from the list.
-- **In a grid of skills, you tick the answers that give the skill.** The preview lists each different one in the grids that are read, ignoring case. "Yes", "y", "x", "true", "✓" and "✔" start ticked, and you needn't change any. One set of ticks covers every grid, and lasts until the students are added. So tick them again when you paste again, since anyone who answered a grid has their skills replaced, even by none.
+- **In a grid of skills, you tick the answers that give the skill.** The preview lists each different one in the grids that are read, ignoring case. "Yes", "y", "x", "true", "✓" and "✔" start ticked, and you needn't change any. One set of ticks covers every grid. **Add to class** saves it with the class, even if no student changes, and each paste starts from it. Anyone in a paste who answered a grid has their skills replaced, even by none, and nobody else's change. A new class, or one that was saved earlier, starts with the usual ticks.
 - **A team with someone unknown** shows the others' shared hours in dashes, as times to ask about. They're never listed or exported, and no exchange is suggested with that team.
 - **A swap is between two teams,** so someone who has no team is only offered moves.
 - **The best times** are the three longest shared stretches.
-- **Topics** go by the members' rankings, and repeat only once all are in use. One that you choose stays put.
+- **Topics** go by the members' rankings, and repeat only once all are in use. One that you choose, or that a lock holds, stays put.
 - **Only an email with an "@" in it is an address.** Anything else, such as "anonymous", counts as blank, even if it was typed or saved earlier: it matches nobody, and isn't exported. A row with neither a name nor an address is refused.
 - **A class list** has a student on each line, and no headings. If a line has several addresses, the first is read, and the preview says so. If it repeats a name, the whole paste is refused unless each of those lines has an address. Two survey rows with one name and no address are still one student, with a warning.
 - **Pasting again** updates students by address, or else by name, and keeps their teams. Rows that share an address are one student whatever their names, and a row with only that student's name joins them. A row that fits several students is left out, and the preview says so. A blank answer changes nothing. Hours that you corrected stay corrected unless the student's answer has changed, but skills and topics are replaced. Any hours that differ from their answer count as corrected, even if an older version of the page misread it, so the preview names those students.
@@ -73,7 +88,7 @@ These are only tested too:
 - **When a paste adds a namesake of someone who already has hours,** the preview names them, and asks you to check whose hours those are. The hours stay, and you're only asked that once.
 - **A saved class opens with its hours as they were,** even those that the page would no longer guess at. Leaving a question out when you paste again doesn't take back the hours that it gave.
 - **A student's old name isn't remembered.** If you rename one who has no address, pasting again adds them afresh.
-- **Arrange teams** deals everyone out afresh, including those who are unknown. It keeps the number of teams if the class fits them, and otherwise adds teams or removes the last ones.
+- **Arrange teams** deals out afresh everyone who isn't locked, including those who are unknown. If the number of teams has to change, it aims for a middling size.
 
 ## The code
 
