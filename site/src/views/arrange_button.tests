@@ -1,4 +1,5 @@
 import test_tabs { BrowserTab, css, open_tab, wait }
+import ../formats/sample
 import ./helpers { members, paste_rows, unplaced }
 
 with test_tabs
@@ -30,4 +31,20 @@ test "a change that's made while arranging is kept" {
   wait(1s)
   expect tab.is_visible("Arranging was stopped, since the class changed meanwhile.")
   expect tab.texts(css(".verdict")) == ["Empty"]
+}
+
+test "the notice after arranging never covers Add to class" {
+  set_time_limit(120s)
+  (width, height) = each((1024, 640), (360, 740))
+  tab = larks_and_owls()
+  tab.resize(width, height)
+  tab.click("Arrange teams")
+  wait(1s)
+  notice = "Arrange again for another draft, or Undo to go back."
+  expect tab.is_visible(notice)
+  paste_rows(tab, [sample.answers])
+  button = tab.bounding_box("Add to class")
+  expect not (tab.is_visible(notice) and tab.bounding_box(css(".toast")).overlaps(button))
+  tab.click("Add to class")
+  expect tab.has_text(css(".tally"), "6 of 33") and tab.is_visible(notice)
 }
