@@ -24,6 +24,7 @@ pub fn add(edit cohort: Cohort, responses: [Response], later: [Response] = []) -
   claim takes_every_row(old cohort.students, cohort.students, responses)
   claim keeps_identities(old cohort.students, cohort.students)
   claim cohort.teams == old cohort.teams and cohort.needs == old cohort.needs
+  claim identical(cohort.ticks, old cohort.ticks)
 
   before = copy cohort.students
   var notes = enroll_namesakes(edit cohort, responses + later), seen = Set<Int>()

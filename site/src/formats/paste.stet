@@ -1,5 +1,6 @@
 // What a paste would do to a class, which is shown before it's done.
 import ../rules/cohort { Cohort }
+import ../rules/ratings { Ticks }
 import ../rules/student { Student }
 import ../rules/words
 import ./columns { Column }
@@ -22,27 +23,34 @@ pub data Outcome {
 }
 
 // The survey's rows as they're read, which is where the claims of a paste begin.
-spec fn Paste.rows(self) -> List<Response> fails Problem {
-  survey.read_sheet(@answers, choices: @choices).responses()
+spec fn Paste.rows(self, saved: Ticks) -> List<Response> fails Problem {
+  survey.read_sheet(@answers, choices: @choices_over(saved)).responses()
+}
+
+// A paste only keeps the ticks that she has changed in it, and the rest are the class's.
+fn Paste.choices_over(self, saved: Ticks) -> Choices {
+  Choices { ..@choices, ticks: @choices.ticks.over(saved) }
 }
 
 pub fn Paste.applied_to(self, take cohort: Cohort) -> Outcome {
   spec before = old cohort.students
+  spec saved = old cohort.ticks
   spec listed = survey.read_class_list(@class_list)
-  claim if @rows() returns _ and matching.namesakes_have_addresses(listed) {
+  claim if @rows(saved) returns _ and matching.namesakes_have_addresses(listed) {
     result.problem is none
   } else {
     result.problem is not none and identical(result.cohort, old cohort)
   }
 
-  claim if @rows() returns rows {
+  claim if @rows(saved) returns rows {
     intake.leaves_others_alone(before, result.cohort.students, rows + listed)
   }
 
   claim result.cohort.teams == old cohort.teams and result.cohort.needs == old cohort.needs
+  claim if result.problem is none { result.cohort.ticks == @choices.ticks.over(saved) }
 
   // Hours only ever come from the survey's rows, and never from the class list.
-  claim if @rows() returns rows {
+  claim if @rows(saved) returns rows {
     intake.invents_no_hours(before, result.cohort.students, rows)
       and (result.problem is not none
         or intake.takes_every_row(before, result.cohort.students, rows))
@@ -53,7 +61,7 @@ pub fn Paste.applied_to(self, take cohort: Cohort) -> Outcome {
     intake.takes_every_row(before, result.cohort.students, listed)
   }
 
-  claim if @rows() returns rows {
+  claim if @rows(saved) returns rows {
     every i, student in result.cohort.students {
       i < before.size
         or student.hours is none
@@ -62,7 +70,7 @@ pub fn Paste.applied_to(self, take cohort: Cohort) -> Outcome {
   }
 
   // So is anyone whose last answer can't be read, unless the instructor has corrected that answer.
-  claim if result.problem is none and @rows() returns rows {
+  claim if result.problem is none and @rows(saved) returns rows {
     every at, row in rows {
       if row.hours != ""
           and (row.is_in_doubt or hours.if_readable(row.hours) is none)
@@ -84,7 +92,8 @@ pub fn Paste.applied_to(self, take cohort: Cohort) -> Outcome {
     every student in result.cohort.students { not matching.merges_namesakes(student, listed) }
   }
 
-  sheet = survey.read_sheet(@answers, choices: @choices) catch problem {
+  choices = @choices_over(cohort.ticks)
+  sheet = survey.read_sheet(@answers, choices: choices) catch problem {
     return Outcome { cohort, problem: problem.message }
   }
 
@@ -99,6 +108,7 @@ pub fn Paste.applied_to(self, take cohort: Cohort) -> Outcome {
     return Outcome { cohort, columns: sheet.columns, problem }
   }
 
+  cohort.ticks = choices.ticks
   earlier = copy cohort.students
   var outcome = Outcome { cohort, columns: sheet.columns, ratings: sheet.ratings() }
   if not responses.is_empty() and not sheet.columns.any(column => column.purpose == :hours) {

@@ -590,6 +590,7 @@ type Rated = List<(Rating, Rating)> where it.size <= 5
 test "any grid lists its answers, and gives a skill for just those that are ticked" (
   rows: Rated,
   clicks: List<(Rating, Bool)>,
+  starts_afresh: Bool,
 ) {
   lines = List.filled_by(rows.size, at => "\nS{at},{rows[at].0.text},{rows[at].1.text},Some")
   var draft = Paste { answers: "Name,Skills [Art],Skills [Law],Skills [Film]{lines.join("")}" }
@@ -611,6 +612,8 @@ test "any grid lists its answers, and gives a skill for just those that are tick
       expect cohort.students[at].skills == has.map(((skill, _)) => Text(skill))
     }
 
+    // It makes no difference whether the earlier ticks are still in the paste, or only saved.
+    if starts_afresh { draft.choices.ticks = Ticks() }
     draft.choices.ticks.set(clicked.text, is_on)
     is_ticked[clicked.sense] = is_on
   }

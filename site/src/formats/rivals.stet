@@ -1,10 +1,10 @@
 // Questions are rivals if they all look like free hours, or like skills, or like topics. Only the
 // instructor can say which of them to read. She's asked in the same way about a lone question
 // that's unclear.
+import ../rules/ratings { Ticks }
 import ../rules/words { distinct }
 import ./columns { Column, Purpose }
 import ./questions { Question }
-import ./ratings { Ticks }
 
 const kinds = [Purpose.hours, :skills, :topics]
 

@@ -6,7 +6,7 @@ import ./columns { Column, Purpose }
 import ./hours
 import ./hours_tokens { Unreadable }
 import ./questions { digits }
-import ./ratings { Ticks }
+import ../rules/ratings { Ticks }
 import ./rivals { Choices }
 
 pub data Problem { message: Text }

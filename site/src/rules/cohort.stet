@@ -1,5 +1,6 @@
 // The whole class: its students, its teams, and what every team needs.
 import json { Json }
+import ./ratings { Ticks }
 import ./student { Student }
 import ./week { Length }
 
@@ -37,6 +38,8 @@ pub type Cohort {
   pub readonly students: List<Student> = [],
   pub readonly teams: List<Team> = [],
   pub needs: Needs = Needs {},
+  // Each paste starts from these.
+  pub ticks: Ticks = Ticks(),
 }
   // allow(slow-guard): A class has hundreds of students at most.
   claim every i in 0..@students.size {

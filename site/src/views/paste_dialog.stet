@@ -6,6 +6,7 @@ import ../formats/columns { Column, Purpose }
 import ../formats/paste { Paste }
 import ../formats/rivals { Rivals }
 import ../formats/sample
+import ../rules/ratings { Ticks }
 import ../rules/student { Student }
 import ../state
 import ./roster
@@ -21,6 +22,8 @@ var is_open = false
 var draft = Paste {}
 
 pub fn open() { @is_open = true }
+
+pub fn forget_ticks() { @draft.choices.ticks = Ticks() }
 
 fn add_to_class() {
   state.change(cohort => cohort = @draft.applied_to(cohort).cohort)
@@ -62,7 +65,7 @@ view Form() {
         if not @is_answered { <strong>" Choose which questions to read."</strong> }
       </span>
       <button type="button" on.click={@is_open = false}>"Cancel"</button>
-      <button class="primary" disabled={@changed.is_empty() or not @is_answered}>
+      <button class="primary" disabled={@outcome.cohort == state.cohort or not @is_answered}>
         "Add to class"
       </button>
     </footer>
@@ -186,6 +189,8 @@ view ColumnChoices(found: [Column]) {
 }
 
 view RatingChoices(ratings: [Text]) {
+  live ticks = @draft.choices.ticks.over(state.cohort.ticks)
+
   if ratings.is_empty() { return }
   <fieldset class="ratings">
     <legend>"Which answers give a student the skill?"</legend>
@@ -193,7 +198,7 @@ view RatingChoices(ratings: [Text]) {
       <label>
         <input
           type="checkbox"
-          checked={@draft.choices.ticks.has(rating)}
+          checked={@ticks.has(rating)}
           on.change={@draft.choices.ticks.set(rating, checked)}
         />
         {rating}

@@ -378,8 +378,52 @@ test "she ticks the answers that give a skill, and the preview and the class fol
   expect tab.texts(css("tbody tr:has(td + td)")) == expected
 
   paste_rows(tab, rows)
+  tick(tab, "Expert")
   expect not tab.is_checked(role(:checkbox, "Expert"))
   expect preview(tab) == ["Ann Mon 2–4 pm", "Bo Mon 2–4 pm Coding"]
+}
+
+const rated: List<Str> = [
+  "Name\tFree hours\tSkills [Coding]",
+  "Ann\tMon 2-4\tExpert",
+  "Bo\tMon 2-4\tBeginner",
+]
+
+test "her ticks are saved with the class, and a new class starts without them" {
+  tab = open_tab("/")
+  paste_rows(tab, rated)
+  tick(tab, "Expert")
+  tab.click("Add to class")
+  tab.reload()
+  paste_rows(tab, rated)
+  expect tab.is_checked(role(:checkbox, "Expert")) and tab.is_disabled("Add to class")
+  expect tab.texts(css(".count")) == ["0 new, 0 updated. Hours unknown: 0."]
+
+  // Changing a tick and changing it back is no change, and isn't carried into the new class.
+  for _ in 0..2 { tick(tab, "Expert") }
+  expect tab.is_disabled("Add to class")
+  tab.click("Cancel")
+  expect tab.texts(css(".member small")) == ["Coding", ""]
+  tab.click("New class")
+  tab.click("Remove them")
+  tab.click("Paste answers")
+  expect not tab.is_checked(role(:checkbox, "Expert"))
+}
+
+test "a class that was saved earlier can save a tick that changes no student" {
+  tab = open_tab("/")
+  tab.store(:local, "class", `{"students":[{"id":1,"name":"Ann","skills":["Coding"]}]}`)
+  rows: List<Str> = ["Name,Skills [Coding]", "Ann,Expert"]
+  paste_rows(tab, rows)
+  tick(tab, "Expert")
+  expect tab.texts(css(".count")) == ["0 new, 0 updated. Hours unknown: 0."]
+  tab.click("Add to class")
+  paste_rows(tab, rows)
+  expect tab.is_checked(role(:checkbox, "Expert"))
+  tab.click("Cancel")
+  tab.click("Undo")
+  tab.click("Paste answers")
+  expect not tab.is_checked(role(:checkbox, "Expert"))
 }
 
 test "a skill with a comma in its parentheses can be picked as one that teams need" {

@@ -17,6 +17,7 @@ action start_over() {
     is_destructive: true,
   ) {
     state.change(cohort => cohort = Cohort())
+    paste_dialog.forget_ticks()
   }
 }
 
