@@ -99,10 +99,10 @@ spec fn only_adds_unknowns(before: [Student], after: [Student]) -> Bool {
   }
 }
 
-// Everyone keeps their name and their team, and those whom no row matches aren't changed at all.
+// Everyone keeps their name, team and lock, and those whom no row matches aren't changed at all.
 pub spec fn leaves_others_alone(before: [Student], after: [Student], rows: [Response]) -> Bool {
   after.size >= before.size and every i, was in before {
-    (after[i].id, after[i].name, after[i].team) == (was.id, was.name, was.team)
+    (after[i].id, after[i].name, after[i].team, after[i].is_locked) == (was.id, was.name, was.team, was.is_locked)
       and (after[i] == was or any row in rows { is_match(was, row) })
   }
 }
@@ -192,7 +192,7 @@ fn find_or_enroll(edit cohort: Cohort, row: Response) -> Student? {
 
 // What a row leaves as it was, even in its own student.
 spec fn is_updated(was: Student, now: Student, row: Response) -> Bool {
-  (now.id, now.name, now.team) == (was.id, was.name, was.team)
+  (now.id, now.name, now.team, now.is_locked) == (was.id, was.name, was.team, was.is_locked)
     and now.email == (row.email else was.email)
     and (row.hours != "" or now.hours == was.hours)
 }

@@ -30,6 +30,12 @@ pub data Team {
   chosen_topic: Text? = none,
   // What this team needs besides the skills that every team does.
   extra_skills: List<Text> = [],
+  // The topic that it showed when it was locked.
+  held_topic: Text? = none,
+}
+
+pub fn Team.fixed_topic(self) -> Text? {
+  if @chosen_topic is none { @held_topic } else { @chosen_topic }
 }
 
 pub fn team_name(id: Int) -> Text { "Team {id}" }
@@ -56,6 +62,8 @@ pub type Cohort {
       any team in @teams { team.id == id }
     }
   }
+  // allow(slow-guard): A class has hundreds of students at most.
+  claim every student in @students { not student.is_locked or student.team is not none }
 
 pub Cohort is Json
 
@@ -77,21 +85,31 @@ pub fn Cohort.unplaced(self) -> List<Student> { @students.filter(student => stud
 pub fn Cohort.enroll(edit self, student: Student) {
   claim @students.size == old @students.size + 1
   claim every i, was in old @students { @students[i] == was }
-  claim @students.last() is some(added) and added == Student { ..student, id: added.id, team: none }
+  claim @students.last() is some(added)
+    and added == Student { ..student, id: added.id, team: none, is_locked: false }
 
   id = (@students.map(other => other.id).max() else 0) + 1
-  @students.push(Student { ..student, id, team: none })
+  @students.push(Student { ..student, id, team: none, is_locked: false })
 }
 
-// Replaces the answers of the student who has this id, and leaves them on their team.
+// Replaces the answers of the student who has this id, and leaves their team and their lock.
 pub fn Cohort.revise(edit self, revised: Student) {
   claim @students.size == old @students.size
   claim every i, was in old @students {
-    @students[i] == if was.id == revised.id { Student { ..revised, team: was.team } } else { was }
+    @students[i]
+      == if was.id == revised.id {
+        Student { ..revised, team: was.team, is_locked: was.is_locked }
+      } else {
+        was
+      }
   }
 
   at = @students.find_where(student => student.id == revised.id) else return
-  @students[at] = Student { ..revised, team: @students[at].team }
+  @students[at] = Student {
+    ..revised,
+    team: @students[at].team,
+    is_locked: @students[at].is_locked,
+  }
 }
 
 pub fn Cohort.remove_student(edit self, id: Int) {
@@ -102,12 +120,17 @@ pub fn Cohort.remove_student(edit self, id: Int) {
   _ = @students.remove(at)
 }
 
-// Puts a student on a team, or on none. It does nothing if either of them has gone.
+// Puts a student on a team, or on none, which unlocks them. It does nothing if either has gone.
 pub fn Cohort.place(edit self, id: Int, team: Int?) {
   spec is_possible = team is none or any other in old @teams { other.id == team }
   claim @students.size == old @students.size
   claim every i, was in old @students {
-    @students[i] == if was.id == id and is_possible { Student { ..was, team } } else { was }
+    @students[i]
+      == if was.id == id and is_possible {
+        Student { ..was, team, is_locked: was.is_locked and team is not none }
+      } else {
+        was
+      }
   }
 
   claim @teams == old @teams and @needs == old @needs
@@ -115,6 +138,21 @@ pub fn Cohort.place(edit self, id: Int, team: Int?) {
   if team is some(wanted) and not @has_team(wanted) { return }
   at = @students.find_where(student => student.id == id) else return
   @students[at].team = team
+  if team is none { @students[at].is_locked = false }
+}
+
+// Only a student who's on a team can be locked.
+pub fn Cohort.set_locked(edit self, id: Int, is_locked: Bool) {
+  claim @students.size == old @students.size
+  claim every i, was in old @students {
+    @students[i]
+      == if was.id == id and was.team is not none { Student { ..was, is_locked } } else { was }
+  }
+
+  claim @teams == old @teams
+
+  at = @students.find_where(student => student.id == id) else return
+  if @students[at].team is not none { @students[at].is_locked = is_locked }
 }
 
 // Changes only the order in which the students are listed. With no `next`, this one goes last.
@@ -131,18 +169,19 @@ pub fn Cohort.add_team(edit self) {
   @teams.push(Team { id: (@teams.map(team => team.id).max() else 0) + 1 })
 }
 
-// Its members stay in the class, on no team.
+// Its members stay in the class, on no team and unlocked.
 pub fn Cohort.remove_team(edit self, id: Int) {
   claim @students.size == old @students.size
   claim every i, was in old @students {
-    @students[i] == if was.team == id { Student { ..was, team: none } } else { was }
+    @students[i]
+      == if was.team == id { Student { ..was, team: none, is_locked: false } } else { was }
   }
 
   claim every team in old @teams { @teams.has(team) == (team.id != id) }
 
   at = @teams.find_where(team => team.id == id) else return
   for edit student in @students {
-    if student.team == id { student.team = none }
+    if student.team == id { (student.team, student.is_locked) = (none, false) }
   }
 
   _ = @teams.remove(at)

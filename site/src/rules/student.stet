@@ -18,6 +18,8 @@ pub data Student {
   topics: List<Text> = [],
   // A team's id is kept here, and not the other way round, so that nobody can be on two teams.
   team: Int? = none,
+  // Only the instructor's own hand moves a student who's locked.
+  is_locked: Bool = false,
 }
 
 pub fn Student.address(self) -> Address? { Address.of(@email) }

@@ -1,5 +1,5 @@
 // Gives each team a topic, by its members' rankings.
-import ./cohort { Cohort }
+import ./cohort { Cohort, Team }
 import ./student { Student }
 import ./words { distinct }
 
@@ -27,21 +27,34 @@ pub fn agreement(members: [Student]) -> Int {
 
 // Every topic that someone ranked, or that a team was given.
 pub fn in_class(cohort: Cohort) -> List<Text> {
-  chosen = cohort.teams.filter_map(team => team.chosen_topic)
+  chosen = cohort.teams.filter_map(team => team.fixed_topic())
   distinct(cohort.students.flat_map(student => student.topics) + chosen).sorted()
 }
 
 // A team's turn in the sharing out.
 data Bid { members: List<Student>, topic: Text?, is_fixed: Bool }
 
-// Returns a topic for each team, in the teams' order. The instructor's choices stand. The others
-// repeat a topic only once all have been used, and an empty team doesn't use one up.
+// Returns a topic for each team, in the teams' order. Those that are chosen or held stand. The
+// others repeat a topic only once all have been used, and an empty team doesn't use one up.
 pub fn assign(cohort: Cohort) -> List<Text?> {
+  // Holding a topic could change how ties fall for the other teams, so the locks only take part
+  // once the rankings would overrule one of them.
+  by_rankings = share_out(cohort, team => team.chosen_topic)
+  for at, team in cohort.teams {
+    if team.fixed_topic() is some(topic) and by_rankings[at] != topic {
+      return share_out(cohort, one => one.fixed_topic())
+    }
+  }
+
+  by_rankings
+}
+
+fn share_out(cohort: Cohort, fixed_topic: fn(Team) -> Text?) -> List<Text?> {
   topics = in_class(cohort)
   var bids = cohort.teams.map(team => Bid {
     members: cohort.members(team.id),
-    topic: team.chosen_topic,
-    is_fixed: team.chosen_topic is not none,
+    topic: fixed_topic(team),
+    is_fixed: fixed_topic(team) is not none,
   })
 
   while keenest(bids, least_used(topics, bids)) is some((at, topic)) { bids[at].topic = topic }

@@ -1,4 +1,3 @@
-import ./cohort { Team }
 import ./helpers { Few, cohort_of, person, unknown }
 
 fn fan(topics: List<Text>) -> Student { person("Fan", 9, 12, topics: topics) }

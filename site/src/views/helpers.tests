@@ -42,3 +42,39 @@ pub fn paste_rows(tab: BrowserTab, rows: [Str]) {
   tab.click("Paste answers")
   tab.paste("Survey answers", rows.join("\n"))
 }
+
+// Team 1 is Ann and Bo, and Team 2 is Cy and Di. It's saved as the page did before it had locks.
+pub fn open_four() -> BrowserTab {
+  tab = open_tab("/")
+  tab.store(:local, "class", `{"students":[{"id":1,"name":"Ann","team":1},{"id":2,"name":"Bo","team":1},{"id":3,"name":"Cy","team":2},{"id":4,"name":"Di","team":2}],"teams":[{"id":1},{"id":2}],"needs":{"smallest":2,"largest":3}}`)
+  add_rows(tab, [
+    "Name\tFree hours\tTopics",
+    "Ann\tMon 2-4; Tue 2-4\tBees, Maps",
+    "Bo\tMon 2-4; Wed 2-4\tBees, Maps",
+    "Cy\tTue 2-4; Thu 2-4\tMaps, Bees",
+    "Di\tWed 2-4; Thu 2-4\tMaps, Bees",
+  ])
+  tab
+}
+
+pub fn add_rows(tab: BrowserTab, rows: [Str]) {
+  paste_rows(tab, rows)
+  tab.click("Add to class")
+}
+
+pub fn give_team(tab: BrowserTab, name: Str, team: Str) {
+  tab.click(name)
+  tab.type("Team", team)
+  tab.click("Save")
+}
+
+pub fn lock_all(tab: BrowserTab) {
+  tab.click("Locks")
+  tab.click("Lock all teams")
+}
+
+pub fn locked(tab: BrowserTab) -> Text {
+  first_names(tab.texts(css(".member:has([aria-pressed=true]) .name")))
+}
+
+pub fn topics_shown(tab: BrowserTab) -> List<Text> { tab.texts(css(".topic strong")) }

@@ -6,5 +6,21 @@ small { flex: 1 1 0; color: var(--muted-foreground); font-size: 0.72rem; text-al
 .badge { flex: none; font-size: 0.7rem }
 .unknown { border: 1px dashed var(--muted-foreground); background: none }
 
+.padlock {
+  display: grid;
+  flex: none;
+  place-items: center;
+  width: 1.5rem;
+  height: 1.5rem;
+  margin-inline: -0.3rem -0.4rem;
+  border-radius: 0.35rem;
+  color: var(--input);
+  font-size: 0.8rem;
+  cursor: pointer;
+}
+
+.padlock:hover { color: var(--foreground) }
+.padlock[aria-pressed="true"] { background: var(--primary); color: var(--primary-foreground) }
+
 /* The badge leaves too little room for skills. */
 .member:has(.unknown) small { visibility: hidden }

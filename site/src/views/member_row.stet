@@ -1,5 +1,7 @@
 // A student as the board lists them.
+import icons { Icon }
 import ../rules/student { Student }
+import ../state
 import ./student_dialog
 
 pub view MemberRow(student: Student, is_blocker: Bool = false) {
@@ -8,5 +10,18 @@ pub view MemberRow(student: Student, is_blocker: Bool = false) {
     <small>{student.skills.join(", ")}</small>
     if student.is_unknown() { <span class="badge unknown">"Unknown"</span> }
     if is_blocker { <span class="badge danger">"Clash"</span> }
+    if student.team is not none { <Padlock student={student}/> }
   </span>
+}
+
+view Padlock(student: Student) {
+  <button
+    class="plain padlock"
+    aria-label="Lock {student.name}"
+    aria-pressed={student.is_locked}
+    data-tip={if student.is_locked { "Locked. Click to unlock." } else { "Lock on this team" }}
+    on.click={state.change(cohort => cohort.set_locked(student.id, not student.is_locked))}
+  >
+    <Icon name={if student.is_locked { icons.lock } else { icons.lock_open }}/>
+  </button>
 }

@@ -2,6 +2,7 @@
 import icons { Icon }
 import widgets/menus
 import ../rules/cohort { Team, team_name }
+import ../rules/locks
 import ../rules/skills
 import ../rules/student { Student }
 import ../rules/topics
@@ -17,11 +18,14 @@ pub view TeamSettings(id: Int) {
   <menus.Popover
     class="plain topic"
     popup_label="Settings for {team_name(id)}"
-    data-tip="Topic and settings"
+    data-tip="Topic, lock and settings"
   >
     view label() {
       <strong>{topic else "No topic yet"}</strong>
       if state.cohort.teams[at].chosen_topic is not none { <Icon name={icons.pin}/> }
+      if state.cohort.teams[at].held_topic is not none {
+        <Icon name={icons.lock}/><span class="sr-only">"Locked"</span>
+      }
       <small>
         if topic is some(title) { {popularity(state.cohort.members(id), title)} }
       </small>
@@ -47,7 +51,13 @@ view Fields(team: Team) {
     <label>
       "Topic"
       <select autofocus value={team.chosen_topic else ""} on.change={choose_topic(value)}>
-        <option value="">"Go by their rankings"</option>
+        <option value="">
+          if team.held_topic is some(title) {
+            "Held by the lock: {title}"
+          } else {
+            "Go by their rankings"
+          }
+        </option>
         for title in topics.in_class(state.cohort) {
           <option value={title}>
             "{title} ({popularity(state.cohort.members(team.id), title)})"
@@ -61,6 +71,20 @@ view Fields(team: Team) {
       known={skills.in_class(state.cohort)}
       on.change={state.change(cohort => cohort.revise_team(Team { ..team, extra_skills: value }))}
     />
+    <div class="row">
+      <button
+        disabled={state.cohort.members(team.id).is_empty()}
+        on.click={state.change(cohort => locks.lock(edit cohort, [team.id]))}
+      >
+        <Icon name={icons.lock}/>"Lock team"
+      </button>
+      <button
+        disabled={not locks.has_any(state.cohort, team)}
+        on.click={state.change(cohort => locks.unlock(edit cohort, [team.id]))}
+      >
+        <Icon name={icons.lock_open}/>"Unlock team"
+      </button>
+    </div>
     <button class="danger ghost" on.click={state.change(cohort => cohort.remove_team(team.id))}>
       <Icon name={icons.trash_2}/>"Remove this team"
     </button>

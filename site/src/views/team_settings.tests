@@ -1,5 +1,5 @@
 import test_tabs { css }
-import ./helpers { on_card, open_sample, unplaced }
+import ./helpers { add_rows, locked, open_four, topics_shown, on_card, open_sample, unplaced }
 
 with test_tabs
 
@@ -34,4 +34,19 @@ test "removing a team keeps its students in the class" {
   tab.click(css("#team-1 .topic"))
   tab.click("Remove this team")
   expect tab.count(css(".team")) == 5 and unplaced(tab) == "Amara Ben Chloe Dev Yara Zoe Arjun"
+}
+
+test "one team is locked, and unlocking it frees its topic unless she chose that" {
+  is_chosen = each(false, true)
+  tab = open_four()
+  tab.click(css("#team-1 .topic"))
+  expect tab.is_disabled("Unlock team")
+  if is_chosen { tab.type("Topic", "Bees (ranked by 2, first by 2)") }
+  tab.click("Lock team")
+  tab.press("escape")
+  add_rows(tab, ["Name,Topics", "Ann,Maps", "Bo,Maps", "Cy,Bees"])
+  expect locked(tab) == "Ann Bo" and topics_shown(tab) == ["Bees", "Maps"]
+  tab.click(css("#team-1 .topic"))
+  tab.click("Unlock team")
+  expect locked(tab) == "" and topics_shown(tab)[0] == if is_chosen { "Bees" } else { "Maps" }
 }

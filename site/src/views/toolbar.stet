@@ -1,8 +1,10 @@
 // What every team needs, and the buttons that make teams.
 import icons { Icon }
+import widgets/menus
 import widgets/toasts
 import ../formats/hours { length_text }
 import ../rules/cohort { Headcount, team_name }
+import ../rules/locks
 import ../rules/skills
 import ../rules/week { Length }
 import ../state
@@ -43,10 +45,25 @@ pub view Toolbar() {
       />
     </div>
     <div class="row end">
+      <LocksMenu/>
       <button on.click={add_team()}><Icon name={icons.plus}/>"Add a team"</button>
       <ArrangeButton/>
     </div>
   </div>
+}
+
+view LocksMenu() {
+  live all = state.cohort.teams.map(team => team.id)
+
+  <menus.Menu disabled={@all.is_empty()}>
+    view label() { <Icon name={icons.lock}/>"Locks" }
+    <menus.MenuItem on.click={state.change(cohort => locks.lock(edit cohort, @all))}>
+      "Lock all teams"
+    </menus.MenuItem>
+    <menus.MenuItem on.click={state.change(cohort => locks.unlock(edit cohort, @all))}>
+      "Unlock all teams"
+    </menus.MenuItem>
+  </menus.Menu>
 }
 
 // The new card may be below the fold, so a toast says that it's there.

@@ -1,5 +1,7 @@
 import test_tabs { css }
-import ./helpers { on_card, open_sample, times }
+import ./helpers {
+  add_rows, give_team, lock_all, locked, on_card, open_four, open_sample, times, topics_shown,
+}
 
 with test_tabs
 
@@ -27,4 +29,19 @@ test "a skill that's typed in any case is asked of every team" {
   tab.click("Add a team")
   expect on_card(tab, 1, ".skills li") == ["Coding", "Design", "Writing", "Data"]
   expect on_card(tab, 7, ".skills li")[3] == "No Data" and on_card(tab, 7, ".verdict") == ["Empty"]
+}
+
+test "all teams are locked in one step, and keep their topics until they're unlocked" {
+  tab = open_four()
+  lock_all(tab)
+  tab.click("Undo")
+  expect locked(tab) == ""
+  tab.click("Redo")
+  add_rows(tab, ["Name,Topics", "Ann,Maps", "Bo,Maps", "Cy,Bees", "Ed,Bees"])
+  give_team(tab, "Ed", "Team 2")
+  tab.reload()
+  expect locked(tab) == "Ann Bo Cy Di" and topics_shown(tab) == ["Bees", "Maps"]
+  tab.click("Locks")
+  tab.click("Unlock all teams")
+  expect locked(tab) == "" and topics_shown(tab) == ["Maps", "Bees"]
 }
