@@ -24,7 +24,7 @@ pub fn add(edit cohort: Cohort, responses: [Response], later: [Response] = []) -
   claim takes_every_row(old cohort.students, cohort.students, responses)
   claim keeps_identities(old cohort.students, cohort.students)
   claim cohort.teams == old cohort.teams and cohort.needs == old cohort.needs
-  claim identical(cohort.ticks, old cohort.ticks)
+  claim cohort.pairs == old cohort.pairs and identical(cohort.ticks, old cohort.ticks)
 
   before = copy cohort.students
   var notes = enroll_namesakes(edit cohort, responses + later), seen = Set<Int>()
@@ -102,7 +102,8 @@ spec fn only_adds_unknowns(before: [Student], after: [Student]) -> Bool {
 // Everyone keeps their name, team and lock, and those whom no row matches aren't changed at all.
 pub spec fn leaves_others_alone(before: [Student], after: [Student], rows: [Response]) -> Bool {
   after.size >= before.size and every i, was in before {
-    (after[i].id, after[i].name, after[i].team, after[i].is_locked) == (was.id, was.name, was.team, was.is_locked)
+    (after[i].id, after[i].name, after[i].team, after[i].is_locked)
+        == (was.id, was.name, was.team, was.is_locked)
       and (after[i] == was or any row in rows { is_match(was, row) })
   }
 }

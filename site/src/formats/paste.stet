@@ -47,6 +47,7 @@ pub fn Paste.applied_to(self, take cohort: Cohort) -> Outcome {
   }
 
   claim result.cohort.teams == old cohort.teams and result.cohort.needs == old cohort.needs
+  claim result.cohort.pairs == old cohort.pairs
   claim if result.problem is none { result.cohort.ticks == @choices.ticks.over(saved) }
 
   // Hours only ever come from the survey's rows, and never from the class list.

@@ -1,5 +1,6 @@
 // The whole class: its students, its teams, and what every team needs.
 import json { Json }
+import ./pairs { Pair, contradiction, has_pair, is_contradictory }
 import ./ratings { Ticks }
 import ./student { Student }
 import ./week { Length }
@@ -43,6 +44,7 @@ pub fn team_name(id: Int) -> Text { "Team {id}" }
 pub type Cohort {
   pub readonly students: List<Student> = [],
   pub readonly teams: List<Team> = [],
+  pub readonly pairs: List<Pair> = [],
   pub needs: Needs = Needs {},
   // Each paste starts from these.
   pub ticks: Ticks = Ticks(),
@@ -64,6 +66,12 @@ pub type Cohort {
   }
   // allow(slow-guard): A class has hundreds of students at most.
   claim every student in @students { not student.is_locked or student.team is not none }
+  // An id can be given out again, so a pair mustn't outlast its students.
+  // allow(slow-guard): A class has hundreds of students at most.
+  claim every pair in @pairs {
+    (any student in @students { student.id == pair.one })
+      and any student in @students { student.id == pair.other }
+  }
 
 pub Cohort is Json
 
@@ -115,7 +123,9 @@ pub fn Cohort.revise(edit self, revised: Student) {
 pub fn Cohort.remove_student(edit self, id: Int) {
   claim every was in old @students { @students.has(was) == (was.id != id) }
   claim every student in @students { (old @students).has(student) }
+  claim @pairs == (old @pairs).filter(pair => not pair.has(id))
 
+  @pairs.retain(pair => not pair.has(id))
   at = @students.find_where(student => student.id == id) else return
   _ = @students.remove(at)
 }
@@ -191,3 +201,23 @@ pub fn Cohort.revise_team(edit self, revised: Team) {
   at = @teams.find_where(team => team.id == revised.id) else return
   @teams[at] = revised
 }
+
+// If the pair would leave two of a group kept apart, this refuses it, and returns the pair that
+// keeps those two apart. It does nothing if either student has gone, or if they have such a pair
+// already.
+pub fn Cohort.add_pair(edit self, pair: Pair) -> Pair? {
+  spec is_new = (any one in old @students { one.id == pair.one })
+    and (any one in old @students { one.id == pair.other })
+    and not has_pair(old @pairs, pair.kind, pair.one, pair.other)
+  claim (result is not none) == (is_new and is_contradictory(old @pairs + [pair]))
+  claim @pairs == if is_new and result is none { old @pairs + [pair] } else { old @pairs }
+  claim @students == old @students
+
+  if @student(pair.one) is none or @student(pair.other) is none { return none }
+  if has_pair(@pairs, pair.kind, pair.one, pair.other) { return none }
+  refusal = contradiction(@pairs + [pair])
+  if refusal is none { @pairs.push(pair) }
+  refusal
+}
+
+pub fn Cohort.remove_pair(edit self, pair: Pair) { @pairs.retain(other => other != pair) }

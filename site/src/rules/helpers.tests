@@ -1,5 +1,6 @@
 // Short ways to write the students and classes that tests need.
 import ./cohort { Cohort, Needs }
+import ./pairs { Pair }
 import ./student { Student }
 import ./week { Span, Week }
 
@@ -70,4 +71,27 @@ pub fn works(cohort: Cohort, team: Int) -> Bool {
   }
 
   false
+}
+
+// A pair for a generated class, whose students are numbered from 1.
+pub type Number = Int where 1 <= it <= 12
+pub data Link { is_together: Bool, one: Number, other: Number }
+
+pub fn Link.as_pair(self, students: Int) -> Pair? {
+  if students == 0 { return none }
+  (one, other) = ((@one - 1) % students + 1, (@other - 1) % students + 1)
+  if one == other { return none }
+  Pair { kind: if @is_together { :together } else { :apart }, one, other }
+}
+
+// A plain model of a student's group, which follows together pairs until it finds nobody new.
+pub fn group_around(pairs: [Pair], id: Int) -> List<Int> {
+  var found: List<Int> = [id]
+  while pairs.first_where(
+    pair => pair.kind == :together and found.has(pair.one) != found.has(pair.other)
+  ) is some(pair) {
+    found.push(if found.has(pair.one) { pair.other } else { pair.one })
+  }
+
+  found
 }

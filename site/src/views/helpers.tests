@@ -46,7 +46,11 @@ pub fn paste_rows(tab: BrowserTab, rows: [Str]) {
 // Team 1 is Ann and Bo, and Team 2 is Cy and Di. It's saved as the page did before it had locks.
 pub fn open_four() -> BrowserTab {
   tab = open_tab("/")
-  tab.store(:local, "class", `{"students":[{"id":1,"name":"Ann","team":1},{"id":2,"name":"Bo","team":1},{"id":3,"name":"Cy","team":2},{"id":4,"name":"Di","team":2}],"teams":[{"id":1},{"id":2}],"needs":{"smallest":2,"largest":3}}`)
+  tab.store(
+    :local,
+    "class",
+    `{"students":[{"id":1,"name":"Ann","team":1},{"id":2,"name":"Bo","team":1},{"id":3,"name":"Cy","team":2},{"id":4,"name":"Di","team":2}],"teams":[{"id":1},{"id":2}],"needs":{"smallest":2,"largest":3}}`,
+  )
   add_rows(tab, [
     "Name\tFree hours\tTopics",
     "Ann\tMon 2-4; Tue 2-4\tBees, Maps",
@@ -78,3 +82,26 @@ pub fn locked(tab: BrowserTab) -> Text {
 }
 
 pub fn topics_shown(tab: BrowserTab) -> List<Text> { tab.texts(css(".topic strong")) }
+
+// This leaves the dialog open.
+pub fn try_to_keep(tab: BrowserTab, one: Str, other: Str, how: Str) {
+  tab.click("Pairs")
+  for name in [one, other] {
+    tab.type("Two students", name)
+    tab.click(css("dialog [role=option]", text: name))
+  }
+
+  tab.click("Keep {how}")
+}
+
+pub fn keep(tab: BrowserTab, one: Str, other: Str, how: Str) {
+  try_to_keep(tab, one, other, how)
+  tab.click("Close")
+}
+
+pub fn pairs_listed(tab: BrowserTab) -> List<Text> {
+  tab.click("Pairs")
+  found = tab.texts(css("dialog .list li"))
+  tab.click("Close")
+  found
+}

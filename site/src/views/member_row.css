@@ -5,6 +5,7 @@
 small { flex: 1 1 0; color: var(--muted-foreground); font-size: 0.72rem; text-align: end }
 .badge { flex: none; font-size: 0.7rem }
 .unknown { border: 1px dashed var(--muted-foreground); background: none }
+.paired { position: relative; display: flex; flex: none; color: var(--primary-text); font-size: 0.8rem }
 
 .padlock {
   display: grid;

@@ -10,12 +10,15 @@ import ../rules/week { Length }
 import ../state
 import ./arrange_button { ArrangeButton }
 import ./name_picker { NamePicker }
+import ./pairs_dialog { PairsDialog }
 
 const meeting_lengths: List<Length> = [2, 3, 4, 6]
 
 live needs = state.cohort.needs
 
 pub view Toolbar() {
+  var is_pairing = false
+
   <div class="toolbar">
     <SizeField
       label="Smallest team"
@@ -46,10 +49,12 @@ pub view Toolbar() {
     </div>
     <div class="row end">
       <LocksMenu/>
+      <button on.click={@is_pairing = true}><Icon name={icons.link}/>"Pairs"</button>
       <button on.click={add_team()}><Icon name={icons.plus}/>"Add a team"</button>
       <ArrangeButton/>
     </div>
   </div>
+  if @is_pairing { <PairsDialog on.close={@is_pairing = false}/> }
 }
 
 view LocksMenu() {
