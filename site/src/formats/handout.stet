@@ -28,7 +28,8 @@ fn times_text(team: Standing) -> Text {
   team.times.map(span_text).join("; ")
 }
 
-// The class will read this, so it doesn't say whose schedule is in the way.
+// The class will read this, so it says nothing of locks, of pairs, or of whose schedule is in the
+// way.
 pub fn message(cohort: Cohort) -> Text {
   var parts = entries(cohort).map(entry => {
     heading = "{team_name(entry.team.team)}: {entry.topic}"

@@ -1,4 +1,7 @@
-import ../rules/helpers { Few, Sketch, cohort_of, person, sketched, unknown }
+import ../rules/helpers {
+  Few, Link, Sketch, broken_with, cohort_of, paired, person, sketched, unknown,
+}
+import ../rules/locks
 import ../rules/week { Span }
 
 fn mixed_class() -> Cohort {
@@ -93,6 +96,29 @@ test "both exports give each student their team, and just the time that all of i
       expect hours.parse(row[4]).spans() == [span]
     } else {
       expect row[4].starts_with("none ")
+    }
+  }
+}
+
+test "locks and pairs never change the message, and the spreadsheet names every broken pair" (
+  sketches: List<Sketch>,
+  links: List<Link>,
+  locked: List<Few>,
+) {
+  plain = sketched(sketches, 2)
+  var cohort = paired(plain, links)
+  locks.lock(edit cohort, locked.map(team => Int(team)))
+  expect message(cohort) == message(plain)
+
+  rows = csv.rows(spreadsheet(cohort), ',')
+  for student in cohort.students {
+    row = rows.first_where(cells => cells[1] == student.name) else panic("they need a row")
+    sentences = row[5].split('.').list().filter(sentence => sentence.contains("should be"))
+    for other in broken_with(cohort, student.id) {
+      expect sentences.any(sentence => {
+        words = sentence.replace(",", "")
+        [student.id, other].all(id => words.contains("S{id} "))
+      })
     }
   }
 }

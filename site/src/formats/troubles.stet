@@ -1,4 +1,5 @@
-// Says what's wrong with a team, for its card and for the export.
+// Says what's wrong with a team, for its card and for the instructor's spreadsheet.
+import ../rules/breaches { Breach }
 import ../rules/standing { Standing }
 import ../rules/student { Student }
 import ../rules/words { listed }
@@ -7,6 +8,7 @@ import ../rules/words { listed }
 pub fn of(team: Standing) -> List<Text> {
   var sentences = List<Text>()
   if clash(team) is some(sentence) { sentences.push(sentence) }
+  sentences += team.breaches.map(broken_pair)
   if not team.unknown().is_empty() {
     sentences.push("Hours are unknown for {listed(names(team.unknown()))}.")
   }
@@ -33,6 +35,14 @@ fn clash(team: Standing) -> Text? {
     [] => none
     [name] => "{name}'s schedule prevents a meeting."
     else => "The schedules of {listed(names(team.blockers()))} clash, so one of them has to move."
+  }
+}
+
+fn broken_pair(breach: Breach) -> Text {
+  both = listed(names(breach.students.sorted_by(student => student.id)))
+  match breach.kind {
+    :apart => "{both} should be apart."
+    :together => "{both} should be together, but are on different teams."
   }
 }
 

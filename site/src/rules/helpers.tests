@@ -95,3 +95,25 @@ pub fn group_around(pairs: [Pair], id: Int) -> List<Int> {
 
   found
 }
+
+pub fn paired(take cohort: Cohort, links: [Link]) -> Cohort {
+  for link in links[..min(links.size, 6)] {
+    _ = cohort.add_pair(link.as_pair(cohort.students.size) else continue)
+  }
+
+  cohort
+}
+
+// A plain model of those with whom a student is in a broken pair.
+pub fn broken_with(cohort: Cohort, id: Int) -> List<Int> {
+  team = cohort.student(id)?.team else return []
+  group = group_around(cohort.pairs, id)
+  cohort.students
+    .filter(other => {
+      is_apart = cohort.pairs.any(
+        pair => pair.kind == :apart and [pair.one, pair.other].sorted() == [id, other.id].sorted()
+      )
+      if other.team == team { is_apart } else { other.team is not none and group.has(other.id) }
+    })
+    .map(other => other.id)
+}

@@ -1,4 +1,5 @@
 // How a team stands: all that its card and the export say about it.
+import ./breaches { Breach, has_broken_pair, would_have_broken_pair }
 import ./cohort { Cohort }
 import ./meetings { best_times, blockers, can_meet, have_meeting_time, is_in_the_way, shared_hours }
 import ./skills
@@ -26,6 +27,7 @@ pub data Standing {
   times: List<Span>,
   needed_skills: List<Text>,
   missing_skills: List<Text>,
+  breaches: List<Breach>,
 }
 
 // The members are passed in, so that a card can show a move before it has been made.
@@ -43,7 +45,9 @@ pub fn of(cohort: Cohort, team: Int, members: [Student]) -> Standing {
   claim (result.outlook is :meets) == not result.times.is_empty()
   claim (result.fit == :too_small) == (members.size < cohort.needs.smallest)
   claim (result.fit == :too_large) == (members.size > cohort.needs.largest)
-  claim result.is_ready() == has_all_it_needs(cohort, team, members)
+  claim result.breaches.is_empty() == not would_have_broken_pair(cohort, members)
+  claim result.is_ready()
+    == (has_all_it_needs(cohort, team, members) and result.breaches.is_empty())
   claim result.needed_skills == skills.needed_by(cohort, team)
   claim every skill: Text {
     result.missing_skills.has(skill)
@@ -67,6 +71,7 @@ pub fn of(cohort: Cohort, team: Int, members: [Student]) -> Standing {
     times: best_times(members, needs.meeting_length),
     missing_skills: skills.missing(needed_skills, members),
     needed_skills,
+    breaches: breaches.of(cohort, members),
   }
 }
 
@@ -89,7 +94,12 @@ pub fn of_all(cohort: Cohort) -> List<Standing> {
   claim every team in result {
     team.outlook.is_true_of(team.members, length)
       and (team.outlook is :meets) == not team.times.is_empty()
-      and team.is_ready() == has_all_it_needs(cohort, team.team, team.members)
+      and team.is_ready()
+        == (has_all_it_needs(cohort, team.team, team.members) and team.breaches.is_empty())
+  }
+
+  claim every team in result {
+    team.breaches.is_empty() == not has_broken_pair(cohort, team.team)
   }
 
   // Nobody in the class is ever told to meet when they aren't free.
@@ -159,7 +169,7 @@ fn outlook_of(members: [Student], length: Length) -> Outlook {
 }
 
 pub fn Standing.is_ready(self) -> Bool {
-  @outlook == :meets and @fit == :right and @missing_skills.is_empty()
+  @outlook == :meets and @fit == :right and @missing_skills.is_empty() and @breaches.is_empty()
 }
 
 pub fn Standing.unknown(self) -> List<Student> {

@@ -85,5 +85,7 @@ fn if_dropped(team: Standing, held: Student?, target: Int?) -> Standing {
   if target != team.team and student.team != team.team { return team }
   var members = without(team.members, student.id)
   if target == team.team { members.push(student) }
-  standing.of(state.cohort, team.team, members)
+  var dropped = copy state.cohort
+  dropped.place(student.id, target)
+  standing.of(dropped, team.team, members)
 }

@@ -1,5 +1,5 @@
 import test_tabs { css, open_tab, wait }
-import ./helpers { hold_over, members, move_to, on_card, open_sample, times, unplaced }
+import ./helpers { hold_over, keep, members, move_to, on_card, open_sample, times, unplaced }
 
 with test_tabs
 
@@ -83,4 +83,29 @@ test "a student lands on the right team after an earlier team has been removed" 
   tab.click("Remove this team")
   move_to(tab, "Dev Patel", "#team-3")
   expect members(tab, 3) == "Dev Imani Jonas Keiko Luis"
+}
+
+test "while a student is held, just the teams where they'd break a pair say so" {
+  tab = open_sample()
+  keep(tab, "Yara Mansour", "Dev Patel", "apart")
+  keep(tab, "Imani Brooks", "Jonas Weber", "apart")
+  tab.press_in("Move Yara Mansour", "space")
+  expect tab.texts(css(".team:has(.caveat) h2")) == ["Team 1"]
+  expect on_card(tab, 1, ".caveat") == ["Would break a pair"]
+    and on_card(tab, 1, ".welcoming").is_empty()
+  tab.press("right")
+  expect on_card(tab, 1, ".verdict") == ["Pair broken"] and tab.count(css(".caveat")) == 1
+  tab.press("space")
+  expect members(tab, 1) == "Yara Amara Ben Chloe Dev" and tab.count(css(".caveat")) == 0
+}
+
+test "holding one of a group over the tray breaks nothing, and over another team does" {
+  tab = open_sample()
+  keep(tab, "Ben Castillo", "Dev Patel", "together")
+  tab.press_in("Move Dev Patel", "space")
+  expect on_card(tab, 1, ".caveat").is_empty() and tab.count(css(".caveat")) == 5
+  tab.press("left")
+  expect on_card(tab, 1, ".verdict") == ["Too small"]
+  for _ in 0..2 { tab.press("right") }
+  expect on_card(tab, 1, ".verdict") == ["Pair broken"]
 }

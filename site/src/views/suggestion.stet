@@ -16,8 +16,8 @@ pub view Diagnosis(team: Standing) {
   if team.is_ready() or team.outlook == :empty { return }
   <div
     class="diagnosis"
-    class.grave={team.outlook is :blocked(_) | :tangled}
-    class.unsure={team.outlook == :waiting}
+    class.grave={team.outlook is :blocked(_) | :tangled or not team.breaches.is_empty()}
+    class.unsure={team.outlook == :waiting and team.breaches.is_empty()}
   >
     <p>{troubles.of(team).join(" ")}</p>
     if @remedy is some(exchange) {

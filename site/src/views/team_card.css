@@ -1,4 +1,5 @@
 .team {
+  position: relative;
   display: flex;
   flex-direction: column;
   gap: 0.65rem;
@@ -17,6 +18,17 @@ h2 { margin: 0; font-size: 1.15rem }
 .verdict { margin-inline-start: auto }
 .welcoming { background: var(--primary); color: var(--primary-foreground) }
 .team:has(.welcoming) { border-color: var(--free); box-shadow: 0 0 0 2px var(--free) }
+
+/* It sits on the card's edge, so that the card doesn't jump about under a drag. */
+.caveat {
+  position: absolute;
+  inset-block-start: -0.65rem;
+  inset-inline-end: 0.85rem;
+  background: var(--clash);
+  color: var(--card);
+}
+
+.team:has(.caveat) { border-color: var(--clash) }
 
 .schedule {
   display: grid;

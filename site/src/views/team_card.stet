@@ -1,6 +1,7 @@
 // One team: its week, its meeting times, its members and its skills.
 import icons { Icon }
 import ../formats/hours { length_text, span_text, week_text }
+import ../rules/breaches
 import ../rules/cohort { team_name }
 import ../rules/meetings { shared_hours }
 import ../rules/standing { Standing }
@@ -15,12 +16,15 @@ live frame = frame_for(state.cohort.students)
 
 // The children are the list of members. `held` is the student who's being moved, if anyone is.
 pub view TeamCard(team: Standing, held: Student?, children: view()) {
+  live would_break = held is some(guest) and breaches.would_break(state.cohort, guest, team.team)
+
   <article class="team" id="team-{team.team}" aria-label={team_name(team.team)}>
+    if @would_break { <span class="badge caveat">"Would break a pair"</span> }
     <header>
       <h2>{team_name(team.team)}</h2>
       <Headcount team={team}/>
       if held is some(guest) and is_bystander(team, guest) {
-        <Forecast team={team} guest={guest}/>
+        <Forecast team={team} guest={guest} would_break={@would_break}/>
       } else {
         <Verdict team={team}/>
       }
@@ -47,6 +51,7 @@ view Verdict(team: Standing) {
   match (team.outlook, team.fit) {
     (:empty, _) => <span class="badge verdict">"Empty"</span>
     (:blocked(_) | :tangled, _) => <span class="badge verdict danger">"Can't meet"</span>
+    _ if not team.breaches.is_empty() => <span class="badge verdict danger">"Pair broken"</span>
     (:waiting, _) => <span class="badge verdict">"Hours unknown"</span>
     (_, :too_small) => <span class="badge verdict warning">"Too small"</span>
     (_, :too_large) => <span class="badge verdict warning">"Too large"</span>
@@ -56,7 +61,7 @@ view Verdict(team: Standing) {
 }
 
 // What the team would have left if the guest joined it.
-view Forecast(team: Standing, guest: Student) {
+view Forecast(team: Standing, guest: Student, would_break: Bool) {
   needs = state.cohort.needs
   joined = team.members + [guest]
   left = shared_hours(joined).spans(needs.meeting_length).sum(span => Int(span.length()))
@@ -68,7 +73,7 @@ view Forecast(team: Standing, guest: Student) {
   } else if joined.size > needs.largest {
     <span class="badge verdict warning">"Full"</span>
   } else {
-    <span class="badge verdict welcoming">"{length_text(left)} left"</span>
+    <span class="badge verdict" class.welcoming={not would_break}>"{length_text(left)} left"</span>
   }
 }
 

@@ -1,6 +1,6 @@
 // The answers here were worked out by hand from formats/sample.tsv.
 import test_tabs { BrowserTab, css, role, wait }
-import ./helpers { on_card, open_sample, times }
+import ./helpers { give_team, keep, on_card, open_four, open_sample, times }
 
 with test_tabs
 
@@ -74,4 +74,41 @@ test "every time that the pointer can read on a card is shown to the keyboard" {
       }
     }
   }
+}
+
+test "a team with a broken pair isn't ready, and only the spreadsheet says why" {
+  tab = open_four()
+  tab.click("Export")
+  tab.click("Copy text")
+  before = tab.copied()
+  tab.click("Close")
+  keep(tab, "Ann", "Bo", "apart")
+  tab.click("Lock Ann")
+  expect tab.texts(css(".verdict")) == ["Pair broken", "Ready"] and times(tab, 1) == ["Mon 2–4 pm"]
+  expect on_card(tab, 1, ".diagnosis p") == ["Ann and Bo should be apart."]
+  expect tab.texts(css(".tally li"))[0] == "1 of 2 teams ready"
+  tab.click("Export")
+  tab.click("Copy text")
+  expect before is not none and tab.copied() == before
+  tab.click("Download CSV")
+  expect tab.downloads()[0].body
+    .contains("Team 1,Bo,,Bees,Mon 2–4 pm,Ann and Bo should be apart.\r\n")
+}
+
+test "a broken pair is the verdict, unless the team can't meet" {
+  tab = open_four()
+  keep(tab, "Ann", "Bo", "together")
+  give_team(tab, "Bo", "Team 2")
+  expect tab.texts(css(".verdict")) == ["Pair broken", "Can't meet"]
+  for team in 1..=2 {
+    expect tab.has_text(
+      css("#team-{team} .diagnosis"),
+      "Ann and Bo should be together, but are on different teams.",
+    )
+  }
+
+  tab.click("Ann")
+  tab.type("Free hours", "")
+  tab.click("Save")
+  expect on_card(tab, 1, ".verdict") == ["Pair broken"]
 }
