@@ -1,4 +1,5 @@
 // Chooses which of the safe exchanges to suggest.
+import ./breaches { would_have_broken_pair }
 import ./cohort { Cohort }
 import ./exchange { Exchange, safe_among, safe_for }
 import ./meetings { best_times, have_meeting_time }
@@ -7,15 +8,22 @@ import ./standing { Standing }
 import ./student { Student }
 import ./topics
 
-// The best exchange that mends something that's wrong with this team.
-pub fn for_team(cohort: Cohort, id: Int) -> Exchange? {
-  claim if result is some(exchange) { exchange.is_safe(cohort) }
-  claim if result is some(exchange) { exchange.to == id or exchange.from == id }
+// It's ruled out if some exchange would help, but none that keeps the locks and the pairs.
+pub type Remedy = offered(Exchange) | ruled_out | lacking
 
-  // A team that's within size and can meet is only disturbed to gain a skill, and then neither team
-  // loses one.
+// The best exchange that mends something that's wrong with this team.
+pub fn for_team(cohort: Cohort, id: Int) -> Remedy {
+  claim if result is :offered(exchange) {
+    exchange.is_safe(cohort) and exchange.keeps_decisions(cohort)
+  }
+
+  claim if result is :offered(exchange) { exchange.to == id or exchange.from == id }
+
+  // A team that's within size, can meet and keeps its pairs is only disturbed to gain a skill, and
+  // then neither team loses one.
   spec members = cohort.members(id)
-  claim if result is some(exchange)
+  claim if result is :offered(exchange)
+      and not would_have_broken_pair(cohort, members)
       and cohort.needs.allows_size(members.size)
       and have_meeting_time(members, cohort.needs.meeting_length) {
     missing_after(cohort, exchange, id).size < missing_now(cohort, id).size
@@ -25,30 +33,37 @@ pub fn for_team(cohort: Cohort, id: Int) -> Exchange? {
   team = standing.of(cohort, id, cohort.members(id))
 
   // Whichever team ended up with someone unknown would have no meeting time.
-  if team.is_ready() or not team.unknown().is_empty() { return none }
+  if team.is_ready() or not team.unknown().is_empty() { return :lacking }
 
-  only_lacks_skills = team.outlook == :meets and team.fit == :right
+  only_lacks_skills = team.outlook == :meets and team.fit == :right and team.breaches.is_empty()
   joiners = cohort.students.filter(one => {
     not only_lacks_skills or one.skills.any(skill => team.missing_skills.has(skill))
   })
 
   safe = involving(cohort, team, joiners)
   helpful = safe.filter(exchange => not only_lacks_skills or fills_a_gap(cohort, exchange, team))
-  helpful.min_by(exchange => drawbacks(cohort, exchange))
+  if helpful.is_empty() { return :lacking }
+  allowed = helpful.filter(exchange => exchange.keeps_decisions(cohort))
+  best = allowed.min_by(exchange => drawbacks(cohort, exchange)) else return :ruled_out
+  :offered(best)
 }
 
 // The best way onto each team that would suit this student, with the best of them first.
 pub fn for_student(cohort: Cohort, student: Student) -> List<Exchange> {
-  claim every exchange in result { exchange.is_safe(cohort) }
+  claim every exchange in result {
+    exchange.is_safe(cohort) and exchange.keeps_decisions(cohort)
+  }
+
   claim every exchange in result { exchange.student == student.id }
 
   // No team that would suit them is left out.
   claim every safe in safe_for(cohort, student) {
-    any exchange in result { exchange.to == safe.to }
+    not safe.keeps_decisions(cohort) or any exchange in result { exchange.to == safe.to }
   }
 
+  allowed = safe_for(cohort, student).filter(exchange => exchange.keeps_decisions(cohort))
   var best = List<Exchange>()
-  for exchange in safe_for(cohort, student).sorted_by(each => drawbacks(cohort, each)) {
+  for exchange in allowed.sorted_by(each => drawbacks(cohort, each)) {
     if not best.any(other => other.to == exchange.to) { best.push(exchange) }
   }
 

@@ -143,7 +143,7 @@ pub fn Cohort.place(edit self, id: Int, team: Int?) {
       }
   }
 
-  claim @teams == old @teams and @needs == old @needs
+  claim @teams == old @teams and @needs == old @needs and @pairs == old @pairs
 
   if team is some(wanted) and not @has_team(wanted) { return }
   at = @students.find_where(student => student.id == id) else return

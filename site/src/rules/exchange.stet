@@ -1,4 +1,5 @@
 // An exchange of students between two teams, and the rule that every suggested one has to keep.
+import ./breaches { has_broken_pair, would_have_broken_pair }
 import ./cohort { Cohort, Needs }
 import ./meetings { can_meet, have_meeting_time }
 import ./student { Student }
@@ -72,26 +73,49 @@ pub fn Exchange.is_safe(self, cohort: Cohort) -> Bool {
   is_workable(@members_after(cohort, @to), cohort.needs) and @is_current(cohort)
 }
 
+// Whether it moves nobody who's locked, and leaves neither team with a broken pair.
+pub fn Exchange.keeps_decisions(self, cohort: Cohort) -> Bool {
+  claim result
+    == ((every one in cohort.students {
+      not one.is_locked or (one.id != @student and one.id != @partner)
+    })
+      and every team in @teams() {
+        not would_have_broken_pair(cohort, @members_after(cohort, team))
+      })
+
+  if cohort.students.any(one => one.is_locked and (one.id == @student or one.id == @partner)) {
+    return false
+  }
+
+  cohort.pairs.is_empty()
+    or @teams().all(team => breaches.of(cohort, @members_after(cohort, team)).is_empty())
+}
+
 spec fn is_within_size_and_can_meet(cohort: Cohort, team: Int) -> Bool {
   members = cohort.students.filter(student => student.team == team)
   cohort.needs.smallest <= members.size <= cohort.needs.largest
     and have_meeting_time(members, cohort.needs.meeting_length)
 }
 
-// Makes an exchange if it's safe, and otherwise returns false.
+// Makes an exchange if it's safe and keeps the instructor's decisions, and otherwise returns false.
 pub fn make(edit cohort: Cohort, exchange: Exchange) -> Bool {
-  claim result == exchange.is_safe(old cohort)
+  claim result == (exchange.is_safe(old cohort) and exchange.keeps_decisions(old cohort))
   claim if not result { identical(cohort, old cohort) }
 
   // It leaves both teams within size, and with a shared meeting time.
   claim if result { is_within_size_and_can_meet(cohort, exchange.to) }
   claim if result and exchange.from is some(from) { is_within_size_and_can_meet(cohort, from) }
 
+  // It never moves a locked student, and leaves neither team with a broken pair.
+  claim every i, was in old cohort.students { not was.is_locked or cohort.students[i] == was }
+  claim if result { not has_broken_pair(cohort, exchange.to) }
+  claim if result and exchange.from is some(from) { not has_broken_pair(cohort, from) }
+
   // Nobody else is moved or lost, and no limit is bent to make it fit.
-  claim cohort.needs == old cohort.needs
+  claim cohort.needs == old cohort.needs and cohort.pairs == old cohort.pairs
   claim if result { cohort.students == exchange.applied_to(old cohort.students) }
 
-  if not exchange.is_safe(cohort) { return false }
+  if not exchange.is_safe(cohort) or not exchange.keeps_decisions(cohort) { return false }
   cohort.place(exchange.student, exchange.to)
   if exchange.partner is some(partner) { cohort.place(partner, exchange.from) }
   prove cohort.students == exchange.applied_to(old cohort.students)

@@ -3,12 +3,13 @@ import widgets/dialog
 import ../formats/hours
 import ../rules/advice
 import ../rules/cohort { team_name }
+import ../rules/exchange { safe_for }
 import ../rules/skills
 import ../rules/student { Student }
 import ../rules/topics
 import ../state
 import ./name_picker { NamePicker }
-import ./suggestion { Suggestion }
+import ./suggestion { Suggestion, ruled_out }
 import ./week_grid { WeekGrid, frame_for, shaded }
 
 const most_suggestions = 4
@@ -145,6 +146,8 @@ view Suits(student: Student) {
     <h3>"Teams that would suit"</h3>
     if student.is_unknown() {
       <p class="muted">"None can be suggested until their hours are known."</p>
+    } else if @offers.is_empty() and not safe_for(state.cohort, student).is_empty() {
+      <p class="muted">{ruled_out}</p>
     } else if @offers.is_empty() {
       <p class="muted">"No move or swap leaves the teams within size and with a time to meet."</p>
     }

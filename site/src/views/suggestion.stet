@@ -10,6 +10,8 @@ import ../rules/standing { Standing }
 import ../rules/words { listed }
 import ../state
 
+pub const ruled_out = "Your locks or pairs rule out every move or swap that would work."
+
 pub view Diagnosis(team: Standing) {
   live remedy = advice.for_team(state.cohort, team.team)
 
@@ -20,8 +22,10 @@ pub view Diagnosis(team: Standing) {
     class.unsure={team.outlook == :waiting and team.breaches.is_empty()}
   >
     <p>{troubles.of(team).join(" ")}</p>
-    if @remedy is some(exchange) {
+    if @remedy is :offered(exchange) {
       <Suggestion exchange={exchange}/>
+    } else if @remedy == :ruled_out {
+      <small>{ruled_out}</small>
     } else if team.outlook == :waiting {
       hint = if team.near_misses(state.cohort.needs.meeting_length).is_empty() {
         "Ask when they're free."

@@ -1,5 +1,5 @@
 import test_tabs { css }
-import ./helpers { members, on_card, open_sample, times }
+import ./helpers { keep, members, on_card, open_four, open_sample, times }
 
 with test_tabs
 
@@ -63,4 +63,22 @@ test "someone who is never free is named even if they're alone on a team" {
   expect on_card(tab, 7, ".diagnosis p") == [
     "Yara Mansour's schedule prevents a meeting. Nobody has listed Coding or Writing. The team is too small.",
   ]
+}
+
+test "a broken pair is offered a swap that moves nobody locked, or she's told why not" {
+  tab = open_four()
+  keep(tab, "Ann", "Bo", "apart")
+  tab.click("Lock Ann")
+  expect on_card(tab, 1, ".suggestion strong") == ["Swap Bo with Cy"]
+  expect on_card(tab, 1, ".suggestion small")
+    == ["Team 1 meets Tue 2–4 pm", "Team 2 meets Wed 2–4 pm"]
+  tab.click("Lock Cy")
+  reason = "Your locks or pairs rule out every move or swap that would work."
+  expect on_card(tab, 1, ".diagnosis > *") == ["Ann and Bo should be apart.", reason]
+  tab.click("Ann")
+  expect tab.texts(css("dialog .suits > *")) == ["Teams that would suit", reason]
+  tab.click("Cancel")
+  tab.click("Lock Cy")
+  tab.click(css("#team-1 .suggestion"))
+  expect members(tab, 1) == "Ann Cy" and tab.texts(css(".verdict")) == ["Ready", "Ready"]
 }
