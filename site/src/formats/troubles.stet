@@ -1,5 +1,9 @@
-// Says what's wrong with a team, for its card and for the instructor's spreadsheet.
+// Says what's wrong with a team, for its card and for the instructor's spreadsheet, and why a
+// class can't be arranged.
 import ../rules/breaches { Breach }
+import ../rules/cohort { Cohort, team_name }
+import ../rules/deadlocks { Deadlock }
+import ../rules/pairs { Pair }
 import ../rules/standing { Standing }
 import ../rules/student { Student }
 import ../rules/words { listed }
@@ -44,6 +48,24 @@ fn broken_pair(breach: Breach) -> Text {
     :apart => "{both} should be apart."
     :together => "{both} should be together, but are on different teams."
   }
+}
+
+pub fn deadlock(cohort: Cohort, found: Deadlock) -> Text {
+  match found {
+    :split(one, other) => "{one.name} and {other.name} should be together, but are locked on {team_of(one)} and {team_of(other)}."
+    :crowded(pair, one, other) if pair.has(one.id) and pair.has(other.id) =>
+      "{pair_names(cohort, pair)} should be apart, but are both locked on {team_of(one)}."
+    :crowded(pair, one, other) => "{pair_names(cohort, pair)} should be apart, but their groups are both held on {team_of(one)}, by the locks on {one.name} and {other.name}."
+    :contradicted(pair) => "{pair_names(cohort, pair)} are kept both apart and together."
+  }
+}
+
+fn team_of(locked: Student) -> Text {
+  team_name(locked.team else panic("a locked student has a team"))
+}
+
+fn pair_names(cohort: Cohort, pair: Pair) -> Text {
+  listed(names(cohort.students.filter(student => pair.has(student.id))))
 }
 
 fn names(students: [Student]) -> List<Text> { students.map(student => student.name) }

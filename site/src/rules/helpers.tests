@@ -3,6 +3,7 @@ import ./cohort { Cohort, Needs }
 import ./pairs { Pair }
 import ./student { Student }
 import ./week { Span, Week }
+import ./words { distinct }
 
 // A student who is free on Monday between two whole hours.
 pub fn person(
@@ -116,4 +117,44 @@ pub fn broken_with(cohort: Cohort, id: Int) -> List<Int> {
       if other.team == team { is_apart } else { other.team is not none and group.has(other.id) }
     })
     .map(other => other.id)
+}
+
+// A class that's small enough to try every way of placing it.
+pub data Small {
+  sketches: [(Sketch, Bool); 6],
+  absent: Few,
+  links: [Link; 4],
+  unlinked: Few,
+  smallest: Few,
+  is_exact: Bool,
+}
+
+pub fn Small.cohort(self) -> Cohort {
+  var cohort = sketched(@sketches[@absent / 2..].map(one => one.0), @smallest)
+  if @is_exact {
+    cohort.needs = cohort.needs.with_largest(cohort.needs.smallest)
+  }
+
+  for at, (_, is_locked) in @sketches { cohort.set_locked(at + 1, is_locked) }
+  paired(cohort, @links[@unlinked..])
+}
+
+// Each way to give every student a team that keeps the locks and the pairs. Teams from 4 up stand
+// for any on which nobody is locked.
+pub fn every_seating(cohort: Cohort) -> List<List<Int>> {
+  held = distinct(cohort.students.filter(one => one.is_locked).filter_map(one => one.team))
+  var seatings: List<List<Int>> = [[]]
+  for student in cohort.students {
+    seatings = seatings.flat_map(so_far => {
+      open = List.filled_by(max(so_far.max() else 3, 3) - 2, at => Int(at) + 4)
+      teams = (held + open).filter(team => not student.is_locked or student.team == team)
+      teams.map(team => so_far + [team])
+    })
+  }
+
+  seatings.filter(teams => {
+    cohort.pairs.all(
+      pair => (teams[pair.one - 1] == teams[pair.other - 1]) == (pair.kind == :together)
+    )
+  })
 }

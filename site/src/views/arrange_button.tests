@@ -1,6 +1,6 @@
 import test_tabs { BrowserTab, css, open_tab, wait }
 import ../formats/sample
-import ./helpers { members, paste_rows, unplaced }
+import ./helpers { give_team, keep, members, open_four, paste_rows, unplaced }
 
 with test_tabs
 
@@ -47,4 +47,45 @@ test "the notice after arranging never covers Add to class" {
   expect not (tab.is_visible(notice) and tab.bounding_box(css(".toast")).overlaps(button))
   tab.click("Add to class")
   expect tab.has_text(css(".tally"), "6 of 33") and tab.is_visible(notice)
+}
+
+fn arrange_now(tab: BrowserTab) {
+  tab.click("Arrange teams")
+  wait(1s)
+}
+
+fn refusal(reason: Str) -> List<Text> {
+  ["The teams weren't arranged. {reason} Unlock someone, or remove a pair."]
+}
+
+test "arranging changes nothing and names the students, until the deadlock is mended" {
+  tab = open_four()
+  keep(tab, "Ann", "Di", "together")
+  for name in ["Ann", "Di"] { tab.click("Lock {name}") }
+  expect tab.count(css(".refusal")) == 0
+  before = tab.stored(:local, "class")
+  arrange_now(tab)
+  expect tab.stored(:local, "class") == before
+  expect tab.texts(css(".refusal"))
+    == refusal("Ann and Di should be together, but are locked on Team 1 and Team 2.")
+  give_team(tab, "Di", "Team 1")
+  expect tab.count(css(".refusal")) == 0
+
+  tab.click("Lock Di")
+  tab.click("Lock Bo")
+  keep(tab, "Bo", "Di", "apart")
+  expect tab.count(css(".refusal")) == 0
+  arrange_now(tab)
+  expect tab.texts(css(".refusal")) == refusal(
+    "Bo and Di should be apart, but their groups are both held on Team 1, by the locks on Bo and Ann."
+  )
+}
+
+test "a class that was saved by hand with two of a group kept apart isn't arranged" {
+  tab = open_tab("/")
+  students = `"students":[{"id":1,"name":"Ann"},{"id":2,"name":"Bo"}]`
+  both = `{"kind":"together","one":1,"other":2},{"kind":"apart","one":1,"other":2}`
+  tab.store(:local, "class", "\{{students},\"pairs\":[{both}]}")
+  arrange_now(tab)
+  expect tab.texts(css(".refusal")) == refusal("Ann and Bo are kept both apart and together.")
 }

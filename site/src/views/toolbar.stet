@@ -8,7 +8,7 @@ import ../rules/locks
 import ../rules/skills
 import ../rules/week { Length }
 import ../state
-import ./arrange_button { ArrangeButton }
+import ./arrange_button { ArrangeButton, Refusal }
 import ./name_picker { NamePicker }
 import ./pairs_dialog { PairsDialog }
 
@@ -53,6 +53,7 @@ pub view Toolbar() {
       <button on.click={add_team()}><Icon name={icons.plus}/>"Add a team"</button>
       <ArrangeButton/>
     </div>
+    <Refusal/>
   </div>
   if @is_pairing { <PairsDialog on.close={@is_pairing = false}/> }
 }

@@ -1,0 +1,1 @@
+.refusal { flex-basis: 100%; margin: 0 }
