@@ -16,6 +16,9 @@ pub data Needs {
 
 pub fn Needs.allows_size(self, size: Int) -> Bool { @smallest <= size <= @largest }
 
+// How many students a team of this size is over or under the limits.
+pub fn Needs.misfits(self, size: Int) -> Int { max(0, max(@smallest - size, size - @largest)) }
+
 // Each of these pushes the other limit along if it has to.
 pub fn Needs.with_smallest(take self, size: Headcount) -> Needs {
   Needs { ..self, smallest: size, largest: max(size, @largest) }
