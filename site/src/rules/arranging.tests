@@ -1,12 +1,20 @@
 import ../formats/sample
 import ./cohort { Team }
-import ./helpers { Few, Sketch, cohort_of, names, person, sketched }
+import ./helpers {
+  Few, Sketch, Small, broken_with, cohort_of, every_seating, names, person, sketched, unknown,
+}
 import ./standing
 
 fn arrange(cohort: Cohort, seed: Int = 1, tries: Int = 1_000_000) -> Cohort {
-  var search = Search(cohort, seed)
+  var search = Search(cohort, seed) else panic("the class can be arranged")
   search.advance(tries)
   search.arranged()
+}
+
+fn team_count(students: Int, needs: Needs, present: Int) -> Int {
+  var cohort = cohort_of(List.filled(present, List<Student>()), needs: needs)
+  for _ in 0..students { cohort.enroll(unknown("Ann")) }
+  arrange(cohort, tries: 0).teams.size
 }
 
 test "the number of teams is kept if it fits, and otherwise aims for a middling size" {
@@ -39,6 +47,57 @@ test "everyone is placed, within size wherever that's possible" (
   for count in 1..=before.students.size {
     if count * before.needs.smallest <= before.students.size <= count * before.needs.largest {
       expect standing.of_all(after).all(team => team.fit == :right)
+    }
+  }
+}
+
+// The students over or under the limits, and the teams on which those who answered have no hour.
+fn faults(cohort: Cohort, teams: [Int]) -> (Int, Int) {
+  var misfits = 0, timeless = 0
+  for team in Set.of(teams) {
+    members = cohort.students.filter(one => teams[one.id - 1] == team)
+    misfits += max(0, cohort.needs.smallest - members.size)
+      + max(0, members.size - cohort.needs.largest)
+    weeks = members.filter_map(one => one.hours)
+    has_hour = List
+      .filled_by(47, slot => Int(slot))
+      .any(slot => weeks.all(week => week.has(0, slot) and week.has(0, slot + 1)))
+    if weeks.is_empty() or not has_hour { timeless += 1 }
+  }
+
+  (misfits, timeless)
+}
+
+// The search isn't sure to find the best times, but it should in a class as small as these.
+test "an arrangement keeps the locks and pairs, and then does best for sizes, and then for times" (
+  small: Small,
+  seed: u8,
+) {
+  before = small.cohort()
+  possible = every_seating(before)
+  expect (Search(before, seed) is none) == possible.is_empty()
+  if possible.is_empty() { return }
+  after = arrange(before, seed: seed)
+  expect after.unplaced().is_empty() and after.pairs == before.pairs
+  for student in before.students {
+    expect broken_with(after, student.id).is_empty()
+    expect if student.is_locked {
+      after.students.has(student)
+    } else {
+      not after.students[student.id - 1].is_locked
+    }
+  }
+
+  found = faults(after, after.students.filter_map(one => one.team))
+  expect possible.map(teams => faults(before, teams).0).min() == found.0
+  as_many = possible.filter(teams => Set.of(teams).size == after.teams.size)
+  expect as_many.map(teams => faults(before, teams)).min() == found
+
+  // A team is only removed once each later one with nobody locked has been.
+  for team in before.teams {
+    if after.has_team(team.id) { continue }
+    for later in after.teams.filter(other => other.id > team.id) {
+      expect before.members(later.id).any(one => one.is_locked)
     }
   }
 }

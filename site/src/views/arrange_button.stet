@@ -22,10 +22,12 @@ task forget_refusal {
 action arrange() {
   skip if running
 
-  @is_refused = not @in_the_way.is_empty()
-  if @is_refused { return }
   before = copy state.cohort
-  var search = Search(before, Random.below(1 << 30))
+  var search = Search(before, Random.below(1 << 30)) else {
+    @is_refused = true
+    return
+  }
+
   while not search.is_done() {
     @percent_done = search.percent_done()
     await sleep(1ms)

@@ -1,6 +1,9 @@
 import test_tabs { BrowserTab, css, open_tab, wait }
 import ../formats/sample
-import ./helpers { give_team, keep, members, open_four, paste_rows, unplaced }
+import ./helpers {
+  add_rows, give_team, keep, lock_all, locked, members, on_card, open_four, paste_rows, times,
+  topics_shown, unplaced,
+}
 
 with test_tabs
 
@@ -88,4 +91,84 @@ test "a class that was saved by hand with two of a group kept apart isn't arrang
   tab.store(:local, "class", "\{{students},\"pairs\":[{both}]}")
   arrange_now(tab)
   expect tab.texts(css(".refusal")) == refusal("Ann and Bo are kept both apart and together.")
+}
+
+test "arranging keeps a lock and a pair after a reload, and is undone without them" {
+  tab = open_four()
+  keep(tab, "Ann", "Bo", "apart")
+  tab.click("Lock Ann")
+  tab.reload()
+  for _ in 0..5 {
+    arrange_now(tab)
+    expect members(tab, 1) == "Ann Cy" and members(tab, 2) == "Bo Di"
+    tab.click("Undo")
+    expect members(tab, 1) == "Ann Bo" and members(tab, 2) == "Cy Di"
+    expect locked(tab) == "Ann" and on_card(tab, 1, ".verdict") == ["Pair broken"]
+  }
+
+  tab.click("Lock Bo")
+  arrange_now(tab)
+  expect tab.texts(css(".refusal"))
+    == refusal("Ann and Bo should be apart, but are both locked on Team 1.")
+  expect members(tab, 1) == "Ann Bo" and members(tab, 2) == "Cy Di"
+}
+
+test "a pair and the sizes come before a meeting time" {
+  tab = open_four()
+  keep(tab, "Ann", "Di", "together")
+  expect tab.texts(css(".verdict")) == ["Pair broken", "Pair broken"]
+  arrange_now(tab)
+  expect [members(tab, 1), members(tab, 2)].sorted() == ["Ann Di", "Bo Cy"]
+  expect tab.texts(css(".verdict")) == ["Can't meet", "Can't meet"]
+  expect tab.count(css(".times li, .suggestion")) == 0
+}
+
+test "with all teams locked, arranging places just the latecomers" {
+  tab = open_four()
+  lock_all(tab)
+  add_rows(tab, [
+    "Name\tFree hours\tTopics",
+    "Ann\tMon 2-4; Tue 2-4\tMaps, Bees",
+    "Cy\tTue 2-4; Thu 2-4\tBees, Maps",
+    "Ed\tThu 2-4\tBees, Maps",
+    "Fay\tMon 2-4\tMaps, Bees",
+  ])
+  arrange_now(tab)
+  expect members(tab, 1) == "Ann Bo Fay" and members(tab, 2) == "Cy Di Ed"
+  expect times(tab, 1) == ["Mon 2–4 pm"] and times(tab, 2) == ["Thu 2–4 pm"]
+  expect topics_shown(tab) == ["Bees", "Maps"] and locked(tab) == "Ann Bo Cy Di"
+  tab.click("Locks")
+  tab.click("Unlock all teams")
+  expect topics_shown(tab) == ["Maps", "Bees"]
+}
+
+test "arranging removes the last team that has nobody locked" {
+  tab = open_four()
+  tab.click("Add a team")
+  tab.click("Lock Cy")
+  give_team(tab, "Cy", "Team 3")
+  expect locked(tab) == "Cy"
+  arrange_now(tab)
+  expect tab.texts(css(".team h2")) == ["Team 1", "Team 3"] and members(tab, 3).contains("Cy")
+  expect tab.texts(css(".headcount")) == ["2 students", "2 students"]
+  expect tab.texts(css(".verdict")) == ["Ready", "Ready"]
+  tab.click(css("#team-3 .topic"))
+  tab.click("Remove this team")
+  expect unplaced(tab).contains("Cy")
+  give_team(tab, "Cy", "Team 1")
+  expect locked(tab) == ""
+}
+
+test "a latecomer follows their pair onto a locked team, and a team is added for the others" {
+  tab = open_four()
+  lock_all(tab)
+  paste_rows(tab, ["Name,Free hours", "Ed,Fri 2-4", "Fay,Fri 2-4"])
+  tab.paste("Class list", "Gus")
+  tab.click("Add to class")
+  keep(tab, "Gus", "Ann", "together")
+  arrange_now(tab)
+  expect [1, 2, 3].map(team => members(tab, team)) == ["Ann Bo Gus", "Cy Di", "Ed Fay"]
+  expect tab.texts(css(".verdict")) == ["Hours unknown", "Ready", "Ready"]
+  expect times(tab, 1).is_empty() and times(tab, 2) == ["Thu 2–4 pm"]
+  expect times(tab, 3) == ["Fri 2–4 pm"] and topics_shown(tab)[..2] == ["Bees", "Maps"]
 }
