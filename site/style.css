@@ -15,4 +15,4 @@ html, body { background: var(--desk) }
 .app > main { max-width: 110rem; margin-inline: auto; padding: 1rem var(--page-margin) 3rem }
 
 /* Notices are drawn above dialogs, and in a small window any corner could have "Add to class". */
-:root:has(dialog.paste) .toasts { display: none }
+.toasts.withheld { display: none }

@@ -39,7 +39,7 @@ view Page() {
     <PasteDialog/>
     <StudentDialog/>
     <dialog.ConfirmDialog/>
-    <toasts.ToastList/>
+    <toasts.ToastList class.withheld={paste_dialog.is_open}/>
     <tooltips.Tooltips/>
   </div>
 }

@@ -16,7 +16,7 @@ const example = """
   Ann Lee, Mon/Wed 2-4; Fri morning, Coding; Data, Bees > Maps
   """
 
-var is_open = false
+pub var is_open = false
 
 // This outlasts the dialog, so that a stray Escape loses nothing.
 var draft = Paste {}
