@@ -38,7 +38,14 @@ pub fn Groups.new(pairs: [Pair]) -> Groups {
 
   var groups = Groups { leaders: Map() }
   for pair in pairs {
-    if pair.kind == :together { groups.merge(pair.one, pair.other) }
+    if pair.kind != :together { continue }
+
+    // Someone who isn't in a group yet is the one to join, since that renames nobody else.
+    if groups.leaders.has(pair.one) {
+      groups.merge(pair.one, pair.other)
+    } else {
+      groups.merge(pair.other, pair.one)
+    }
   }
 
   groups
