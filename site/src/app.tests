@@ -28,7 +28,7 @@ test "every screen fits a phone" {
   tab.resize(360, 740)
   expect not tab.overflows_horizontally(css("html"))
   tab.click("Try a sample class")
-  for opener in ["Hugo Lindqvist", "Paste answers", "Export"] {
+  for opener in ["Hugo Lindqvist", "Paste answers", "Pairs", "Export"] {
     tab.click(opener)
     expect not tab.overflows_horizontally(css("html, dialog"))
     tab.press("escape")

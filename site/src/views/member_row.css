@@ -13,7 +13,7 @@ small { flex: 1 1 0; color: var(--muted-foreground); font-size: 0.72rem; text-al
   place-items: center;
   width: 1.5rem;
   height: 1.5rem;
-  margin-inline: -0.3rem -0.4rem;
+  margin-inline: -0.15rem -0.3rem;
   border-radius: 0.35rem;
   color: var(--input);
   font-size: 0.8rem;

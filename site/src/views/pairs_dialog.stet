@@ -4,7 +4,7 @@ import unicode
 import widgets/combobox { MultiSelect, Option }
 import widgets/dialog
 import ../rules/cohort { Cohort, team_name }
-import ../rules/pairs { Groups, Kind, Pair }
+import ../rules/pairs { Groups, Kind, Pair, contradiction }
 import ../rules/words { listed }
 import ../state
 
@@ -23,7 +23,7 @@ pub view PairsDialog(on.close) {
 view NewPair() {
   var search = ""
   var picked: List<Option> = []
-  var refusal: Text? = none
+  var refused: Pair? = none
 
   live everyone = state.cohort.students.map(one => Option {
     value: "{one.id}",
@@ -39,10 +39,10 @@ view NewPair() {
   fn keep(kind: Kind) {
     [one, other] = @chosen.filter_map(option => option.value.to_int()) else return
     pair = Pair { kind, one, other }
-    var clash: Pair? = none
-    state.change(cohort => clash = cohort.add_pair(pair))
-    @refusal = clash.map(apart => why_refused(state.cohort, pair, apart))
-    if clash is none { @picked = [] }
+    var is_refused = false
+    state.change(cohort => is_refused = cohort.add_pair(pair) is not none)
+    @refused = if is_refused { pair } else { none }
+    if not is_refused { @picked = [] }
   }
 
   <div class="stack">
@@ -53,7 +53,7 @@ view NewPair() {
       chosen={@chosen}
       options={@matches}
       on.search={@search = value}
-      on.change={(@picked, @refusal) = (value, none)}
+      on.change={(@picked, @refused) = (value, none)}
     />
     <div class="row">
       <button disabled={@chosen.size != 2} on.click={keep(:together)}>
@@ -66,7 +66,9 @@ view NewPair() {
         <small>"Pick just two. Together pairs chain into a group."</small>
       }
     </div>
-    if @refusal is some(reason) { <p class="alert danger" role="alert">{reason}</p> }
+    if @refused is some(pair) and contradiction(state.cohort.pairs + [pair]) is some(apart) {
+      <p class="alert danger" role="alert">{why_refused(state.cohort, pair, apart)}</p>
+    }
   </div>
 }
 

@@ -63,3 +63,14 @@ test "two tabs keep each other's pairs, and can't contradict them" {
   expect second.has_text(role(:alert), "That would keep Ann and Bo both apart and together.")
   expect pairs_listed(first) == ["Ann and Bo Apart", "Cy and Di Apart"]
 }
+
+test "a refusal goes once she has removed the pair that was in the way" {
+  tab = open_four()
+  keep(tab, "Ann", "Bo", "together")
+  try_to_keep(tab, "Ann", "Bo", "apart")
+  expect tab.count(css("dialog [role=alert]")) == 1
+  tab.click("Remove the pair Ann and Bo")
+  expect tab.count(css("dialog [role=alert]")) == 0
+  tab.click("Keep apart")
+  expect tab.texts(css("dialog .list li")) == ["Ann and Bo Apart"]
+}
