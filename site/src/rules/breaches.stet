@@ -34,6 +34,17 @@ pub spec fn would_have_broken_pair(cohort: Cohort, members: [Student]) -> Bool {
   }
 }
 
+pub proof fn agree_for_a_team(cohort: Cohort, team: Int) {
+  claim has_broken_pair(cohort, team)
+    == would_have_broken_pair(cohort, cohort.students.filter(student => student.team == team))
+
+  members = cohort.students.filter(student => student.team == team)
+  prove every one in cohort.students { members.has(one) == (one.team == team) }
+  prove every one in cohort.students {
+    is_elsewhere(one, members) == (one.team is not none and one.team != team)
+  }
+}
+
 fn is_elsewhere(student: Student, members: [Student]) -> Bool {
   student.team is not none and not members.any(member => member.id == student.id)
 }

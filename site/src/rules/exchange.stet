@@ -119,7 +119,27 @@ pub fn make(edit cohort: Cohort, exchange: Exchange) -> Bool {
   cohort.place(exchange.student, exchange.to)
   if exchange.partner is some(partner) { cohort.place(partner, exchange.from) }
   prove cohort.students == exchange.applied_to(old cohort.students)
+  proof leaves_pairs_whole(old cohort, cohort, exchange, exchange.to)
+  if exchange.from is some(from) {
+    proof leaves_pairs_whole(old cohort, cohort, exchange, from)
+  }
+
   true
+}
+
+proof fn leaves_pairs_whole(before: Cohort, after: Cohort, exchange: Exchange, team: Int) {
+  require after.pairs == before.pairs and after.students == exchange.applied_to(before.students)
+  require exchange.is_current(before) and (team == exchange.to or team == exchange.from)
+  require not would_have_broken_pair(before, exchange.members_after(before, team))
+  claim not has_broken_pair(after, team)
+
+  members = after.students.filter(student => student.team == team)
+  breaches.agree_for_a_team(after, team)
+  prove members == exchange.members_after(before, team)
+  prove every i, now in after.students {
+    now.id == before.students[i].id
+      and (now.team is none or now.team == team or before.students[i].team is not none)
+  }
 }
 
 // Every safe way to put this student on another team.

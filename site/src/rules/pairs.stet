@@ -63,8 +63,8 @@ fn Groups.merge(edit self, one: Int, other: Int) {
 
   (kept, dropped) = (@of(one), @of(other))
   if @leaders.has(other) {
-    for id in @leaders.keys() {
-      if @leaders[id] == dropped { @leaders[id] = kept }
+    for _, edit leader in @leaders {
+      if leader == dropped { leader = kept }
     }
   }
 

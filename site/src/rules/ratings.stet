@@ -33,6 +33,15 @@ pub fn Ticks.over(self, saved: Ticks) -> Ticks {
 
   var ticks = saved
   for answer, is_ticked in @changed {
+    invariant every other: Text {
+      ticks.has_key(other)
+        == if _rest.has(other) {
+          saved.has_key(other)
+        } else {
+          @changed.get(other) else saved.has_key(other)
+        }
+    }
+
     // A tick that she has changed and changed back leaves nothing to save.
     if is_ticked != saved.has_key(answer) { ticks.changed[answer] = is_ticked }
   }

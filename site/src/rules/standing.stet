@@ -113,6 +113,12 @@ pub fn of_all(cohort: Cohort) -> List<Standing> {
     }
   }
 
+  prove every team in cohort.teams {
+    has_broken_pair(cohort, team.id) == would_have_broken_pair(cohort, cohort.members(team.id))
+  } by {
+    breaches.agree_for_a_team(cohort, team.id)
+  }
+
   cohort.teams.map(team => of(cohort, team.id, cohort.members(team.id)))
 }
 
