@@ -36,6 +36,12 @@ pub fn for_team(cohort: Cohort, id: Int) -> Remedy {
   if team.is_ready() or not team.unknown().is_empty() { return :lacking }
 
   only_lacks_skills = team.outlook == :meets and team.fit == :right and team.breaches.is_empty()
+
+  // This ties the team's standing to the words of the last claim.
+  prove only_lacks_skills
+    == (not would_have_broken_pair(cohort, members)
+      and cohort.needs.allows_size(members.size)
+      and have_meeting_time(members, cohort.needs.meeting_length))
   joiners = cohort.students.filter(one => {
     not only_lacks_skills or one.skills.any(skill => team.missing_skills.has(skill))
   })

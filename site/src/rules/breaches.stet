@@ -39,7 +39,6 @@ pub proof fn agree_for_a_team(cohort: Cohort, team: Int) {
     == would_have_broken_pair(cohort, cohort.students.filter(student => student.team == team))
 
   members = cohort.students.filter(student => student.team == team)
-  prove every one in cohort.students { members.has(one) == (one.team == team) }
   prove every one in cohort.students {
     is_elsewhere(one, members) == (one.team is not none and one.team != team)
   }

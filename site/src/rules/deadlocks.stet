@@ -100,6 +100,4 @@ pub proof fn no_teams_would_do(cohort: Cohort, arranged: Cohort) {
   claim any one in arranged.students {
     any other in arranged.students { is_broken(arranged, one, other) }
   }
-
-  prove every was in cohort.students { not was.is_locked or arranged.students.has(was) }
 }

@@ -133,13 +133,7 @@ proof fn leaves_pairs_whole(before: Cohort, after: Cohort, exchange: Exchange, t
   require not would_have_broken_pair(before, exchange.members_after(before, team))
   claim not has_broken_pair(after, team)
 
-  members = after.students.filter(student => student.team == team)
   breaches.agree_for_a_team(after, team)
-  prove members == exchange.members_after(before, team)
-  prove every i, now in after.students {
-    now.id == before.students[i].id
-      and (now.team is none or now.team == team or before.students[i].team is not none)
-  }
 }
 
 // Every safe way to put this student on another team.
