@@ -3,6 +3,7 @@ import ./cohort { Team }
 import ./helpers {
   Few, Sketch, Small, broken_with, cohort_of, every_seating, names, person, sketched, unknown,
 }
+import ./locks
 import ./standing
 
 fn arrange(cohort: Cohort, seed: Int = 1, tries: Int = 1_000_000) -> Cohort {
@@ -100,4 +101,25 @@ test "an arrangement keeps the locks and pairs, and then does best for sizes, an
       expect before.members(later.id).any(one => one.is_locked)
     }
   }
+}
+
+test "announced teams keep their members and topics when latecomers are arranged" {
+  var cohort = arrange(sample.draft())
+  locks.lock(edit cohort, cohort.teams.map(team => team.id))
+  announced = copy cohort
+  for student in announced.students[..each(3, 12)] { cohort.enroll(student) }
+  after = arrange(cohort)
+  expect after.students[..27] == announced.students and after.unplaced().is_empty()
+  expect topics.assign(after)[..6] == topics.assign(announced)
+  expect standing.of_all(after).all(team => team.fit == :right)
+}
+
+test "a latecomer joins the locked team that holds the topic they want" {
+  bees = ["Ann", "Bo"].map(name => person(name, 9, 12, topics: ["Bees"]))
+  var cohort = cohort_of([bees, [person("Cy", 9, 12), person("Di", 9, 12)]])
+  cohort.revise_team(Team { id: 1, held_topic: "Maps" })
+  cohort.revise_team(Team { id: 2, held_topic: "Bees" })
+  for id in 1..=4 { cohort.set_locked(id, true) }
+  cohort.enroll(person("Ed", 9, 12, topics: ["Bees"]))
+  expect names(arrange(cohort, seed: each(1..4)).members(2)) == "Cy Di Ed"
 }
