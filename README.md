@@ -14,17 +14,17 @@ A page for building student project teams. It shows whether each team has the sk
 5. **Keep your decisions.** Lock a student by the padlock on their row, a team from its topic's menu, or all teams from **Locks**. **Pairs** keeps two students together or apart.
 6. **Export** the teams, with their topics and best times, as a message or a CSV file.
 
-Changes can be undone until the page is reloaded, or another tab changes the class.
+Changes can be undone until the page is reloaded, or another tab changes the class. Notices are hidden while the dialog for pasting is open, so that none covers its buttons.
 
 ## Locks and pairs
 
 - **You can lock a student who's on a team.** You can still move them by hand. They stay locked on their new team, and are unlocked if they're left with none.
-- **Locking a team** locks its present members, and holds the topic that it shows, if it shows one. Others may still join, and aren't locked until you lock it again. Unlocking it frees its members, and its topic unless you chose that yourself. You can choose another topic for a locked team, and taking that choice back returns to the held one. Unlocking its members one by one leaves the topic held.
+- **Locking a team** locks its present members, and holds the topic that it shows, if it shows one. Others may still join, and aren't locked until you lock it again. Unlocking it frees its members, and its topic unless you chose that yourself. You can choose another topic for a locked team, and taking that choice back returns to the held one. Unlocking its members one by one leaves the topic held. Once new rankings would have changed a held topic, locking or unlocking another team can change the topics of those that aren't locked.
 - **Any two students can be kept together, or apart.** Together chains, so Ann with Bo and Bo with Cy make one group. A pair that would leave two of a group kept apart is refused, with their names. So to turn a pair into its opposite, remove it first.
 - **Apart is broken when both are on one team, and together when two of a group are on different teams.** Having no team breaks nothing, though a chain still runs through someone who has none. A team with a member in a broken pair isn't ready. Its card names the students, and says "Pair broken" unless it can't meet. Its times are listed all the same.
 - **While you hold a student,** each team on which they'd be in a broken pair says so, even if that pair is broken already.
-- **Arrange teams** places everyone, leaves locked students where they are, and keeps every pair. Next it seeks the fewest students over or under the size limits, then meeting times, and then skills and topics. So if you lock all teams and arrange, only the latecomers are placed.
-- **Arranging keeps the number of teams** unless the pairs need more, or another number leaves fewer students over or under the limits. It never adds a team just for a meeting time, so a latecomer can cost a locked team its time. To give latecomers a team of their own, add it first. It removes only teams with nobody locked, last first, even if their topic is held.
+- **Arrange teams** places everyone, leaves locked students where they are, and keeps every pair. Next it seeks the fewest students over or under the size limits, then meeting times, and then skills and topics. So if you lock all teams and arrange, only the latecomers are placed. It's a search, and can miss the best sizes or times, so arranging again may do better.
+- **Arranging keeps the number of teams** unless the pairs need more, or another number leaves fewer students over or under the limits. It never adds a team just for a meeting time, so a latecomer can cost a locked team its time. If there are enough latecomers for a team of their own, add it first, and they'll fill it. Those who are unknown are still spread out, so one may join a team that was ready. It removes only teams with nobody locked, last first, even if their topic is held.
 - **Arranging refuses just when no teams, of any number or size, could keep both the locks and the pairs.** That's when two of a group are locked on different teams, or when locks hold two who are kept apart on one team, themselves or through their groups. It then changes nothing, and names those students.
 - **A suggestion never moves a locked student, and leaves neither of its teams with a broken pair.** It's still one move or one swap, so a group is never moved as one. A team with a broken pair is offered one that mends all of its pairs, if there is one, even at the cost of a skill. If some move or swap would do but for your locks or pairs, and no other would, the page says so.
 - **The CSV file's Notes give a team's broken pairs,** so that file is for you. The message for the class says nothing of locks or pairs.
@@ -40,26 +40,37 @@ These are proved for every class, in site/src/rules and site/src/formats, for ca
 - **A student whose hours are unknown is never assumed free.** Their team gets no meeting times, and they're never named as in the way.
 - **A suggested exchange leaves both teams within size and with a shared meeting time.** Each is checked when it's suggested, and again when it's made. It's proved that passing the check guarantees that result, and that nobody else moves.
 - A team is judged able to meet just when it has a time, and unable just when those who answered have none. Those named as in the way are exactly the ones without whom the rest who answered could meet. If only one has answered, they're named when their own hours are too short.
-- A team is ready just when it can meet, is within size and has every skill that it needs. A needed skill is called missing just when no member has it.
-- An exchange that's suggested for a team moves someone onto it or off it. If the team is within size and can meet, it gains a needed skill, and neither team loses one. That a team gets a suggestion whenever one would help is only tested, by trying every move and swap.
-- An exchange that's suggested for a student moves that student, and one is found for every team that a safe move or swap leads to. Their order is only tested, and the page shows the first four.
+- A team is ready just when it can meet, is within size, has every skill that it needs and has no member in a broken pair. A needed skill is called missing just when no member has it.
+- An exchange that's suggested for a team moves someone onto it or off it. If the team is within size, can meet and has no broken pair, it gains a needed skill, and neither team loses one. That a team gets a suggestion whenever one would help is only tested, by trying every move and swap.
+- An exchange that's suggested for a student moves that student, and one is found for every team that a safe move or swap leads to without going against a lock or a pair. Their order is only tested, and the page shows the first four.
 - Moving a student puts them on that team, if it still exists, and changes nobody else. Removing a team leaves just its members without one. Nobody is on a team that doesn't exist.
+
+**Locks and pairs.**
+
+- **Arranging and suggestions never move a locked student.** Arranging also locks and unlocks nobody, and leaves the pairs as they are.
+- **A suggestion leaves no pair broken on either of its teams.** Like its size and time, that's checked when it's suggested and again when it's made, and it's proved that passing the check guarantees it. That a mend is offered whenever there is one, and that your locks or pairs are blamed just when they're the reason, are only tested, by trying every move and swap.
+- **An arrangement places everyone, and leaves no pair broken.** The search isn't proved, so this is checked on every call, and a draft that failed would be dropped with an error. The check is proved.
+- Arranging refuses just in the deadlocks that are described above, or if a class that was saved by hand keeps two of a group apart. In any of those, no teams could keep both the locks and the pairs. That it finds teams for every other class, and whom a refusal names, are only tested.
+- A team is found to have a broken pair just when a member is in one, through a chain of any length. Whom its card names, and the warning while you hold a student, are only tested.
+- A new pair is refused just when it would leave two of a group kept apart. Removing a student removes just their pairs, and no pair has a student who isn't in the class.
+- Locking or unlocking teams does so to just their members. A student who's moved by hand keeps their lock unless they're left with no team, and nobody without a team is locked. Holding a topic is only tested.
+- **That the message for the class says nothing of locks or pairs is only tested,** by comparing it with and without them in generated classes.
 
 **Pasting.** These start from the rows as they were read. Splitting the survey and the class list into rows, and deciding what an answer's words mean or that they can't be read, are only tested.
 
 - **A new student is unknown unless a row of theirs gives hours,** so whoever is only on the class list is. A row with no address is theirs if it has their name, so see below about namesakes. After a paste, everyone's hours are as they were, or are what one of their own rows gives.
 - **A student whose last answer can't be read, or has a slot in doubt, is unknown,** unless you've corrected that same answer, and then your correction stays. A correction is any saved hours that differ from what that answer gives today. Finding those slots and who gave them is only tested.
-- **A student whom no row matches isn't changed at all.** Nobody is removed or changes team, the teams and their needs stay as they are, and a paste that's refused changes nothing.
+- **A student whom no row matches isn't changed at all.** Nobody is removed or changes team, the teams, their needs, the locks and the pairs stay as they are, and a paste that's refused changes nothing.
 - **Namesakes on a class list become one student only if they share an address.** A paste is refused just when its survey can't be read, or its class list repeats a name and one of those lines has no address.
 - Every row of any other paste reaches a student who has its address, or its name if it has none, and their last answer counts. The exception is a row that fits several students equally well. How names are compared, that nobody is added twice, that you're asked about a namesake's hours, and that a row with no address goes to neither of two namesakes are only tested.
 - You're asked about a kind of question just when there are several of it, or one looks like hours only because it speaks of meeting. Each is then read just when you've picked it, and a column that you set by hand is read as you set it. Guessing from a heading, finding that it only speaks of meeting, and telling which columns are one question, are only tested.
-- **A row gets a skill from a grid just when its answer is one that's ticked,** and changing one answer's tick changes no other's. Finding a row's cells, listing the answers, which start ticked or count as the same, and passing a row's skills to its student are only tested.
+- **A row gets a skill from a grid just when its answer is one that's ticked,** and changing one answer's tick changes no other's. A paste uses the class's ticks, but for those that you change in it, and leaves those with the class. Finding a row's cells, listing the answers, which start ticked or count as the same, and passing a row's skills to its student are only tested.
 
 These are only tested too:
 
 - Which of the safe exchanges is suggested, and which times are the best.
-- Sharing out topics, and the search that arranges teams. Neither is sure to find the best answer. It's proved that arranging loses nobody and changes nobody's answers.
-- All that's drawn or written out, what each control does, dragging, undo, saving, and two tabs at once. Both exports are read back for generated classes. The largest class tested has 270 students, and took about seven seconds to arrange.
+- Sharing out topics, and the search that arranges teams. Neither is sure to find the best answer. Arranging is compared with every way of placing small classes, for sizes and then for times. It's proved that it loses nobody and changes nobody's answers.
+- All that's drawn or written out, what each control does, dragging, undo, saving, and two tabs at once. Both exports are read back for generated classes. The largest class tested has 270 students, and took about seven seconds to arrange, with or without hundreds of pairs.
 
 ## Where the brief is silent
 
@@ -94,4 +105,4 @@ These are only tested too:
 
 In site/src, rules/ has the rules and their claims, formats/ reads and writes text, state.stet has the saved class, and views/ draws it.
 
-The page uses Stet's look, sortable, data_table, undo, uploads, icons, dialog, toasts, tabs, menus, tooltips, shortcuts and MultiSelect. It leaves out extra/panes, whose panes fill a fixed parent, since the board scrolls as one page and stacks on a phone. The weekly grid is a picture and not a table, so it's drawn by hand.
+The page uses Stet's look, sortable, data_table, undo, uploads, icons, dialog, toasts, tabs, menus, tooltips, shortcuts and MultiSelect. It leaves out extra/panes, whose panes fill a fixed parent, since the board scrolls as one page and stacks on a phone. The pairs are a plain list, with nothing to sort by, so they don't use data_table. The weekly grid is a picture and not a table, so it's drawn by hand.
