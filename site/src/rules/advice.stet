@@ -51,6 +51,10 @@ pub fn for_team(cohort: Cohort, id: Int) -> Remedy {
   if helpful.is_empty() { return :lacking }
   allowed = helpful.filter(exchange => exchange.keeps_decisions(cohort))
   best = allowed.min_by(exchange => drawbacks(cohort, exchange)) else return :ruled_out
+
+  // These steps make the proof of the last claim quicker and steadier.
+  prove helpful.has(best)
+  prove team.missing_skills.size == missing_now(cohort, id).size
   :offered(best)
 }
 
