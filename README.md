@@ -12,9 +12,18 @@ A page for building student project teams. It shows whether each team has the sk
 3. **Drag students between teams.** A team's grid shrinks as you hold someone over it, and every other team says what it would have left. With the keyboard, press Space on a student's handle, and use the arrows. Tab to a grid to read its exact times.
 4. **Take a suggestion.** A team that can't meet names whoever is in the way, and offers a move or a swap if there is one. Click a student to correct their answers, or to see which teams would suit them. Click a topic to choose another, or to give that team an extra skill to cover.
 5. **Keep your decisions.** Lock a student by the padlock on their row, a team from its topic's menu, or all teams from **Locks**. **Pairs** keeps two students together or apart.
-6. **Export** the teams, with their topics and best times, as a message or a CSV file.
+6. **Set a team's regular time** from its topic's menu, once it has settled on one.
+7. **Export** the teams, with their topics and times, as a message for the class or a CSV file for you.
 
 Changes can be undone until the page is reloaded, or another tab changes the class. Notices are hidden while the dialog for pasting is open, so that none covers its buttons.
+
+## Regular times
+
+- **You pick a day and a start,** on the hour or half hour, from all those at which the team could hold a whole meeting, even outside its best times. It lasts for the class's meeting length, and follows that if you change it. Pick "None" to clear it.
+- **The card, the message and the CSV file's "Best times" list it first,** as `Tue 2:30–3:30 pm (regular)`. The best times follow. One with the same day, start and end isn't repeated, and no other takes its place.
+- **It's listed only while every member is free for all of it,** like any meeting time. A new member, new or unknown hours, or a longer meeting can end that. It's then kept but not listed, and the team has just its best times. The card says who is the reason, the export dialog warns you, and the topic's menu still shows the time. It's listed again as soon as it suits everyone.
+- **It belongs to the team, and not to its members.** It's saved with the class, and stays until you change it or clear it, or the team is removed, whether by you or by arranging. Each change is one step of Undo. A class that was saved earlier opens with none.
+- **Verdicts, suggestions and arranging take no account of it.** So a team whose regular time isn't listed can still be ready, and a suggestion or a latecomer can bring in someone who isn't free then.
 
 ## Locks and pairs
 
@@ -22,12 +31,13 @@ Changes can be undone until the page is reloaded, or another tab changes the cla
 - **Locking a team** locks its present members, and holds the topic that it shows, if it shows one. Others may still join, and aren't locked until you lock it again. Unlocking it frees its members, and its topic unless you chose that yourself. You can choose another topic for a locked team, and taking that choice back returns to the held one. Unlocking its members one by one leaves the topic held. Once new rankings would have changed a held topic, locking or unlocking another team can change the topics of those that aren't locked.
 - **Any two students can be kept together, or apart.** Together chains, so Ann with Bo and Bo with Cy make one group. A pair that would leave two of a group kept apart is refused, with their names. So to turn a pair into its opposite, remove it first.
 - **Apart is broken when both are on one team, and together when two of a group are on different teams.** Having no team breaks nothing, though a chain still runs through someone who has none. A team with a member in a broken pair isn't ready. Its card names the students, and says "Pair broken" unless it can't meet. Its times are listed all the same.
+- **On the board,** a green link marks a student who's kept together with someone, and an amber "no" sign one who's kept apart.
 - **While you hold a student,** each team on which they'd be in a broken pair says so, even if that pair is broken already.
 - **Arrange teams** places everyone, leaves locked students where they are, and keeps every pair. Next it seeks the fewest students over or under the size limits, then meeting times, and then skills and topics. So if you lock all teams and arrange, only the latecomers are placed. It's a search, and can miss the best sizes or times, so arranging again may do better.
 - **Arranging keeps the number of teams** unless the pairs need more, or another number leaves fewer students over or under the limits. It never adds a team just for a meeting time, so a latecomer can cost a locked team its time. If there are enough latecomers for a team of their own, add it first, and they'll fill it. Those who are unknown are still spread out, so one may join a team that was ready. It removes only teams with nobody locked, last first, even if their topic is held.
 - **Arranging refuses just when no teams, of any number or size, could keep both the locks and the pairs.** That's when two of a group are locked on different teams, or when locks hold two who are kept apart on one team, themselves or through their groups. It then changes nothing, and names those students.
 - **A suggestion never moves a locked student, and leaves neither of its teams with a broken pair.** It's still one move or one swap, so a group is never moved as one. A team with a broken pair is offered one that mends all of its pairs, if there is one, even at the cost of a skill. If some move or swap would do but for your locks or pairs, and no other would, the page says so.
-- **The CSV file's Notes give a team's broken pairs,** so that file is for you. The message for the class says nothing of locks or pairs.
+- **The CSV file's Notes give a team's broken pairs,** so that file is for you, as the export dialog says. The message for the class says nothing of locks or pairs.
 - **Locks and pairs are saved with the class,** and survive renaming and pasting again. Each change is one step of Undo. Removing a student removes their pairs, and any chain through them. A class that was saved earlier opens with none.
 
 ## The rules, and what's proved
