@@ -1,6 +1,6 @@
 // When a group of students can meet, and who is in the way if they can't.
 import ./student { Student, without }
-import ./week { Day, Length, Slot, Span, Week, slots_in_day }
+import ./week { Day, Length, Slot, Span, Start, Time, Week, days_in_week, slots_in_day }
 
 const most_times_listed = 3
 
@@ -65,6 +65,44 @@ pub fn best_times(members: [Student], length: Length) -> List<Span> {
   spans.sort_by(span => -span.length())
   spans.truncate(most_times_listed)
   spans
+}
+
+// What it means to be able to hold a whole meeting from this start.
+pub spec fn can_meet_at(members: [Student], start: Start, length: Length) -> Bool {
+  members.size > 0 and every member in members {
+    member.hours is some(hours) and hours.covers(start.day, start.slot, length)
+  }
+}
+
+// The meeting that begins then, if every member is free for all of it.
+pub fn meeting_at(members: [Student], start: Start, length: Length) -> Span? {
+  claim (result is not none) == can_meet_at(members, start, length)
+  claim if result is some(span) {
+    span.day == start.day and span.from == start.slot and span.to == start.slot + length
+  }
+
+  end = try Time.of(start.slot + length)
+  shared = shared_hours(members)
+  for slot in start.slot..end {
+    if not shared.has(start.day, slot) { return none }
+  }
+
+  Span { day: start.day, from: start.slot, to: end }
+}
+
+// Every start from which the members could hold a whole meeting, in the week's order.
+pub fn possible_starts(members: [Student], length: Length) -> List<Start> {
+  claim every start: Start { result.has(start) == can_meet_at(members, start, length) }
+
+  var starts = List<Start>()
+  for day in 0..days_in_week {
+    for slot in 0..slots_in_day {
+      start = Start { day, slot }
+      if meeting_at(members, start, length) is not none { starts.push(start) }
+    }
+  }
+
+  starts
 }
 
 // The members without whom the rest could meet. There may be several, as when two people's hours

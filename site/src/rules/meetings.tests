@@ -36,3 +36,23 @@ test "a clash may be down to either of two people, or to no one person" {
   expect blocker_ids([on_monday(1, 9, 12), on_monday(2, 12, 15), on_monday(3, 9, 15)]) == [1, 2]
   expect blocker_ids([on_monday(1, 9, 10), on_monday(2, 10, 11), on_monday(3, 11, 12)]).is_empty()
 }
+
+test "a meeting can start on any half hour that leaves room for all of it" {
+  members = [on_monday(1, 9, 14), on_monday(2, 10, 12)]
+  expect possible_starts(members, 2).map(start => start.slot) == [20, 21, 22]
+  expect possible_starts(members, 4) == [Start { day: 0, slot: 20 }]
+  expect possible_starts(members, 5).is_empty()
+  expect meeting_at(members, Start { day: 0, slot: 21 }, 3) == Span { day: 0, from: 21, to: 24 }
+}
+
+test "a meeting can end at midnight, but can't run past it" {
+  always_free = [Student { id: 1, name: "Ann", hours: Week.full() }]
+  starts = possible_starts(always_free, 2)
+  expect starts.size == 7 * 47 and starts.last() == Start { day: 6, slot: 46 }
+  expect meeting_at(always_free, Start { day: 0, slot: 47 }, 2) is none
+}
+
+test "a team has no start if it's empty, or if someone's hours are unknown" {
+  expect possible_starts([], 2).is_empty()
+  expect possible_starts([on_monday(1, 0, 24), Student { id: 2, name: "Bo" }], 2).is_empty()
+}

@@ -19,6 +19,9 @@ pub data Span { day: Day, from: Time, to: Time } where from < to
 
 pub fn Span.length(self) -> Length { @to - @from }
 
+// When a meeting begins.
+pub data Start { day: Day, slot: Slot }
+
 // A set of half hours. Each is a bit, since a search for teams compares many thousands of weeks.
 pub type Week { half_days: [u32; 14] }
 pub Week is Json
