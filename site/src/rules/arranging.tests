@@ -5,6 +5,7 @@ import ./helpers {
 }
 import ./locks
 import ./standing
+import ./week { Start }
 
 fn arrange(cohort: Cohort, seed: Int = 1, tries: Int = 1_000_000) -> Cohort {
   var search = Search(cohort, seed) else panic("the class can be arranged")
@@ -122,4 +123,17 @@ test "a latecomer joins the locked team that holds the topic they want" {
   for id in 1..=4 { cohort.set_locked(id, true) }
   cohort.enroll(person("Ed", 9, 12, topics: ["Bees"]))
   expect names(arrange(cohort, seed: each(1..4)).members(2)) == "Cy Di Ed"
+}
+
+test "arranging takes no account of regular times, and leaves each with its team" {
+  plain = sample.draft()
+  start = Start { day: 0, slot: 27 }
+  var cohort = copy plain
+  var expected = arrange(plain, tries: 500)
+  for id in [1, 3] {
+    cohort.set_regular_start(id, start)
+    expected.set_regular_start(id, start)
+  }
+
+  expect arrange(cohort, tries: 500) == expected and expected.regular_start(3) == start
 }

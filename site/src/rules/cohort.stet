@@ -3,7 +3,7 @@ import json { Json }
 import ./pairs { Pair, contradiction, has_pair, is_contradictory }
 import ./ratings { Ticks }
 import ./student { Student }
-import ./week { Length }
+import ./week { Length, Start }
 
 pub type Headcount = Int where it >= 1
 
@@ -36,6 +36,8 @@ pub data Team {
   extra_skills: List<Text> = [],
   // The topic that it showed when it was locked.
   held_topic: Text? = none,
+  // When its regular time begins. This is kept even while a member isn't free then.
+  regular_start: Start? = none,
 }
 
 pub fn Team.fixed_topic(self) -> Text? {
@@ -203,6 +205,27 @@ pub fn Cohort.remove_team(edit self, id: Int) {
 pub fn Cohort.revise_team(edit self, revised: Team) {
   at = @teams.find_where(team => team.id == revised.id) else return
   @teams[at] = revised
+}
+
+pub fn Cohort.regular_start(self, id: Int) -> Start? {
+  claim every team in @teams {
+    if team.id == id { result == team.regular_start }
+  }
+
+  (try @teams.first_where(team => team.id == id)).regular_start
+}
+
+// Sets or clears a team's regular time. It does nothing if the team has gone.
+pub fn Cohort.set_regular_start(edit self, id: Int, regular_start: Start?) {
+  claim @teams.size == old @teams.size
+  claim every i, was in old @teams {
+    @teams[i] == if was.id == id { Team { ..was, regular_start } } else { was }
+  }
+
+  claim @students == old @students and @needs == old @needs and @pairs == old @pairs
+
+  at = @teams.find_where(team => team.id == id) else return
+  @teams[at].regular_start = regular_start
 }
 
 // If the pair would leave two of a group kept apart, this refuses it, and returns the pair that

@@ -1,10 +1,13 @@
 // How a team stands: all that its card and the export say about it.
 import ./breaches { Breach, has_broken_pair, would_have_broken_pair }
 import ./cohort { Cohort }
-import ./meetings { best_times, blockers, can_meet, have_meeting_time, is_in_the_way, shared_hours }
+import ./meetings {
+  best_times, blockers, can_meet, can_meet_at, have_meeting_time, is_in_the_way, meeting_at,
+  shared_hours,
+}
 import ./skills
 import ./student { Student, answered, without }
-import ./week { Length, Span }
+import ./week { Length, Span, Start }
 
 pub type Outlook =
   | empty
@@ -19,11 +22,19 @@ pub type Outlook =
 
 pub type Fit = too_small | right | too_large
 
+pub type RegularTime =
+  | unset
+  | listed(Span)
+  // The team has one, but couldn't hold a whole meeting from its start.
+  | withheld(Start)
+
 pub data Standing {
   key team: Int,
   members: List<Student>,
   outlook: Outlook,
   fit: Fit,
+  regular: RegularTime,
+  // The regular time if it's listed, and then the best times.
   times: List<Span>,
   needed_skills: List<Text>,
   missing_skills: List<Text>,
@@ -41,6 +52,7 @@ pub fn of(cohort: Cohort, team: Int, members: [Student]) -> Standing {
   }
 
   claim result.times.is_empty() == not have_meeting_time(members, length)
+  claim result.has_right_times(cohort.regular_start(team), length)
   claim result.outlook.is_true_of(members, length)
   claim (result.outlook is :meets) == not result.times.is_empty()
   claim (result.fit == :too_small) == (members.size < cohort.needs.smallest)
@@ -57,6 +69,7 @@ pub fn of(cohort: Cohort, team: Int, members: [Student]) -> Standing {
 
   needs = cohort.needs
   needed_skills = skills.needed_by(cohort, team)
+  regular = regular_time(cohort.regular_start(team), members, needs.meeting_length)
   Standing {
     team,
     members,
@@ -68,7 +81,8 @@ pub fn of(cohort: Cohort, team: Int, members: [Student]) -> Standing {
     } else {
       :right
     },
-    times: best_times(members, needs.meeting_length),
+    times: regular.put_before(best_times(members, needs.meeting_length)),
+    regular,
     missing_skills: skills.missing(needed_skills, members),
     needed_skills,
     breaches: breaches.of(cohort, members),
@@ -89,6 +103,9 @@ pub fn of_all(cohort: Cohort) -> List<Standing> {
     team.times.is_empty() == not have_meeting_time(team.members, length)
       and every span in team.times { span.to - span.from >= length }
   }
+
+  // A team's times depend on its own regular time, and on no other team's.
+  claim every i, team in result { team.has_right_times(cohort.teams[i].regular_start, length) }
 
   // A card's verdict, and whoever it names, are the right ones.
   claim every team in result {
@@ -120,6 +137,33 @@ pub fn of_all(cohort: Cohort) -> List<Standing> {
   }
 
   cohort.teams.map(team => of(cohort, team.id, cohort.members(team.id)))
+}
+
+fn regular_time(saved: Start?, members: [Student], length: Length) -> RegularTime {
+  start = saved else return :unset
+  if meeting_at(members, start, length) is some(span) { :listed(span) } else { :withheld(start) }
+}
+
+fn RegularTime.put_before(self, best: [Span]) -> List<Span> {
+  :listed(first) = self else return best
+  [first] + best.filter(span => span != first)
+}
+
+// A regular time comes first just when the team could meet then, and isn't repeated. Otherwise
+// there are only the best times.
+spec fn Standing.has_right_times(self, saved: Start?, length: Length) -> Bool {
+  best = best_times(@members, length)
+  match @regular {
+    :unset => saved is none and @times == best
+    :withheld(start) =>
+      saved == start and not can_meet_at(@members, start, length) and @times == best
+    :listed(first) => saved is some(start)
+      and can_meet_at(@members, start, length)
+      and first.day == start.day
+      and first.from == start.slot
+      and first.to == start.slot + length
+      and @times == [first] + best.filter(span => span != first)
+  }
 }
 
 spec fn has_all_it_needs(cohort: Cohort, id: Int, members: [Student]) -> Bool {

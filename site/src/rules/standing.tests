@@ -1,4 +1,6 @@
-import ./helpers { cohort_of, names, person, unknown }
+import ./advice
+import ./helpers { Few, Sketch, cohort_of, names, person, sketched, unknown }
+import ./topics
 
 fn standing_of(members: List<Student>) -> Standing { of_all(cohort_of([members]))[0] }
 
@@ -35,4 +37,44 @@ test "the only one who answered is named if their own hours are too short" {
   expect of_all(cohort)[0].outlook == :waiting
   cohort.needs.meeting_length = 3
   expect names(of_all(cohort)[0].blockers()) == "Ann"
+}
+
+test "a regular time is listed first, and only while every member is free for all of it" {
+  var cohort = cohort_of([[person("Ann", 9, 12), person("Bo", 10, 13)]])
+  start = Start { day: 0, slot: 21 }
+  cohort.set_regular_start(1, start)
+  expect of_all(cohort)[0].times == [Span { day: 0, from: 21, to: 23 }, ten_to_noon]
+  cohort.needs.meeting_length = 4
+  expect of_all(cohort)[0].times == [ten_to_noon] and of_all(cohort)[0].regular == :withheld(start)
+  cohort.needs.meeting_length = 3
+  expect of_all(cohort)[0].times == [Span { day: 0, from: 21, to: 24 }, ten_to_noon]
+  cohort.enroll(unknown("Cy"))
+  cohort.place(3, 1)
+  expect of_all(cohort)[0].times.is_empty() and of_all(cohort)[0].regular == :withheld(start)
+}
+
+test "a regular time changes nothing but its own team's times" (
+  sketches: List<Sketch>,
+  team: Few,
+  hour: Few,
+  is_half_past: Bool,
+) {
+  var plain = sketched(sketches, 2)
+  for student in copy plain.students {
+    plain.revise(Student { ..student, topics: ["T{student.id % 3}", "T{student.id % 2}"] })
+  }
+
+  var cohort = copy plain
+  slot = 20 + 2 * hour + (if is_half_past { 1 } else { 0 })
+  cohort.set_regular_start(team, Start { day: 0, slot })
+  expect topics.assign(cohort) == topics.assign(plain)
+  for at, was in of_all(plain) {
+    now = of_all(cohort)[at]
+    expect advice.for_team(cohort, was.team) == advice.for_team(plain, was.team)
+    expect was
+      == if was.team == team { Standing { ..now, regular: :unset, times: was.times } } else { now }
+  }
+
+  cohort.set_regular_start(team, none)
+  expect cohort == plain
 }

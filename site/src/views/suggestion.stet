@@ -6,6 +6,7 @@ import ../formats/troubles
 import ../rules/advice
 import ../rules/cohort { Cohort, team_name }
 import ../rules/exchange { Exchange, make }
+import ../rules/meetings { best_times }
 import ../rules/standing { Standing }
 import ../rules/words { listed }
 import ../state
@@ -67,8 +68,8 @@ fn describe(cohort: Cohort, exchange: Exchange) -> Text {
 }
 
 fn outcome(cohort: Cohort, exchange: Exchange, team: Int) -> Text {
-  after = standing.of(cohort, team, exchange.members_after(cohort, team))
-  time = after.times.first() else panic("a safe exchange leaves a meeting time")
+  best = best_times(exchange.members_after(cohort, team), cohort.needs.meeting_length)
+  time = best.first() else panic("a safe exchange leaves a meeting time")
   var parts: List<Text> = ["meets {span_text(time)}"]
   gained = advice.skills_gained(cohort, exchange, team)
   lost = advice.skills_lost(cohort, exchange, team)
