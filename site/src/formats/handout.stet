@@ -22,10 +22,17 @@ fn entries(cohort: Cohort) -> List<Entry> {
   found
 }
 
+// The card lists these too, so that it always agrees with the exports.
+pub fn listed_times(team: Standing) -> List<Text> {
+  team.times.map(span => {
+    if team.regular == :listed(span) { "{span_text(span)} (regular)" } else { span_text(span) }
+  })
+}
+
 fn times_text(team: Standing) -> Text {
   if team.outlook == :waiting { return "none until everyone's hours are known" }
   if team.times.is_empty() { return "none that everyone shares" }
-  team.times.map(span_text).join("; ")
+  listed_times(team).join("; ")
 }
 
 // The class will read this, so it says nothing of locks, of pairs, or of whose schedule is in the

@@ -2,7 +2,7 @@ import ../rules/helpers {
   Few, Link, Sketch, broken_with, cohort_of, paired, person, sketched, unknown,
 }
 import ../rules/locks
-import ../rules/week { Span }
+import ../rules/week { Span, Start }
 
 fn mixed_class() -> Cohort {
   var cohort = cohort_of([
@@ -120,5 +120,38 @@ test "locks and pairs never change the message, and the spreadsheet names every 
         [student.id, other].all(id => words.contains("S{id} "))
       })
     }
+  }
+}
+
+test "both exports put a regular time first just when it's within what the team shares" (
+  sketches: List<Sketch>,
+  extra_length: Few,
+  delays: [Few; 3],
+) {
+  var cohort = sketched(sketches, 2)
+  length = 2 + extra_length
+  cohort.needs.meeting_length = length
+  plain = csv.rows(spreadsheet(cohort), ',')
+  for at, delay in delays {
+    cohort.set_regular_start(at + 1, Start { day: 0, slot: 21 + delay })
+  }
+
+  text = message(cohort)
+  for at, row in csv.rows(spreadsheet(cohort), ',') {
+    var expected = copy plain[at]
+    team = row[0].strip_prefix("Team ")?.to_int() else {
+      expect row == expected
+      continue
+    }
+
+    regular = Span { day: 0, from: 21 + delays[team - 1], to: 21 + delays[team - 1] + length }
+    if shared_stretch(cohort.members(team)) is some(span)
+        and span.from <= regular.from
+        and regular.to <= span.to {
+      rest: Text = if span == regular { "" } else { "; {expected[4]}" }
+      expected[4] = "{span_text(regular)} (regular){rest}"
+    }
+
+    expect row == expected and text.contains("Team {team}: {row[3]}\nBest times: {row[4]}\n")
   }
 }

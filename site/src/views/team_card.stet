@@ -1,6 +1,7 @@
 // One team: its week, its meeting times, its members and its skills.
 import icons { Icon }
-import ../formats/hours { length_text, span_text, week_text }
+import ../formats/handout { listed_times }
+import ../formats/hours { length_text, week_text }
 import ../rules/breaches
 import ../rules/cohort { team_name }
 import ../rules/meetings { shared_hours }
@@ -92,7 +93,7 @@ view Schedule(team: Standing) {
         </p>
       } else {
         <ol>
-          for at, span in team.times key at { <li>{span_text(span)}</li> }
+          for at, time in listed_times(team) key at { <li>{time}</li> }
         </ol>
       }
     </div>
