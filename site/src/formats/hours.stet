@@ -3,7 +3,7 @@
 // An answer is read whole or not at all. Skipping a word such as "except" would count someone as
 // free at the very time that they said they weren't.
 import unicode
-import ../rules/week { Day, Span, Time, Week, days_in_week, slots_in_day }
+import ../rules/week { Day, Span, Start, Time, Week, days_in_week, slots_in_day }
 import ../rules/words { distinct }
 import ./hours_tokens { ClockTime, Token, Unreadable }
 
@@ -276,6 +276,11 @@ pub fn span_text(span: Span) -> Text {
   is_inside_day = span.from > 0 and span.to < slots_in_day
   if is_inside_day and half_of_day(span.from) == half_of_day(span.to) { return "{start}–{end}" }
   "{start} {half_of_day(span.from)}–{end}"
+}
+
+// As in "Tue 2:30 pm".
+pub fn start_text(start: Start) -> Text {
+  "{day_names[start.day]} {dial(start.slot)} {half_of_day(start.slot)}"
 }
 
 // A time as a clock's face shows it.

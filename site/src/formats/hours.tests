@@ -276,3 +276,8 @@ test "every span reads back as it was written, so that a student's dialog can sa
     }
   }
 }
+
+test "a start says which half of the day it's in" {
+  expect [0, 1, 23, 24, 29, 47].map(slot => start_text(Start { day: 6, slot }))
+    == ["Sun 12 am", "Sun 12:30 am", "Sun 11:30 am", "Sun 12 pm", "Sun 2:30 pm", "Sun 11:30 pm"]
+}

@@ -1,6 +1,7 @@
 import ./advice
 import ./helpers { Few, Sketch, cohort_of, names, person, sketched, unknown }
 import ./topics
+import ./week { Week }
 
 fn standing_of(members: List<Student>) -> Standing { of_all(cohort_of([members]))[0] }
 
@@ -77,4 +78,11 @@ test "a regular time changes nothing but its own team's times" (
 
   cohort.set_regular_start(team, none)
   expect cohort == plain
+}
+
+test "a fourth time doesn't take the place of a best time that's the regular one" {
+  spans = List.filled_by(4, day => Span { day, from: 20, to: 22 })
+  var cohort = cohort_of([[Student { id: 0, name: "Ann", hours: Week.from_spans(spans) }]])
+  cohort.set_regular_start(1, Start { day: 1, slot: 20 })
+  expect of_all(cohort)[0].times.map(span => span.day) == [1, 0, 2]
 }

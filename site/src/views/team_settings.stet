@@ -8,6 +8,7 @@ import ../rules/student { Student }
 import ../rules/topics
 import ../state
 import ./name_picker { NamePicker }
+import ./regular_time { RegularTimePicker }
 
 live assigned = topics.assign(state.cohort)
 
@@ -18,7 +19,7 @@ pub view TeamSettings(id: Int) {
   <menus.Popover
     class="plain topic"
     popup_label="Settings for {team_name(id)}"
-    data-tip="Topic, lock and settings"
+    data-tip="Topic, regular time, lock and settings"
   >
     view label() {
       <strong>{topic else "No topic yet"}</strong>
@@ -65,6 +66,7 @@ view Fields(team: Team) {
         }
       </select>
     </label>
+    <RegularTimePicker team={team}/>
     <NamePicker
       label="Extra skills for this team"
       chosen={team.extra_skills}
