@@ -5,7 +5,8 @@ import ../rules/cohort { Cohort, team_name }
 import ../rules/deadlocks { Deadlock }
 import ../rules/pairs { Pair }
 import ../rules/standing { Standing }
-import ../rules/student { Student }
+import ../rules/student { Student, answered }
+import ../rules/week { Length }
 import ../rules/words { listed }
 
 // A sentence for each trouble, with the worst first.
@@ -48,6 +49,23 @@ fn broken_pair(breach: Breach) -> Text {
     :apart => "{both} should be apart."
     :together => "{both} should be together, but are on different teams."
   }
+}
+
+// Why a team's regular time isn't listed. This is no part of its verdict.
+pub fn regular_time(team: Standing, length: Length) -> Text? {
+  absentees = team.absentees(length)
+  if absentees.is_empty() { return none }
+  var reasons = List<Text>()
+  busy = names(answered(absentees))
+  if not busy.is_empty() {
+    reasons.push("{listed(busy)} {if busy.size == 1 { "isn't" } else { "aren't" }} free for all of it")
+  }
+
+  if not team.unknown().is_empty() {
+    reasons.push("hours are unknown for {listed(names(team.unknown()))}")
+  }
+
+  "The regular time isn't listed, since {reasons.join(", and ")}."
 }
 
 pub fn deadlock(cohort: Cohort, found: Deadlock) -> Text {

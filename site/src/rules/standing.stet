@@ -234,6 +234,12 @@ pub fn Standing.blockers(self) -> List<Student> {
   if @outlook is :blocked(found) { found } else { [] }
 }
 
+// Those who keep the regular time from being listed, including anyone whose hours are unknown.
+pub fn Standing.absentees(self, length: Length) -> List<Student> {
+  :withheld(start) = @regular else return []
+  @members.filter(member => meeting_at([member], start, length) is none)
+}
+
 // Times that would do, but for a blocker or for someone unknown. These aren't meeting times.
 pub fn Standing.near_misses(self, length: Length) -> List<Span> {
   known = answered(@members)

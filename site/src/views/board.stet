@@ -5,6 +5,7 @@ import ../rules/standing { Standing }
 import ../rules/student { Student, without }
 import ../state
 import ./member_row { MemberRow }
+import ./regular_time { WithheldNote }
 import ./suggestion { Diagnosis }
 import ./team_card { TeamCard }
 import ./toolbar { Toolbar }
@@ -72,7 +73,10 @@ pub view Board() {
             }
           </sortable.Column>
           // Advice is about the teams as they are, so it steps back during a drag.
-          <div class="advice" inert={@held is not none}><Diagnosis team={settled}/></div>
+          <div class="advice" inert={@held is not none}>
+            <WithheldNote team={settled}/>
+            <Diagnosis team={settled}/>
+          </div>
         </TeamCard>
       }
     </div>

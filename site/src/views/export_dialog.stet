@@ -24,14 +24,18 @@ fn download() {
 
 pub view ExportDialog(on.close) {
   unready = state.standings.filter(team => not team.is_ready() and team.outlook != :empty)
+  withheld = state.standings.filter(team => team.regular is :withheld(_) and team.outlook != :empty)
   unplaced = state.cohort.unplaced().size
 
   <dialog.Dialog class="export" aria-label="Export the teams" on.close={on.close()}>
     <h2>"Export the teams"</h2>
-    if unready.size + unplaced > 0 {
+    if unready.size + withheld.size + unplaced > 0 {
       <p class="alert warning">
         if unready.size > 0 {
           "Not ready yet: {listed(unready.map(team => team_name(team.team)))}. "
+        }
+        if withheld.size > 0 {
+          "Regular time left out, since it may not suit everyone: {listed(withheld.map(team => team_name(team.team)))}. "
         }
         if unplaced > 0 {
           "{unplaced.with_noun("student has", "students have")} no team."

@@ -1,7 +1,9 @@
-// Where a team's regular time is set.
+// Where a team's regular time is set, and why it isn't listed if it isn't.
 import ../formats/hours { start_text }
+import ../formats/troubles
 import ../rules/cohort { Team }
 import ../rules/meetings { possible_starts }
+import ../rules/standing { Standing }
 import ../state
 
 pub view RegularTimePicker(team: Team) {
@@ -27,4 +29,10 @@ pub view RegularTimePicker(team: Team) {
     </label>
     if @starts.is_empty() { <small>"This team has no time to pick from."</small> }
   </div>
+}
+
+pub view WithheldNote(team: Standing) {
+  if troubles.regular_time(team, state.cohort.needs.meeting_length) is some(reason) {
+    <p class="absence">{reason}</p>
+  }
 }

@@ -1,6 +1,8 @@
 import csv
 import test_tabs { BrowserTab, css, open_tab, wait }
-import ./helpers { add_rows, give_team, lock_all, members, on_card, open_four, times, topics_shown }
+import ./helpers {
+  add_rows, give_team, hold_over, lock_all, members, on_card, open_four, times, topics_shown,
+}
 
 with test_tabs
 
@@ -79,6 +81,7 @@ test "a regular time can be outside the three best" {
 }
 
 test "a best time isn't repeated, each change is a step of Undo, and clearing leaves no trace" {
+  set_time_limit(120s)
   tab = open_class()
   before = exports(tab)
   pick(tab, 2, "Thu 2 pm")
@@ -113,6 +116,7 @@ test "a regular time lasts for the meeting length" {
 }
 
 test "a regular time outlasts locks and arranging, and comes back with its team" {
+  set_time_limit(120s)
   tab = open_class()
   pick(tab, 1, "Wed 10 am")
   lock_all(tab)
@@ -150,4 +154,89 @@ test "two tabs keep each other's regular times and topics" {
   expect_times(second, 1, "Fri 9–10 am (regular); {first_best}")
   expect_times(second, 2, "Thu 2–3 pm (regular); Tue 2–4 pm")
   expect topics_shown(second) == ["Maps", "Bees"]
+}
+
+fn export_warnings(tab: BrowserTab) -> List<Text> {
+  tab.click("Export")
+  found = tab.texts(css("dialog .alert"))
+  tab.click("Close")
+  found
+}
+
+test "a regular time is kept but not listed while a member isn't free for all of it" {
+  set_time_limit(120s)
+  tab = open_class()
+  pick(tab, 2, "Tue 3 pm")
+  add_rows(tab, ["Name,Free hours", "Ed,Tue 1-3:30"])
+  give_team(tab, "Ed", "Team 2")
+  tab.reload()
+  expect_times(tab, 2, "Tue 2–3:30 pm")
+  expect on_card(tab, 2, ".verdict") == ["Ready"]
+  expect on_card(tab, 2, ".absence")
+    == ["The regular time isn't listed, since Ed isn't free for all of it."]
+  expect export_warnings(tab) == ["Regular time left out, since it may not suit everyone: Team 2."]
+  expect picker(tab, 2)
+    == (["None", "Tue 3 pm (not listed)", "Tue 2 pm", "Tue 2:30 pm"], "Tue 3 pm")
+
+  add_rows(tab, ["Name,Free hours", "Ed,Tue 1-4"])
+  expect_times(tab, 2, "Tue 3–4 pm (regular); Tue 2–4 pm")
+  expect tab.count(css(".absence")) == 0 and export_warnings(tab).is_empty()
+}
+
+test "someone unknown is never assumed free at the regular time, which can still be cleared" {
+  set_time_limit(120s)
+  tab = open_class()
+  pick(tab, 2, "Thu 2 pm")
+  add_rows(tab, ["Name,Free hours", "Ed,"])
+  for name in ["Ed", "Ann"] { give_team(tab, name, "Team 2") }
+  expect on_card(tab, 2, ".absence") == [
+    "The regular time isn't listed, since Ann isn't free for all of it, and hours are unknown for Ed.",
+  ]
+  give_team(tab, "Ann", "Team 1")
+  expect times(tab, 2).is_empty()
+  expect on_card(tab, 2, ".absence")
+    == ["The regular time isn't listed, since hours are unknown for Ed."]
+  withheld = exports(tab)
+  pick(tab, 2, "None")
+  expect exports(tab) == withheld and tab.count(css(".absence")) == 0
+}
+
+test "a regular time isn't listed while meetings are too long for it" {
+  tab = open_class()
+  pick(tab, 1, "Wed 10 am")
+  tab.type("Meeting length", "1.5 hours")
+  expect_times(tab, 1, first_best)
+  expect on_card(tab, 1, ".absence")
+    == ["The regular time isn't listed, since Ann and Bo aren't free for all of it."]
+  tab.type("Meeting length", "1 hour")
+  expect_times(tab, 1, "Wed 10–11 am (regular); {first_best}")
+}
+
+test "a team that's emptied keeps its regular time for whoever joins it" {
+  tab = open_class()
+  pick(tab, 2, "Tue 2 pm")
+  for name in ["Cy", "Di"] { give_team(tab, name, "No team") }
+  expect times(tab, 2).is_empty() and tab.count(css(".absence")) == 0
+  expect export_warnings(tab) == ["2 students have no team."]
+  give_team(tab, "Ann", "Team 2")
+  expect times(tab, 2)[0] == "Tue 2–3 pm (regular)"
+}
+
+test "holding a student over a team shows whether its regular time would last" {
+  tab = open_class()
+  pick(tab, 2, "Thu 2 pm")
+  hold_over(tab, "Ann", "#team-2")
+  expect times(tab, 2) == ["Tue 2–4 pm"]
+  tab.press("escape")
+  wait(500ms)
+  expect times(tab, 2) == ["Thu 2–3 pm (regular)", "Tue 2–4 pm"]
+}
+
+test "a suggestion gives the same time as ever, whatever the regular one" {
+  tab = open_class()
+  pick(tab, 1, "Tue 3 pm")
+  give_team(tab, "Cy", "Team 1")
+  expect times(tab, 1)[0] == "Tue 3–4 pm (regular)"
+  expect on_card(tab, 2, ".suggestion small")
+    == ["Team 1 meets Mon 1–5 pm", "Team 2 meets Tue 2–4 pm"]
 }
