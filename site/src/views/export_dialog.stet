@@ -43,6 +43,9 @@ pub view ExportDialog(on.close) {
       </p>
     }
     <pre tabindex="0">{handout.message(state.cohort)}</pre>
+    <p class="muted audience">
+      "This message is for the class. The CSV file is for you, since its Notes can name pairs."
+    </p>
     <footer>
       <button class="ghost" on.click={on.close()}>"Close"</button>
       <button on.click={download()}><Icon name={icons.download}/>"Download CSV"</button>

@@ -25,3 +25,10 @@ test "the export has the teams as they now are, and warns of what's unfinished" 
 test "there's nothing to export until someone is on a team" {
   expect open_tab("/").is_disabled("Export")
 }
+
+test "the dialog says that the CSV file is for her" {
+  tab = open_sample()
+  tab.click("Export")
+  expect tab.texts(css("dialog .audience"))
+    == ["This message is for the class. The CSV file is for you, since its Notes can name pairs."]
+}

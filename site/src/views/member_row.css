@@ -7,6 +7,9 @@ small { flex: 1 1 0; color: var(--muted-foreground); font-size: 0.72rem; text-al
 .unknown { border: 1px dashed var(--muted-foreground); background: none }
 .paired { position: relative; display: flex; flex: none; color: var(--primary-text); font-size: 0.8rem }
 
+/* It differs from together in shape and weight too, for those who can't tell the colors apart. */
+.paired.apart { padding: 0.15rem; border-radius: 50%; background: var(--caution); color: var(--card) }
+
 .padlock {
   display: grid;
   flex: none;

@@ -27,8 +27,8 @@ view PairMark(id: Int, kind: Kind) {
   names = listed(others.map(one => one.name))
   text = if kind == :together { "Together with {names}" } else { "Apart from {names}" }
 
-  <span class="paired" data-tip={text}>
-    <Icon name={if kind == :together { icons.link } else { icons.unlink }}/>
+  <span class="paired {kind.name}" data-tip={text}>
+    <Icon name={if kind == :together { icons.link } else { icons.ban }}/>
     <span class="sr-only">{text}</span>
   </span>
 }

@@ -60,7 +60,7 @@ view NewPair() {
         <Icon name={icons.link}/>"Keep together"
       </button>
       <button disabled={@chosen.size != 2} on.click={keep(:apart)}>
-        <Icon name={icons.unlink}/>"Keep apart"
+        <Icon name={icons.ban}/>"Keep apart"
       </button>
       if @chosen.size > 2 {
         <small>"Pick just two. Together pairs chain into a group."</small>

@@ -39,6 +39,7 @@ test "pairs are marked, outlast a reload, a new name and a paste, and are remove
   add_rows(tab, ["Name,Free hours", "Ann,Mon 1-5"])
   expect tab.texts(css(".paired"))
     == ["Together with Bo", "Apart from Cyrus", "Together with Ann", "Apart from Ann"]
+  expect tab.texts(css(".paired.apart")) == ["Apart from Cyrus", "Apart from Ann"]
   tab.click("Pairs")
   tab.click("Remove the pair Ann and Bo")
   tab.click("Close")

@@ -240,3 +240,16 @@ test "a suggestion gives the same time as ever, whatever the regular one" {
   expect on_card(tab, 2, ".suggestion small")
     == ["Team 1 meets Mon 1–5 pm", "Team 2 meets Tue 2–4 pm"]
 }
+
+test "four long times fit on a card" {
+  set_time_limit(120s)
+  tab = open_class()
+  add_rows(tab, ["Name\tFree hours", "Ann\tMWF 10:30-2:30; Thu 11:30-12:30", "Bo\tweekdays 9-5"])
+  pick(tab, 1, "Thu 11:30 am")
+  expect times(tab, 1).size == 4
+  for width in [1280, 360] {
+    tab.resize(width, 800)
+    last = tab.bounding_box(css("#team-1 .times li:last-child"))
+    expect last.y + last.height <= tab.bounding_box(css("#team-1 .members")).y
+  }
+}

@@ -40,6 +40,9 @@ h2 { margin: 0; font-size: 1.15rem }
 /* The grid sets the height, so that a card doesn't jump about under a drag. */
 .times { contain: size; font-size: 0.78rem; line-height: 1.15 }
 
+/* This leaves room for a fourth time, even if each takes two lines. */
+.roomy { --week-height: 9.25rem }
+
 .times h3 {
   margin: 0.1rem 0 0.4rem;
   color: var(--muted-foreground);

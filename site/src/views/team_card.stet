@@ -79,7 +79,7 @@ view Forecast(team: Standing, guest: Student, would_break: Bool) {
 }
 
 view Schedule(team: Standing) {
-  <div class="schedule">
+  <div class="schedule" class.roomy={team.regular != :unset}>
     <WeekGrid
       blocks={blocks_for(team, state.cohort.needs.meeting_length)}
       frame={@frame}
