@@ -58,7 +58,9 @@ pub fn regular_time(team: Standing, length: Length) -> Text? {
   var reasons = List<Text>()
   busy = names(answered(absentees))
   if not busy.is_empty() {
-    reasons.push("{listed(busy)} {if busy.size == 1 { "isn't" } else { "aren't" }} free for all of it")
+    reasons.push(
+      "{listed(busy)} {if busy.size == 1 { "isn't" } else { "aren't" }} free for all of it"
+    )
   }
 
   if not team.unknown().is_empty() {

@@ -96,7 +96,17 @@ pub fn possible_starts(members: [Student], length: Length) -> List<Start> {
 
   var starts = List<Start>()
   for day in 0..days_in_week {
+    invariant every one: Start {
+      starts.has(one) == (one.day < day and can_meet_at(members, one, length))
+    }
+
     for slot in 0..slots_in_day {
+      invariant every one: Start {
+        starts.has(one)
+          == ((one.day < day or (one.day == day and one.slot < slot))
+            and can_meet_at(members, one, length))
+      }
+
       start = Start { day, slot }
       if meeting_at(members, start, length) is not none { starts.push(start) }
     }

@@ -236,6 +236,12 @@ pub fn Standing.blockers(self) -> List<Student> {
 
 // Those who keep the regular time from being listed, including anyone whose hours are unknown.
 pub fn Standing.absentees(self, length: Length) -> List<Student> {
+  claim if @regular is :withheld(start) {
+    result == @members.filter(member => not can_meet_at([member], start, length))
+  } else {
+    result.is_empty()
+  }
+
   :withheld(start) = @regular else return []
   @members.filter(member => meeting_at([member], start, length) is none)
 }
