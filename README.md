@@ -55,6 +55,14 @@ These are proved for every class, in site/src/rules and site/src/formats, for ca
 - An exchange that's suggested for a student moves that student, and one is found for every team that a safe move or swap leads to without going against a lock or a pair. Their order is only tested, and the page shows the first four.
 - Moving a student puts them on that team, if it still exists, and changes nobody else. Removing a team leaves just its members without one. Nobody is on a team that doesn't exist.
 
+**Regular times.** These end at the same values.
+
+- **A regular time is listed just when the team has members, and every one is free for all of it.** It then comes first and lasts for the meeting length, and the best times follow in their order, without repeating it. A team whose regular time isn't listed, or that has none, has just its best times.
+- The starts to pick from are exactly those at which the team could hold a whole meeting. Their order is only tested.
+- **Setting or clearing a regular time moves nobody, and changes no other team's times.** It changes no chosen or held topic, and no verdict. That the topics which go by rankings, suggestions and arranging aren't affected is only tested.
+- Those found to keep a regular time from being listed are exactly the members who aren't known to be free for all of it. The sentence that names them is only tested.
+- **That the card, the message and the CSV file give the same times in the same order is only tested.** All three are written from one list. That a regular time outlasts locking, arranging and a reload is only tested too.
+
 **Locks and pairs.**
 
 - **Arranging and suggestions never move a locked student.** Arranging also locks and unlocks nobody, and leaves the pairs as they are.
@@ -115,4 +123,4 @@ These are only tested too:
 
 In site/src, rules/ has the rules and their claims, formats/ reads and writes text, state.stet has the saved class, and views/ draws it.
 
-The page uses Stet's look, sortable, data_table, undo, uploads, icons, dialog, toasts, tabs, menus, tooltips, shortcuts and MultiSelect. It leaves out extra/panes, whose panes fill a fixed parent, since the board scrolls as one page and stacks on a phone. The pairs are a plain list, with nothing to sort by, so they don't use data_table. The weekly grid is a picture and not a table, so it's drawn by hand.
+The page uses Stet's look, sortable, data_table, undo, uploads, icons, dialog, toasts, tabs, menus, tooltips, shortcuts and MultiSelect. It leaves out extra/panes, whose panes fill a fixed parent, since the board scrolls as one page and stacks on a phone. The pairs are a plain list, with nothing to sort by, so they don't use data_table. A regular time is picked from a plain select, as the topic beside it is. The weekly grid is a picture and not a table, so it's drawn by hand.

@@ -18,9 +18,14 @@ test "a class of 270 is pasted, arranged and exported" {
   tab.click("Arrange teams")
   expect becomes_true(10s, () => tab.has_text(css(".tally"), "270 of 270"))
   expect tab.count(css(".team")) == 67 and tab.count(css(".verdict.danger")) == 0
+  team = tab.texts(css(".team:has(.times li) h2"))[0].cut(' ').1 else panic("it has a number")
+  tab.click(css("#team-{team} .topic"))
+  tab.type("Regular time", tab.texts(css(".regular-time option"))[1])
+  tab.press("escape")
   tab.click("Export")
   tab.click("Download CSV")
   expect tab.downloads()[0].body.count(byte => byte == '\n') == 271
+  expect tab.downloads()[0].body.contains(" (regular)")
 }
 
 test "every screen fits a phone" {
