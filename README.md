@@ -42,31 +42,32 @@ Changes can be undone until the page is reloaded, or another tab changes the cla
 
 ## The rules, and what's proved
 
-These are proved for every class, in site/src/rules and site/src/formats, for calls that don't panic. Each says where its proof stops.
+These rules are proved for every class, unless the page stops with an error. Where part of one is only tested, it says so. The claims are in site/src/rules and site/src/formats.
 
-**Teams.** These start from each student's hours as they were read, and end at the values that the cards and the export are made from.
+**The proofs cover what the page works out, and not what it reads or shows.** If a survey is misread, they hold of the wrong answers, so check the preview. Drawing the cards, writing the exports, what each control does, dragging, Undo, saving and two tabs at once are only tested.
 
-- **A meeting time is listed only if every member is free for all of it.** A team's best times are each long enough for a meeting, and a team that could meet always gets at least one. The stretches that they're chosen from leave out no shared time that's long enough.
+**Teams.**
+
+- **A meeting time is listed only if every member is free for all of it.** A team's best times are each long enough for a meeting, and a team that could meet always gets at least one. That they're the three longest is only tested.
 - **A student whose hours are unknown is never assumed free.** Their team gets no meeting times, and they're never named as in the way.
-- **A suggested exchange leaves both teams within size and with a shared meeting time.** Each is checked when it's suggested, and again when it's made. It's proved that passing the check guarantees that result, and that nobody else moves.
+- **A suggested exchange leaves both teams within size and with a shared meeting time.** It also leaves no pair broken on either team. That's checked when it's suggested, and again when it's made. It's proved that passing the check guarantees all this, and that nobody else moves.
 - A team is judged able to meet just when it has a time, and unable just when those who answered have none. Those named as in the way are exactly the ones without whom the rest who answered could meet. If only one has answered, they're named when their own hours are too short.
 - A team is ready just when it can meet, is within size, has every skill that it needs and has no member in a broken pair. A needed skill is called missing just when no member has it.
-- An exchange that's suggested for a team moves someone onto it or off it. If the team is within size, can meet and has no broken pair, it gains a needed skill, and neither team loses one. That a team gets a suggestion whenever one would help is only tested, by trying every move and swap.
+- An exchange that's suggested for a team moves someone onto it or off it. If the team is within size, can meet and has no broken pair, it gains a needed skill, and neither team loses one. That a team gets a suggestion whenever one would help, and that your locks or pairs are blamed just when they're the reason, are only tested, by trying every move and swap.
 - An exchange that's suggested for a student moves that student, and one is found for every team that a safe move or swap leads to without going against a lock or a pair. Their order is only tested, and the page shows the first four.
 - Moving a student puts them on that team, if it still exists, and changes nobody else. Removing a team leaves just its members without one. Nobody is on a team that doesn't exist.
 
-**Regular times.** These end at the same values.
+**Regular times.**
 
 - **A regular time is listed just when the team has members, and every one is free for all of it.** It then comes first and lasts for the meeting length, and the best times follow in their order, without repeating it. A team whose regular time isn't listed, or that has none, has just its best times.
 - The starts to pick from are exactly those at which the team could hold a whole meeting. Their order is only tested.
-- **Setting or clearing a regular time moves nobody, and changes no other team's times.** It changes no chosen or held topic, and no verdict. That the topics which go by rankings, suggestions and arranging aren't affected is only tested.
-- Those found to keep a regular time from being listed are exactly the members who aren't known to be free for all of it. The sentence that names them is only tested.
+- **Setting or clearing a regular time moves nobody, and changes no other team's times.** It changes no chosen or held topic, and no verdict. That it changes no other topic, no suggestion and no arrangement is only tested.
+- When a regular time isn't listed, the reason is put down to exactly those members who aren't known to be free for all of it.
 - **That the card, the message and the CSV file give the same times in the same order is only tested.** All three are written from one list. That a regular time outlasts locking, arranging and a reload is only tested too.
 
 **Locks and pairs.**
 
 - **Arranging and suggestions never move a locked student.** Arranging also locks and unlocks nobody, and leaves the pairs as they are.
-- **A suggestion leaves no pair broken on either of its teams.** Like its size and time, that's checked when it's suggested and again when it's made, and it's proved that passing the check guarantees it. That a mend is offered whenever there is one, and that your locks or pairs are blamed just when they're the reason, are only tested, by trying every move and swap.
 - **An arrangement places everyone, and leaves no pair broken.** The search isn't proved, so this is checked on every call, and a draft that failed would be dropped with an error. The check is proved.
 - Arranging refuses just in the deadlocks that are described above, or if a class that was saved by hand keeps two of a group apart. In any of those, no teams could keep both the locks and the pairs. That it finds teams for every other class, and whom a refusal names, are only tested.
 - A team is found to have a broken pair just when a member is in one, through a chain of any length. Whom its card names, and the warning while you hold a student, are only tested.
@@ -74,21 +75,24 @@ These are proved for every class, in site/src/rules and site/src/formats, for ca
 - Locking or unlocking teams does so to just their members. A student who's moved by hand keeps their lock unless they're left with no team, and nobody without a team is locked. Holding a topic is only tested.
 - **That the message for the class says nothing of locks or pairs is only tested,** by comparing it with and without them in generated classes.
 
-**Pasting.** These start from the rows as they were read. Splitting the survey and the class list into rows, and deciding what an answer's words mean or that they can't be read, are only tested.
+**Pasting.** These start from the rows as they were read. Splitting a paste into rows, guessing what each column holds, reading an answer's words, finding the slots that are in doubt and comparing names are only tested. REVIEWS.md has cases in which a paste is misread.
 
-- **A new student is unknown unless a row of theirs gives hours,** so whoever is only on the class list is. A row with no address is theirs if it has their name, so see below about namesakes. After a paste, everyone's hours are as they were, or are what one of their own rows gives.
-- **A student whose last answer can't be read, or has a slot in doubt, is unknown,** unless you've corrected that same answer, and then your correction stays. A correction is any saved hours that differ from what that answer gives today. Finding those slots and who gave them is only tested.
-- **A student whom no row matches isn't changed at all.** Nobody is removed or changes team, the teams, their needs, the locks and the pairs stay as they are, and a paste that's refused changes nothing.
-- **Namesakes on a class list become one student only if they share an address.** A paste is refused just when its survey can't be read, or its class list repeats a name and one of those lines has no address.
-- Every row of any other paste reaches a student who has its address, or its name if it has none, and their last answer counts. The exception is a row that fits several students equally well. How names are compared, that nobody is added twice, that you're asked about a namesake's hours, and that a row with no address goes to neither of two namesakes are only tested.
-- You're asked about a kind of question just when there are several of it, or one looks like hours only because it speaks of meeting. Each is then read just when you've picked it, and a column that you set by hand is read as you set it. Guessing from a heading, finding that it only speaks of meeting, and telling which columns are one question, are only tested.
-- **A row gets a skill from a grid just when its answer is one that's ticked,** and changing one answer's tick changes no other's. A paste uses the class's ticks, but for those that you change in it, and leaves those with the class. Finding a row's cells, listing the answers, which start ticked or count as the same, and passing a row's skills to its student are only tested.
+Here a row is a student's if it has their address, **even under another name**, or else if it has their name and one of the two has no address. So a column of other people's emails, or a namesake with no address, can give a student hours that they never gave.
+
+- **A new student is unknown unless a row of theirs gives hours,** so anyone who's only on the class list is unknown. After a paste, everyone's hours are as they were, or are what one of their rows gives.
+- **Every row reaches a student, unless it fits several equally well, and their last answer about hours counts.** If that can't be read, or has a slot in doubt, they're unknown. But if you've corrected that same answer, your correction stays. Any saved hours that differ from what the answer gives today count as a correction.
+- **That students get the skills and topics in their rows is only tested.** What's proved is that a row gets a skill from a grid just when its answer is ticked, that changing one tick changes no other, and that your changes are saved with the class. Which ticks a paste is read by, and which answers count as the same, are only tested.
+- **A student who has no row isn't changed at all.** Nobody is removed or changes team. The teams, their needs, the locks and the pairs stay as they are.
+- **Namesakes on a class list become one student only if they share an address.** That nobody is added twice, that you're asked about a namesake's hours, and that a row with no address goes to neither of two namesakes are only tested.
+- A paste is refused just when its survey can't be read, or its class list repeats a name and one of those lines has no address. It then changes nothing.
+- You're asked which questions to read just when several look like hours, or skills, or topics, or when one looks like hours only because it speaks of meeting. Each of those is read just when you've picked it, and a column that you set by hand is read as you set it. Telling which columns are one question is only tested.
 
 These are only tested too:
 
-- Which of the safe exchanges is suggested, and which times are the best.
+- Which of the safe exchanges is suggested.
 - Sharing out topics, and the search that arranges teams. Neither is sure to find the best answer. Arranging is compared with every way of placing small classes, for sizes and then for times. It's proved that it loses nobody and changes nobody's answers.
-- All that's drawn or written out, what each control does, dragging, undo, saving, and two tabs at once. Both exports are read back for generated classes. The largest class tested has 270 students, and took about seven seconds to arrange, with or without hundreds of pairs.
+
+Both exports are read back for generated classes. The largest class tested has 270 students, and took about seven seconds to arrange, with or without hundreds of pairs.
 
 ## Where the brief is silent
 
