@@ -63,3 +63,75 @@ README.md names each of these, and I tried each. The first five can send out a t
 - **Placing a latecomer can cost a locked team its regular time.** In the ticket's class, give Team 2 Thu 2 pm, lock all teams, add Ed (Tue 2-4, Maps) and arrange. He joins Team 2 and Thursday is no longer listed, though he'd have suited Team 1. The card says so, and the team is still Ready.
 - **A regular time passes to students who never chose it.** Give Team 1 Tue 2 pm, and exchange all its members with Team 2's. The message tells Cy and Di `Tue 2–3 pm (regular)`.
 - **Arranging can remove a team along with its regular time,** if nobody on it is locked, and doesn't say so. The ticket has it stay until you remove the team. Undo brings it back.
+
+## 2027-01-08, second review, at 4b58991
+
+I found six more bugs, and saw each in Chromium. Four are in reading a paste, and two in typing a skill. The code hasn't changed since the review above, so its five are still open.
+
+**What I tried.** I looked where that review didn't: answers that are spread over several columns, grids of topics, the fields for skills and topics, a student's dialog, and files (with a byte order mark, in other encodings, cut short, and the page's own export). I ran ten random sessions of 30 steps with locks, pairs, dragging, keyboard moves and arranging. After each step, the verdicts and those named as in the way matched ones that I worked out separately, and Undo and Redo were exact. No arrangement or suggestion went against a lock or a pair, though only three suggestions were taken. 600 students were pasted and arranged in 8 seconds.
+
+### Bugs, worst first
+
+`|` stands for a tab.
+
+**1. Hours from one question are put on the days of another.** Paste this, tick both questions when asked, set the smallest team to 2, and arrange:
+
+    Name|When are you free on weekdays?|When are you free on Saturday?
+    Ann|Mon 9-11|2-4
+    Bo|Mon 2-4|
+
+- Right: Ann's 2-4 is on Saturday, or else she's unknown, since that answer names no day. The team has no time. SPEC.md lists one only if every member is free for all of it.
+- Seen: no warning. Ann has `Mon 9–11 am; Mon 2–4 pm`, the team is Ready, and the message says `Best times: Mon 2–4 pm`. Her dialog says that she wrote “Mon 9-11; 2-4”, so checking there doesn't show the mistake.
+- `Mon, Wed 9-11` under "Weekday availability" and `1-5` under "Weekend availability" give her Monday and Wednesday afternoons. Under "Free hours 1" and "Free hours 2", it happens without any question being asked.
+
+**2. Other columns that mention a name are added to the student's own, so a private answer can go out to the class.**
+
+    Name|Free hours|Name anyone you'd rather be kept apart from
+    Ann Lee|Mon 2-4|Bo Chen
+    Bo Chen|Mon 2-4|
+
+- Right: the students are Ann Lee and Bo Chen. README.md says that a name that looks like someone else's is left out.
+- Seen: no warning, and the message for the class lists `- Ann Lee Bo Chen`. With a class list of the two names, there's also a second Ann Lee, who's unknown and gets a place on a team.
+- "Name someone you'd like to work with", "Instructor name" and "GitHub user name" do the same. "Preferred name" gives `Ann Lee Annie`, and a form with both "Name" and "Your name" gives `Ann Lee Ann Lee`.
+- "Last name" before "First name" gives `Lee Ann`, who isn't matched with `Lee, Ann` on the class list, so she too is added twice.
+
+**3. A grid of topics can lose everyone's first choice.**
+
+    Name|Free hours|Topics [1st (favorite)]|Topics [2nd]|Topics [3rd]
+    Ann|Mon 2-4|Bees|Maps|Cats
+    Bo|Mon 2-4|Bees|Maps|Cats
+
+- Right: their team's topic is Bees, or else the preview says that an answer wasn't read. README.md says that a grid's rows may be the topics or the places.
+- Seen: no warning. Bees is dropped from their rankings, and the message says `Team 1: Maps`.
+- So it does if the rows are `[Bees]` and `[Maps]`, and the answers "Top choice" and "Second choice". With the rows `[Topic 1]` and `[Topic 2]`, and the answers `3D printing` and `Maps`, both answers are lost and the team's topic is "Topic 1".
+
+**4. Typing a skill's whole name and pressing Enter can add a different skill.** Ann and Bo have Art, on one team. Cy has R and Di has Art, on another. Type `R` under "Skills that every team needs", and press Enter.
+
+- Right: every team needs R, which the class has under just that name, so Ann and Bo's team has a gap.
+- Seen: the chip that's added is Art, and both teams are Ready. Likewise `Java` adds JavaScript, if the class has that and not Java.
+
+**5. A team's extra skill is lost if you click outside its menu.** Open a team's topic, type `Writing`, which nobody has, under "Extra skills for this team", and click the page's title.
+
+- Right: the team needs Writing, and has a gap. That's what happens if you leave the field by Tab or by "Lock team". The toolbar's field and a student's also keep what's typed when you click a button, and this menu has no Save or Cancel.
+- Seen: the team is still Ready, and the field is empty when it's opened again.
+
+**6. If the survey has only emails, the class list's names are dropped.** Paste this with the class list `Ann Lee ann@x.edu`, `Bo Chen bo@x.edu`:
+
+    Email Address|Free hours
+    ann@x.edu|Mon 2-4
+    bo@x.edu|Mon 2-4
+
+- Right: they're Ann Lee and Bo Chen, as they are if the class list is added first, by itself.
+- Seen: they're named by their addresses, and the message lists `- ann@x.edu <ann@x.edu>`. Pasting the class list again gives "0 updated", so each has to be renamed by hand.
+
+### For the owner to decide
+
+I tried each of these, and none is listed above. The first four follow from rules in README.md, and the first two can send out a time that someone can't make, with no warning.
+
+- **Questions that differ only by a number are added up, unasked.** Ann is free on Monday under "Availability in term 1" and on Tuesday in term 2, and Bo the other way round. Their team is sent both days, though they share no time in either term.
+- **Morning and afternoon can be mistaken.** `Mon 02:00-04:00` is exported as `Mon 2–4 am`. In a grid of `[6-8]`, `[8-10am]` and `[10am-12pm]`, the first slot is read as 6–8 pm. The slip `Mon 3-2pm` gives 3 am–2 pm.
+- **Some lists aren't split.** `Coding, Design;` is one skill, which looks like two in the preview, and the card then says "Nobody has listed Coding". `1. Bees 2. Maps` on one line is exported as `Team 1: Bees 2. Maps`.
+- **One student can be added twice, with no warning,** if the survey has her private address and the class list in the same paste has her school one, or if one has `O’Brien` and the other `O'Brien`. The second is unknown.
+- **"No preference" is a topic.** If three students want Bees and the fourth writes that, one of their two teams is sent `Team 1: No preference`.
+- **A row of headings that's pasted again becomes a student,** as when two sections' sheets are pasted together. The preview only says "Name is marked unknown".
+- **Two students can be said to clash though they share a time.** Ann has Mon and Wed 2-4, Bo Tue and Wed, and Cy and Di Mon and Tue. The card says "The schedules of Ann and Bo clash". It's right that one of them has to move.
