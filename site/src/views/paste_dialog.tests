@@ -1,5 +1,5 @@
 import test_tabs { BrowserTab, css, open_tab, role, wait }
-import ./helpers { members, on_card, open_sample, paste_rows, times, unplaced }
+import ./helpers { give_team, members, on_card, open_sample, paste_rows, times, unplaced }
 
 with test_tabs
 
@@ -433,4 +433,39 @@ test "a skill with a comma in its parentheses can be picked as one that teams ne
   tab.type("Skills that every team needs", "Cod")
   tab.click(role(:option, "Code (C, R)"))
   expect on_card(tab, 1, ".skills li") == ["Code (C, R)"]
+}
+
+fn notes(tab: BrowserTab) -> List<Text> { tab.texts(css(".notes li")) }
+
+// This leaves the dialog open.
+fn message(tab: BrowserTab) -> Text {
+  tab.click("Export")
+  tab.texts(css("pre"))[0]
+}
+
+test "a student who skipped the survey doesn't get the hours of someone who gave his email" {
+  heading = each("Who would you like to work with? (email)", "Group member's email")
+  (own, anonymous) = each(("", ""), ("\tEmail", "\tanonymous"))
+  tab = open_tab("/")
+  tab.click("Paste answers")
+  tab.paste("Class list", "Ann ann@x.edu\nBo bo@x.edu\nCy cy@x.edu")
+  if each(true, false) {
+    tab.click("Add to class")
+    tab.click("Paste answers")
+  }
+
+  tab.paste(
+    "Survey answers",
+    "Name\tFree hours\t{heading}{own}\nAnn\tMon 2-4\tbo@x.edu{anonymous}\nCy\tMon 2-4\t{anonymous}",
+  )
+  warned = notes(tab)
+  tab.click("Add to class")
+  tab.type("Smallest team", "2")
+  for _ in 0..2 { tab.click("Add a team") }
+  for (name, team) in [("Ann", 1), ("Bo", 2), ("Cy", 2)] { give_team(tab, name, "Team {team}") }
+  expect times(tab, 1) == ["Mon 2–4 pm"] and times(tab, 2).is_empty()
+  expect on_card(tab, 2, ".member:has(.unknown) .name") == ["Bo"] and unplaced(tab) == ""
+  expect message(tab).lines().filter(line => line.starts_with("- ")).sorted()
+    == ["- Ann <ann@x.edu>", "- Bo <bo@x.edu>", "- Cy <cy@x.edu>"]
+  expect warned is [note] and note.starts_with("“{heading}” is left out")
 }
