@@ -2,6 +2,7 @@
 import unicode
 import ../rules/week { Day }
 import ./hours { Half, Stretch }
+import ./identity
 import ./questions { Question, grid_parts, names_days }
 
 pub table Purpose | label: Str {
@@ -20,6 +21,8 @@ pub data Column {
   name: Text,
   question: Question,
   guess: Purpose,
+  // It speaks of an email, but not plainly of the student's own, so the guess is to leave it out.
+  may_be_anothers: Purpose?,
   // It looks like hours only because it speaks of meeting, so they may be busy ones.
   is_unclear: Bool,
   purpose: Purpose,
@@ -30,11 +33,13 @@ pub data Column {
 // A column is left out until `Choices.columns_for` has decided how to read it.
 pub fn Column.new(heading: Str, name: Str) -> Column {
   looks_like = guess(heading)
+  may_be_anothers = looks_like == :email and not identity.is_own_email(heading)
   Column {
     heading,
     name,
     question: questions.of(heading),
-    guess: looks_like,
+    guess: if may_be_anothers { :ignored } else { looks_like },
+    may_be_anothers: if may_be_anothers { some(looks_like) } else { none },
     is_unclear: looks_like == :hours and not says_free(heading),
     purpose: :ignored,
     half: half_named(heading),
@@ -61,6 +66,14 @@ pub fn under(headings: [Text]) -> List<Column> {
   found
 }
 
+// A note for each column that's left out because it may be about someone else.
+pub fn notes_on(found: [Column]) -> List<Text> {
+  found.filter(column => column.purpose == :ignored).filter_map(column => {
+    label = (try column.may_be_anothers).label
+    "“{column.name}” is left out, since it may not be the student's own {label.lower_ascii()}. If it is, set that column to {label}."
+  })
+}
+
 const signs_of_busy = [
   "unavail", "unable", "busy", "conflict", "avoid", " bad ", "not ", "n't", "n’t", " cant ",
   "never", "least", " un-", "non-avail", "non-free",
@@ -73,7 +86,7 @@ const other_people = [
 fn guess(heading: Str) -> Purpose {
   text = padded(heading)
 
-  // Someone else's address would give this student's answers to that person.
+  // These are so clearly someone else's that they're left out without a note.
   is_anothers =
     mentions(text, other_people) and not mentions(text, ["your email", "your e-mail", "your name"])
   if mentions(text, ["email", "e-mail"]) {

@@ -61,3 +61,9 @@ test "with any other word in its heading, an email is left out, with a note" (
     }
   }
 }
+
+test "she's told why a form whose only email is left out is refused" {
+  outcome = pasted(["Contact email", "Free"], ["ann@x.edu", "Mon 2-4"])
+  expect outcome.problem is not none
+  expect outcome.notes is [note] and note.starts_with("“Contact email” is left out")
+}

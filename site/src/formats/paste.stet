@@ -98,20 +98,22 @@ pub fn Paste.applied_to(self, take cohort: Cohort) -> Outcome {
     return Outcome { cohort, problem: problem.message }
   }
 
+  // A column that's left out may be why the rows are refused.
+  notes = columns.notes_on(sheet.columns)
   responses = sheet.responses() catch problem {
-    return Outcome { cohort, columns: sheet.columns, problem: problem.message }
+    return Outcome { cohort, columns: sheet.columns, notes, problem: problem.message }
   }
 
   class_list = survey.read_class_list(@class_list)
   repeated = matching.repeated_names(class_list)
   if not repeated.is_empty() {
     problem = "The class list has {words.listed(repeated)} on more than one line. Add an email address to each of those lines, or remove a line."
-    return Outcome { cohort, columns: sheet.columns, problem }
+    return Outcome { cohort, columns: sheet.columns, notes, problem }
   }
 
   cohort.ticks = choices.ticks
   earlier = copy cohort.students
-  var outcome = Outcome { cohort, columns: sheet.columns, ratings: sheet.ratings() }
+  var outcome = Outcome { cohort, columns: sheet.columns, ratings: sheet.ratings(), notes }
   if not responses.is_empty() and not sheet.columns.any(column => column.purpose == :hours) {
     outcome.notes.push("No column is being read as free hours.")
   }

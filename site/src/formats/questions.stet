@@ -25,7 +25,7 @@ pub fn grid_parts(heading: Str) -> (Text, Text)? {
   (title.trim(), try (try inside).strip_suffix("]"))
 }
 
-pub const digits = ascii_set("0123456789")
+const digits = ascii_set("0123456789")
 
 const ordinals: List<Text> = [
   "first", "second", "third", "fourth", "fifth", "sixth", "seventh", "eighth", "ninth", "tenth",
@@ -43,6 +43,12 @@ const numbers: List<Text> = ordinals + [
 pub fn number_in(text: Str) -> Int? {
   start = try text.bytes.find_in(digits)
   text[start..text.bytes.skip(start, digits)].to_int()
+}
+
+// Takes the number off "1. Robots" or "2) Maps".
+pub fn unnumbered(item: Str) -> Text {
+  rest = item[item.bytes.skip(0, digits)..]
+  rest.strip_prefix(". ") else rest.strip_prefix(") ") else item
 }
 
 // A place in a ranking, if that's all that the text says, as "2nd" or "First choice" does.

@@ -5,7 +5,7 @@ import ../rules/student { Address }
 import ./columns { Column, Purpose }
 import ./hours
 import ./hours_tokens { Unreadable }
-import ./questions { digits }
+import ./questions { unnumbered }
 import ../rules/ratings { Ticks }
 import ./rivals { Choices }
 
@@ -288,12 +288,6 @@ fn split_outside_parentheses(text: Str, separators: Str) -> List<Text> {
   }
 
   parts
-}
-
-// Takes the number off "1. Robots" or "2) Maps".
-fn unnumbered(item: Str) -> Text {
-  rest = item[item.bytes.skip(0, digits)..]
-  rest.strip_prefix(". ") else rest.strip_prefix(") ") else item
 }
 
 fn means_nothing(text: Str) -> Bool {

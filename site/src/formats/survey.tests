@@ -140,7 +140,7 @@ test "a question about someone else never changes who a row is from" {
   heading = each("{who}'s _", "_ of a {who}", "Your {who}’s _")
     .replace("_", each("name", "e-mail", "Email"))
   (email, other) = (each("", "ann@x.edu"), "Bo bo@x.edu")
-  expect read(["{heading},Name,Your email (for teammates)", "{other},Ann,{email}"])
+  expect read(["{heading},Name,Your email", "{other},Ann,{email}"])
     == [Response { name: "Ann", email: Address.of(email) }]
 }
 

@@ -437,7 +437,7 @@ test "a skill with a comma in its parentheses can be picked as one that teams ne
 
 fn notes(tab: BrowserTab) -> List<Text> { tab.texts(css(".notes li")) }
 
-// This leaves the dialog open.
+// The message for the class, with a space for each line break. This leaves the dialog open.
 fn message(tab: BrowserTab) -> Text {
   tab.click("Export")
   tab.texts(css("pre"))[0]
@@ -465,7 +465,22 @@ test "a student who skipped the survey doesn't get the hours of someone who gave
   for (name, team) in [("Ann", 1), ("Bo", 2), ("Cy", 2)] { give_team(tab, name, "Team {team}") }
   expect times(tab, 1) == ["Mon 2–4 pm"] and times(tab, 2).is_empty()
   expect on_card(tab, 2, ".member:has(.unknown) .name") == ["Bo"] and unplaced(tab) == ""
-  expect message(tab).lines().filter(line => line.starts_with("- ")).sorted()
-    == ["- Ann <ann@x.edu>", "- Bo <bo@x.edu>", "- Cy <cy@x.edu>"]
+  sent = message(tab)
+  expect sent.contains("Mon 2–4 pm - Ann <ann@x.edu> Team 2")
+  expect sent.contains("- Bo <bo@x.edu> (hours unknown)") and sent.contains("- Cy <cy@x.edu>")
   expect warned is [note] and note.starts_with("“{heading}” is left out")
+}
+
+test "an email that's left out is read once she sets it by hand, and the note goes" {
+  heading = "Email that reaches you over the break"
+  tab = open_tab("/")
+  paste_rows(tab, ["Name\tFree hours\t{heading}", "Ann\tMon 2-4\tann@x.edu"])
+  expect notes(tab) == [
+    "“{heading}” is left out, since it may not be the student's own email. If it is, set that column to Email.",
+  ]
+  tab.type(heading, "Email")
+  expect notes(tab).is_empty()
+  tab.click("Add to class")
+  tab.click("Ann")
+  expect tab.value("Email") == "ann@x.edu"
 }
