@@ -636,3 +636,14 @@ test "a student whom she has renamed is added afresh, unless they have an addres
   cohort.revise(Student { ..cohort.students[0], name: "Anne" })
   expect draft.applied_to(cohort).cohort.students.size == if email == "" { 2 } else { 1 }
 }
+
+test "times in one column don't take the days in another" {
+  headings = "Free hours 1,Free hours 2"
+  for cells in ["Mon 9-11,2-4", `"Mon, Wed",2-4`, "weekdays 9-5,Fri 9-12"] {
+    expect (cells, reading(headings, cells)) == (cells, ("unknown", 1))
+  }
+
+  for cells in ["Mon 9-11; 2-4,", "Mon 9-11,Mon 2-4"] {
+    expect (cells, reading(headings, cells)) == (cells, ("Mon 9–11 am; Mon 2–4 pm", 0))
+  }
+}

@@ -484,3 +484,23 @@ test "an email that's left out is read once she sets it by hand, and the note go
   tab.click("Ann")
   expect tab.value("Email") == "ann@x.edu"
 }
+
+test "hours from one question don't land on another's day" {
+  (weekdays, saturday) = ("When are you free on weekdays?", "When are you free on Saturday?")
+  rows = "Name\t{weekdays}\t{saturday}\nAnn\tMon 9-11\t_\nBo\tMon 2-4\t"
+  tab = open_tab("/")
+  paste_rows(tab, [rows.replace("_", "2-4")])
+  for question in [weekdays, saturday] { tick(tab, question) }
+  expect preview(tab) == ["Ann Unknown", "Bo Mon 2–4 pm"]
+  expect notes(tab) == [
+    "Ann is marked unknown. “2-4” under “{saturday}” can't be read by itself. Put a day before its times, as in “Mon 2-4”.",
+  ]
+  add_as_one_team(tab)
+  expect times(tab, 1).is_empty()
+
+  paste_rows(tab, [rows.replace("_", "Sat 2-4")])
+  for question in [weekdays, saturday] { tick(tab, question) }
+  expect preview(tab) == ["Ann Mon 9–11 am; Sat 2–4 pm"] and notes(tab).is_empty()
+  tab.click("Add to class")
+  expect on_card(tab, 1, ".verdict") == ["Can't meet"]
+}
