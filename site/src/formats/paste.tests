@@ -647,3 +647,45 @@ test "times in one column don't take the days in another" {
     expect (cells, reading(headings, cells)) == (cells, ("Mon 9–11 am; Mon 2–4 pm", 0))
   }
 }
+
+// An answer under its heading, and the hours that it gives by itself. The first ones have no label.
+table Piece   | label: Str    | cell: Str       | gives: Str? {
+  whole       | ""            | "Mon 9-11"      | "Mon 9-11"
+  two_times   | ""            | "Tue 9-11; 2-4" | "Tue 9-11, 2-4"
+  times_only  | ""            | "2-4"           | none
+  part_only   | ""            | "evening"       | none
+  days_only   | ""            | "Mon, Wed"      | none
+  times_first | ""            | "5-6; Thu 1-2"  | none
+  days_last   | ""            | "Thu 1-2, Fri"  | none
+  under_day   | "[Sat]"       | "1-2"           | "Sat 1-2"
+  under_time  | "[3-5pm]"     | "Sun"           | "Sun 3-5"
+  under_both  | "[Fri 6-8pm]" | "Free"          | "Fri 6-8"
+  lacks_time  | "[Wed]"       | "Free"          | none
+  lacks_day   | "[1-3pm]"     | ";"             | none
+  empty_label | "[]"          | "4-5"           | none
+}
+
+type Pieces = List<Piece> where 1 <= it.size <= 4
+
+test "she has just the hours that her answers give by themselves, or is unknown if one gives none" (
+  pieces: Pieces,
+) {
+  headings = List.filled_by(pieces.size, at => "Question {at}{pieces[at].label}")
+  cells = pieces.map(piece => piece.cell)
+  var draft = Paste { answers: "Name\t{headings.join("\t")}\nAnn\t{cells.join("\t")}" }
+  for heading in headings { draft.choices.corrections[heading] = :hours }
+  outcome = draft.applied_to(Cohort())
+
+  offered = pieces.filter_map(piece => piece.gives)
+  if offered.size == pieces.size {
+    spans = offered.flat_map(answer => hours.parse(answer).spans())
+    expect hours_in(outcome.cohort) == hours.week_text(Week.from_spans(spans))
+    expect outcome.notes.is_empty()
+  } else {
+    expect hours_in(outcome.cohort) == "unknown"
+    expect outcome.notes is [note] and note.starts_with("Ann is marked unknown.")
+  }
+
+  // What she wrote is saved too, and mustn't make those hours look like a correction.
+  expect draft.applied_to(outcome.cohort) == outcome
+}
