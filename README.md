@@ -99,6 +99,7 @@ Both exports are read back for generated classes. The largest class tested has 2
 - **Hours** are written like `Mon, Wed 2-4; Fri morning`, `MWF 9:30-12`, `weekdays 14:00-17:00` or `none`. A form's grid of days and times works too. They're rounded inward to half hours, stop at midnight, and have no time zone.
 - **Without am or pm,** a start from 1 to 6 is after noon, and one from 8 to 12 is as written. `7-9` isn't guessed at. Morning is 9 to 12, afternoon 12 to 5, evening 5 to 9, and all day 9 to 9. A start takes its cue from an end with pm, so `01:00-03:00 pm` is two hours.
 - **An answer's parts add up, unless one may be an exception.** The student is unknown if one part names fewer days than another, and on a day that they share, its hours overlap the other's without covering them, as in `weekdays 9-5; Fri 9-12`, in either order. A part is some days and all the times that follow them. Any other exception is missed, so `Mon, Fri 9-12; Fri 2-4` includes Friday morning. This goes for what's typed into a grid too, but an answer that's only single days ticked under times always adds up.
+- **Each column's answer has to be readable by itself,** under its own heading, or the student is unknown, with a note. So it never takes a day from another column, even if one asks for days and the next for times. Only a grid's row, or a heading that's just a day, supplies a day: `2-4` under "When are you free on Saturday?" isn't read. The answers then add up as parts of one, so the rule about exceptions covers them all, and `none` beside hours in another question makes the student unknown too.
 - **A stretch of more than twelve hours with `12am` at either end** makes the student unknown, since they may mean noon. That includes `12:00 am`, but not `12:30am`. `8pm-12am` and `9am-midnight` are read, and the page itself writes such a stretch with "midnight".
 - **In a grid whose headings are times,** a slot isn't guessed at if it has no am or pm, isn't in 24-hour form, and as read would start earlier than any slot to its left in that grid, as `8-10` does after `6-8`. Whoever ticked it is unknown, whatever else they ticked, and the preview asks you to add am or pm to that heading. 24-hour form takes a leading zero or an hour over 12, so `10:00-12:00` isn't in it.
 - **If a grid's title names just one of morning, afternoon and evening,** a time in its headings or cells isn't guessed at if it has no am or pm, isn't in 24-hour form, and as read would start in the other half of the day, as in `Which evenings are you free? [8-10]`. Whoever gave it is unknown, and the preview asks for am or pm. "Night" and "weeknight" count as evening, and "midnight" doesn't. A title that names two, even afternoon and evening, puts nothing in doubt, and nor does a question that isn't a grid.

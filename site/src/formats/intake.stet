@@ -60,7 +60,7 @@ pub fn add(edit cohort: Cohort, responses: [Response], later: [Response] = []) -
 
 // A heading that's in doubt has one note for all who ticked it, and so none here.
 fn why_unknown(row: Response) -> Text? {
-  problem = hours.problem_with(row.hours)
+  problem = row.fragment_note else hours.problem_with(row.hours)
   if row.cells_in_doubt.is_empty() { return problem }
   "Add am or pm to {listed(row.cells_in_doubt)}. {problem else ""}".trim()
 }

@@ -689,3 +689,17 @@ test "she has just the hours that her answers give by themselves, or is unknown 
   // What she wrote is saved too, and mustn't make those hours look like a correction.
   expect draft.applied_to(outcome.cohort) == outcome
 }
+
+test "pasting again takes back a day that an older page borrowed, but never a correction" {
+  written_hours: Text = "Mon 9-11; 2-4"
+  (saved, expected) = each((written_hours, "unknown"), (Text(correction), correction))
+  var cohort = Cohort()
+  cohort.enroll(Student { id: 0, name: "Ann", hours: hours.parse(saved), written_hours })
+  draft = Paste { answers: "Name,Free 1,Free 2\nAnn,Mon 9-11,2-4" }
+  for _ in 0..2 {
+    cohort = draft.applied_to(cohort).cohort
+    expect hours_in(cohort) == expected
+  }
+
+  expect cohort.students[0].written_hours == "Mon 9-11 [Free 1]; 2-4 [Free 2]"
+}

@@ -16,8 +16,10 @@ pub data Response {
   name: Text,
   email: Address? = none,
   hours: Text = "",
-  // If `hours` had to be written day by day, this is how an older page would have saved them.
+  // If `hours` had to be reworded, this is how an older page would have saved them.
   older_wording: Text? = none,
+  // Names an answer that can't be read by itself, and says why. `hours` then can't be read either.
+  fragment_note: Text? = none,
   // They gave a slot that could be am or pm, so `hours` mustn't be read.
   is_in_doubt: Bool = false,
   // Names each cell where they wrote such a slot, which its heading doesn't have.
@@ -36,6 +38,8 @@ pub data Sheet {
 
 // A cell that isn't blank, and what its column's heading says of it.
 data Answer { column: Column, label: Text?, is_in_doubt: Bool, text: Text }
+
+fn Answer.quoted(self) -> Text { "“{@text}” under “{@column.heading}”" }
 
 pub fn read_sheet(text: Str, choices: Choices = Choices {}) -> Sheet {
   var rows = cells_in(text, separator_in(text)) catch error {
@@ -103,18 +107,22 @@ fn Sheet.response(self, row: [Text]) -> Response {
   name = @answers(row, :student).map(answer => answer.text).join(" ")
   times = @answers(row, :hours)
   written = hours_from(times)
-  reworded = if times.size > 1 and hours.has_exception(written) { day_by_day(times) } else { none }
+  by_day = if times.size > 1 and hours.has_exception(written) { day_by_day(times) } else { none }
+  joined = by_day else written
   offers = times.filter(answer => not means_nothing(answer.text))
+  fragment_note = if times.size > 1 { note_on_fragment(offers, joined) } else { none }
+  wording = if fragment_note is none { joined } else { kept_apart(times) }
   doubted = offers.filter(
     answer => not answer.is_in_doubt and answer.column.title_doubts(answer.as_hours())
   )
   Response {
     name: if name.is_empty() { email else "" } else { name },
     email,
-    hours: reworded else written,
-    older_wording: reworded.map(_ => written),
+    hours: wording,
+    older_wording: if wording == written { none } else { some(written) },
+    fragment_note,
     is_in_doubt: not doubted.is_empty() or offers.any(answer => answer.is_in_doubt),
-    cells_in_doubt: doubted.map(answer => "“{answer.text}” under “{answer.column.heading}”"),
+    cells_in_doubt: doubted.map(answer => answer.quoted()),
     skills: skills_from(@answers(row, :skills), @ticks),
     topics: topics_from(
       @answers(row, :topics),
@@ -154,6 +162,26 @@ fn Answer.as_hours(self) -> Text {
     some(label) => "{@text} {label}"
     none => @text
   }
+}
+
+// Answers are read as one text, so that one can be seen to be an exception to another. There "2-4"
+// would take the day of the answer before it, so each has to be readable by itself too.
+fn note_on_fragment(answers: [Answer], joined: Str) -> Text? {
+  for answer in answers {
+    problem = hours.problem_with(answer.as_hours()) else continue
+
+    // A grid that can't be read at all has a note already.
+    if answer.label is none or hours.if_readable(joined) is not none {
+      return "{answer.quoted()} can't be read by itself. {problem}"
+    }
+  }
+
+  none
+}
+
+// Shows which column each answer came from. The brackets keep this from being read as hours.
+fn kept_apart(answers: [Answer]) -> Text {
+  answers.map(answer => "{answer.text} [{answer.column.heading}]").join("; ")
 }
 
 // The same hours with a part for each tick, if they're nothing but days that were ticked under
