@@ -67,3 +67,15 @@ test "she's told why a form whose only email is left out is refused" {
   expect outcome.problem is not none
   expect outcome.notes is [note] and note.starts_with("“Contact email” is left out")
 }
+
+test "she's Ann Lee however the form asks, and isn't added again from the class list" {
+  answers = each(
+    "Last name,First name,Preferred name,Free hours\nLee,Ann,Annie,Mon 2-4",
+    "Name,Surname,Free hours\nAnn,Lee,Mon 2-4",
+    "Name,What is your name?,Free hours\nAnn Lee,Annie,Mon 2-4",
+    "Name,What is your name?,Free hours\n,Ann Lee,Mon 2-4",
+  )
+  outcome = Paste { answers, class_list: each("", "Lee, Ann") }.applied_to(Cohort())
+  expect who(outcome) == ["Ann Lee <>"]
+  expect outcome.cohort.students[0].hours == hours.parse("Mon 2-4")
+}

@@ -504,3 +504,21 @@ test "hours from one question don't land on another's day" {
   tab.click("Add to class")
   expect on_card(tab, 1, ".verdict") == ["Can't meet"]
 }
+
+test "a private answer doesn't go out to the class as part of a name" {
+  heading =
+    each("Name anyone you'd rather be kept apart from", "Instructor name", "GitHub user name")
+  tab = open_tab("/")
+  paste_rows(tab, [
+    "Name\tFree hours\t{heading}",
+    "Ann Lee\tMon 2-4\tBo Chen",
+    "Bo Chen\tMon 2-4\t",
+  ])
+  tab.paste("Class list", "Ann Lee\nBo Chen")
+  expect preview(tab) == ["Ann Lee Mon 2–4 pm", "Bo Chen Mon 2–4 pm"]
+  expect notes(tab) == [
+    "“{heading}” is left out, since it may not be the student's own name. If it is, set that column to Name.",
+  ]
+  add_as_one_team(tab)
+  expect message(tab) == "Team 1: No topic yet Best times: Mon 2–4 pm - Ann Lee - Bo Chen"
+}
