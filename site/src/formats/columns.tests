@@ -79,3 +79,61 @@ test "she's Ann Lee however the form asks, and isn't added again from the class 
   expect who(outcome) == ["Ann Lee <>"]
   expect outcome.cohort.students[0].hours == hours.parse("Mon 2-4")
 }
+
+type Asks = whole | either | first | last
+
+table OwnName  | heading: Str                    | asks: Asks {
+  bare         | "Name"                          | :either
+  student      | "Student"                       | :either
+  asked        | "What is your name?"            | :either
+  numbered     | "1) Student's name:"            | :either
+  full         | "Full name"                     | :whole
+  both         | "Name (first and last)"         | :whole
+  with_surname | "Your name and surname"         | :whole
+  first        | "First name"                    | :first
+  given        | "Name [Given]"                  | :first
+  last         | "LAST NAME"                     | :last
+  family       | "Please enter your family name" | :last
+  surname      | "Surname"                       | :last
+}
+
+test "a heading that asks for the student's name in plain words is read, with no note" {
+  for own in OwnName.all {
+    outcome = pasted([own.heading, "Free"], ["Ann", "Mon 2-4"])
+    expect (own, who(outcome), outcome.notes) == (own, ["Ann <>"], [])
+  }
+}
+
+test "with any other word in its heading, a name is left out, with a note" (
+  own: OwnName,
+  letters: List<Char>,
+) {
+  // With another word, "Student" never looked like a name.
+  if own == :student { return }
+  for word in [stranger(letters), "school"] {
+    for heading in with_word(own.heading, word) {
+      expect_left_out(heading, "Bo Chen", ["Name", "Free"], ["Ann Lee", "Mon 2-4"])
+      expect_left_out(heading, "Bo", ["First name", "Surname", "Free"], ["Ann", "Lee", "Mon 2-4"])
+    }
+  }
+}
+
+type NameColumns = List<(OwnName, Bool)> where 1 <= it.size <= 5
+
+test "whichever of her own names a form asks for, in any order, she's called by just one" (
+  form: NameColumns,
+) {
+  has = Set.of(form.map(((own, _)) => own.asks))
+  is_name_first = has.has(:last) and not has.has(:first)
+  cells = form.map(((own, is_answered)) => Text(match own.asks {
+    _ if not is_answered => ""
+    :first => "Ann"
+    :either if is_name_first => "Ann"
+    :last => "Lee"
+    else => "Ann Lee"
+  }))
+
+  given = ["Ann", "Lee"].filter(part => cells.any(cell => cell.contains(part)))
+  outcome = pasted(form.map(((own, _)) => Text(own.heading)) + ["Free"], cells + ["Mon 2-4"])
+  expect who(outcome) == if given.is_empty() { [] } else { ["{given.join(" ")} <>"] }
+}
