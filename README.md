@@ -105,8 +105,13 @@ Both exports are read back for generated classes. The largest class tested has 2
 - **If a grid's title names just one of morning, afternoon and evening,** a time in its headings or cells isn't guessed at if it has no am or pm, isn't in 24-hour form, and as read would start in the other half of the day, as in `Which evenings are you free? [8-10]`. Whoever gave it is unknown, and the preview asks for am or pm. "Night" and "weeknight" count as evening, and "midnight" doesn't. A title that names two, even afternoon and evening, puts nothing in doubt, and nor does a question that isn't a grid.
 - **A grid's cell has to complete its heading:** times under a day, days under a time, or "Free" under both. Anything else, such as `Tue 1-2` under `[9am-9pm]`, makes the student unknown.
 - **An answer with any word that isn't understood,** such as "except", makes the student unknown until you enter their hours. So does a day with no start (`Mon until evening`), a day left blank (`Mon: , Tue: 2-4`), times before their day (`2-4 on Tue`), or a wide word beside a narrower one (`Mon-Thu every day`).
-- **What a lone heading means is a guess,** from its words. If "Skills you want to learn" is the only question about skills, it's read as skills, so check the preview. A name that looks like someone else's, such as a partner's, is left out. Any column can be set by hand, and a repeated heading is shown as "Monday (2)".
-- **A column is the student's own email only if its heading has nothing but plain words,** or you set it by hand. They're *your, own, student, student's, what, what's, is, please, enter, email, e-mail, address, school, university, college, campus* and *personal*. Any other heading that looks like an email is left out, and the preview says so.
+- **What a lone heading means is a guess,** from its words. If "Skills you want to learn" is the only question about skills, it's read as skills, so check the preview. Any column can be set by hand, and a repeated heading is shown as "Monday (2)".
+- **A column is the student's own name or email only if its heading has nothing but plain words,** or you set it by hand. Case, punctuation and a question's number, as in "1. Name", make no difference. Any other number isn't plain, so "Email 2" is left out.
+  - For both: *your, own, student, student's, what, what's, is, please, enter*.
+  - For a name: *name, full, first, given, last, family, surname, and*.
+  - For an email: *email, e-mail, address, school, university, college, campus, personal*.
+- **Any other heading that looks like a name or an email is left out, and the preview says so,** even if it's the student's own, as "Preferred name" and "Middle name" are. There's no note for one that doesn't look like either, such as "Username" or "Team name", or that speaks of a partner, a teammate, a team member, a classmate, a friend, an advisor or a parent. Only the heading counts, so someone else's address under "Email" is still taken for the student's.
+- **A first and a last name are joined in that order,** wherever they stand. "Name" serves as the first if the form asks for a last name and no first one, so a whole name there repeats the last. Otherwise it's a whole name. Of several whole names, the leftmost that isn't blank counts, and a first and a last name together are one. Either half alone only counts if there's no whole name. Columns that you set to Name by hand are all joined on, from left to right. Of several emails, the leftmost address counts.
 - **If several questions look like hours, or skills, or topics,** the preview asks which to read: one, several or none. Until you've answered, none of them is read and nobody can be added. Setting one of their columns to be read by hand is an answer too, and you're asked afresh if the questions change.
 - **A lone question that looks like hours only because it speaks of meeting** is asked about in the same way, as "When can you meet?" is. One that says "free" or "available" is read unasked, unless it has a word such as "not" or "busy", so "Times when it's impossible to be free" would still be misread.
 - **Columns are one question** if they're one grid (the same words before the brackets), if each is headed by a day, or if their headings, or their grids' titles, differ only by a number or an ordinal. A question about topics with one column holds a list, and with several, a topic in each, from left to right. A grid's rows may be the topics or the places, and a numbered list goes by its numbers.

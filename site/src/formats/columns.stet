@@ -21,11 +21,12 @@ pub data Column {
   name: Text,
   question: Question,
   guess: Purpose,
-  // It speaks of an email, but not plainly of the student's own, so the guess is to leave it out.
+  // It speaks of a name or an email, but not plainly of the student's own, so it's left out.
   may_be_anothers: Purpose?,
   // It looks like hours only because it speaks of meeting, so they may be busy ones.
   is_unclear: Bool,
   purpose: Purpose,
+  is_set_by_hand: Bool = false,
   // The half of the day that its grid's title is about.
   half: Half?,
 }
@@ -33,7 +34,12 @@ pub data Column {
 // A column is left out until `Choices.columns_for` has decided how to read it.
 pub fn Column.new(heading: Str, name: Str) -> Column {
   looks_like = guess(heading)
-  may_be_anothers = looks_like == :email and not identity.is_own_email(heading)
+  may_be_anothers = match looks_like {
+    :student => not identity.is_own_name(heading)
+    :email => not identity.is_own_email(heading)
+    else => false
+  }
+
   Column {
     heading,
     name,

@@ -137,3 +137,22 @@ test "whichever of her own names a form asks for, in any order, she's called by 
   outcome = pasted(form.map(((own, _)) => Text(own.heading)) + ["Free"], cells + ["Mon 2-4"])
   expect who(outcome) == if given.is_empty() { [] } else { ["{given.join(" ")} <>"] }
 }
+
+// The name that a row gives, with these columns set to Name by hand.
+fn name_from(headings: Str, cells: Str, by_hand: Str) -> Text {
+  var draft = Paste { answers: "{headings}\n{cells}" }
+  for heading in by_hand.split(',') { draft.choices.corrections[heading] = :student }
+  draft.applied_to(Cohort()).cohort.students[0].name
+}
+
+test name_from {
+  "Full name,First name,Last name", "Ann Lee,Annie,Li", "" => "Ann Lee"
+  "Last name,Full name,First name", "Lee,Annie Li,Ann", "" => "Ann Lee"
+  "Name,First name,Last name", "Ann Lee,,Li", "" => "Ann Lee"
+  "Name,Preferred name", "Ann Lee,Annie", "Preferred name" => "Ann Lee Annie"
+  "Last name,First name", "Lee,Ann", "Last name,First name" => "Lee Ann"
+  "Name,Your name", "Ann,Lee", "Your name" => "Ann Lee"
+  "Nombre,Surname", "Ann,Lee", "Nombre" => "Ann Lee"
+  "First name,Middle name,Last name", "Ann,Jo,Lee", "Middle name" => "Ann Jo Lee"
+  "Last name,Middle name,First name", "Lee,Jo,Ann", "Middle name" => "Ann Jo Lee"
+}

@@ -1,4 +1,4 @@
-// Tells which headings ask for the student's own email.
+// Tells which headings ask for the student's own name or email.
 //
 // There's no end to the ways of asking about someone else, so a heading counts only if all of its
 // words are known to be harmless. README.md lists them.
@@ -13,7 +13,28 @@ const email_words: List<Text> = [
   "email", "address", "school", "university", "college", "campus", "personal",
 ]
 
+// "School" isn't one of these, since "School name" is the school's.
+const name_words: List<Text> = ["name", "full", "first", "given", "last", "family", "surname", "and"]
+
 pub fn is_own_email(heading: Str) -> Bool { has_only(words_in(heading), email_words) }
+
+pub fn is_own_name(heading: Str) -> Bool { has_only(words_in(heading), name_words) }
+
+// A heading that's just "Name" may ask for the whole name or for the first.
+pub type NamePart = whole | first | last | whole_or_first
+
+pub fn name_part(heading: Str) -> NamePart {
+  words = words_in(heading)
+  says_first = words.any(word => word is "first" | "given")
+  says_last = words.any(word => word is "last" | "family" | "surname")
+  match (says_first, says_last) {
+    (true, true) => :whole
+    _ if words.has("and") => :whole
+    (true, false) => :first
+    (false, true) => :last
+    (false, false) => if words.has("full") { :whole } else { :whole_or_first }
+  }
+}
 
 fn has_only(words: [Text], allowed: [Text]) -> Bool {
   words.all(word => plain_words.has(word) or allowed.has(word))

@@ -4,6 +4,7 @@
 import ../rules/ratings { Ticks }
 import ../rules/words { distinct }
 import ./columns { Column, Purpose }
+import ./identity
 import ./questions { Question }
 
 const kinds = [Purpose.hours, :skills, :topics]
@@ -107,7 +108,11 @@ spec fn Choices.has_picked(self, rivals: Rivals, question: Question) -> Bool {
 pub fn Choices.columns_for(self, headings: [Text]) -> List<Column> {
   claim result.size == headings.size
   claim every i, column in result {
-    column == Column { ..Column(headings[i], column.name), purpose: column.purpose }
+    column == Column {
+      ..Column(headings[i], column.name),
+      purpose: column.purpose,
+      is_set_by_hand: @corrections.has(column.name),
+    }
   }
 
   // Setting one column by hand never sets another.
@@ -145,6 +150,14 @@ pub fn Choices.columns_for(self, headings: [Text]) -> List<Column> {
     }
   }
 
+  // A name or an email is only read if she has said so, or its heading is plainly the student's own.
+  claim every column in result {
+    if not @corrections.has(column.name) {
+      (column.purpose != :student or identity.is_own_name(column.heading))
+        and (column.purpose != :email or identity.is_own_email(column.heading))
+    }
+  }
+
   // What may be busy hours are never read as free ones unless she has said so.
   claim every column in result {
     if column.is_unclear and column.purpose == :hours {
@@ -154,7 +167,12 @@ pub fn Choices.columns_for(self, headings: [Text]) -> List<Column> {
   }
 
   guessed = columns.under(headings)
-  found = guessed.map(column => Column { ..column, purpose: @purpose_of(column, guessed) })
+  found = guessed.map(column => Column {
+    ..column,
+    purpose: @purpose_of(column, guessed),
+    is_set_by_hand: @corrections.has(column.name),
+  })
+
   prove every kind: Purpose { of_kind(found, kind) == of_kind(guessed, kind) } by {
     purposes_keep_questions(guessed, found, kind)
   }

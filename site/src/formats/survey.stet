@@ -5,6 +5,7 @@ import ../rules/student { Address }
 import ./columns { Column, Purpose }
 import ./hours
 import ./hours_tokens { Unreadable }
+import ./identity { NamePart }
 import ./questions { unnumbered }
 import ../rules/ratings { Ticks }
 import ./rivals { Choices }
@@ -104,7 +105,7 @@ pub fn Sheet.responses(self) -> List<Response> {
 
 fn Sheet.response(self, row: [Text]) -> Response {
   email = @answers(row, :email).filter_map(answer => Address.of(answer.text)).first()
-  name = @answers(row, :student).map(answer => answer.text).join(" ")
+  name = name_from(@answers(row, :student), @columns_of(:student))
   times = @answers(row, :hours)
   written = hours_from(times)
   by_day = if times.size > 1 and hours.has_exception(written) { day_by_day(times) } else { none }
@@ -124,11 +125,12 @@ fn Sheet.response(self, row: [Text]) -> Response {
     is_in_doubt: not doubted.is_empty() or offers.any(answer => answer.is_in_doubt),
     cells_in_doubt: doubted.map(answer => answer.quoted()),
     skills: skills_from(@answers(row, :skills), @ticks),
-    topics: topics_from(
-      @answers(row, :topics),
-      @columns.filter(column => column.purpose == :topics),
-    ),
+    topics: topics_from(@answers(row, :topics), @columns_of(:topics)),
   }
+}
+
+fn Sheet.columns_of(self, purpose: Purpose) -> List<Column> {
+  @columns.filter(column => column.purpose == purpose)
 }
 
 fn Sheet.answers(self, row: [Text], purpose: Purpose) -> List<Answer> {
@@ -146,6 +148,37 @@ fn Sheet.answers(self, row: [Text], purpose: Purpose) -> List<Answer> {
   }
 
   found
+}
+
+// One name from the columns that were guessed, with any that were set by hand where they stand.
+fn name_from(answers: [Answer], asked: [Column]) -> Text {
+  chosen = one_name(answers.map(answer => part_in(answer.column, asked)))
+  var pieces = List<Text>()
+  for at, answer in answers {
+    if answer.column.is_set_by_hand { pieces.push(answer.text) }
+
+    // A first name changes places with a last name that stands before it.
+    if chosen.sorted().find(at) is some(turn) { pieces.push(answers[chosen[turn]].text) }
+  }
+
+  pieces.join(" ")
+}
+
+// "Name" is the first name if the form asks for a last name, and for no other first one.
+fn part_in(column: Column, asked: [Column]) -> NamePart? {
+  if column.is_set_by_hand { return none }
+  part = identity.name_part(column.heading)
+  if part != :whole_or_first { return part }
+  parts = asked.map(other => identity.name_part(other.heading))
+  if parts.has(:last) and not parts.has(:first) { :first } else { :whole }
+}
+
+// The positions of the leftmost whole name, which may be a first name and then a last one. Half of
+// a name only counts if there's no whole one.
+fn one_name(parts: [NamePart?]) -> List<Int> {
+  halves = [NamePart.first, :last].filter_map(half => parts.find(some(half)))
+  whole = parts.find(some(:whole)) else return halves
+  if halves is [first, last] and min(first, last) < whole { halves } else { [whole] }
 }
 
 fn hours_from(answers: [Answer]) -> Text {
