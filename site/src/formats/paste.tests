@@ -703,3 +703,53 @@ test "pasting again takes back a day that an older page borrowed, but never a co
 
   expect cohort.students[0].written_hours == "Mon 9-11 [Free 1]; 2-4 [Free 2]"
 }
+
+// What a grid of topics may have in a row's label or in a cell. A place has its number, and one
+// that's among other words is only a place in a cell.
+table Entry    | text: Str              | place: Int? | is_among_words: Bool {
+  digit        | "2"                    | 2           | false
+  ordinal      | "3rd"                  | 3           | false
+  spelled      | "Fourth choice"        | 4           | false
+  remarked     | "1st (favorite)"       | 1           | false
+  led          | "(at worst) Choice #5" | 5           | false
+  counted      | "Sixth (of 9 (or so))" | 6           | false
+  enclosed     | "(7)"                  | 7           | false
+  explained    | "8 - least preferred"  | 8           | true
+  picked       | "My 10th pick"         | 10          | true
+  topic        | "Bees"                 | none        | false
+  top          | "Top choice"           | none        | false
+  remark       | "Maps (old)"           | none        | false
+  number_first | "3D printing"          | none        | false
+  number_last  | "Web3"                 | none        | false
+  hyphenated   | "COVID-19"             | none        | false
+  like_ordinal | "4thought"             | none        | false
+  accented     | "2ème étage"           | none        | false
+}
+
+type Ranking = List<(Entry, Entry?)> where 2 <= it.size <= 4
+
+test "every answer in a grid of topics is ranked in its place, or means nothing, or is quoted" (
+  grid: Ranking,
+) {
+  var ranked = List<(Int, Text)>(), unplaced = List<Text>()
+  for (label, answer) in grid {
+    cell = answer else continue
+    is_label_place = label.place is not none and not label.is_among_words
+    match (cell.place, label.place) {
+      // Nothing says which of two places is a topic.
+      (some(_), _) if is_label_place => return
+      (some(place), _) => ranked.push((place, label.text))
+      (none, some(place)) if is_label_place => ranked.push((place, cell.text))
+      else => unplaced.push("“{cell.text}” under “Topics [{label.text}]”")
+    }
+  }
+
+  nothing = each("", "None", "n/a")
+  headings = grid.map(((label, _)) => "\tTopics [{label.text}]").join("")
+  cells = grid.map(((_, answer)) => "\t{answer?.text else nothing}").join("")
+  outcome = Paste { answers: "Name\tFree{headings}\nAnn\tMon 2-4{cells}" }.applied_to(Cohort())
+  expect given(outcome, :topics) == distinct(ranked.sorted().map(((_, topic)) => topic))
+  told = outcome.notes.join(" ")
+  expect unplaced.all(quote => told.contains(quote))
+  expect told.split_text(" under ").list().size == unplaced.size + 1
+}
