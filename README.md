@@ -115,6 +115,7 @@ Both exports are read back for generated classes. The largest class tested has 2
 - **If several questions look like hours, or skills, or topics,** the preview asks which to read: one, several or none. Until you've answered, none of them is read and nobody can be added. Setting one of their columns to be read by hand is an answer too, and you're asked afresh if the questions change.
 - **A lone question that looks like hours only because it speaks of meeting** is asked about in the same way, as "When can you meet?" is. One that says "free" or "available" is read unasked, unless it has a word such as "not" or "busy", so "Times when it's impossible to be free" would still be misread.
 - **Columns are one question** if they're one grid (the same words before the brackets), if each is headed by a day, or if their headings, or their grids' titles, differ only by a number or an ordinal. A question about topics with one column holds a list, and with several, a topic in each, from left to right. A grid's rows may be the topics or the places, and a numbered list goes by its numbers.
+- **In a grid of topics, a place** is written like `2`, `2nd`, `Second choice` or `Choice #2`, with or without a remark in parentheses. If neither a cell nor its row is one, the cell's first number is its place, as in `1 - most preferred`, unless that's inside a word, as in `3D printing` or `COVID-19`. So `Apollo 11` under `[Topic 1]` is still misread, and so is a topic that's just a number. Any other answer is left out, and the preview quotes it, unless it's blank or means nothing, as "None", "No", "n/a" and "-" do. If none of a student's answers can be placed, they keep any topics that they had.
 - **A pasted list of skills or topics** is split at semicolons, line breaks or ">", or else at commas. Nothing between "(" and its ")" separates items or decides the separator. A "(" that's never closed protects nothing, and nor do other brackets. In a CSV file, a cell with a comma still needs its quotes. Where you type a skill or a topic yourself, a comma or a semicolon ends it at once, even after a "(", so pick such a name from the list.
 - **In a grid of skills, you tick the answers that give the skill.** The preview lists each different one in the grids that are read, ignoring case. "Yes", "y", "x", "true", "✓" and "✔" start ticked, and you needn't change any. One set of ticks covers every grid. **Add to class** saves it with the class, even if no student changes, and each paste starts from it. Anyone in a paste who answered a grid has their skills replaced, even by none, and nobody else's change. A new class, or one that was saved earlier, starts with the usual ticks.
 - **A team with someone unknown** shows the others' shared hours in dashes, as times to ask about. They're never listed or exported, and no exchange is suggested with that team.

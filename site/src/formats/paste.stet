@@ -125,6 +125,7 @@ pub fn Paste.applied_to(self, take cohort: Cohort) -> Outcome {
     )
   }
 
+  outcome.notes += ranking_notes(responses)
   outcome.notes += survey.class_list_notes(@class_list)
   outcome.notes += intake.add(edit outcome.cohort, responses, later: class_list)
   spec surveyed = outcome.cohort.students
@@ -141,6 +142,12 @@ pub fn Paste.applied_to(self, take cohort: Cohort) -> Outcome {
   }
 
   outcome
+}
+
+fn ranking_notes(rows: [Response]) -> List<Text> {
+  rows.filter(row => not row.unplaced.is_empty()).map(row => {
+    "{row.name}'s topics leave out what can't be ranked: {words.listed(row.unplaced)}."
+  })
 }
 
 fn namesake_notes(earlier: [Student], newcomers: [Student]) -> List<Text> {

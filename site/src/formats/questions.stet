@@ -58,6 +58,31 @@ pub fn place_named(text: Str) -> Int? {
   ordinals.find_where(word => unicode.lower(text).contains(word)).map(at => Int(at) + 1)
 }
 
+// The first number in a text such as "1 - most preferred" or "My 2nd pick". It's none if that
+// number is inside a word, as in "3D printing" or "COVID-19".
+pub fn place_among_words(text: Str) -> Int? {
+  lowered = unicode.lower(text)
+  words = unicode.split_where(lowered, letter => {
+    not (unicode.is_letter(letter) or letter.is_digit() or letter is '-' | '\'' | '’')
+  })
+
+  word = try words.first_where(one => one.bytes.find_in(digits) is not none)
+  end = word.bytes.skip(0, digits)
+  if word[end..] is "" | "-" | "st" | "nd" | "rd" | "th" { word[..end].to_int() } else { none }
+}
+
+// Drops what's in parentheses. One that's never closed stays, as in a list.
+pub fn without_remarks(text: Str) -> Text {
+  var kept = "", starts = List<Int>()
+  for letter in text.chars {
+    if letter == '(' { starts.push(kept.size) }
+    kept.push_char(letter)
+    if letter == ')' { kept.truncate(starts.pop() else continue) }
+  }
+
+  kept
+}
+
 // A heading without its numbers, or the punctuation that comes with them, as in "#1" or "(2)".
 // Other signs stay, since they're all that tells "C++ skills" from "C skills".
 fn wording(heading: Str) -> Text {

@@ -6,7 +6,7 @@ import ./columns { Column, Purpose }
 import ./hours
 import ./hours_tokens { Unreadable }
 import ./identity { NamePart }
-import ./questions { unnumbered }
+import ./questions { place_named, unnumbered, without_remarks }
 import ../rules/ratings { Ticks }
 import ./rivals { Choices }
 
@@ -28,6 +28,8 @@ pub data Response {
   // This is none if they gave no answer, and empty if none of their ratings is good enough.
   skills: List<Text>? = none,
   topics: List<Text> = [],
+  // Names each cell in a grid of topics that has no place in their ranking.
+  unplaced: List<Text> = [],
 }
 
 pub data Sheet {
@@ -116,6 +118,7 @@ fn Sheet.response(self, row: [Text]) -> Response {
   doubted = offers.filter(
     answer => not answer.is_in_doubt and answer.column.title_doubts(answer.as_hours())
   )
+  ranking = topics_from(@answers(row, :topics), @columns_of(:topics))
   Response {
     name: if name.is_empty() { email else "" } else { name },
     email,
@@ -125,7 +128,8 @@ fn Sheet.response(self, row: [Text]) -> Response {
     is_in_doubt: not doubted.is_empty() or offers.any(answer => answer.is_in_doubt),
     cells_in_doubt: doubted.map(answer => answer.quoted()),
     skills: skills_from(@answers(row, :skills), @ticks),
-    topics: topics_from(@answers(row, :topics), @columns_of(:topics)),
+    topics: ranking.topics,
+    unplaced: ranking.unplaced.map(answer => answer.quoted()),
   }
 }
 
@@ -296,29 +300,53 @@ fn skills_from(answers: [Answer], ticks: Ticks) -> List<Text>? {
   if found.is_empty() and answers.all(answer => answer.label is none) { none } else { found }
 }
 
+data Ranking { topics: List<Text>, unplaced: List<Answer> }
+
 // A ranking is a list in one cell, a column for each choice, or a grid that pairs topics with
 // places.
-fn topics_from(answers: [Answer], asked: [Column]) -> List<Text> {
-  var numbered = List<(Int, Text)>(), choices = List<Text>()
+fn topics_from(answers: [Answer], asked: [Column]) -> Ranking {
+  // No answer in a grid is dropped in silence.
+  claim every answer in answers {
+    if answer.label is some(label) and not answer.is_list(asked) {
+      result.topics.has(label)
+        or result.topics.has(answer.text)
+        or means_nothing(answer.text)
+        or result.unplaced.has(answer)
+    }
+  }
+
+  var numbered = List<(Int, Text)>(), choices = List<Text>(), unplaced = List<Answer>()
   for answer in answers {
-    if asked.count(column => column.question == answer.column.question) == 1 {
+    if answer.is_list(asked) {
       choices += split_list(answer.text)
+    } else if means_nothing(answer.text) {
+      continue
     } else if answer.label is some(label) {
-      numbered.push(place_and_topic(label, answer.text) else continue)
-    } else if not means_nothing(answer.text) {
+      match place_and_topic(label, answer.text) {
+        some(placed) => numbered.push(placed)
+        none => unplaced.push(answer)
+      }
+    } else {
       choices.push(answer.text)
     }
   }
 
-  numbered.sorted().map(((_, topic)) => topic) + choices
+  Ranking { topics: numbered.sorted().map(((_, topic)) => topic) + choices, unplaced }
 }
 
-// A grid's rows may be the topics, or the places.
+// A question about topics that has just one column holds a list of them.
+fn Answer.is_list(self, asked: [Column]) -> Bool {
+  asked.count(column => column.question == @column.question) == 1
+}
+
+// A grid's rows may be the topics, or the places. The plainest place wins, so that "2048 (game)" is
+// a topic under "1st".
 fn place_and_topic(label: Str, cell: Str) -> (Int, Text)? {
-  if means_nothing(cell) { return none }
-  if questions.place_named(cell) is some(place) { return (place, label) }
-  if questions.place_named(label) is some(place) { return (place, cell) }
-  (try questions.number_in(cell), label)
+  if place_named(cell) is some(place) { return (place, label) }
+  if place_named(label) is some(place) { return (place, cell) }
+  if place_named(without_remarks(cell)) is some(place) { return (place, label) }
+  if place_named(without_remarks(label)) is some(place) { return (place, cell) }
+  (try questions.place_among_words(cell), label)
 }
 
 // Commas only separate the items if nothing else does, since a topic's title may have one.

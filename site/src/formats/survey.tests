@@ -214,3 +214,8 @@ test "any list reads back as its items, beside parentheses that aren't a pair" (
   )
   expect split_list(items.join(each(", ", ";", "\n", " > "))) == items
 }
+
+test "a topic with a number stays a topic under a row that's a place" {
+  expect read(["Name,Topics [1st (best)],Topics [2nd]", "Ann,Apollo 11,2048 (game)"])[0].topics
+    == ["Apollo 11", "2048 (game)"]
+}
