@@ -753,3 +753,11 @@ test "every answer in a grid of topics is ranked in its place, or means nothing,
   expect unplaced.all(quote => told.contains(quote))
   expect told.split_text(" under ").list().size == unplaced.size + 1
 }
+
+test "semicolons between days add up under slots that overlap, and nowhere else are commas" {
+  expect reading("Free [9-11am],Free [10am-12pm]", "Monday;Tuesday,Monday")
+    == ("Mon 9 am–12 pm; Tue 9–11 am", 0)
+  expect reading("Free [9-11am]", "Monday;maybe Tuesday") == ("unknown", 1)
+  expect reading("Free hours", "Monday;Tuesday 9-11am") == ("unknown", 1)
+  expect reading("Free [Monday]", "Monday;Tuesday 9-11am") == ("unknown", 1)
+}

@@ -556,3 +556,16 @@ test "the preview quotes each answer in a grid of topics that can't be placed" {
     "Cy's topics leave out what can't be ranked: “3D printing” under “Topics [Topic 1]” and “Maps” under “Topics [Topic 2]”.",
   ]
 }
+
+test "days that are ticked under a time are read if semicolons separate them" {
+  tab = open_tab("/")
+  paste_rows(tab, [
+    "Name,When are you free? [9-11am],When are you free? [2-4pm]",
+    "Ann,Monday;Tuesday,Friday",
+    `Bo,"Monday, Tuesday",Friday`,
+    "Cy,Monday;Tuesday;,Friday",
+  ])
+  expect preview(tab)
+    == ["Ann", "Bo", "Cy"].map(name => "{name} Mon 9–11 am; Tue 9–11 am; Fri 2–4 pm")
+  expect notes(tab).is_empty()
+}
