@@ -761,3 +761,31 @@ test "semicolons between days add up under slots that overlap, and nowhere else 
   expect reading("Free hours", "Monday;Tuesday 9-11am") == ("unknown", 1)
   expect reading("Free [Monday]", "Monday;Tuesday 9-11am") == ("unknown", 1)
 }
+
+table Tick | text: Str {
+  monday   | "Monday"
+  tuesday  | "Tue"
+  friday   | "Friday"
+  weekdays | "Weekdays"
+  range    | "Mon-Wed"
+  hedged   | "maybe Thu"
+  timed    | "Sat 8-10"
+  blank    | ""
+}
+
+type Ticked = List<Tick> where it.size <= 3
+type TickedGrid = List<(Slot, Ticked)> where 1 <= it.size <= 3
+
+test "under any times, semicolons give just the hours and notes that commas do" (grid: TickedGrid) {
+  headings = grid.map(((slot, _)) => "\tFree? [{slot.label}]").join("")
+  (gap, ending) = (each("", " "), each("", "_"))
+  cells = grid.map(((_, ticks)) => "\t{ticks.map(tick => tick.text).join("_{gap}")}{ending}")
+  [semicolons, commas] = [";", ","].map(joint => {
+    Paste { answers: "Name{headings}\nAnn{cells.join("").replace("_", joint)}" }.applied_to(
+      Cohort()
+    )
+  }) else panic("there are two joints")
+
+  expect hours_in(semicolons.cohort) == hours_in(commas.cohort)
+  expect semicolons.notes == commas.notes
+}
