@@ -103,7 +103,7 @@ Both exports are read back for generated classes. The largest class tested has 2
 - **A stretch of more than twelve hours with `12am` at either end** makes the student unknown, since they may mean noon. That includes `12:00 am`, but not `12:30am`. `8pm-12am` and `9am-midnight` are read, and the page itself writes such a stretch with "midnight".
 - **In a grid whose headings are times,** a slot isn't guessed at if it has no am or pm, isn't in 24-hour form, and as read would start earlier than any slot to its left in that grid, as `8-10` does after `6-8`. Whoever ticked it is unknown, whatever else they ticked, and the preview asks you to add am or pm to that heading. 24-hour form takes a leading zero or an hour over 12, so `10:00-12:00` isn't in it.
 - **If a grid's title names just one of morning, afternoon and evening,** a time in its headings or cells isn't guessed at if it has no am or pm, isn't in 24-hour form, and as read would start in the other half of the day, as in `Which evenings are you free? [8-10]`. Whoever gave it is unknown, and the preview asks for am or pm. "Night" and "weeknight" count as evening, and "midnight" doesn't. A title that names two, even afternoon and evening, puts nothing in doubt, and nor does a question that isn't a grid.
-- **A grid's cell has to complete its heading:** times under a day, days under a time, or "Free" under both. Anything else, such as `Tue 1-2` under `[9am-9pm]`, makes the student unknown.
+- **A grid's cell has to complete its heading:** times under a day, days under a time, or "Free" under both. Anything else, such as `Tue 1-2` under `[9am-9pm]`, makes the student unknown. Under a time, semicolons do just what commas do, so `Monday;Tuesday` is both days. Anywhere else a semicolon ends a part, so `Monday;Tuesday 9-11am` leaves Monday without times, and isn't read.
 - **An answer with any word that isn't understood,** such as "except", makes the student unknown until you enter their hours. So does a day with no start (`Mon until evening`), a day left blank (`Mon: , Tue: 2-4`), times before their day (`2-4 on Tue`), or a wide word beside a narrower one (`Mon-Thu every day`).
 - **What a lone heading means is a guess,** from its words. If "Skills you want to learn" is the only question about skills, it's read as skills, so check the preview. Any column can be set by hand, and a repeated heading is shown as "Monday (2)".
 - **A column is the student's own name or email only if its heading has nothing but plain words,** or you set it by hand. Case, punctuation and a question's number, as in "1. Name", make no difference. Any other number isn't plain, so "Email 2" is left out.

@@ -789,3 +789,21 @@ test "under any times, semicolons give just the hours and notes that commas do" 
   expect hours_in(semicolons.cohort) == hours_in(commas.cohort)
   expect semicolons.notes == commas.notes
 }
+
+test "pasting again reads the semicolons that an older page didn't, but keeps a correction" {
+  (saved, expected) = each(("", "Mon 9–11 am; Tue 9–11 am"), (correction, correction))
+  var cohort = Cohort()
+  written_hours: Text = "Monday;Tuesday 9-11am"
+  cohort.enroll(Student { id: 0, name: "Ann", hours: hours.if_readable(saved), written_hours })
+  draft = Paste { answers: "Name,Free [9-11am]\nAnn,Monday;Tuesday" }
+  for _ in 0..2 {
+    cohort = draft.applied_to(cohort).cohort
+    expect hours_in(cohort) == expected
+  }
+}
+
+test "a CSV file is still split at its commas when its cells have more semicolons" {
+  rows = List.filled_by(each(1, 2, 30), at => "\nS{at},Mon;Tue;Wed;Thu;Fri;")
+  students = Paste { answers: "Name,Free [9-11am]{rows.join("")}" }.applied_to(Cohort()).cohort.students
+  expect students.map(one => one.hours) == rows.map(_ => some(hours.parse("Weekdays 9-11")))
+}

@@ -108,13 +108,13 @@ pub fn Sheet.responses(self) -> List<Response> {
 fn Sheet.response(self, row: [Text]) -> Response {
   email = @answers(row, :email).filter_map(answer => Address.of(answer.text)).first()
   name = name_from(@answers(row, :student), @columns_of(:student))
-  times = @answers(row, :hours)
-  written = hours_from(times)
-  by_day = if times.size > 1 and hours.has_exception(written) { day_by_day(times) } else { none }
-  joined = by_day else written
+  cells = @answers(row, :hours)
+  written = hours_from(cells)
+  times = cells.map(with_commas)
+  joined = added_up(times)
   offers = times.filter(answer => not means_nothing(answer.text))
   fragment_note = if times.size > 1 { note_on_fragment(offers, joined) } else { none }
-  wording = if fragment_note is none { joined } else { kept_apart(times) }
+  wording = if fragment_note is none { joined } else { kept_apart(cells) }
   doubted = offers.filter(
     answer => not answer.is_in_doubt and answer.column.title_doubts(answer.as_hours())
   )
@@ -183,6 +183,23 @@ fn one_name(parts: [NamePart?]) -> List<Int> {
   halves = [NamePart.first, :last].filter_map(half => parts.find(some(half)))
   whole = parts.find(some(:whole)) else return halves
   if halves is [first, last] and min(first, last) < whole { halves } else { [whole] }
+}
+
+// Under a time, a semicolon only separates the days that were ticked. Anywhere else it ends a part.
+fn with_commas(answer: Answer) -> Answer {
+  label = answer.label else return answer
+  tokens = hours_tokens.split(label) catch Unreadable(_) { return answer }
+  if tokens is not [:time(_) | :part_of_day(_, _), ..] { return answer }
+  Answer { ..answer, text: answer.text.replace(";", ",") }
+}
+
+fn added_up(answers: [Answer]) -> Text {
+  joined = hours_from(answers)
+  if answers.size > 1 and hours.has_exception(joined) {
+    day_by_day(answers) else joined
+  } else {
+    joined
+  }
 }
 
 fn hours_from(answers: [Answer]) -> Text {
