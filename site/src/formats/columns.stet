@@ -33,6 +33,10 @@ pub data Column {
 
 // A column is left out until `Choices.columns_for` has decided how to read it.
 pub fn Column.new(heading: Str, name: Str) -> Column {
+  // Only a heading of plain words is guessed to be the student's own name or email.
+  claim result.guess != :student or identity.is_own_name(heading)
+  claim result.guess != :email or identity.is_own_email(heading)
+
   looks_like = guess(heading)
   may_be_anothers = match looks_like {
     :student => not identity.is_own_name(heading)

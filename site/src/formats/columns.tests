@@ -146,13 +146,13 @@ fn name_from(headings: Str, cells: Str, by_hand: Str) -> Text {
 }
 
 test name_from {
-  "Full name,First name,Last name", "Ann Lee,Annie,Li", "" => "Ann Lee"
-  "Last name,Full name,First name", "Lee,Annie Li,Ann", "" => "Ann Lee"
-  "Name,First name,Last name", "Ann Lee,,Li", "" => "Ann Lee"
-  "Name,Preferred name", "Ann Lee,Annie", "Preferred name" => "Ann Lee Annie"
-  "Last name,First name", "Lee,Ann", "Last name,First name" => "Lee Ann"
-  "Name,Your name", "Ann,Lee", "Your name" => "Ann Lee"
-  "Nombre,Surname", "Ann,Lee", "Nombre" => "Ann Lee"
+  "Full name,First name,Last name", "Ann Lee,Annie,Li", ""        => "Ann Lee"
+  "Last name,Full name,First name", "Lee,Annie Li,Ann", ""        => "Ann Lee"
+  "Name,First name,Last name", "Ann Lee,,Li", ""                  => "Ann Lee"
+  "Name,Preferred name", "Ann Lee,Annie", "Preferred name"        => "Ann Lee Annie"
+  "Last name,First name", "Lee,Ann", "Last name,First name"       => "Lee Ann"
+  "Name,Your name", "Ann,Lee", "Your name"                        => "Ann Lee"
+  "Nombre,Surname", "Ann,Lee", "Nombre"                           => "Ann Lee"
   "First name,Middle name,Last name", "Ann,Jo,Lee", "Middle name" => "Ann Jo Lee"
   "Last name,Middle name,First name", "Lee,Jo,Ann", "Middle name" => "Ann Jo Lee"
 }

@@ -14,7 +14,9 @@ const email_words: List<Text> = [
 ]
 
 // "School" isn't one of these, since "School name" is the school's.
-const name_words: List<Text> = ["name", "full", "first", "given", "last", "family", "surname", "and"]
+const name_words: List<Text> = [
+  "name", "full", "first", "given", "last", "family", "surname", "and",
+]
 
 pub fn is_own_email(heading: Str) -> Bool { has_only(words_in(heading), email_words) }
 

@@ -804,6 +804,7 @@ test "pasting again reads the semicolons that an older page didn't, but keeps a 
 
 test "a CSV file is still split at its commas when its cells have more semicolons" {
   rows = List.filled_by(each(1, 2, 30), at => "\nS{at},Mon;Tue;Wed;Thu;Fri;")
-  students = Paste { answers: "Name,Free [9-11am]{rows.join("")}" }.applied_to(Cohort()).cohort.students
+  students =
+    Paste { answers: "Name,Free [9-11am]{rows.join("")}" }.applied_to(Cohort()).cohort.students
   expect students.map(one => one.hours) == rows.map(_ => some(hours.parse("Weekdays 9-11")))
 }

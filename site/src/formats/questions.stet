@@ -73,14 +73,14 @@ pub fn place_among_words(text: Str) -> Int? {
 
 // Drops what's in parentheses. One that's never closed stays, as in a list.
 pub fn without_remarks(text: Str) -> Text {
-  var kept = "", starts = List<Int>()
+  var kept = List<Char>(), starts = List<Int>()
   for letter in text.chars {
     if letter == '(' { starts.push(kept.size) }
-    kept.push_char(letter)
+    kept.push(letter)
     if letter == ')' { kept.truncate(starts.pop() else continue) }
   }
 
-  kept
+  kept.map(letter => "{letter}").join("")
 }
 
 // A heading without its numbers, or the punctuation that comes with them, as in "#1" or "(2)".

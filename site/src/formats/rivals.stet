@@ -4,7 +4,6 @@
 import ../rules/ratings { Ticks }
 import ../rules/words { distinct }
 import ./columns { Column, Purpose }
-import ./identity
 import ./questions { Question }
 
 const kinds = [Purpose.hours, :skills, :topics]
@@ -150,12 +149,11 @@ pub fn Choices.columns_for(self, headings: [Text]) -> List<Column> {
     }
   }
 
-  // A name or an email is only read if she has said so, or its heading is plainly the student's own.
+  // A name or an email is only read if she has said so, or if that's the guess.
   claim every column in result {
-    if not @corrections.has(column.name) {
-      (column.purpose != :student or identity.is_own_name(column.heading))
-        and (column.purpose != :email or identity.is_own_email(column.heading))
-    }
+    column.purpose is not :student | :email
+      or column.is_set_by_hand
+      or column.purpose == column.guess
   }
 
   // What may be busy hours are never read as free ones unless she has said so.

@@ -133,6 +133,22 @@ fn Sheet.response(self, row: [Text]) -> Response {
   }
 }
 
+// Whatever is in the columns that are left out, a row gives the same name, address and answers.
+pub proof fn left_out_changes_nothing(sheet: Sheet, row: [Text], other: [Text]) {
+  require row.size == other.size
+  require every at, column in sheet.columns {
+    column.purpose == :ignored or row.get(at) == other.get(at)
+  }
+
+  claim if sheet.response(row) returns one and sheet.response(other) returns two { one == two }
+
+  prove sheet.answers(row, :email) == sheet.answers(other, :email)
+  prove sheet.answers(row, :student) == sheet.answers(other, :student)
+  prove sheet.answers(row, :hours) == sheet.answers(other, :hours)
+  prove sheet.answers(row, :skills) == sheet.answers(other, :skills)
+  prove sheet.answers(row, :topics) == sheet.answers(other, :topics)
+}
+
 fn Sheet.columns_of(self, purpose: Purpose) -> List<Column> {
   @columns.filter(column => column.purpose == purpose)
 }
@@ -333,7 +349,15 @@ fn topics_from(answers: [Answer], asked: [Column]) -> Ranking {
   }
 
   var numbered = List<(Int, Text)>(), choices = List<Text>(), unplaced = List<Answer>()
-  for answer in answers {
+  for at, answer in answers {
+    invariant every done in answers[..at] {
+      if done.label is some(label) and not done.is_list(asked) {
+        (any (_, topic) in numbered { topic == label or topic == done.text })
+          or means_nothing(done.text)
+          or unplaced.has(done)
+      }
+    }
+
     if answer.is_list(asked) {
       choices += split_list(answer.text)
     } else if means_nothing(answer.text) {
@@ -359,6 +383,8 @@ fn Answer.is_list(self, asked: [Column]) -> Bool {
 // A grid's rows may be the topics, or the places. The plainest place wins, so that "2048 (game)" is
 // a topic under "1st".
 fn place_and_topic(label: Str, cell: Str) -> (Int, Text)? {
+  claim if result is some((_, topic)) { topic == label or topic == cell }
+
   if place_named(cell) is some(place) { return (place, label) }
   if place_named(label) is some(place) { return (place, cell) }
   if place_named(without_remarks(cell)) is some(place) { return (place, label) }
