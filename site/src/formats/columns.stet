@@ -21,7 +21,7 @@ pub data Column {
   name: Text,
   question: Question,
   guess: Purpose,
-  // It speaks of a name or an email, but not plainly of the student's own, so it's left out.
+  // What it would be guessed to hold, if it plainly said that the name or email is the student's.
   may_be_anothers: Purpose?,
   // It looks like hours only because it speaks of meeting, so they may be busy ones.
   is_unclear: Bool,

@@ -125,7 +125,6 @@ pub fn Paste.applied_to(self, take cohort: Cohort) -> Outcome {
     )
   }
 
-  outcome.notes += ranking_notes(responses)
   outcome.notes += survey.class_list_notes(@class_list)
   outcome.notes += intake.add(edit outcome.cohort, responses, later: class_list)
   spec surveyed = outcome.cohort.students
@@ -141,6 +140,8 @@ pub fn Paste.applied_to(self, take cohort: Cohort) -> Outcome {
     )
   }
 
+  // These go last, since there may be one for every student.
+  outcome.notes += ranking_notes(responses)
   outcome
 }
 
