@@ -75,12 +75,16 @@ These rules are proved for every class, unless the page stops with an error. Whe
 - Locking or unlocking teams does so to just their members. A student who's moved by hand keeps their lock unless they're left with no team, and nobody without a team is locked. Holding a topic is only tested.
 - **That the message for the class says nothing of locks or pairs is only tested,** by comparing it with and without them in generated classes.
 
-**Pasting.** These start from the rows as they were read. Splitting a paste into rows, guessing what each column holds, reading an answer's words, finding the slots that are in doubt and comparing names are only tested. REVIEWS.md has cases in which a paste is misread.
+**Pasting.** These start from the rows as they were read. Splitting a paste into rows, guessing what each column holds, reading an answer's words, finding the slots that are in doubt and comparing names are only tested. REVIEWS.md has cases in which a paste is still misread.
 
-Here a row is a student's if it has their address, **even under another name**, or else if it has their name and one of the two has no address. So a column of other people's emails, or a namesake with no address, can give a student hours that they never gave.
+Here a row is a student's if it has their address, **even under another name**, or else if it has their name and one of the two has no address. So someone else's address in a column that's read as the student's own, or a namesake with no address, can give a student hours that they never gave.
 
 - **A new student is unknown unless a row of theirs gives hours,** so anyone who's only on the class list is unknown. After a paste, everyone's hours are as they were, or are what one of their rows gives.
 - **Every row reaches a student, unless it fits several equally well, and their last answer about hours counts.** If that can't be read, or has a slot in doubt, they're unknown. But if you've corrected that same answer, your correction stays. Any saved hours that differ from what the answer gives today count as a correction.
+- **What's written in a column that's left out never changes a row's name, address or answers.** Its heading can still put a later slot of its grid in doubt, and a stray quotation mark in it can spoil the splitting into rows.
+- A column is only read as a name or an email if you set it by hand, or its heading passes the test for plain words. That test, the note on a column that fails it, and putting a name together are only tested.
+- **That no answer takes a day from another column is only tested,** on generated rows whose answers' hours were worked out by hand. So is that semicolons under a time do just what commas do.
+- **Every answer in a grid of topics with two or more columns is ranked, or means nothing, or is set aside to be quoted.** That it gets the right place, and that the preview quotes it, are only tested.
 - **That students get the skills and topics in their rows is only tested.** What's proved is that a row gets a skill from a grid just when its answer is ticked, that changing one tick changes no other, and that your changes are saved with the class. Which ticks a paste is read by, and which answers count as the same, are only tested.
 - **A student who has no row isn't changed at all.** Nobody is removed or changes team. The teams, their needs, the locks and the pairs stay as they are.
 - **Namesakes on a class list become one student only if they share an address.** That nobody is added twice, that you're asked about a namesake's hours, and that a row with no address goes to neither of two namesakes are only tested.
@@ -127,7 +131,7 @@ Both exports are read back for generated classes. The largest class tested has 2
 - **Pasting again** updates students by address, or else by name, and keeps their teams. Rows that share an address are one student whatever their names, and a row with only that student's name joins them. A row that fits several students is left out, and the preview says so. A blank answer changes nothing. Hours that you corrected stay corrected unless the student's answer has changed, but skills and topics are replaced. Any hours that differ from their answer count as corrected, even if an older version of the page misread it, so the preview names those students.
 - **If two addresses share a name,** hours that came with that name alone go to neither, and the preview says so. If those hours are in the class already, they stay as a third student until you've sorted it out. Namesakes can't be told apart until both addresses have been pasted.
 - **When a paste adds a namesake of someone who already has hours,** the preview names them, and asks you to check whose hours those are. The hours stay, and you're only asked that once.
-- **A saved class opens with its hours as they were,** even those that the page would no longer guess at. Leaving a question out when you paste again doesn't take back the hours that it gave.
+- **A saved class opens with its hours as they were,** even those that the page would no longer guess at. Leaving a question out when you paste again doesn't take back the hours that it gave. Names, addresses and topics stay too, so mend by hand any that an older page took from the wrong column. Until then, pasting again adds a misnamed student afresh, unless they have an address.
 - **A student's old name isn't remembered.** If you rename one who has no address, pasting again adds them afresh.
 - **Arrange teams** deals out afresh everyone who isn't locked, including those who are unknown. If the number of teams has to change, it aims for a middling size.
 

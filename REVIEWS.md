@@ -1,5 +1,7 @@
 # Reviews
 
+Bugs 1 and 3 of the first review, and bugs 1 to 3 of the second, have since been fixed. The rest are open.
+
 ## 2027-01-08, at 34b2698
 
 I found five bugs, all in reading a paste, and saw each in Chromium. I found none in regular times, teams, suggestions or the exports.
