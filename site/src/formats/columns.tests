@@ -156,3 +156,12 @@ test name_from {
   "First name,Middle name,Last name", "Ann,Jo,Lee", "Middle name" => "Ann Jo Lee"
   "Last name,Middle name,First name", "Lee,Jo,Ann", "Middle name" => "Ann Jo Lee"
 }
+
+test "a column that's plainly about others has no note, unless it says “your email”" {
+  outcome = pasted(
+    ["Name", "Partner's email", "Your email (for teammates)", "Team name", "Free hours"],
+    ["Ann", "bo@x.edu", "ann@x.edu", "Reds", "Mon 2-4"],
+  )
+  expect who(outcome) == ["Ann <>"] and outcome.cohort.students[0].hours == hours.parse("Mon 2-4")
+  expect outcome.notes is [note] and note.starts_with("“Your email (for teammates)” is left out")
+}

@@ -808,3 +808,47 @@ test "a CSV file is still split at its commas when its cells have more semicolon
     Paste { answers: "Name,Free [9-11am]{rows.join("")}" }.applied_to(Cohort()).cohort.students
   expect students.map(one => one.hours) == rows.map(_ => some(hours.parse("Weekdays 9-11")))
 }
+
+test "the notes come in order, with the question about a namesake first and rankings last" {
+  var cohort = Paste { answers: "Name\tEmail\tFree [6-8]\nAl\ta@x.edu\tMon\nBo\t\tMon" }.applied_to(
+    Cohort()
+  ).cohort
+  cohort.revise(Student { ..cohort.students[1], hours: hours.parse("Sun 1-2") })
+  rows = [
+    "Name\tPreferred name\tFree [6-8]\tFree [8-10]\tTopics [Bees]\tTopics [Maps]",
+    "Bo\tB\tMon\t\tTop choice\t2",
+    "Cy\tC\tmaybe\t\t\t",
+  ]
+  outcome = Paste { answers: rows.join("\n"), class_list: "Al b@x.edu c@x.edu" }.applied_to(cohort)
+  students = outcome.cohort.students
+  expect students.map(one => "{one.name} {one.hours.map(hours.week_text) else "unknown"}")
+    == ["Al Mon 6–8 pm", "Bo Sun 1–2 pm", "Cy unknown", "Al unknown"]
+  expect students[1].topics == ["Maps"]
+  expect outcome.notes == [
+    "This adds another Al, and Al (a@x.edu) already has hours. Check whose hours those are.",
+    "“Preferred name” is left out, since it may not be the student's own name. If it is, set that column to Name.",
+    "Add am or pm to the heading “Free [8-10]”. Until then, whoever ticked it is marked unknown.",
+    "Line 1 of the class list has 2 emails, and only the first is read. Give each student a line.",
+    "Cy is marked unknown. “maybe” isn't a day or a time.",
+    "Hours that differ from the answer are kept as your corrections, for Bo. Check any that you didn't make.",
+    "Bo's topics leave out what can't be ranked: “Top choice” under “Topics [Bees]”.",
+  ]
+}
+
+test "she keeps her topics if none of her new answers can be placed" {
+  earlier = Paste { answers: "Name,Free hours,Topics\nAnn,Mon 2-4,Cats" }.applied_to(Cohort())
+  answers = "Name\tFree hours\tTopics [Bees]\tTopics [Maps]\nAnn\tTue 2-4\tTop choice\tNone"
+  outcome = Paste { answers }.applied_to(earlier.cohort)
+  expect hours_in(outcome.cohort) == "Tue 2–4 pm" and given(outcome, :topics) == ["Cats"]
+  expect outcome.notes is [note] and note.contains("“Top choice”")
+}
+
+test "a parenthesis that's never closed hides nothing, in a list or in a place" {
+  rows = [
+    "Name\tFree hours\tSkills\tTopics [1st (best]\tTopics [2nd (or (maybe) 3rd)]",
+    "Ann\tMon 2-4\tArt (old, Law\tBees\tMaps",
+  ]
+  outcome = Paste { answers: rows.join("\n") }.applied_to(Cohort())
+  expect given(outcome, :skills) == ["Art (old", "Law"] and given(outcome, :topics) == ["Maps"]
+  expect outcome.notes is [note] and note.contains("“Bees”")
+}

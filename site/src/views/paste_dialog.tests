@@ -569,3 +569,47 @@ test "days that are ticked under a time are read if semicolons separate them" {
     == ["Ann", "Bo", "Cy"].map(name => "{name} Mon 9–11 am; Tue 9–11 am; Fri 2–4 pm")
   expect notes(tab).is_empty()
 }
+
+// What a student's dialog says that they wrote about their hours.
+fn written_by(tab: BrowserTab, name: Str) -> List<Text> {
+  tab.click(name)
+  written = tab.texts(css(".written"))
+  tab.click("Cancel")
+  written
+}
+
+test "a student's dialog shows their answers in a grid as they were put together" {
+  tab = open_tab("/")
+  paste_rows(tab, [
+    "Name\tFree [9-11]\tFree [10-12]\tFree [6-8]\tFree [8-10]",
+    "Ann\tMonday;Tuesday\tMonday\t\t",
+    "Bo\tMonday;Tuesday\t\t\t",
+    "Cy\t\t\tFri\tMon",
+    "Di\tTue 1-2\t\t\t",
+    "Ed\tNo\tNo\t\t",
+  ])
+  expected = [
+    ("Ann", "Mon 9 am–12 pm; Tue 9–11 am", "Mon 9-11; Tue 9-11; Mon 10-12"),
+    ("Bo", "Mon 9–11 am; Tue 9–11 am", "Monday,Tuesday 9-11"),
+    ("Cy", "Unknown", "Fri 6-8; Mon 8-10 (a slot needs am or pm)"),
+    ("Di", "Unknown", "Tue 1-2 [9-11]"),
+    ("Ed", "none", "none"),
+  ]
+  expect preview(tab) == expected.map(((name, free, _)) => "{name} {free}")
+  tab.click("Add to class")
+  for (name, _, written) in expected { expect written_by(tab, name) == ["They wrote: “{written}”"] }
+}
+
+test "one note gives both reasons if a slot is in doubt and another answer has no day" {
+  tab = open_tab("/")
+  paste_rows(tab, ["Name\tFree evenings [Monday]\tOther free hours", "Ann\t8-10\t2-4"])
+  for question in ["Free evenings [Monday]", "Other free hours"] { tick(tab, question) }
+  expect preview(tab) == ["Ann Unknown"]
+  expect notes(tab) == [
+    "Ann is marked unknown. Add am or pm to “8-10” under “Free evenings [Monday]”. “2-4” under “Other free hours” can't be read by itself. Put a day before its times, as in “Mon 2-4”.",
+  ]
+  tab.click("Add to class")
+  expect written_by(tab, "Ann") == [
+    "They wrote: “8-10 [Free evenings [Monday]]; 2-4 [Other free hours] (a slot needs am or pm)”",
+  ]
+}

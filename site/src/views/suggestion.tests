@@ -1,5 +1,7 @@
-import test_tabs { css }
-import ./helpers { keep, members, on_card, open_four, open_sample, times }
+import test_tabs { css, open_tab }
+import ./helpers {
+  add_rows, give_team, keep, members, on_card, open_four, open_sample, paste_rows, times,
+}
 
 with test_tabs
 
@@ -81,4 +83,69 @@ test "a broken pair is offered a swap that moves nobody locked, or she's told wh
   tab.click("Lock Cy")
   tab.click(css("#team-1 .suggestion"))
   expect members(tab, 1) == "Ann Cy" and tab.texts(css(".verdict")) == ["Ready", "Ready"]
+}
+
+const early_and_late: List<Str> = [
+  "Name\tFree hours\tSkills\tTopics",
+  "Ann\tMon 2-4\tCoding\tBees, Maps",
+  "Bo\tMon 3-5\tDesign\tBees",
+  "Cy\tTue 9-11\tCoding\tMaps, Bees",
+  "Di\tTue 10-12\tDesign\tMaps",
+]
+
+test "one swap gives two teams their times and their skills, and the message has them" {
+  tab = open_tab("/")
+  add_rows(tab, early_and_late)
+  tab.type("Largest team", "2")
+  for skill in ["Coding,", "Design,"] { tab.type("Skills that every team needs", skill) }
+  for _ in 0..2 { tab.click("Add a team") }
+  for (name, team) in [("Ann", 1), ("Cy", 1), ("Bo", 2), ("Di", 2)] {
+    give_team(tab, name, "Team {team}")
+  }
+
+  expect tab.texts(css(".verdict")) == ["Can't meet", "Can't meet"]
+  expect on_card(tab, 1, ".suggestion strong") == ["Swap Ann with Di"]
+  expect on_card(tab, 1, ".suggestion small")
+    == ["Team 1 meets Tue 10–11 am, gains Design", "Team 2 meets Mon 3–4 pm, gains Coding"]
+  tab.click(css("#team-1 .suggestion"))
+  expect tab.texts(css(".verdict")) == ["Ready", "Ready"]
+  tab.click("Export")
+  tab.click("Copy text")
+  expect tab.copied() == """
+    Team 1: Maps
+    Best times: Tue 10–11 am
+    - Cy
+    - Di
+
+    Team 2: Bees
+    Best times: Mon 3–4 pm
+    - Ann
+    - Bo
+
+    """
+}
+
+test "the cards and the dialogs each say why they have nothing to suggest" {
+  tab = open_tab("/")
+  paste_rows(tab, early_and_late)
+  tab.paste("Class list", "Ed")
+  tab.click("Add to class")
+  tab.type("Smallest team", "2")
+  tab.type("Largest team", "3")
+  for _ in 0..2 { tab.click("Add a team") }
+  for name in ["Ann", "Bo", "Cy", "Di"] { give_team(tab, name, "Team 1") }
+  give_team(tab, "Ed", "Team 2")
+
+  expect on_card(tab, 1, ".diagnosis > *") == [
+    "There's no time to meet, and no one person is the reason. The team is too large.",
+    "No single move or swap leaves both teams in good shape.",
+  ]
+  expect on_card(tab, 2, ".diagnosis > *")
+    == ["Hours are unknown for Ed. The team is too small.", "Ask when they're free."]
+  tab.click("Ed")
+  expect tab.texts(css("dialog .suits p")) == ["None can be suggested until their hours are known."]
+  tab.click("Cancel")
+  tab.click("Ann")
+  expect tab.texts(css("dialog .suits p"))
+    == ["No move or swap leaves the teams within size and with a time to meet."]
 }
