@@ -1,4 +1,5 @@
 import ../rules/helpers { names }
+import ./class_list
 import ./sample
 
 fn paste(edit cohort: Cohort, rows: [Str]) -> List<Text> {
@@ -12,7 +13,7 @@ fn hours_of(cohort: Cohort) -> List<Text> {
 test "hours that were skipped or can't be read are unknown" {
   var cohort = Cohort()
   notes = paste(edit cohort, ["Ann,,Mon 2-4", "Bo", "Cy,,Mon maybe", "Di,,none"])
-  expect add(edit cohort, survey.read_class_list("ann\nEd")).is_empty()
+  expect add(edit cohort, class_list.read("ann\nEd")).is_empty()
   expect hours_of(cohort) == ["Mon 2–4 pm", "unknown", "unknown", "none", "unknown"]
   expect notes == ["Cy is marked unknown. “maybe” isn't a day or a time."]
 }
@@ -62,7 +63,7 @@ test "namesakes are told apart by email, and never guessed between" {
 test "she's told if a class list has two students who could have given one answer" {
   var cohort = Cohort()
   _ = paste(edit cohort, ["Al,,Mon 2-4", "Bo,,Tue 2-4"])
-  listed = survey.read_class_list("Al <a@x.edu>\nAl <b@x.edu>\nBo <bo@x.edu>")
+  listed = class_list.read("Al <a@x.edu>\nAl <b@x.edu>\nBo <bo@x.edu>")
   expect add(edit cohort, listed) == [
     "Several students are called Al, so the one with no email is kept apart. Give those answers to the right student, and then remove that one.",
   ]

@@ -3,6 +3,7 @@ import ../rules/cohort { Cohort }
 import ../rules/ratings { Ticks }
 import ../rules/student { Student }
 import ../rules/words
+import ./class_list
 import ./columns { Column }
 import ./hours
 import ./intake
@@ -35,7 +36,7 @@ fn Paste.choices_over(self, saved: Ticks) -> Choices {
 pub fn Paste.applied_to(self, take cohort: Cohort) -> Outcome {
   spec before = old cohort.students
   spec saved = old cohort.ticks
-  spec listed = survey.read_class_list(@class_list)
+  spec listed = class_list.read(@class_list)
   claim if @rows(saved) returns _ and matching.namesakes_have_addresses(listed) {
     result.problem is none
   } else {
@@ -104,8 +105,8 @@ pub fn Paste.applied_to(self, take cohort: Cohort) -> Outcome {
     return Outcome { cohort, columns: sheet.columns, notes, problem: problem.message }
   }
 
-  class_list = survey.read_class_list(@class_list)
-  repeated = matching.repeated_names(class_list)
+  enrolled = class_list.read(@class_list)
+  repeated = matching.repeated_names(enrolled)
   if not repeated.is_empty() {
     problem = "The class list has {words.listed(repeated)} on more than one line. Add an email address to each of those lines, or remove a line."
     return Outcome { cohort, columns: sheet.columns, notes, problem }
@@ -125,10 +126,10 @@ pub fn Paste.applied_to(self, take cohort: Cohort) -> Outcome {
     )
   }
 
-  outcome.notes += survey.class_list_notes(@class_list)
-  outcome.notes += intake.add(edit outcome.cohort, responses, later: class_list)
+  outcome.notes += class_list.notes_on(@class_list)
+  outcome.notes += intake.add(edit outcome.cohort, responses, later: enrolled)
   spec surveyed = outcome.cohort.students
-  outcome.notes += intake.add(edit outcome.cohort, class_list)
+  outcome.notes += intake.add(edit outcome.cohort, enrolled)
   proof intake.blank_rows_keep_answers(before, surveyed, outcome.cohort.students, responses, listed)
 
   // These go first, since a long list of notes scrolls, and she won't be asked again.

@@ -1,7 +1,7 @@
 // Turns rows that were pasted from a spreadsheet into each student's answers.
-import csv
 import unicode
 import ../rules/student { Address }
+import ./cells { rows_in }
 import ./columns { Column, Purpose }
 import ./hours
 import ./hours_tokens { Unreadable }
@@ -45,7 +45,7 @@ data Answer { column: Column, label: Text?, is_in_doubt: Bool, text: Text }
 fn Answer.quoted(self) -> Text { "“{@text}” under “{@column.heading}”" }
 
 pub fn read_sheet(text: Str, choices: Choices = Choices {}) -> Sheet {
-  var rows = cells_in(text, separator_in(text)) catch error {
+  var rows = rows_in(text) catch error {
     fail Problem { message: "Line {error.line} can't be read: {error.kind.message()}." }
   }
 
@@ -58,29 +58,6 @@ pub fn read_sheet(text: Str, choices: Choices = Choices {}) -> Sheet {
     slots_in_doubt: columns.slots_in_doubt(found),
     ticks: choices.ticks,
   }
-}
-
-// The guess goes by counting, and the commas within cells may well outnumber the real separators.
-fn separator_in(text: Str) -> csv.Separator {
-  if splits_at(text, '\t') { return '\t' }
-
-  // Only the real separator can follow the first cell's closing quote.
-  if text.starts_with("\"") {
-    if splits_at(text, ',') { return ',' }
-    if splits_at(text, ';') { return ';' }
-  }
-
-  csv.guess_separator(text)
-}
-
-fn splits_at(text: Str, separator: csv.Separator) -> Bool {
-  rows = cells_in(text, separator) catch csv.ParseError(_) { return false }
-  rows is [headings, ..] and headings.size > 1 and rows[1..].any(row => row.size > 1)
-}
-
-fn cells_in(text: Str, separator: csv.Separator) -> List<List<Text>> {
-  leniency = csv.Leniency { quotes: :allow_bare, trim_around_quotes: true }
-  csv.rows(csv.repair(text, separator, leniency), separator)
 }
 
 pub fn Sheet.responses(self) -> List<Response> {
@@ -424,61 +401,4 @@ fn split_outside_parentheses(text: Str, separators: Str) -> List<Text> {
 
 fn means_nothing(text: Str) -> Bool {
   unicode.lower(text) is "" | "-" | "none" | "n/a" | "no" | "busy" | "not available" | "unavailable"
-}
-
-// Reads a class list, which has a name on each line, perhaps with an email address.
-pub fn read_class_list(text: Str) -> List<Response> {
-  claim every response in result { response.hours == "" }
-
-  var found = List<Response>()
-  for line in text.lines() {
-    email = addresses_in(line).first()
-    name = name_in(line)
-    if not name.is_empty() or email is not none {
-      found.push(Response { name: if name.is_empty() { email else "" } else { name }, email })
-    }
-  }
-
-  found
-}
-
-// A note for each line that may have more than one student on it.
-pub fn class_list_notes(text: Str) -> List<Text> {
-  var notes = List<Text>()
-  for at, line in text.lines() {
-    count = addresses_in(line).size
-    if count > 1 {
-      notes.push(
-        "Line {at + 1} of the class list has {count} emails, and only the first is read. Give each student a line."
-      )
-    }
-  }
-
-  notes
-}
-
-fn addresses_in(line: Str) -> List<Address> {
-  words = unicode.split_where(line, letter => {
-    letter.is_space() or letter is '<' | '>' | '(' | ')' | '[' | ']' | ',' | ';' | '"'
-  })
-
-  words.filter_map(word => Address.of(word))
-}
-
-// Drops the addresses and the punctuation round them, and keeps the comma in "Lee, Ann".
-fn name_in(line: Str) -> Text {
-  var rest: Text = line.replace(";", ",")
-
-  // The longest go first, since one may lie within another.
-  for address in addresses_in(line).sorted_by(one => -one.size) { rest = rest.replace(address, "") }
-  for leftover in ["<", ">", "()", "[]"] { rest = rest.replace(leftover, " ") }
-  parts = rest.split(',').list().map(part => unicode.words(unquoted(part.trim())).join(" "))
-  parts.filter(part => not part.is_empty()).join(", ")
-}
-
-// Drops the quotes of a cell, which a comma may have cut in two, and keeps those of a nickname.
-fn unquoted(part: Str) -> Text {
-  is_cut = part.bytes.count(byte => byte == '"') % 2 == 1
-  is_whole = part.starts_with(`"`) and part.ends_with(`"`)
-  if is_cut or is_whole { part.replace(`"`, "") } else { part }
 }

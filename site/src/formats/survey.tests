@@ -1,3 +1,5 @@
+import ./class_list
+
 fn read(lines: [Str], choices: Choices = Choices {}) -> List<Response> {
   read_sheet(lines.join("\n"), choices: choices).responses()
 }
@@ -90,16 +92,8 @@ test "only an address can stand in for a name" {
     == [Response { name: "ann@x.edu", email: "ann@x.edu" }]
 }
 
-test "a class list has a name on each line" {
-  expect read_class_list("Ann Lee\n\nLee, Bo <bo@example.edu>\ncy@example.edu,Cy") == [
-    Response { name: "Ann Lee" },
-    Response { name: "Lee, Bo", email: "bo@example.edu" },
-    Response { name: "Cy", email: "cy@example.edu" },
-  ]
-}
-
 test "whatever is pasted, every response has a name" (text: Text) {
-  expect read_class_list(text).all(response => not response.name.is_empty())
+  expect class_list.read(text).all(response => not response.name.is_empty())
   responses = read(["Name,Free,Skills,Topics", text]) catch _ { return }
   expect responses.all(response => not response.name.is_empty())
 }
@@ -176,11 +170,6 @@ test "a ranking reads back in its order, however the form lays it out" {
     (titles.map(title => "Topics [{title}]").join(","), place_of.map(at => places[at]).join(",")),
   )
   expect read(["Name,{headings}", "Ann,{cells}"])[0].topics == ranked
-}
-
-test "no part of an address is left in a name, even if another address lies within it" {
-  addresses = [each("di@x.edu", "odi@x.edu"), each("di@x.edu", "odi@x.edu", "di@x.edu.au")]
-  expect read_class_list("Di {addresses.join(" ")}")[0].name == "Di"
 }
 
 test "a list isn't cut inside parentheses" {
