@@ -3,7 +3,7 @@
 // There's no end to the ways of asking about someone else, so a heading counts only if all of its
 // words are known to be harmless. README.md lists them.
 import unicode
-import ./questions
+import ./numbering { unnumbered }
 
 const plain_words: List<Text> = [
   "your", "own", "student", "student's", "what", "what's", "is", "please", "enter",
@@ -44,7 +44,7 @@ fn has_only(words: [Text], allowed: [Text]) -> Bool {
 
 // A number counts as a word, since "Email 2" may be a partner's, unless it's the question's own.
 fn words_in(heading: Str) -> List<Text> {
-  text = unicode.lower(questions.unnumbered(heading)).replace("’", "'").replace("e-mail", "email")
+  text = unicode.lower(unnumbered(heading)).replace("’", "'").replace("e-mail", "email")
   parts = unicode.split_where(text, letter => {
     not (unicode.is_letter(letter) or unicode.is_digit(letter) or letter == '\'')
   })

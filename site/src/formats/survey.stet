@@ -6,7 +6,10 @@ import ./columns { Column, Purpose }
 import ./hours
 import ./hours_tokens { Unreadable }
 import ./identity { NamePart }
-import ./questions { place_named, unnumbered, without_remarks }
+import ./numbering { number_in, unnumbered }
+import ./parentheses
+import ./places { place_and_topic }
+import ./questions
 import ../rules/ratings { Ticks }
 import ./rivals { Choices }
 
@@ -357,46 +360,16 @@ fn Answer.is_list(self, asked: [Column]) -> Bool {
   asked.count(column => column.question == @column.question) == 1
 }
 
-// A grid's rows may be the topics, or the places. The plainest place wins, so that "2048 (game)" is
-// a topic under "1st".
-fn place_and_topic(label: Str, cell: Str) -> (Int, Text)? {
-  claim if result is some((_, topic)) { topic == label or topic == cell }
-
-  if place_named(cell) is some(place) { return (place, label) }
-  if place_named(label) is some(place) { return (place, cell) }
-  if place_named(without_remarks(cell)) is some(place) { return (place, label) }
-  if place_named(without_remarks(label)) is some(place) { return (place, cell) }
-  (try questions.place_among_words(cell), label)
-}
-
 // Commas only separate the items if nothing else does, since a topic's title may have one.
 pub fn split_list(text: Str) -> List<Text> {
-  var parts = split_outside_parentheses(text.trim(), ";\n>")
-  if parts.size == 1 { parts = split_outside_parentheses(text, ",") }
+  var parts = parentheses.split_outside(text.trim(), ";\n>")
+  if parts.size == 1 { parts = parentheses.split_outside(text, ",") }
   var items = parts.map(part => Text(unicode.trim(part))).filter(item => not item.is_empty())
   if items.all(item => unnumbered(item) != item) {
-    items.sort_by(item => questions.number_in(item) else Int.max_value())
+    items.sort_by(item => number_in(item) else Int.max_value())
   }
 
   items.map(item => unnumbered(item)).filter(item => not means_nothing(item))
-}
-
-fn split_outside_parentheses(text: Str, separators: Str) -> List<Text> {
-  // A ")" takes back the cuts since its "(", so one that's never closed protects nothing.
-  var cuts = List<Int>(), counts_at_open = List<Int>()
-  for at, byte in text.bytes {
-    if separators.has(byte) { cuts.push(at) }
-    if byte == '(' { counts_at_open.push(cuts.size) }
-    if byte == ')' { cuts.truncate(counts_at_open.pop() else continue) }
-  }
-
-  var parts = List<Text>(), from = 0
-  for cut in cuts + [text.size] {
-    parts.push(text[from..cut])
-    from = cut + 1
-  }
-
-  parts
 }
 
 fn means_nothing(text: Str) -> Bool {
