@@ -1,17 +1,17 @@
 // Turns rows that were pasted from a spreadsheet into each student's answers.
 import unicode
 import ../rules/student { Address }
+import ./answer { Answer, means_nothing }
 import ./cells { rows_in }
 import ./columns { Column, Purpose }
 import ./hours
 import ./hours_tokens { Unreadable }
 import ./identity { NamePart }
-import ./numbering { number_in, unnumbered }
-import ./parentheses
-import ./places { place_and_topic }
 import ./questions
 import ../rules/ratings { Ticks }
 import ./rivals { Choices }
+import ./skill_answers { skills_from }
+import ./topic_answers { topics_from }
 
 pub data Problem { message: Text }
 
@@ -41,11 +41,6 @@ pub data Sheet {
   slots_in_doubt: List<Int> = [],
   ticks: Ticks = Ticks(),
 }
-
-// A cell that isn't blank, and what its column's heading says of it.
-data Answer { column: Column, label: Text?, is_in_doubt: Bool, text: Text }
-
-fn Answer.quoted(self) -> Text { "“{@text}” under “{@column.heading}”" }
 
 pub fn read_sheet(text: Str, choices: Choices = Choices {}) -> Sheet {
   var rows = rows_in(text) catch error {
@@ -95,9 +90,8 @@ fn Sheet.response(self, row: [Text]) -> Response {
   offers = times.filter(answer => not means_nothing(answer.text))
   fragment_note = if times.size > 1 { note_on_fragment(offers, joined) } else { none }
   wording = if fragment_note is none { joined } else { kept_apart(cells) }
-  doubted = offers.filter(
-    answer => not answer.is_in_doubt and answer.column.title_doubts(answer.as_hours())
-  )
+  doubted =
+    offers.filter(answer => not answer.is_in_doubt and answer.column.title_doubts(as_hours(answer)))
   ranking = topics_from(@answers(row, :topics), @columns_of(:topics))
   Response {
     name: if name.is_empty() { email else "" } else { name },
@@ -201,16 +195,16 @@ fn added_up(answers: [Answer]) -> Text {
 fn hours_from(answers: [Answer]) -> Text {
   offers = answers.filter(answer => answer.label is none or not means_nothing(answer.text))
   if offers.is_empty() and not answers.is_empty() { return "none" }
-  offers.map(answer => answer.as_hours()).join("; ")
+  offers.map(answer => as_hours(answer)).join("; ")
 }
 
-fn Answer.as_hours(self) -> Text {
-  match @label {
+fn as_hours(answer: Answer) -> Text {
+  match answer.label {
     // Brackets are never read as hours, so this makes the student unknown.
-    some(label) if not completes(@text, label) => "{@text} [{label}]"
-    some(label) if questions.names_days(label) => "{label} {@text}"
-    some(label) => "{@text} {label}"
-    none => @text
+    some(label) if not completes(answer.text, label) => "{answer.text} [{label}]"
+    some(label) if questions.names_days(label) => "{label} {answer.text}"
+    some(label) => "{answer.text} {label}"
+    none => answer.text
   }
 }
 
@@ -218,7 +212,7 @@ fn Answer.as_hours(self) -> Text {
 // would take the day of the answer before it, so each has to be readable by itself too.
 fn note_on_fragment(answers: [Answer], joined: Str) -> Text? {
   for answer in answers {
-    problem = hours.problem_with(answer.as_hours()) else continue
+    problem = hours.problem_with(as_hours(answer)) else continue
 
     // A grid that can't be read at all has a note already.
     if answer.label is none or hours.if_readable(joined) is not none {
@@ -289,89 +283,4 @@ pub fn Sheet.ratings(self) -> List<Text> {
   }
 
   found.values()
-}
-
-fn skills_from(answers: [Answer], ticks: Ticks) -> List<Text>? {
-  // A grid gives a skill just when the answer is one that's ticked.
-  claim every skill: Text {
-    (result is some(skills) and skills.has(skill)) == any answer in answers {
-      match answer.label {
-        some(label) => label == skill and ticks.has(answer.text)
-        none => split_list(answer.text).has(skill)
-      }
-    }
-  }
-
-  var found = List<Text>()
-  for answer in answers {
-    match answer.label {
-      some(label) => if ticks.has(answer.text) { found.push(label) }
-      none => found += split_list(answer.text)
-    }
-  }
-
-  if found.is_empty() and answers.all(answer => answer.label is none) { none } else { found }
-}
-
-data Ranking { topics: List<Text>, unplaced: List<Answer> }
-
-// A ranking is a list in one cell, a column for each choice, or a grid that pairs topics with
-// places.
-fn topics_from(answers: [Answer], asked: [Column]) -> Ranking {
-  // No answer in a grid is dropped in silence.
-  claim every answer in answers {
-    if answer.label is some(label) and not answer.is_list(asked) {
-      result.topics.has(label)
-        or result.topics.has(answer.text)
-        or means_nothing(answer.text)
-        or result.unplaced.has(answer)
-    }
-  }
-
-  var numbered = List<(Int, Text)>(), choices = List<Text>(), unplaced = List<Answer>()
-  for at, answer in answers {
-    invariant every done in answers[..at] {
-      if done.label is some(label) and not done.is_list(asked) {
-        (any (_, topic) in numbered { topic == label or topic == done.text })
-          or means_nothing(done.text)
-          or unplaced.has(done)
-      }
-    }
-
-    if answer.is_list(asked) {
-      choices += split_list(answer.text)
-    } else if means_nothing(answer.text) {
-      continue
-    } else if answer.label is some(label) {
-      match place_and_topic(label, answer.text) {
-        some(placed) => numbered.push(placed)
-        none => unplaced.push(answer)
-      }
-    } else {
-      choices.push(answer.text)
-    }
-  }
-
-  Ranking { topics: numbered.sorted().map(((_, topic)) => topic) + choices, unplaced }
-}
-
-// A question about topics that has just one column holds a list of them.
-fn Answer.is_list(self, asked: [Column]) -> Bool {
-  asked.count(column => column.question == @column.question) == 1
-}
-
-// Commas only separate the items if nothing else does, since a topic's title may have one.
-pub fn split_list(text: Str) -> List<Text> {
-  var parts = parentheses.split_outside(text.trim(), ";\n>")
-  if parts.size == 1 { parts = parentheses.split_outside(text, ",") }
-  var items = parts.map(part => Text(unicode.trim(part))).filter(item => not item.is_empty())
-  if items.all(item => unnumbered(item) != item) {
-    items.sort_by(item => number_in(item) else Int.max_value())
-  }
-
-  items.map(item => unnumbered(item)).filter(item => not means_nothing(item))
-}
-
-fn means_nothing(text: Str) -> Bool {
-  unicode.lower(text) is "" | "-" | "none" | "n/a" | "no" | "busy" | "not available" | "unavailable"
 }

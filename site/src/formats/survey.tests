@@ -183,27 +183,6 @@ test "a list isn't cut inside parentheses" {
   expect rows[1].skills == ["Coding (C; R)", "Design"] and rows[1].topics == ["Maps (old", "Bees"]
 }
 
-table Item | text: Str {
-  plain    | "Art"
-  comma    | "Énergie (wind, solar)"
-  clauses  | "Coding (C; R)"
-  greater  | "(>3 years) Python"
-  broken   | "Film (old\nnew)"
-  nested   | "Data (R (a; b), SQL)"
-  twice    | "Law (a, b) or (c > d)"
-}
-
-type Items = List<Item> where it.size <= 4
-
-test "any list reads back as its items, beside parentheses that aren't a pair" (drawn: Items) {
-  var items: List<Text> = drawn.map(item => Text(item.text))
-  items.insert(
-    each(0, items.size / 2, items.size),
-    each("Maps", "Maps (old", "Maps :)", ")(", "((a, b)"),
-  )
-  expect split_list(items.join(each(", ", ";", "\n", " > "))) == items
-}
-
 test "a topic with a number stays a topic under a row that's a place" {
   expect read(["Name,Topics [1st (best)],Topics [2nd]", "Ann,Apollo 11,2048 (game)"])[0].topics
     == ["Apollo 11", "2048 (game)"]
