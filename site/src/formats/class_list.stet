@@ -4,7 +4,7 @@ import ../rules/student { Address }
 import ./survey { Response }
 
 pub fn read(text: Str) -> List<Response> {
-  claim every response in result { response.hours == "" }
+  claim every response in result { response.hours is none }
 
   var found = List<Response>()
   for line in text.lines() {

@@ -67,6 +67,7 @@ fn pieces_of(answer: Str) -> List<Piece> {
         ',' | '/' | '&' => pieces.push(:comma)
         ':' => pieces.push(:colon)
         ' ' | '\t' | '\r' | '.' => {}
+        // A grid's cell that doesn't complete its label is shown with that label in brackets.
         '[' => fail Unreadable { reason: "The answer doesn't fit with “{text[at..].cut(']').0}]”." }
         else => fail not_understood(text[at..].cut(' ').0)
       }

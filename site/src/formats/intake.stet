@@ -5,16 +5,12 @@ import ../rules/skills
 import ../rules/student { Student }
 import ../rules/topics
 import ../rules/week { Week }
-import ../rules/words { distinct, listed }
-import ./hours
+import ../rules/words { distinct }
 import ./matching { could_be_mistaken, fits_several, identifies, is_match, matches, shares_address }
 import ./survey { Response }
+import ./written_hours { is_corrected, wrote }
 
 part proofs/intake
-
-// This follows what a student wrote if they gave a slot that's in doubt. It shows why they're
-// unknown, and keeps that text from ever being read as hours.
-const doubt_mark = " (a slot needs am or pm)"
 
 // Returns a note for each thing that the instructor should check. `later` has the rows that will be
 // added next, which may show that a name is shared.
@@ -50,19 +46,12 @@ pub fn add(edit cohort: Cohort, responses: [Response], later: [Response] = []) -
     }
 
     seen.add(student.id)
-    if student.is_unknown() and why_unknown(response) is some(reason) {
+    if student.is_unknown() and response.hours?.reading.why_unknown() is some(reason) {
       notes.push("{student.name} is marked unknown. {reason}")
     }
   }
 
   notes
-}
-
-// A heading that's in doubt has one note for all who ticked it, and so none here.
-fn why_unknown(row: Response) -> Text? {
-  problem = row.fragment_note else hours.problem_with(row.hours)
-  if row.cells_in_doubt.is_empty() { return problem }
-  "Add am or pm to {listed(row.cells_in_doubt)}. {problem else ""}".trim()
 }
 
 fn why_left_out(cohort: Cohort, row: Response) -> Text {
@@ -113,7 +102,7 @@ pub spec fn leaves_others_alone(before: [Student], after: [Student], rows: [Resp
 pub spec fn invents_no_hours(before: [Student], after: [Student], rows: [Response]) -> Bool {
   every i, now in after {
     now.hours == (if i < before.size { before[i].hours } else { none })
-      or any row in rows { row.hours != "" and has_taken(now, row, before) }
+      or any row in rows { row.hours is not none and has_taken(now, row, before) }
   }
 }
 
@@ -124,7 +113,7 @@ pub spec fn takes_every_row(before: [Student], after: [Student], rows: [Response
     fits_several(row, after) or any now in after {
       identifies(row, now)
         and (has_taken(now, row, before) or any later in at + 1..rows.size {
-          rows[later].hours != "" and identifies(rows[later], now)
+          rows[later].hours is not none and identifies(rows[later], now)
         })
     }
   }
@@ -160,7 +149,7 @@ fn add_one(edit cohort: Cohort, row: Response, before: [Student]) -> Student? {
         now == was or (result == now and is_match(was, row) and is_updated(was, now, row))
       none => result == now
         and now.team is none
-        and (row.hours != "" or now.hours is none)
+        and (row.hours is not none or now.hours is none)
         and not any was in old cohort.students { is_match(was, row) }
     }
   }
@@ -169,7 +158,7 @@ fn add_one(edit cohort: Cohort, row: Response, before: [Student]) -> Student? {
   var student = updated(found, row, cohort)
 
   // Pasting the same answer again mustn't undo the instructor's correction of it.
-  if row.hours != ""
+  if row.hours is not none
       and before.first_where(one => one.id == found.id) is some(was)
       and has_correction_of(was, row) {
     student.hours = was.hours
@@ -195,13 +184,13 @@ fn find_or_enroll(edit cohort: Cohort, row: Response) -> Student? {
 spec fn is_updated(was: Student, now: Student, row: Response) -> Bool {
   (now.id, now.name, now.team, now.is_locked) == (was.id, was.name, was.team, was.is_locked)
     and now.email == (row.email else was.email)
-    and (row.hours != "" or now.hours == was.hours)
+    and (row.hours is not none or now.hours == was.hours)
 }
 
 // The row is this student's, and unless it skipped the question, they have the hours that it gives.
 pub spec fn has_taken(student: Student, row: Response, before: [Student]) -> Bool {
   identifies(row, student)
-    and (row.hours == "" or student.hours == hours_given(row, student.id, before))
+    and (row.hours is none or student.hours == hours_given(row, student.id, before))
 }
 
 pub spec fn hours_given(row: Response, id: Int, before: [Student]) -> Week? {
@@ -209,50 +198,38 @@ pub spec fn hours_given(row: Response, id: Int, before: [Student]) -> Week? {
     return was.hours
   }
 
-  if row.is_in_doubt { none } else { hours.if_readable(row.hours) }
+  (try row.hours).reading.week()
 }
 
 // Whether the student gave this very answer before, and the instructor has changed their hours
 // since.
 pub fn has_correction_of(student: Student, row: Response) -> Bool {
-  spec gave_it =
-    wrote(student, row.hours) or (row.older_wording is some(older) and wrote(student, older))
-  claim result == (gave_it and student.hours != hours.if_readable(student.written_hours))
+  spec gave_it = row.hours is some(given)
+    and any wording in given.wordings { wrote(student, wording) }
+  claim result == (gave_it and student.hours != written_hours.gives(student.written_hours))
 
-  (wrote(student, row.hours) or wrote(student, row.older_wording else return false))
-    and student.hours != hours.if_readable(student.written_hours)
-}
-
-fn wrote(student: Student, answer: Str) -> Bool {
-  claim result == (student.written_hours == answer or student.written_hours == answer + doubt_mark)
-
-  rest = student.written_hours.strip_prefix(answer) else return false
-  rest == "" or rest == doubt_mark
+  answer = row.hours else return false
+  answer.wordings.any(wording => wrote(student, wording)) and is_corrected(student)
 }
 
 // The students whose hours overrule their answer in these rows. Hours that an older version of the
 // page misread look just like a correction, so the instructor is told.
 pub fn overruling(cohort: Cohort, rows: [Response]) -> List<Student> {
-  corrected = cohort.students.filter(one => one.hours != hours.if_readable(one.written_hours))
-  corrected.filter(one => {
-    rows.any(
-      row => row.hours != "" and has_correction_of(one, row) and matches(cohort, row).has(one)
-    )
+  cohort.students.filter(is_corrected).filter(one => {
+    rows.any(row => has_correction_of(one, row) and matches(cohort, row).has(one))
   })
 }
 
 // A blank answer leaves the earlier one as it was.
 fn updated(take student: Student, response: Response, cohort: Cohort) -> Student {
   // Skipping the question about hours never gives anyone hours.
-  claim if response.hours == "" { result.hours == old student.hours }
+  claim if response.hours is none { result.hours == old student.hours }
 
-  // Nor does an answer with a slot that's in doubt, whatever else was ticked.
-  claim if response.hours != "" and response.is_in_doubt { result.is_unknown() }
-
-  // Any other answer is saved beside the hours that it gives, so those never look like a
-  // correction.
-  claim if response.hours != "" and not response.is_in_doubt {
-    result.hours == hours.if_readable(response.hours) and result.written_hours == response.hours
+  // An answer is saved beside the hours that it gives, so those never look like a correction.
+  claim if response.hours is some(answer) {
+    result.hours == answer.reading.week()
+      and result.written_hours == answer.written
+      and not is_corrected(result)
   }
 
   claim is_updated(old student, result, response)
@@ -264,12 +241,9 @@ fn updated(take student: Student, response: Response, cohort: Cohort) -> Student
     student.topics = respelled(response.topics, topics.in_class(cohort))
   }
 
-  if response.hours == "" { return student }
-  student.hours = hours.if_readable(response.hours)
-  student.written_hours = response.hours
-  if response.is_in_doubt {
-    student.hours = none
-    student.written_hours += doubt_mark
+  if response.hours is some(answer) {
+    student.hours = answer.reading.week()
+    student.written_hours = answer.written
   }
 
   student

@@ -1,5 +1,6 @@
 import ../rules/helpers { names }
 import ./class_list
+import ./hours
 import ./sample
 
 fn paste(edit cohort: Cohort, rows: [Str]) -> List<Text> {

@@ -45,7 +45,7 @@ pub fn could_be_mistaken(cohort: Cohort, row: Response, rows: [Response]) -> Boo
   if cohort.students.any(one => one.email.equals_no_case_ascii(email)) { return false }
   name = name_key(row.name)
   has_hours_by_name = rows.any(
-    one => one.email is none and one.hours != "" and name_key(one.name) == name
+    one => one.email is none and one.hours is not none and name_key(one.name) == name
   )
     or cohort.students.any(
       one => one.address() is none and not one.is_unknown() and name_key(one.name) == name

@@ -5,7 +5,6 @@ import ../rules/student { Student }
 import ../rules/words
 import ./class_list
 import ./columns { Column }
-import ./hours
 import ./intake
 import ./matching { fits_several, identifies }
 import ./rivals { Choices }
@@ -67,22 +66,22 @@ pub fn Paste.applied_to(self, take cohort: Cohort) -> Outcome {
     every i, student in result.cohort.students {
       i < before.size
         or student.hours is none
-        or any row in rows { row.hours != "" and identifies(row, student) }
+        or any row in rows { row.hours is not none and identifies(row, student) }
     }
   }
 
   // So is anyone whose last answer can't be read, unless the instructor has corrected that answer.
   claim if result.problem is none and @rows(saved) returns rows {
     every at, row in rows {
-      if row.hours != ""
-          and (row.is_in_doubt or hours.if_readable(row.hours) is none)
+      if row.hours is some(answer)
+          and answer.reading is :unknown(_)
           and not fits_several(row, result.cohort.students) {
         any student in result.cohort.students {
           identifies(row, student)
             and (student.hours is none
               or (any was in before { was.id == student.id and intake.has_correction_of(was, row) })
               or any later in at + 1..rows.size {
-                rows[later].hours != "" and identifies(rows[later], student)
+                rows[later].hours is not none and identifies(rows[later], student)
               })
         }
       }

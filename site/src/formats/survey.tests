@@ -1,7 +1,18 @@
 import ./class_list
+import ./hours
+import ./questions
 
 fn read(lines: [Str], choices: Choices = Choices {}) -> List<Response> {
   read_sheet(lines.join("\n"), choices: choices).responses()
+}
+
+// A lone answer about hours, which is saved just as it was typed.
+fn typed(text: Text) -> HoursAnswer {
+  answer = Answer { column: Column("Free", "Free"), label: none, is_in_doubt: false, text }
+  found = hours_from([answer]) else panic("there's an answer")
+  expect found.reading == :known(hours.parse(text))
+  expect found.written == text and found.wordings.all(wording => wording == text)
+  found
 }
 
 fn problem_with(lines: [Str]) -> Text {
@@ -12,7 +23,7 @@ fn problem_with(lines: [Str]) -> Text {
 test "rows are read from a spreadsheet or from a CSV file" {
   ann = Response {
     name: "Ann",
-    hours: "Mon 2-4",
+    hours: typed("Mon 2-4"),
     skills: ["Art", "Code"],
     topics: ["Bees", "Maps"],
   }
@@ -42,9 +53,10 @@ test "hours can be a grid, with either days or times for its rows" {
     ],
     choices: choices,
   )
-  expect by_day.map(row => row.hours) == ["Monday 9-10, 2-3; Friday Morning", "", "none"]
+  expect by_day.map(row => row.hours?.written else "")
+    == ["Monday 9-10, 2-3; Friday Morning", "", "none"]
   by_time = read(["Name,Free? [9-10],Free? [2-3]", `Ann,"Monday, Friday",Tuesday`])
-  expect by_time[0].hours == "Monday, Friday 9-10; Tuesday 2-3"
+  expect by_time[0].hours?.written == "Monday, Friday 9-10; Tuesday 2-3"
 }
 
 test "topics can have a column for each choice, or a rank for each topic" {
@@ -101,8 +113,8 @@ test "whatever is pasted, every response has a name" (text: Text) {
 test "rows from a spreadsheet are split at their tabs, however many commas they have" {
   expect read(["Name\tFree (as in Mon, Wed, Fri 2-4)", "Ann\tMon, Tue 2-4", "Bo\tMon, Wed 2-4"])
     == [
-      Response { name: "Ann", hours: "Mon, Tue 2-4" },
-      Response { name: "Bo", hours: "Mon, Wed 2-4" },
+      Response { name: "Ann", hours: typed("Mon, Tue 2-4") },
+      Response { name: "Bo", hours: typed("Mon, Wed 2-4") },
     ]
 }
 
@@ -126,7 +138,7 @@ test "any sheet reads back as its cells, whether it's copied or saved as CSV" (d
 
 test "a tab in one heading doesn't split a CSV file" {
   expect read(["Name,1.\tWhen are you free?", "Ann,Mon 2-4"])
-    == [Response { name: "Ann", hours: "Mon 2-4" }]
+    == [Response { name: "Ann", hours: typed("Mon 2-4") }]
 }
 
 test "a question about someone else never changes who a row is from" {

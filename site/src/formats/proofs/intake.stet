@@ -9,7 +9,7 @@ spec fn is_one_step(before: [Student], so_far: [Student], after: [Student], row:
       match so_far.get(i) {
         some(was) => now == was
           or (is_match(was, row) and is_updated(was, now, row) and has_taken(now, row, before))
-        none => has_taken(now, row, before) and (row.hours != "" or now.hours is none)
+        none => has_taken(now, row, before) and (row.hours is not none or now.hours is none)
       }
     }
 }
@@ -53,7 +53,7 @@ pub proof fn blank_rows_keep_answers(
   rows: [Response],
   blanks: [Response],
 ) {
-  require every blank in blanks { blank.hours == "" }
+  require every blank in blanks { blank.hours is none }
   require so_far.size >= before.size and keeps_identities(so_far, after)
   require invents_no_hours(so_far, after, blanks)
   require invents_no_hours(before, so_far, rows)
