@@ -22,28 +22,12 @@ pub fn is_own_email(heading: Str) -> Bool { has_only(words_in(heading), email_wo
 
 pub fn is_own_name(heading: Str) -> Bool { has_only(words_in(heading), name_words) }
 
-// A heading that's just "Name" may ask for the whole name or for the first.
-pub type NamePart = whole | first | last | whole_or_first
-
-pub fn name_part(heading: Str) -> NamePart {
-  words = words_in(heading)
-  says_first = words.any(word => word is "first" | "given")
-  says_last = words.any(word => word is "last" | "family" | "surname")
-  match (says_first, says_last) {
-    (true, true) => :whole
-    _ if words.has("and") => :whole
-    (true, false) => :first
-    (false, true) => :last
-    (false, false) => if words.has("full") { :whole } else { :whole_or_first }
-  }
-}
-
 fn has_only(words: [Text], allowed: [Text]) -> Bool {
   words.all(word => plain_words.has(word) or allowed.has(word))
 }
 
 // A number counts as a word, since "Email 2" may be a partner's, unless it's the question's own.
-fn words_in(heading: Str) -> List<Text> {
+pub fn words_in(heading: Str) -> List<Text> {
   text = unicode.lower(unnumbered(heading)).replace("’", "'").replace("e-mail", "email")
   parts = unicode.split_where(text, letter => {
     not (unicode.is_letter(letter) or unicode.is_digit(letter) or letter == '\'')

@@ -1,12 +1,12 @@
 // Turns rows that were pasted from a spreadsheet into each student's answers.
 import unicode
+import ../rules/ratings { Ticks }
 import ../rules/student { Address }
 import ./answer { Answer }
 import ./cells { rows_in }
 import ./columns { Column, Purpose }
 import ./hours_answers { HoursAnswer, hours_from }
-import ./identity { NamePart }
-import ../rules/ratings { Ticks }
+import ./name_answers { name_from }
 import ./rivals { Choices }
 import ./skill_answers { skills_from }
 import ./topic_answers { topics_from }
@@ -119,37 +119,6 @@ fn Sheet.answers(self, row: [Text], purpose: Purpose) -> List<Answer> {
   }
 
   found
-}
-
-// One name from the columns that were guessed, with any that were set by hand where they stand.
-fn name_from(answers: [Answer], asked: [Column]) -> Text {
-  chosen = one_name(answers.map(answer => part_in(answer.column, asked)))
-  var pieces = List<Text>()
-  for at, answer in answers {
-    if answer.column.is_set_by_hand { pieces.push(answer.text) }
-
-    // A first name changes places with a last name that stands before it.
-    if chosen.sorted().find(at) is some(turn) { pieces.push(answers[chosen[turn]].text) }
-  }
-
-  pieces.join(" ")
-}
-
-// "Name" is the first name if the form asks for a last name, and for no other first one.
-fn part_in(column: Column, asked: [Column]) -> NamePart? {
-  if column.is_set_by_hand { return none }
-  part = identity.name_part(column.heading)
-  if part != :whole_or_first { return part }
-  parts = asked.map(other => identity.name_part(other.heading))
-  if parts.has(:last) and not parts.has(:first) { :first } else { :whole }
-}
-
-// The positions of the leftmost whole name, which may be a first name and then a last one. Half of
-// a name only counts if there's no whole one.
-fn one_name(parts: [NamePart?]) -> List<Int> {
-  halves = [NamePart.first, :last].filter_map(half => parts.find(some(half)))
-  whole = parts.find(some(:whole)) else return halves
-  if halves is [first, last] and min(first, last) < whole { halves } else { [whole] }
 }
 
 // Each different answer in the grids of skills, as it was first written.
