@@ -3,7 +3,7 @@ import unicode
 import ../rules/week { Day }
 import ./hours { Half, Stretch }
 import ./identity
-import ./questions { Question, grid_parts, names_days }
+import ./questions { Question, grid_parts, mentions, names_days, padded }
 
 pub table Purpose | label: Str {
   student         | "Name"
@@ -37,20 +37,20 @@ pub fn Column.new(heading: Str, name: Str) -> Column {
   claim result.guess != :student or identity.is_own_name(heading)
   claim result.guess != :email or identity.is_own_email(heading)
 
-  looks_like = guess(heading)
-  may_be_anothers = match looks_like {
-    :student => not identity.is_own_name(heading)
-    :email => not identity.is_own_email(heading)
-    else => false
+  subject = subject_of(heading)
+  whose = match subject {
+    :student => identity.whose_name(heading)
+    :email => identity.whose_email(heading)
+    else => :own
   }
 
   Column {
     heading,
     name,
     question: questions.of(heading),
-    guess: if may_be_anothers { :ignored } else { looks_like },
-    may_be_anothers: if may_be_anothers { some(looks_like) } else { none },
-    is_unclear: looks_like == :hours and not says_free(heading),
+    guess: if whose == :own { subject } else { :ignored },
+    may_be_anothers: if whose == :unsure { some(subject) } else { none },
+    is_unclear: subject == :hours and not says_free(heading),
     purpose: :ignored,
     half: half_named(heading),
   }
@@ -89,20 +89,10 @@ const signs_of_busy = [
   "never", "least", " un-", "non-avail", "non-free",
 ]
 
-const other_people = [
-  "partner", "teammate", "team member", "classmate", "friend", "advis", "parent",
-]
-
-fn guess(heading: Str) -> Purpose {
+// What a heading asks about, be it the student's own or someone else's.
+fn subject_of(heading: Str) -> Purpose {
   text = padded(heading)
-
-  // These are so clearly someone else's that they're left out without a note.
-  is_anothers =
-    mentions(text, other_people) and not mentions(text, ["your email", "your e-mail", "your name"])
-  if mentions(text, ["email", "e-mail"]) {
-    return if is_anothers { :ignored } else { :email }
-  }
-
+  if mentions(text, ["email", "e-mail"]) { return :email }
   if mentions(text, ["skill", "good at", "strength"]) { return :skills }
   if mentions(text, ["topic", "choice", " rank"]) { return :topics }
 
@@ -111,7 +101,6 @@ fn guess(heading: Str) -> Purpose {
   if says_not or mentions(text, signs_of_busy) { return :ignored }
 
   if says_free(heading) or text.contains(" meet") { return :hours }
-  if is_anothers or mentions(text, ["team", "group", "partner", "project"]) { return :ignored }
   if mentions(text, [" name", "surname"]) or text == " student " { :student } else { :ignored }
 }
 
@@ -119,11 +108,6 @@ fn says_free(heading: Str) -> Bool {
   text = padded(heading)
   mentions(text, [" free", "availab"]) or text == " hours " or names_days(heading)
 }
-
-// The words before any brackets, with a space at each end to match the edge of a word.
-fn padded(heading: Str) -> Text { " {unicode.lower(heading.cut('[').0.trim())} " }
-
-fn mentions(text: Str, parts: [Str]) -> Bool { parts.any(part => text.contains(part)) }
 
 // This is none unless a grid's title names just one part of the day. It goes by whole words, since
 // a fortnight isn't a night.

@@ -1,9 +1,13 @@
-// Tells which headings ask for the student's own name or email.
+// Tells whose name or email a heading asks for.
 //
-// There's no end to the ways of asking about someone else, so a heading counts only if all of its
-// words are known to be harmless. README.md lists them.
+// There's no end to the ways of asking about someone else, so a heading is about the student only
+// if all of its words are known to be harmless. README.md lists them.
 import unicode
 import ./numbering { unnumbered }
+import ./questions { mentions, padded }
+
+// Only the student's own is read. If the page is unsure, the preview says that it's left out.
+pub type Whose = own | unsure | anothers
 
 const plain_words: List<Text> = [
   "your", "own", "student", "student's", "what", "what's", "is", "please", "enter",
@@ -17,6 +21,27 @@ const email_words: List<Text> = [
 const name_words: List<Text> = [
   "name", "full", "first", "given", "last", "family", "surname", "and",
 ]
+
+const other_people = [
+  "partner", "teammate", "team member", "classmate", "friend", "advis", "parent",
+]
+
+pub fn whose_email(heading: Str) -> Whose {
+  if is_own_email(heading) { return :own }
+  if is_about_others(heading) { :anothers } else { :unsure }
+}
+
+pub fn whose_name(heading: Str) -> Whose {
+  if is_own_name(heading) { return :own }
+  is_about_teams = mentions(padded(heading), ["team", "group", "partner", "project"])
+  if is_about_teams or is_about_others(heading) { :anothers } else { :unsure }
+}
+
+// "Your email (for teammates)" speaks of others, but may still be the student's own.
+fn is_about_others(heading: Str) -> Bool {
+  text = padded(heading)
+  mentions(text, other_people) and not mentions(text, ["your email", "your e-mail", "your name"])
+}
 
 pub fn is_own_email(heading: Str) -> Bool { has_only(words_in(heading), email_words) }
 

@@ -1,4 +1,5 @@
-// Tells which of a survey's columns are parts of one question.
+// Reads the words of a survey's headings, and tells which columns are parts of one question.
+import unicode
 import ./hours_tokens
 import ./numbering { without_numbers }
 
@@ -24,3 +25,8 @@ pub fn grid_parts(heading: Str) -> (Text, Text)? {
   (title, inside) = heading.cut_last('[')
   (title.trim(), try (try inside).strip_suffix("]"))
 }
+
+// The words before any brackets, with a space at each end to match the edge of a word.
+pub fn padded(heading: Str) -> Text { " {unicode.lower(heading.cut('[').0.trim())} " }
+
+pub fn mentions(text: Str, parts: [Str]) -> Bool { parts.any(part => text.contains(part)) }
