@@ -1,7 +1,9 @@
 // Reads a class list, which has a name on each line, perhaps with an email address.
 import unicode
 import ../rules/student { Address }
-import ./survey { Response }
+import ../rules/words { listed }
+import ./matching
+import ./survey { Problem, Response }
 
 pub fn read(text: Str) -> List<Response> {
   claim every response in result { response.hours is none }
@@ -18,22 +20,23 @@ pub fn read(text: Str) -> List<Response> {
   found
 }
 
-// A note for each line that may have more than one student on it.
-pub fn notes_on(text: Str) -> List<Text> {
-  var notes = List<Text>()
-  for at, line in text.lines() {
-    count = addresses_in(line).size
-    if count > 1 {
-      notes.push(
-        "Line {at + 1} of the class list has {count} emails, and only the first is read. Give each student a line."
-      )
+// Without addresses, nothing says whether two lines with one name are one student or two.
+pub fn read_or_refuse(text: Str) -> List<Response> {
+  claim succeeds == matching.namesakes_have_addresses(read(text))
+  claim if succeeds { result == read(text) }
+
+  lines = read(text)
+  repeated = matching.repeated_names(lines)
+  if not repeated.is_empty() {
+    fail Problem {
+      message: "The class list has {listed(repeated)} on more than one line. Add an email address to each of those lines, or remove a line.",
     }
   }
 
-  notes
+  lines
 }
 
-fn addresses_in(line: Str) -> List<Address> {
+pub fn addresses_in(line: Str) -> List<Address> {
   words = unicode.split_where(line, letter => {
     letter.is_space() or letter is '<' | '>' | '(' | ')' | '[' | ']' | ',' | ';' | '"'
   })

@@ -76,14 +76,6 @@ pub fn under(headings: [Text]) -> List<Column> {
   found
 }
 
-// A note for each column that's left out because it may be about someone else.
-pub fn notes_on(found: [Column]) -> List<Text> {
-  found.filter(column => column.purpose == :ignored).filter_map(column => {
-    label = (try column.may_be_anothers).label
-    "“{column.name}” is left out, since it may not be the student's own {label.lower_ascii()}. If it is, set that column to {label}."
-  })
-}
-
 const signs_of_busy = [
   "unavail", "unable", "busy", "conflict", "avoid", " bad ", "not ", "n't", "n’t", " cant ",
   "never", "least", " un-", "non-avail", "non-free",

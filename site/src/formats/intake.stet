@@ -2,7 +2,7 @@
 import unicode
 import ../rules/cohort { Cohort }
 import ../rules/skills
-import ../rules/student { Student }
+import ../rules/student { Address, Student }
 import ../rules/topics
 import ../rules/week { Week }
 import ../rules/words { distinct }
@@ -12,9 +12,19 @@ import ./written_hours { is_corrected, wrote }
 
 part proofs/intake
 
-// Returns a note for each thing that the instructor should check. `later` has the rows that will be
-// added next, which may show that a name is shared.
-pub fn add(edit cohort: Cohort, responses: [Response], later: [Response] = []) -> List<Text> {
+// Something that the instructor should check. notes.stet puts it into words.
+pub type Finding =
+  | unknown(name: Text, reason: Text)
+  // Two rows went to one student.
+  | repeated(name: Text)
+  // In these two, a row fits several students, and is left out.
+  | shared_address(Address)
+  | shared_name(name: Text, email: Address?)
+  // A student has hours but no address, and may be either of two namesakes.
+  | unclaimed_hours(name: Text)
+
+// `later` has the rows that will be added next, which may show that a name is shared.
+pub fn add(edit cohort: Cohort, responses: [Response], later: [Response] = []) -> List<Finding> {
   claim leaves_others_alone(old cohort.students, cohort.students, responses)
   claim invents_no_hours(old cohort.students, cohort.students, responses)
   claim takes_every_row(old cohort.students, cohort.students, responses)
@@ -23,7 +33,7 @@ pub fn add(edit cohort: Cohort, responses: [Response], later: [Response] = []) -
   claim cohort.pairs == old cohort.pairs and identical(cohort.ticks, old cohort.ticks)
 
   before = copy cohort.students
-  var notes = enroll_namesakes(edit cohort, responses + later), seen = Set<Int>()
+  var findings = enroll_namesakes(edit cohort, responses + later), seen = Set<Int>()
   for at, response in responses {
     // The claims hold of the rows so far.
     invariant leaves_others_alone(before, cohort.students, responses[..at])
@@ -35,51 +45,43 @@ pub fn add(edit cohort: Cohort, responses: [Response], later: [Response] = []) -
     added = add_one(edit cohort, response, before)
     proof one_more_row(before, so_far, cohort.students, responses[..at], response)
     student = added else {
-      notes.push(why_left_out(cohort, response))
+      findings.push(why_left_out(cohort, response))
       continue
     }
 
-    if seen.has(student.id) {
-      notes.push(
-        "{student.name} is there twice, so the later row counts. If they're two people, give their emails."
-      )
-    }
+    if seen.has(student.id) { findings.push(:repeated(student.name)) }
 
     seen.add(student.id)
     if student.is_unknown() and response.hours?.reading.why_unknown() is some(reason) {
-      notes.push("{student.name} is marked unknown. {reason}")
+      findings.push(:unknown(student.name, reason))
     }
   }
 
-  notes
+  findings
 }
 
-fn why_left_out(cohort: Cohort, row: Response) -> Text {
+fn why_left_out(cohort: Cohort, row: Response) -> Finding {
   if row.email is some(email) and matches(cohort, row).any(one => one.address() is not none) {
-    return "Several students have the email {email}, so a row with it was left out."
+    return :shared_address(email)
   }
 
-  "Several students are called {row.name}, so a row with {row.email else "no email"} was left out."
+  :shared_name(row.name, row.email)
 }
 
 // Namesakes are enrolled before any row is given out, so that hours with no address go to neither,
 // whatever the rows' order.
-fn enroll_namesakes(edit cohort: Cohort, rows: [Response]) -> List<Text> {
+fn enroll_namesakes(edit cohort: Cohort, rows: [Response]) -> List<Finding> {
   claim only_adds_unknowns(old cohort.students, cohort.students)
 
-  var notes = List<Text>()
+  var findings = List<Finding>()
   for row in rows {
     if not could_be_mistaken(cohort, row, rows) { continue }
-    for found in matches(cohort, row) {
-      notes.push(
-        "Several students are called {found.name}, so the one with no email is kept apart. Give those answers to the right student, and then remove that one."
-      )
-    }
+    for found in matches(cohort, row) { findings.push(:unclaimed_hours(found.name)) }
 
     cohort.enroll(Student { id: 0, name: row.name, email: row.email else "" })
   }
 
-  distinct(notes)
+  distinct(findings)
 }
 
 spec fn only_adds_unknowns(before: [Student], after: [Student]) -> Bool {

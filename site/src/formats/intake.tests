@@ -1,10 +1,12 @@
 import ../rules/helpers { names }
 import ./class_list
 import ./hours
+import ./notes { on_finding }
 import ./sample
 
 fn paste(edit cohort: Cohort, rows: [Str]) -> List<Text> {
   add(edit cohort, survey.read_sheet("Name,Email,Free,Skills\n{rows.join("\n")}").responses())
+    .map(on_finding)
 }
 
 fn hours_of(cohort: Cohort) -> List<Text> {
@@ -65,7 +67,7 @@ test "she's told if a class list has two students who could have given one answe
   var cohort = Cohort()
   _ = paste(edit cohort, ["Al,,Mon 2-4", "Bo,,Tue 2-4"])
   listed = class_list.read("Al <a@x.edu>\nAl <b@x.edu>\nBo <bo@x.edu>")
-  expect add(edit cohort, listed) == [
+  expect add(edit cohort, listed).map(on_finding) == [
     "Several students are called Al, so the one with no email is kept apart. Give those answers to the right student, and then remove that one.",
   ]
   expect hours_of(cohort) == ["Mon 2–4 pm", "Tue 2–4 pm", "unknown", "unknown"]

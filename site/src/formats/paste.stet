@@ -1,12 +1,11 @@
 // What a paste would do to a class, which is shown before it's done.
 import ../rules/cohort { Cohort }
 import ../rules/ratings { Ticks }
-import ../rules/student { Student }
-import ../rules/words
 import ./class_list
 import ./columns { Column }
 import ./intake
 import ./matching { fits_several, identifies }
+import ./notes
 import ./rivals { Choices }
 import ./survey { Problem, Response }
 
@@ -98,61 +97,29 @@ pub fn Paste.applied_to(self, take cohort: Cohort) -> Outcome {
     return Outcome { cohort, problem: problem.message }
   }
 
-  // A column that's left out may be why the rows are refused.
-  notes = columns.notes_on(sheet.columns)
-  responses = sheet.responses() catch problem {
-    return Outcome { cohort, columns: sheet.columns, notes, problem: problem.message }
+  (responses, enrolled) = (
+    sheet.responses(),
+    class_list.read_or_refuse(@class_list),
+  ) catch problem {
+    return Outcome {
+      cohort,
+      columns: sheet.columns,
+      notes: notes.on_refusal(sheet),
+      problem: problem.message,
+    }
   }
 
-  enrolled = class_list.read(@class_list)
-  repeated = matching.repeated_names(enrolled)
-  if not repeated.is_empty() {
-    problem = "The class list has {words.listed(repeated)} on more than one line. Add an email address to each of those lines, or remove a line."
-    return Outcome { cohort, columns: sheet.columns, notes, problem }
-  }
-
-  cohort.ticks = choices.ticks
   earlier = copy cohort.students
-  var outcome = Outcome { cohort, columns: sheet.columns, ratings: sheet.ratings(), notes }
-  if not responses.is_empty() and not sheet.columns.any(column => column.purpose == :hours) {
-    outcome.notes.push("No column is being read as free hours.")
+  cohort.ticks = choices.ticks
+  in_survey = intake.add(edit cohort, responses, later: enrolled)
+  spec surveyed = cohort.students
+  on_list = intake.add(edit cohort, enrolled)
+  proof intake.blank_rows_keep_answers(before, surveyed, cohort.students, responses, listed)
+
+  Outcome {
+    notes: notes.on_paste(sheet, responses, @class_list, in_survey + on_list, earlier, cohort),
+    cohort,
+    columns: sheet.columns,
+    ratings: sheet.ratings(),
   }
-
-  for at in sheet.slots_in_doubt {
-    heading = sheet.columns[at].heading
-    outcome.notes.push(
-      "Add am or pm to the heading “{heading}”. Until then, whoever ticked it is marked unknown."
-    )
-  }
-
-  outcome.notes += class_list.notes_on(@class_list)
-  outcome.notes += intake.add(edit outcome.cohort, responses, later: enrolled)
-  spec surveyed = outcome.cohort.students
-  outcome.notes += intake.add(edit outcome.cohort, enrolled)
-  proof intake.blank_rows_keep_answers(before, surveyed, outcome.cohort.students, responses, listed)
-
-  // These go first, since a long list of notes scrolls, and she won't be asked again.
-  outcome.notes = namesake_notes(earlier, outcome.cohort.students[earlier.size..]) + outcome.notes
-  corrected = intake.overruling(outcome.cohort, responses).map(student => student.name)
-  if not corrected.is_empty() {
-    outcome.notes.push(
-      "Hours that differ from the answer are kept as your corrections, for {words.listed(corrected)}. Check any that you didn't make."
-    )
-  }
-
-  // These go last, since there may be one for every student.
-  outcome.notes += ranking_notes(responses)
-  outcome
-}
-
-fn ranking_notes(rows: [Response]) -> List<Text> {
-  rows.filter(row => not row.unplaced.is_empty()).map(row => {
-    "{row.name}'s topics leave out what can't be ranked: {words.listed(row.unplaced)}."
-  })
-}
-
-fn namesake_notes(earlier: [Student], newcomers: [Student]) -> List<Text> {
-  matching.namesakes_with_hours(earlier, newcomers).map(one => {
-    "This adds another {one.name}, and {one.name} ({one.address() else "no email"}) already has hours. Check whose hours those are."
-  })
 }
