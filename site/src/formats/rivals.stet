@@ -165,9 +165,10 @@ pub fn Choices.columns_for(self, headings: [Text]) -> List<Column> {
   }
 
   guessed = columns.under(headings)
+  asked = among(guessed)
   found = guessed.map(column => Column {
     ..column,
-    purpose: @purpose_of(column, guessed),
+    purpose: @purpose_of(column, asked),
     is_set_by_hand: @corrections.has(column.name),
   })
 
@@ -178,24 +179,10 @@ pub fn Choices.columns_for(self, headings: [Text]) -> List<Column> {
   found
 }
 
-fn Choices.purpose_of(self, column: Column, found: [Column]) -> Purpose {
-  claim result
-    == (@corrections.get(column.name)
-      else if not is_asked_about(column, found)
-          or @has_picked(of_kind(found, column.guess), column.question) {
-            column.guess
-          } else {
-            :ignored
-          })
-
+fn Choices.purpose_of(self, column: Column, asked: [Rivals]) -> Purpose {
   if @corrections.get(column.name) is some(purpose) { return purpose }
-  needs_pick = kinds.has(column.guess)
-    and found.any(
-      other => other.guess == column.guess
-        and (other.question != column.question or other.is_unclear)
-    )
-  if not needs_pick { return column.guess }
-  picked = @picks.get(of_kind(found, column.guess)) else return :ignored
+  rivals = asked.first_where(one => one.kind == column.guess) else return column.guess
+  picked = @picks.get(rivals) else return :ignored
   if picked.has(column.question) { column.guess } else { :ignored }
 }
 
