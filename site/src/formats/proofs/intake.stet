@@ -56,10 +56,12 @@ pub proof fn blank_rows_keep_answers(
   require every blank in blanks { blank.hours is none }
   require so_far.size >= before.size and keeps_identities(so_far, after)
   require invents_no_hours(so_far, after, blanks)
+  require takes_every_row(so_far, after, blanks)
   require invents_no_hours(before, so_far, rows)
   require takes_every_row(before, so_far, rows)
   claim invents_no_hours(before, after, rows)
   claim takes_every_row(before, after, rows)
+  claim takes_every_row(before, after, blanks)
 
   prove every i, was in so_far {
     every row in rows {
