@@ -86,36 +86,59 @@ pub fn trade(
   giver.size > 0
 }
 
-// Of the numbers of teams that leave the fewest misfits, this prefers the present one, and then a
-// middling size. The hands that have someone locked come first.
+// A number of teams. The lesser of two is the one to prefer: the present number, and then the one
+// whose teams are nearest to a middling size.
+data TeamCount { is_changed: Bool, off_middle: Int, teams: Int }
+TeamCount is Ordered
+
+// A count that's yet to be tried, and the fewest misfits that any deal to it could have.
+data Prospect { floor: Int, count: TeamCount }
+Prospect is Ordered
+
+// A deal that breaks no pair, and the misfits that it has.
+data Deal { misfits: Int, count: TeamCount, hands: List<Hand> }
+
+fn Deal.beats(self, misfits: Int, count: TeamCount) -> Bool {
+  (@misfits, @count) < (misfits, count)
+}
+
+// Of the numbers of teams that leave the fewest misfits, this takes the one that's preferred. The
+// hands that have someone locked come first.
 pub fn deal(cohort: Cohort, parties: [Party], edit rng: Rng) -> List<Hand> {
-  (needs, students) = (cohort.needs, cohort.students.size)
   locked = locked_hands(parties)
   free = List.filled_by(parties.size, at => at).filter(at => parties[at].locked_on is none)
   hardest_first = free.sorted_by(at => (-parties[at].students.size, -parties[at].avoids.size))
 
-  // With the last count, every free party has a team to itself, so some count breaks no pair.
-  var counts = List<(Int, Bool, Int, Int)>()
-  for count in max(locked.size, 1)..=max(locked.size + free.size, 1) {
-    off_middle = (count * (needs.smallest + needs.largest) - 2 * students).abs()
-    floor = misfits_at_least(needs, locked, free.map(at => parties[at].students.size), count)
-    counts.push((floor, count != cohort.teams.size, off_middle, count))
-  }
-
-  var best = List<Hand>(), best_rank: (Int, Bool, Int, Int)? = none
-  for tried, (floor, is_changed, off_middle, count) in counts.sorted() {
-    if best_rank is some(rank) and rank < (floor, is_changed, off_middle, count) { break }
-    var hands = locked + List.filled(count - locked.size, Hand {})
+  var best: Deal? = none
+  for tried, prospect in prospects(cohort, locked, free.map(at => parties[at].students.size)) {
+    // No later prospect could do better than this one's floor.
+    if best is some(so_far) and so_far.beats(prospect.floor, prospect.count) { break }
+    var hands = locked + List.filled(prospect.count.teams - locked.size, Hand {})
     for at in hardest_first { add_to_smallest(edit hands, at, parties) }
     tries = max(fewest_tries, tries_for_each_party * free.size / (tried + 1))
-    (clashes, misfits) = mend(edit hands, floor, tries, cohort, parties, edit rng)
-    found = (misfits, is_changed, off_middle, count)
-    if clashes == 0 and (best_rank is none or (best_rank is some(rank) and found < rank)) {
-      (best, best_rank) = (hands, found)
-    }
+    left = mend(edit hands, prospect.floor, tries, cohort, parties, edit rng)
+    if left.clashes > 0 { continue }
+    if best is some(so_far) and so_far.beats(left.misfits, prospect.count) { continue }
+    best = Deal { misfits: left.misfits, count: prospect.count, hands }
   }
 
-  best
+  best?.hands else []
+}
+
+// Every number of teams, with the most promising first. With the largest, every free party has a
+// team to itself, so some deal breaks no pair.
+fn prospects(cohort: Cohort, locked: [Hand], free_sizes: [Int]) -> List<Prospect> {
+  (needs, students) = (cohort.needs, cohort.students.size)
+  var found = List<Prospect>()
+  for teams in max(locked.size, 1)..=max(locked.size + free_sizes.size, 1) {
+    off_middle = (teams * (needs.smallest + needs.largest) - 2 * students).abs()
+    found.push(Prospect {
+      floor: misfits_at_least(needs, locked, free_sizes, teams),
+      count: TeamCount { is_changed: teams != cohort.teams.size, off_middle, teams },
+    })
+  }
+
+  found.sorted()
 }
 
 fn locked_hands(parties: [Party]) -> List<Hand> {
@@ -145,8 +168,33 @@ fn add_to_smallest(edit hands: [Hand], party: Int, parties: [Party]) {
   hands[best].add(party, parties)
 }
 
+// What's wrong with one hand, or with several. Fewer clashes are better, whatever the misfits.
+data Faults { clashes: Int, misfits: Int }
+Faults is Ordered
+
+// A move of one student can add a misfit to each of two teams. Counting a clash as two means that
+// such a move is never too costly if it mends one.
+fn Faults.weight(self) -> Int { 2 * @clashes + @misfits }
+
+// A hand with its faults, which are slow to count afresh on every try.
+data Judged { hand: Hand, faults: Faults }
+
+fn judged(take hand: Hand, needs: Needs, parties: [Party]) -> Judged {
+  Judged {
+    faults: Faults { clashes: hand.clashes(parties), misfits: needs.misfits(hand.size) },
+    hand,
+  }
+}
+
+fn faults_in(teams: [Judged]) -> Faults {
+  Faults {
+    clashes: teams.sum(team => team.faults.clashes),
+    misfits: teams.sum(team => team.faults.misfits),
+  }
+}
+
 // Trades parties until no pair is broken and the misfits are down to the floor, or the tries run
-// out. It leaves the best deal that it met, and returns that one's clashes and misfits.
+// out. It leaves the best deal that it met, and returns that one's faults.
 fn mend(
   edit hands: List<Hand>,
   floor: Int,
@@ -154,40 +202,41 @@ fn mend(
   cohort: Cohort,
   parties: [Party],
   edit rng: Rng,
-) -> (Int, Int) {
-  var now = copy hands
-  var clashes = now.map(hand => hand.clashes(parties))
-  var misfits = now.map(hand => cohort.needs.misfits(hand.size))
-  var best = (clashes.sum(), misfits.sum())
+) -> Faults {
+  var teams = hands.map(hand => judged(hand, cohort.needs, parties))
+  var best = faults_in(teams)
   for _ in 0..tries {
-    if best <= (0, floor) { break }
-    var from = rng.below(now.size), to = rng.below(now.size)
+    if best.clashes == 0 and best.misfits <= floor { break }
+    (from, to) = pick_traders(teams, edit rng)
+    if from == to { continue }
+    var giver = copy teams[from].hand, taker = copy teams[to].hand
+    if not trade(edit giver, edit taker, rng.chance(0.5), cohort, parties, edit rng) { continue }
 
-    // Most tries are spent on a team that has something wrong with it.
-    if rng.chance(0.75) {
-      while clashes[from] + misfits[from] == 0 { from = (from + 1) % now.size }
-    }
-
-    if rng.chance(0.5) { (from, to) = (to, from) }
-    var giver = copy now[from], taker = copy now[to]
-    if from == to or not trade(edit giver, edit taker, rng.chance(0.5), cohort, parties, edit rng) {
-      continue
-    }
-
-    new_clashes = (giver.clashes(parties), taker.clashes(parties))
-    new_misfits = (cohort.needs.misfits(giver.size), cohort.needs.misfits(taker.size))
-    harm = 2 * (new_clashes.0 + new_clashes.1 - clashes[from] - clashes[to])
-      + (new_misfits.0 + new_misfits.1 - misfits[from] - misfits[to])
-
-    // Now and then a worse deal is kept, since it may be the only way to a better one.
-    if harm > 0 and not rng.chance(0.5 / F64(harm * now.size * now.size)) { continue }
-    (now[from], now[to]) = (giver, taker)
-    (clashes[from], clashes[to]) = new_clashes
-    (misfits[from], misfits[to]) = new_misfits
-    if (clashes.sum(), misfits.sum()) < best {
-      (hands, best) = (copy now, (clashes.sum(), misfits.sum()))
-    }
+    (gave, took) = (judged(giver, cohort.needs, parties), judged(taker, cohort.needs, parties))
+    harm = gave.faults.weight()
+      + took.faults.weight()
+      - (teams[from].faults.weight() + teams[to].faults.weight())
+    if harm > 0 and not rng.chance(odds_of_keeping(harm, teams.size)) { continue }
+    (teams[from], teams[to]) = (gave, took)
+    now = faults_in(teams)
+    if now < best { (hands, best) = (teams.map(team => team.hand), now) }
   }
 
   best
 }
+
+// The positions of a giver and a taker. Most tries are spent on a team that has a fault.
+fn pick_traders(teams: [Judged], edit rng: Rng) -> (Int, Int) {
+  var one = rng.below(teams.size)
+  other = rng.below(teams.size)
+  if rng.chance(0.75) {
+    while teams[one].faults.weight() == 0 { one = (one + 1) % teams.size }
+  }
+
+  if rng.chance(0.5) { (other, one) } else { (one, other) }
+}
+
+// Now and then a worse deal is kept, since it may be the only way to a better one. Making up for it
+// can take a try for every giver and taker, so the odds are below one in that many. Otherwise worse
+// deals would pile up in a large class.
+fn odds_of_keeping(harm: Int, teams: Int) -> F64 { 0.5 / F64(harm * teams * teams) }
