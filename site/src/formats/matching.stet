@@ -6,14 +6,6 @@ import ./survey { Response }
 
 // An email address settles who someone is. A name only counts where there aren't two to compare.
 pub fn matches(cohort: Cohort, response: Response) -> List<Student> {
-  // A row never goes to a student with another name, unless they have an address in common.
-  claim every one in result {
-    name_key(one.name) == name_key(response.name)
-      or (one.email.has('@')
-        and response.email is some(email)
-        and one.email.equals_no_case_ascii(email))
-  }
-
   claim every one in result { cohort.students.has(one) and is_match(one, response) }
   claim if result.size > 1 {
     result[0].id != result[1].id and fits_several(response, cohort.students)

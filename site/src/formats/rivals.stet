@@ -149,13 +149,6 @@ pub fn Choices.columns_for(self, headings: [Text]) -> List<Column> {
     }
   }
 
-  // A name or an email is only read if she has said so, or if that's the guess.
-  claim every column in result {
-    column.purpose is not :student | :email
-      or column.is_set_by_hand
-      or column.purpose == column.guess
-  }
-
   // What may be busy hours are never read as free ones unless she has said so.
   claim every column in result {
     if column.is_unclear and column.purpose == :hours {

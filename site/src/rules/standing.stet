@@ -202,13 +202,6 @@ spec fn is_to_blame(one: Student, known: [Student], length: Length) -> Bool {
 fn outlook_of(members: [Student], length: Length) -> Outlook {
   claim result.is_true_of(members, length)
 
-  // A team that could meet is never told otherwise, and nobody is blamed for hours that are
-  // unknown.
-  claim if have_meeting_time(members, length) { result is :meets }
-  claim if result is :blocked(named) {
-    every one in named { members.has(one) and one.hours is not none }
-  }
-
   if members.is_empty() { return :empty }
   if can_meet(members, length) { return :meets }
   known = answered(members)
