@@ -1,9 +1,6 @@
 import ../rules/cohort { Cohort }
+import ./helpers { ann_in, pasted, tabbed }
 import ./paste { Outcome, Paste }
-
-fn pasted(headings: [Text], cells: [Text]) -> Outcome {
-  Paste { answers: "{headings.join("\t")}\n{cells.join("\t")}" }.applied_to(Cohort())
-}
 
 fn who(outcome: Outcome) -> List<Text> {
   outcome.cohort.students.map(one => "{one.name} <{one.email}>")
@@ -21,7 +18,7 @@ table OwnEmail | heading: Str {
 
 test "a heading that asks for the student's email in plain words is read, with no note" {
   for own in OwnEmail.all {
-    outcome = pasted(["Name", own.heading, "Free"], ["Ann", "ann@x.edu", "Mon 2-4"])
+    outcome = pasted(tabbed(["Name", own.heading, "Free"], ["Ann", "ann@x.edu", "Mon 2-4"]))
     expect (own, who(outcome), outcome.notes) == (own, ["Ann <ann@x.edu>"], [])
   }
 }
@@ -40,10 +37,11 @@ fn with_word(heading: Str, word: Str) -> List<Text> {
 
 // Whatever the column holds, and wherever it stands, the class is as if it weren't there.
 fn expect_left_out(heading: Text, cell: Text, headings: [Text], cells: [Text]) {
-  without = pasted(headings, cells).cohort
+  without = pasted(tabbed(headings, cells)).cohort
   for at in 0..=headings.size {
-    outcome =
-      pasted(headings[..at] + [heading] + headings[at..], cells[..at] + [cell] + cells[at..])
+    outcome = pasted(
+      tabbed(headings[..at] + [heading] + headings[at..], cells[..at] + [cell] + cells[at..])
+    )
     expect (heading, who(outcome)) == (heading, who(Outcome { cohort: without }))
     expect outcome.cohort == without
     expect outcome.notes is [note] and note.starts_with("“{heading}” is left out")
@@ -63,7 +61,7 @@ test "with any other word in its heading, an email is left out, with a note" (
 }
 
 test "she's told why a form whose only email is left out is refused" {
-  outcome = pasted(["Contact email", "Free"], ["ann@x.edu", "Mon 2-4"])
+  outcome = pasted(tabbed(["Contact email", "Free"], ["ann@x.edu", "Mon 2-4"]))
   expect outcome.problem is not none
   expect outcome.notes is [note] and note.starts_with("“Contact email” is left out")
 }
@@ -75,9 +73,9 @@ test "she's Ann Lee however the form asks, and isn't added again from the class 
     "Name,What is your name?,Free hours\nAnn Lee,Annie,Mon 2-4",
     "Name,What is your name?,Free hours\n,Ann Lee,Mon 2-4",
   )
-  outcome = Paste { answers, class_list: each("", "Lee, Ann") }.applied_to(Cohort())
+  outcome = pasted(answers, class_list: each("", "Lee, Ann"))
   expect who(outcome) == ["Ann Lee <>"]
-  expect outcome.cohort.students[0].hours == hours.parse("Mon 2-4")
+  expect ann_in(outcome).hours == hours.parse("Mon 2-4")
 }
 
 type Asks = whole | either | first | last
@@ -99,7 +97,7 @@ table OwnName  | heading: Str                    | asks: Asks {
 
 test "a heading that asks for the student's name in plain words is read, with no note" {
   for own in OwnName.all {
-    outcome = pasted([own.heading, "Free"], ["Ann", "Mon 2-4"])
+    outcome = pasted(tabbed([own.heading, "Free"], ["Ann", "Mon 2-4"]))
     expect (own, who(outcome), outcome.notes) == (own, ["Ann <>"], [])
   }
 }
@@ -134,7 +132,8 @@ test "whichever of her own names a form asks for, in any order, she's called by 
   }))
 
   given = ["Ann", "Lee"].filter(part => cells.any(cell => cell.contains(part)))
-  outcome = pasted(form.map(((own, _)) => Text(own.heading)) + ["Free"], cells + ["Mon 2-4"])
+  outcome =
+    pasted(tabbed(form.map(((own, _)) => Text(own.heading)) + ["Free"], cells + ["Mon 2-4"]))
   expect who(outcome) == if given.is_empty() { [] } else { ["{given.join(" ")} <>"] }
 }
 
@@ -159,9 +158,11 @@ test name_from {
 
 test "a column that's plainly about others has no note, unless it says “your email”" {
   outcome = pasted(
-    ["Name", "Partner's email", "Your email (for teammates)", "Team name", "Free hours"],
-    ["Ann", "bo@x.edu", "ann@x.edu", "Reds", "Mon 2-4"],
+    tabbed(
+      ["Name", "Partner's email", "Your email (for teammates)", "Team name", "Free hours"],
+      ["Ann", "bo@x.edu", "ann@x.edu", "Reds", "Mon 2-4"],
+    )
   )
-  expect who(outcome) == ["Ann <>"] and outcome.cohort.students[0].hours == hours.parse("Mon 2-4")
+  expect who(outcome) == ["Ann <>"] and ann_in(outcome).hours == hours.parse("Mon 2-4")
   expect outcome.notes is [note] and note.starts_with("“Your email (for teammates)” is left out")
 }

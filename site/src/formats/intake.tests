@@ -1,5 +1,5 @@
-import ../rules/helpers { names }
 import ./class_list
+import ./helpers { hours_of }
 import ./hours
 import ./notes { on_finding }
 import ./sample
@@ -9,15 +9,11 @@ fn paste(edit cohort: Cohort, rows: [Str]) -> List<Text> {
     .map(on_finding)
 }
 
-fn hours_of(cohort: Cohort) -> List<Text> {
-  cohort.students.map(student => student.hours.map(hours.week_text) else "unknown")
-}
-
 test "hours that were skipped or can't be read are unknown" {
   var cohort = Cohort()
   notes = paste(edit cohort, ["Ann,,Mon 2-4", "Bo", "Cy,,Mon maybe", "Di,,none"])
   expect add(edit cohort, class_list.read("ann\nEd")).is_empty()
-  expect hours_of(cohort) == ["Mon 2–4 pm", "unknown", "unknown", "none", "unknown"]
+  expect cohort.students.map(hours_of) == ["Mon 2–4 pm", "unknown", "unknown", "none", "unknown"]
   expect notes == ["Cy is marked unknown. “maybe” isn't a day or a time."]
 }
 
@@ -33,7 +29,7 @@ test "new hours replace the old ones, even if they can't be read" {
   var cohort = Cohort()
   _ = paste(edit cohort, ["Ann,,Mon 2-4", "Bo,,Mon 2-4"])
   _ = paste(edit cohort, ["Ann,,Tue 2-4", "Bo,,not Mondays now"])
-  expect hours_of(cohort) == ["Tue 2–4 pm", "unknown"]
+  expect cohort.students.map(hours_of) == ["Tue 2–4 pm", "unknown"]
 }
 
 test "pasting an unreadable answer again keeps the instructor's correction" {
@@ -41,7 +37,7 @@ test "pasting an unreadable answer again keeps the instructor's correction" {
   _ = paste(edit cohort, ["Ann,,Mon 7-9"])
   cohort.revise(Student { ..cohort.students[0], hours: hours.parse("Mon 7-9pm") })
   expect paste(edit cohort, ["Ann,,Mon 7-9"]).is_empty()
-  expect hours_of(cohort) == ["Mon 7–9 pm"]
+  expect cohort.students.map(hours_of) == ["Mon 7–9 pm"]
 }
 
 test "pasting the whole sheet again doesn't bring back hours that she took away" {
@@ -50,14 +46,14 @@ test "pasting the whole sheet again doesn't bring back hours that she took away"
   _ = paste(edit cohort, rows)
   cohort.revise(Student { ..cohort.students[0], hours: hours.parse("Mon 2-4") })
   _ = paste(edit cohort, rows)
-  expect hours_of(cohort) == ["Mon 2–4 pm"]
+  expect cohort.students.map(hours_of) == ["Mon 2–4 pm"]
 }
 
 test "namesakes are told apart by email, and never guessed between" {
   var cohort = Cohort()
   notes =
     paste(edit cohort, ["Al,a@x.edu,Mon 2-4", "Al,b@x.edu", "Al,,Fri 2-4", "Alan,A@x.edu,Tue 2-4"])
-  expect names(cohort.students) == "Al Al" and hours_of(cohort) == ["Tue 2–4 pm", "unknown"]
+  expect cohort.students.map(one => "{one.name} {hours_of(one)}") == ["Al Tue 2–4 pm", "Al unknown"]
   expect notes.size == 2
     and notes[0].starts_with("Several")
     and notes[1].starts_with("Al is there twice")
@@ -70,7 +66,7 @@ test "she's told if a class list has two students who could have given one answe
   expect add(edit cohort, listed).map(on_finding) == [
     "Several students are called Al, so the one with no email is kept apart. Give those answers to the right student, and then remove that one.",
   ]
-  expect hours_of(cohort) == ["Mon 2–4 pm", "Tue 2–4 pm", "unknown", "unknown"]
+  expect cohort.students.map(hours_of) == ["Mon 2–4 pm", "Tue 2–4 pm", "unknown", "unknown"]
   expect add(edit cohort, listed).is_empty()
 }
 

@@ -2,6 +2,7 @@ import ../rules/student { Student }
 import ../rules/week { Span, Week }
 import ../rules/words { distinct }
 import ./columns { Purpose }
+import ./helpers { ann_in, hours_of, pasted, reading }
 import ./hours
 
 // Questions that a form might ask, with Ann's answers, and what those give her. A comma ends a
@@ -33,7 +34,7 @@ fn survey_of(form: [Asked]) -> Paste {
 fn items(text: Str) -> List<Text> { text.split(';').list().map(item => Text(item.trim())) }
 
 fn given(outcome: Outcome, kind: Purpose) -> List<Text> {
-  ann = outcome.cohort.students[0]
+  ann = ann_in(outcome)
   match kind {
     :hours => ann.hours.map(week => items(hours.week_text(week))) else []
     :skills => ann.skills
@@ -89,7 +90,7 @@ test "in any grid, she has the slots that she ticked, or is unknown if one is in
 ) {
   headings = grid.map(((slot, _)) => "\tFree? [{slot.label}]").join("")
   cells = grid.map(((_, is_ticked)) => if is_ticked { "\tMonday" } else { "\tNo" }).join("")
-  outcome = Paste { answers: "Name{headings}\nAnn{cells}" }.applied_to(Cohort())
+  outcome = pasted("Name{headings}\nAnn{cells}")
 
   var spans = List<Span>(), is_known = true, latest = 0
   for (slot, is_ticked) in grid {
@@ -107,17 +108,8 @@ test "in any grid, she has the slots that she ticked, or is unknown if one is in
     latest = max(latest, from)
   }
 
-  expect outcome.cohort.students[0].hours
-    == if is_known { some(Week.from_spans(spans)) } else { none }
+  expect ann_in(outcome).hours == if is_known { some(Week.from_spans(spans)) } else { none }
 }
-
-// Ann's hours after a paste of her one row, and how many notes there are.
-fn reading(headings: Str, cells: Str) -> (Text, Int) {
-  outcome = Paste { answers: "Name,{headings}\nAnn,{cells}" }.applied_to(Cohort())
-  (hours_in(outcome.cohort), outcome.notes.size)
-}
-
-fn hours_in(cohort: Cohort) -> Text { cohort.students[0].hours.map(hours.week_text) else "unknown" }
 
 test "a slot is only compared with those of its own grid and day" {
   expect reading("Free in week 1 [6-8],Free in week 2 [8-10]", ",Mon") == ("Mon 8–10 am", 0)
@@ -132,17 +124,17 @@ test "leaving out the slot before one settles nothing, but one that's left out i
   (heading, expected) = each(("Free [6-8]", "unknown"), ("Free [8-10]", "Fri 6–8 pm"))
   var draft = Paste { answers: evenings }
   draft.choices.corrections[heading] = :ignored
-  expect hours_in(draft.applied_to(Cohort()).cohort) == expected
+  expect hours_of(ann_in(draft.applied_to(Cohort()))) == expected
 }
 
 test "pasting a slot that's in doubt takes back a guess at it, but never a correction" {
   // The second saves the same answer with the morning's hours, as older classes may have it.
   first = each(evenings, "Name,Free\nAnn,Fri 6-8; Mon 8-10")
-  var cohort = Paste { answers: first }.applied_to(Cohort()).cohort
+  var cohort = pasted(first).cohort
   again = Paste { answers: evenings }
-  expect hours_in(again.applied_to(cohort).cohort) == "unknown"
+  expect hours_of(ann_in(again.applied_to(cohort))) == "unknown"
   cohort.revise(Student { ..cohort.students[0], hours: hours.parse("Mon 8-10pm") })
-  expect hours_in(again.applied_to(cohort).cohort) == "Mon 8–10 pm"
+  expect hours_of(ann_in(again.applied_to(cohort))) == "Mon 8–10 pm"
 }
 
 test "she can say by hand that a slot in doubt was the morning after all" {
@@ -216,9 +208,8 @@ test "after any pastes and corrections, each student has their last answer's hou
       }
     }
 
-    expect cohort.students.map(one => one.hours.map(hours.week_text) else "unknown")
-      == model.values()
-        .map(one => Text(if one.is_corrected { correction } else { one.reply.gives }))
+    expect cohort.students.map(hours_of) == model.values()
+      .map(one => Text(if one.is_corrected { correction } else { one.reply.gives }))
   }
 }
 
@@ -293,12 +284,11 @@ test "two namesakes have just the hours that came with their own addresses, in a
     cohort = draft.applied_to(cohort).cohort
     for al in both {
       found = cohort.students.filter(one => one.email == al.email)
-      expect found.map(one => one.hours.map(hours.week_text) else "unknown")
-        == [if rows.has((al, true)) { al.free } else { "unknown" }]
+      expect found.map(hours_of) == [if rows.has((al, true)) { al.free } else { "unknown" }]
     }
 
     // An answer that was in the class already isn't lost, and otherwise there's no third Al.
-    if earlier == true { expect hours_in(cohort) == Namesake.either.free }
+    if earlier == true { expect hours_of(cohort.students[0]) == Namesake.either.free }
     if earlier is none { expect cohort.students.size == 2 }
   }
 }
@@ -310,8 +300,7 @@ test "punctuation in a class list doesn't make a second student" {
 }
 
 test "she's told when a line of the class list has several students" {
-  outcome =
-    Paste { class_list: "Ann <ann@x.edu>; Bo <bo@x.edu>; Cy <cy@x.edu>" }.applied_to(Cohort())
+  outcome = pasted("", class_list: "Ann <ann@x.edu>; Bo <bo@x.edu>; Cy <cy@x.edu>")
   expect outcome.notes == [
     "Line 1 of the class list has 3 emails, and only the first is read. Give each student a line.",
   ]
@@ -336,17 +325,17 @@ test "however a class list is laid out, it adds just the student who skipped the
     layout.replace("E", "{given}@x.edu").replace("N", spelling.replace("G", given))
   })
 
-  outcome = Paste {
-    answers: "Name,Email,Free\nAnn Lee,{each("", "Ann@x.edu")},Mon 2-4",
+  outcome = pasted(
+    "Name,Email,Free\nAnn Lee,{each("", "Ann@x.edu")},Mon 2-4",
     class_list: lines.join(each("\n", "\r\n")),
-  }.applied_to(Cohort())
+  )
 
   expect outcome.cohort.students.map(one => "{one.name} {one.email} {one.is_unknown()}") == [
     "Ann Lee Ann@x.edu false",
     "{if spelling.has(',') { "Lee, Bo" } else { "Bo Lee" }} Bo@x.edu true",
   ]
   expect outcome.notes.is_empty()
-  expect Paste { class_list: lines.join(", ") }.applied_to(Cohort()).notes.size == 1
+  expect pasted("", class_list: lines.join(", ")).notes.size == 1
 }
 
 test "a student's hours don't go to the partner whose email she gave" {
@@ -366,7 +355,7 @@ test "she's told when pasting again keeps hours that an older page misread" {
   var cohort = Cohort()
   written_hours: Text = "Mon 01:00-03:00 PM"
   cohort.enroll(Student { id: 0, name: "Ann", hours: hours.parse("Mon 1am-3pm"), written_hours })
-  expect Paste { answers: "Name,Free\nAnn,{written_hours}" }.applied_to(cohort).notes == [
+  expect pasted("Name,Free\nAnn,{written_hours}", into: cohort).notes == [
     "Hours that differ from the answer are kept as your corrections, for Ann. Check any that you didn't make.",
   ]
 }
@@ -398,7 +387,7 @@ test "a correction outlasts a paste of overlapping ticks that an older page save
   draft = Paste { answers: "Name\tFree [9-11]\tFree [10-12]\nAnn\tMonday, Tuesday\tMonday" }
   for _ in 0..2 {
     cohort = draft.applied_to(cohort).cohort
-    expect hours_in(cohort) == correction
+    expect hours_of(cohort.students[0]) == correction
   }
 }
 
@@ -443,10 +432,10 @@ test "no time is guessed to start in the other half of the day from its grid's t
       (from, to) = slot.meaning else continue
       heading = "{title.text} [{label.replace("_", slot.label)}]"
       answers = "Name\t{heading}\nAnn\t{cell.replace("_", slot.label)}\nBo\tNo"
-      outcome = Paste { answers }.applied_to(Cohort())
+      outcome = pasted(answers)
       is_in_doubt = slot.is_guess and title.half == if from < 12 { "pm" } else { "am" }
       meant = hours.span_text(Span { day: 0, from: from * 2, to: to * 2 })
-      expect "{answers}: {hours_in(outcome.cohort)}"
+      expect "{answers}: {hours_of(ann_in(outcome))}"
         == "{answers}: {if is_in_doubt { "unknown" } else { meant }}"
       expect outcome.notes.size == if is_in_doubt { 1 } else { 0 }
       expect outcome.notes.all(note => note.contains("am or pm") and note.contains(heading))
@@ -460,10 +449,9 @@ test "a question that isn't a grid is read the same, whatever its heading says" 
 }
 
 test "pasting a grid of evenings again takes back the morning that an older page saved" {
-  older = Paste { answers: "Name,Free\nAnn,Monday 8-10" }.applied_to(Cohort()).cohort
+  older = pasted("Name,Free\nAnn,Monday 8-10").cohort
   grid = each("[8-10]\nAnn,Monday", "[Monday]\nAnn,8-10")
-  expect hours_in(Paste { answers: "Name,Free evenings {grid}" }.applied_to(older).cohort)
-    == "unknown"
+  expect hours_of(ann_in(pasted("Name,Free evenings {grid}", into: older))) == "unknown"
 }
 
 test "times when it's impossible to meet aren't taken for free hours" {
@@ -474,14 +462,14 @@ const al_and_bo = "Name\tFree hours\nAl\tMon 2-4\nBo\tMon 2-4"
 
 test "a class list that repeats a name is refused, unless each of those lines has an address" {
   class_list = each("Al\nAl\nBo", "Al a1@x.example\nAl\nBo")
-  refused = Paste { answers: al_and_bo, class_list }.applied_to(Cohort())
+  refused = pasted(al_and_bo, class_list: class_list)
   expect refused.cohort.students.is_empty()
   expect refused.problem
     == "The class list has Al on more than one line. Add an email address to each of those lines, or remove a line."
 
   draft = Paste { answers: al_and_bo, class_list: "Al a1@x.example\nAl a2@x.example\nBo" }
   students = draft.applied_to(Cohort()).cohort.students
-  expect students.map(one => "{one.name} {one.hours.map(hours.week_text) else "unknown"}")
+  expect students.map(one => "{one.name} {hours_of(one)}")
     == ["Al unknown", "Al unknown", "Bo Mon 2–4 pm"]
 }
 
@@ -529,15 +517,14 @@ test "a class list's lines are one student just when they share an address, or i
 }
 
 test "she's asked whose hours they are when a namesake comes later, and only then" {
-  first = Paste { answers: al_and_bo, class_list: "Al a1@x.example\nBo" }.applied_to(Cohort())
+  first = pasted(al_and_bo, class_list: "Al a1@x.example\nBo")
   draft = Paste { class_list: "Al a2@x.example" }
   second = draft.applied_to(first.cohort)
   expect second.notes == [
     "This adds another Al, and Al (a1@x.example) already has hours. Check whose hours those are.",
   ]
-  expect second.cohort.students.map(
-    one => "{one.name} {one.hours.map(hours.week_text) else "unknown"}"
-  ) == ["Al Mon 2–4 pm", "Bo Mon 2–4 pm", "Al unknown"]
+  expect second.cohort.students.map(one => "{one.name} {hours_of(one)}")
+    == ["Al Mon 2–4 pm", "Bo Mon 2–4 pm", "Al unknown"]
   third = draft.applied_to(second.cohort)
   expect first.notes.is_empty() and third.notes.is_empty() and third.cohort == second.cohort
 }
@@ -547,7 +534,7 @@ type Pastes = List<(List<(Namesake, Bool)>, List<Namesake>)> where it.size <= 4
 test "after any pastes, she's asked about just those with hours who gain a namesake" (
   pastes: Pastes,
 ) {
-  var cohort = Paste { answers: "Name,Free\nCy,Mon 2-4" }.applied_to(Cohort()).cohort
+  var cohort = pasted("Name,Free\nCy,Mon 2-4").cohort
   for (rows, listed) in pastes {
     outcome = paste_of(rows, listed).applied_to(cohort)
     added = outcome.cohort.students[cohort.students.size..]
@@ -564,8 +551,8 @@ test "after any pastes, she's asked about just those with hours who gain a names
 }
 
 test "a check mark in a grid gives the skill" {
-  draft = Paste { answers: "Name,Skills [Coding],Skills [Design]\nAnn,{each("✓", "✔")}," }
-  expect given(draft.applied_to(Cohort()), :skills) == ["Coding"]
+  outcome = pasted("Name,Skills [Coding],Skills [Design]\nAnn,{each("✓", "✔")},")
+  expect ann_in(outcome).skills == ["Coding"]
 }
 
 // Cells with the same sense are one answer.
@@ -624,7 +611,7 @@ test "hours that an older page guessed at stay when they're pasted again, and sh
     each(("Weekdays 9-5; Fri 9-12", "Weekdays 9-5"), ("Mon 9am-12am", "Mon 9am-midnight"))
   var cohort = Cohort()
   cohort.enroll(Student { id: 0, name: "Ann", hours: hours.parse(saved), written_hours: written })
-  outcome = Paste { answers: "Name,Free\nAnn,{written}" }.applied_to(cohort)
+  outcome = pasted("Name,Free\nAnn,{written}", into: cohort)
   expect outcome.cohort == cohort
   expect outcome.notes is [note] and note.contains("kept as your corrections, for Ann")
 }
@@ -679,10 +666,10 @@ test "she has just the hours that her answers give by themselves, or is unknown 
   offered = pieces.filter_map(piece => piece.gives)
   if offered.size == pieces.size {
     spans = offered.flat_map(answer => hours.parse(answer).spans())
-    expect hours_in(outcome.cohort) == hours.week_text(Week.from_spans(spans))
+    expect hours_of(ann_in(outcome)) == hours.week_text(Week.from_spans(spans))
     expect outcome.notes.is_empty()
   } else {
-    expect hours_in(outcome.cohort) == "unknown"
+    expect hours_of(ann_in(outcome)) == "unknown"
     expect outcome.notes is [note] and note.starts_with("Ann is marked unknown.")
   }
 
@@ -698,7 +685,7 @@ test "pasting again takes back a day that an older page borrowed, but never a co
   draft = Paste { answers: "Name,Free 1,Free 2\nAnn,Mon 9-11,2-4" }
   for _ in 0..2 {
     cohort = draft.applied_to(cohort).cohort
-    expect hours_in(cohort) == expected
+    expect hours_of(cohort.students[0]) == expected
   }
 
   expect cohort.students[0].written_hours == "Mon 9-11 [Free 1]; 2-4 [Free 2]"
@@ -747,8 +734,8 @@ test "every answer in a grid of topics is ranked in its place, or means nothing,
   nothing = each("", "None", "n/a")
   headings = grid.map(((label, _)) => "\tTopics [{label.text}]").join("")
   cells = grid.map(((_, answer)) => "\t{answer?.text else nothing}").join("")
-  outcome = Paste { answers: "Name\tFree{headings}\nAnn\tMon 2-4{cells}" }.applied_to(Cohort())
-  expect given(outcome, :topics) == distinct(ranked.sorted().map(((_, topic)) => topic))
+  outcome = pasted("Name\tFree{headings}\nAnn\tMon 2-4{cells}")
+  expect ann_in(outcome).topics == distinct(ranked.sorted().map(((_, topic)) => topic))
   told = outcome.notes.join(" ")
   expect unplaced.all(quote => told.contains(quote))
   expect told.split_text(" under ").list().size == unplaced.size + 1
@@ -781,12 +768,10 @@ test "under any times, semicolons give just the hours and notes that commas do" 
   (gap, ending) = (each("", " "), each("", "_"))
   cells = grid.map(((_, ticks)) => "\t{ticks.map(tick => tick.text).join("_{gap}")}{ending}")
   [semicolons, commas] = [";", ","].map(joint => {
-    Paste { answers: "Name{headings}\nAnn{cells.join("").replace("_", joint)}" }.applied_to(
-      Cohort()
-    )
+    pasted("Name{headings}\nAnn{cells.join("").replace("_", joint)}")
   }) else panic("there are two joints")
 
-  expect hours_in(semicolons.cohort) == hours_in(commas.cohort)
+  expect hours_of(ann_in(semicolons)) == hours_of(ann_in(commas))
   expect semicolons.notes == commas.notes
 }
 
@@ -798,30 +783,27 @@ test "pasting again reads the semicolons that an older page didn't, but keeps a 
   draft = Paste { answers: "Name,Free [9-11am]\nAnn,Monday;Tuesday" }
   for _ in 0..2 {
     cohort = draft.applied_to(cohort).cohort
-    expect hours_in(cohort) == expected
+    expect hours_of(cohort.students[0]) == expected
   }
 }
 
 test "a CSV file is still split at its commas when its cells have more semicolons" {
   rows = List.filled_by(each(1, 2, 30), at => "\nS{at},Mon;Tue;Wed;Thu;Fri;")
-  students =
-    Paste { answers: "Name,Free [9-11am]{rows.join("")}" }.applied_to(Cohort()).cohort.students
+  students = pasted("Name,Free [9-11am]{rows.join("")}").cohort.students
   expect students.map(one => one.hours) == rows.map(_ => some(hours.parse("Weekdays 9-11")))
 }
 
 test "the notes come in order, with the question about a namesake first and rankings last" {
-  var cohort = Paste { answers: "Name\tEmail\tFree [6-8]\nAl\ta@x.edu\tMon\nBo\t\tMon" }.applied_to(
-    Cohort()
-  ).cohort
+  var cohort = pasted("Name\tEmail\tFree [6-8]\nAl\ta@x.edu\tMon\nBo\t\tMon").cohort
   cohort.revise(Student { ..cohort.students[1], hours: hours.parse("Sun 1-2") })
   rows = [
     "Name\tPreferred name\tFree [6-8]\tFree [8-10]\tTopics [Bees]\tTopics [Maps]",
     "Bo\tB\tMon\t\tTop choice\t2",
     "Cy\tC\tmaybe\t\t\t",
   ]
-  outcome = Paste { answers: rows.join("\n"), class_list: "Al b@x.edu c@x.edu" }.applied_to(cohort)
+  outcome = pasted(rows.join("\n"), class_list: "Al b@x.edu c@x.edu", into: cohort)
   students = outcome.cohort.students
-  expect students.map(one => "{one.name} {one.hours.map(hours.week_text) else "unknown"}")
+  expect students.map(one => "{one.name} {hours_of(one)}")
     == ["Al Mon 6–8 pm", "Bo Sun 1–2 pm", "Cy unknown", "Al unknown"]
   expect students[1].topics == ["Maps"]
   expect outcome.notes == [
@@ -836,10 +818,10 @@ test "the notes come in order, with the question about a namesake first and rank
 }
 
 test "she keeps her topics if none of her new answers can be placed" {
-  earlier = Paste { answers: "Name,Free hours,Topics\nAnn,Mon 2-4,Cats" }.applied_to(Cohort())
+  earlier = pasted("Name,Free hours,Topics\nAnn,Mon 2-4,Cats")
   answers = "Name\tFree hours\tTopics [Bees]\tTopics [Maps]\nAnn\tTue 2-4\tTop choice\tNone"
-  outcome = Paste { answers }.applied_to(earlier.cohort)
-  expect hours_in(outcome.cohort) == "Tue 2–4 pm" and given(outcome, :topics) == ["Cats"]
+  outcome = pasted(answers, into: earlier.cohort)
+  expect hours_of(ann_in(outcome)) == "Tue 2–4 pm" and ann_in(outcome).topics == ["Cats"]
   expect outcome.notes is [note] and note.contains("“Top choice”")
 }
 
@@ -848,7 +830,7 @@ test "a parenthesis that's never closed hides nothing, in a list or in a place" 
     "Name\tFree hours\tSkills\tTopics [1st (best]\tTopics [2nd (or (maybe) 3rd)]",
     "Ann\tMon 2-4\tArt (old, Law\tBees\tMaps",
   ]
-  outcome = Paste { answers: rows.join("\n") }.applied_to(Cohort())
-  expect given(outcome, :skills) == ["Art (old", "Law"] and given(outcome, :topics) == ["Maps"]
+  outcome = pasted(rows.join("\n"))
+  expect ann_in(outcome).skills == ["Art (old", "Law"] and ann_in(outcome).topics == ["Maps"]
   expect outcome.notes is [note] and note.contains("“Bees”")
 }

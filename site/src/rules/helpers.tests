@@ -17,6 +17,9 @@ pub fn person(
   Student { id: 0, name, hours, skills, topics }
 }
 
+// A student of whom only the ranking matters.
+pub fn fan(topics: List<Text>, name: Str = "Fan") -> Student { person(name, 9, 12, topics: topics) }
+
 pub fn unknown(name: Str) -> Student { Student { id: 0, name } }
 
 // Teams and students both get their ids in order, from 1.

@@ -1,9 +1,7 @@
-import ./helpers { Few, cohort_of, names, person }
-
-fn fan(name: Str, topics: List<Text>) -> Student { person(name, 9, 12, topics: topics) }
+import ./helpers { Few, cohort_of, fan, names }
 
 fn bees_and_maps() -> Cohort {
-  cohort_of([[fan("Ann", ["Bees"]), fan("Bo", [])], [fan("Cy", ["Maps"])]])
+  cohort_of([[fan(["Bees"], name: "Ann"), fan([], name: "Bo")], [fan(["Maps"], name: "Cy")]])
 }
 
 fn locked(cohort: Cohort) -> Text { names(cohort.students.filter(one => one.is_locked)) }
@@ -25,7 +23,7 @@ test "a lock follows its student by hand, and goes when they have no team" {
 test "a topic is held even if nobody wants it now, and unlocking leaves one that she chose" {
   var cohort = bees_and_maps()
   lock(edit cohort, [1, 2])
-  cohort.revise(Student { ..fan("Ann", ["Owls"]), id: 1 })
+  cohort.revise(Student { ..fan(["Owls"], name: "Ann"), id: 1 })
   expect topics.assign(cohort) == [some("Bees"), some("Maps")]
   cohort.revise_team(Team { ..cohort.teams[1], chosen_topic: "Rent" })
   expect topics.assign(cohort) == [some("Bees"), some("Rent")]
@@ -39,7 +37,7 @@ test "locking teams changes no topic, and theirs outlast any new rankings" (
   teams: List<(Rankings, Bool)>,
   later: List<List<Few>>,
 ) {
-  var cohort = cohort_of(teams.map(team => team.0.map(ranking => fan("Fan", titles(ranking)))))
+  var cohort = cohort_of(teams.map(team => team.0.map(ranking => fan(titles(ranking)))))
   shown = topics.assign(cohort)
   for at, (_, is_locked) in teams {
     if is_locked { lock(edit cohort, [at + 1]) }
@@ -47,7 +45,7 @@ test "locking teams changes no topic, and theirs outlast any new rankings" (
   }
 
   for at, ranking in later {
-    cohort.revise(Student { ..fan("Fan", titles(ranking)), id: at + 1 })
+    cohort.revise(Student { ..fan(titles(ranking)), id: at + 1 })
   }
 
   for at, topic in topics.assign(cohort) {

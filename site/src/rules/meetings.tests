@@ -1,16 +1,10 @@
-// A student who is free on Monday between two whole hours.
-fn on_monday(id: Int, from: Int, to: Int) -> Student {
-  Student {
-    id,
-    name: "{id}",
-    hours: Week.from_spans([Span { day: 0, from: from * 2, to: to * 2 }]),
-  }
-}
+import ./helpers { cohort_of, names, person, unknown }
 
-fn blocker_ids(members: [Student]) -> List<Int> { blockers(members, 2).map(member => member.id) }
+// A class gives its students their ids, by which they're told apart.
+fn in_the_way(members: List<Student>) -> Text { names(blockers(cohort_of([members]).students, 2)) }
 
 test "the time listed is the part that everyone shares" {
-  members = [on_monday(1, 9, 14), on_monday(2, 11, 17), on_monday(3, 8, 12)]
+  members = [person("Ann", 9, 14), person("Bo", 11, 17), person("Cy", 8, 12)]
   expect best_times(members, 2) == [Span { day: 0, from: 22, to: 24 }]
   expect best_times(members, 3).is_empty()
 }
@@ -24,21 +18,21 @@ test "the three longest times are listed, and a tie goes to the earlier" {
 
 test "a team has no time if it's empty, or if someone's hours are unknown" {
   expect best_times([], 2).is_empty()
-  expect best_times([on_monday(1, 0, 24), Student { id: 2, name: "Bo" }], 2).is_empty()
+  expect best_times([person("Ann", 0, 24), unknown("Bo")], 2).is_empty()
 }
 
 test "the one who is in the way is found" {
-  expect blocker_ids([on_monday(1, 9, 12), on_monday(2, 18, 20), on_monday(3, 10, 13)]) == [2]
-  expect blocker_ids([on_monday(1, 9, 12), on_monday(3, 10, 13)]).is_empty()
+  expect in_the_way([person("Ann", 9, 12), person("Bo", 18, 20), person("Cy", 10, 13)]) == "Bo"
+  expect in_the_way([person("Ann", 9, 12), person("Cy", 10, 13)]).is_empty()
 }
 
 test "a clash may be down to either of two people, or to no one person" {
-  expect blocker_ids([on_monday(1, 9, 12), on_monday(2, 12, 15), on_monday(3, 9, 15)]) == [1, 2]
-  expect blocker_ids([on_monday(1, 9, 10), on_monday(2, 10, 11), on_monday(3, 11, 12)]).is_empty()
+  expect in_the_way([person("Ann", 9, 12), person("Bo", 12, 15), person("Cy", 9, 15)]) == "Ann Bo"
+  expect in_the_way([person("Ann", 9, 10), person("Bo", 10, 11), person("Cy", 11, 12)]).is_empty()
 }
 
 test "a meeting can start on any half hour that leaves room for all of it" {
-  members = [on_monday(1, 9, 14), on_monday(2, 10, 12)]
+  members = [person("Ann", 9, 14), person("Bo", 10, 12)]
   expect possible_starts(members, 2).map(start => start.slot) == [20, 21, 22]
   expect possible_starts(members, 4) == [Start { day: 0, slot: 20 }]
   expect possible_starts(members, 5).is_empty()
@@ -54,5 +48,5 @@ test "a meeting can end at midnight, but can't run past it" {
 
 test "a team has no start if it's empty, or if someone's hours are unknown" {
   expect possible_starts([], 2).is_empty()
-  expect possible_starts([on_monday(1, 0, 24), Student { id: 2, name: "Bo" }], 2).is_empty()
+  expect possible_starts([person("Ann", 0, 24), unknown("Bo")], 2).is_empty()
 }

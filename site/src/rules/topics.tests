@@ -1,6 +1,4 @@
-import ./helpers { Few, cohort_of, person, unknown }
-
-fn fan(topics: List<Text>) -> Student { person("Fan", 9, 12, topics: topics) }
+import ./helpers { Few, cohort_of, fan, unknown }
 
 fn assigned(cohort: Cohort) -> Text { assign(cohort).map(topic => topic else "-").join(" ") }
 
