@@ -2,7 +2,11 @@
 import ../rules/cohort { Cohort }
 import ../rules/student { Student }
 import ./hours
+import ./intake
+import ./notes { on_finding }
 import ./paste { Outcome, Paste }
+import ./rivals { Choices }
+import ./survey { Response, read_sheet }
 
 pub fn pasted(answers: Str, class_list: Str = "", into: Cohort = Cohort()) -> Outcome {
   Paste { answers, class_list }.applied_to(into)
@@ -21,4 +25,38 @@ pub fn ann_in(outcome: Outcome) -> Student { outcome.cohort.students[0] }
 pub fn reading(headings: Str, cells: Str) -> (Text, Int) {
   outcome = pasted("Name,{headings}\nAnn,{cells}")
   (hours_of(ann_in(outcome)), outcome.notes.size)
+}
+
+pub fn who(outcome: Outcome) -> List<Text> {
+  outcome.cohort.students.map(one => "{one.name} <{one.email}>")
+}
+
+pub fn responses_in(lines: [Str], choices: Choices = Choices {}) -> List<Response> {
+  read_sheet(lines.join("\n"), choices: choices).responses()
+}
+
+// Adds rows to a class without the rest of a paste, and returns just the notes on those rows.
+pub fn add_rows(edit cohort: Cohort, rows: [Str]) -> List<Text> {
+  intake.add(
+    edit cohort,
+    survey.read_sheet("Name,Email,Free,Skills\n{rows.join("\n")}").responses(),
+  ).map(on_finding)
+}
+
+// Headings that ask for a student's own name, and the part of it that each asks for.
+pub type Asks = whole | either | first | last
+
+pub table OwnName | heading: Str                    | asks: Asks {
+  bare            | "Name"                          | :either
+  student         | "Student"                       | :either
+  asked           | "What is your name?"            | :either
+  numbered        | "1) Student's name:"            | :either
+  full            | "Full name"                     | :whole
+  both            | "Name (first and last)"         | :whole
+  with_surname    | "Your name and surname"         | :whole
+  first           | "First name"                    | :first
+  given           | "Name [Given]"                  | :first
+  last            | "LAST NAME"                     | :last
+  family          | "Please enter your family name" | :last
+  surname         | "Surname"                       | :last
 }

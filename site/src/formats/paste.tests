@@ -239,114 +239,6 @@ test "a cell gives hours only if it completes its heading" {
     == if offered == "" { ("unknown", 1) } else { ("Mon 1–2 pm; {offered}; Sun 1–2 pm", 0) }
 }
 
-test "an answer with no email goes to neither of two namesakes" {
-  draft = Paste { answers: "Name,Free\nAl,Mon 2-4", class_list: "Al <a@x.edu>\nAl <b@x.edu>" }
-  outcome = draft.applied_to(Cohort())
-  expect outcome.cohort.students.map(one => one.is_unknown()) == [true, true]
-  expect outcome.notes == ["Several students are called Al, so a row with no email was left out."]
-}
-
-table Namesake | email: Str | free: Str {
-  one          | "a@x.edu"  | "Mon 2–4 pm"
-  other        | "b@x.edu"  | "Tue 2–4 pm"
-  either       | ""         | "Fri 2–4 pm"
-}
-
-// Each row either answers or skips the question.
-fn paste_of(rows: [(Namesake, Bool)], listed: [Namesake]) -> Paste {
-  lines = rows.map(((al, answers)) => "\nAl,{al.email},{if answers { al.free } else { "" }}")
-  Paste {
-    answers: "Name,Email,Free{lines.join("")}",
-    class_list: listed.map(al => "Al {al.email}").join("\n"),
-  }
-}
-
-test "two namesakes have just the hours that came with their own addresses, in any order" (
-  earlier: Bool?,
-  rows: List<(Namesake, Bool)>,
-  listed: List<Namesake>,
-) {
-  var cohort = Cohort()
-  if earlier is some(answers) {
-    cohort = paste_of([(:either, answers)], []).applied_to(cohort).cohort
-  }
-
-  both = [Namesake.one, :other]
-  var lines = listed + both.filter(al => not rows.any(row => row.0 == al))
-  if lines.size > 1 and lines.has(:either) {
-    refused = paste_of(rows, lines).applied_to(cohort)
-    expect refused.problem is not none and refused.cohort == cohort
-    lines.retain(al => al != :either)
-  }
-
-  draft = paste_of(rows, lines)
-  for _ in 0..2 {
-    cohort = draft.applied_to(cohort).cohort
-    for al in both {
-      found = cohort.students.filter(one => one.email == al.email)
-      expect found.map(hours_of) == [if rows.has((al, true)) { al.free } else { "unknown" }]
-    }
-
-    // An answer that was in the class already isn't lost, and otherwise there's no third Al.
-    if earlier == true { expect hours_of(cohort.students[0]) == Namesake.either.free }
-    if earlier is none { expect cohort.students.size == 2 }
-  }
-}
-
-test "punctuation in a class list doesn't make a second student" {
-  class_list = each("Ann Lee (ann@x.edu)", `"Lee, Ann","ann@x.edu"`, "Ann Lee;ann@x.edu")
-  draft = Paste { answers: "Name,Email,Free\nAnn Lee,ann@x.edu,Mon 2-4", class_list }
-  expect draft.applied_to(Cohort()).cohort.students.size == 1
-}
-
-test "she's told when a line of the class list has several students" {
-  outcome = pasted("", class_list: "Ann <ann@x.edu>; Bo <bo@x.edu>; Cy <cy@x.edu>")
-  expect outcome.notes == [
-    "Line 1 of the class list has 3 emails, and only the first is read. Give each student a line.",
-  ]
-}
-
-test "however a class list is laid out, it adds just the student who skipped the survey" {
-  layout = each(
-    "N <E>",
-    "N (E)",
-    "N [E]",
-    "N,E",
-    "N;E",
-    "N\tE",
-    "E N",
-    "N <E>;",
-    `"N","E"`,
-    `"N" <E>`,
-    `E,"N"`,
-  )
-  spelling = each("G Lee", "Lee, G", "G\u{a0}Lee")
-  lines = ["Ann", "Bo"].map(given => {
-    layout.replace("E", "{given}@x.edu").replace("N", spelling.replace("G", given))
-  })
-
-  outcome = pasted(
-    "Name,Email,Free\nAnn Lee,{each("", "Ann@x.edu")},Mon 2-4",
-    class_list: lines.join(each("\n", "\r\n")),
-  )
-
-  expect outcome.cohort.students.map(one => "{one.name} {one.email} {one.is_unknown()}") == [
-    "Ann Lee Ann@x.edu false",
-    "{if spelling.has(',') { "Lee, Bo" } else { "Bo Lee" }} Bo@x.edu true",
-  ]
-  expect outcome.notes.is_empty()
-  expect pasted("", class_list: lines.join(", ")).notes.size == 1
-}
-
-test "a student's hours don't go to the partner whose email she gave" {
-  draft = Paste {
-    answers: "Name,Email,Free,Email of a partner\nBo,bo@x.edu,,\nAnn,,Mon 2-4,bo@x.edu",
-  }
-
-  expect draft.applied_to(Cohort()).cohort.students.map(one => "{one.name} {one.is_unknown()}")
-    == ["Bo true", "Ann false"]
-}
-
 test "a “not” in a heading counts, even if it's stressed" {
   expect reading("When can you *not* meet?", "Tue 1-2") == ("unknown", 1)
 }
@@ -458,98 +350,6 @@ test "times when it's impossible to meet aren't taken for free hours" {
   expect reading("Times when it is impossible to meet", "Mon 2-4") == ("unknown", 1)
 }
 
-const al_and_bo = "Name\tFree hours\nAl\tMon 2-4\nBo\tMon 2-4"
-
-test "a class list that repeats a name is refused, unless each of those lines has an address" {
-  class_list = each("Al\nAl\nBo", "Al a1@x.example\nAl\nBo")
-  refused = pasted(al_and_bo, class_list: class_list)
-  expect refused.cohort.students.is_empty()
-  expect refused.problem
-    == "The class list has Al on more than one line. Add an email address to each of those lines, or remove a line."
-
-  draft = Paste { answers: al_and_bo, class_list: "Al a1@x.example\nAl a2@x.example\nBo" }
-  students = draft.applied_to(Cohort()).cohort.students
-  expect students.map(one => "{one.name} {hours_of(one)}")
-    == ["Al unknown", "Al unknown", "Bo Mon 2–4 pm"]
-}
-
-table Line     | text: Str          | name: Str | mailbox: Str? {
-  al           | "Al Lee"           | "al"      | none
-  al_reversed  | "LEE,  al"         | "al"      | none
-  al_a         | "Al Lee <a@x.edu>" | "al"      | "a"
-  al_a_again   | "A@X.edu, al lee"  | "al"      | "a"
-  al_b         | "Lee, Al b@x.edu"  | "al"      | "b"
-  bo           | "Bo"               | "bo"      | none
-  bo_c         | "Bo c@x.edu"       | "bo"      | "c"
-  only_address | "d@x.edu"          | "d@"      | "d"
-}
-
-type Lines = List<Line> where it.size <= 5
-
-test "a class list's lines are one student just when they share an address, or it's refused" (
-  lists: List<Lines>,
-) {
-  var cohort = Cohort()
-  for lines in lists {
-    draft = Paste { class_list: lines.map(line => line.text).join("\n") }
-    outcome = draft.applied_to(cohort)
-    unclear = lines.filter(
-      line => line.mailbox is none and lines.count(other => other.name == line.name) > 1
-    )
-    expect (outcome.problem is none) == unclear.is_empty()
-    if outcome.problem is some(message) {
-      expect outcome.cohort == cohort
-      for line in Line.all {
-        expect message.lower_ascii().contains(line.name)
-          == unclear.any(one => one.name == line.name)
-      }
-    } else {
-      people = distinct(lines.map(line => "{line.name} {line.mailbox else ""}"))
-      expect draft.applied_to(Cohort()).cohort.students.size == people.size
-      for mailbox in lines.filter_map(line => line.mailbox) {
-        expect outcome.cohort.students.count(one => one.email.lower_ascii() == "{mailbox}@x.edu")
-          == 1
-      }
-    }
-
-    cohort = outcome.cohort
-  }
-}
-
-test "she's asked whose hours they are when a namesake comes later, and only then" {
-  first = pasted(al_and_bo, class_list: "Al a1@x.example\nBo")
-  draft = Paste { class_list: "Al a2@x.example" }
-  second = draft.applied_to(first.cohort)
-  expect second.notes == [
-    "This adds another Al, and Al (a1@x.example) already has hours. Check whose hours those are.",
-  ]
-  expect second.cohort.students.map(one => "{one.name} {hours_of(one)}")
-    == ["Al Mon 2–4 pm", "Bo Mon 2–4 pm", "Al unknown"]
-  third = draft.applied_to(second.cohort)
-  expect first.notes.is_empty() and third.notes.is_empty() and third.cohort == second.cohort
-}
-
-type Pastes = List<(List<(Namesake, Bool)>, List<Namesake>)> where it.size <= 4
-
-test "after any pastes, she's asked about just those with hours who gain a namesake" (
-  pastes: Pastes,
-) {
-  var cohort = pasted("Name,Free\nCy,Mon 2-4").cohort
-  for (rows, listed) in pastes {
-    outcome = paste_of(rows, listed).applied_to(cohort)
-    added = outcome.cohort.students[cohort.students.size..]
-    expected =
-      cohort.students.filter(one => not one.is_unknown() and added.any(new => new.name == one.name))
-    asked = outcome.notes.filter(note => note.contains("whose hours"))
-    expect asked.size == expected.size and outcome.notes[..asked.size] == asked
-    for at, one in expected {
-      expect asked[at].contains(one.name) and asked[at].contains(one.email)
-    }
-
-    cohort = outcome.cohort
-  }
-}
-
 test "a check mark in a grid gives the skill" {
   outcome = pasted("Name,Skills [Coding],Skills [Design]\nAnn,{each("✓", "✔")},")
   expect ann_in(outcome).skills == ["Coding"]
@@ -614,14 +414,6 @@ test "hours that an older page guessed at stay when they're pasted again, and sh
   outcome = pasted("Name,Free\nAnn,{written}", into: cohort)
   expect outcome.cohort == cohort
   expect outcome.notes is [note] and note.contains("kept as your corrections, for Ann")
-}
-
-test "a student whom she has renamed is added afresh, unless they have an address" {
-  email = each("", "ann@x.edu")
-  draft = Paste { answers: "Name,Email\nAnn,{email}" }
-  var cohort = draft.applied_to(Cohort()).cohort
-  cohort.revise(Student { ..cohort.students[0], name: "Anne" })
-  expect draft.applied_to(cohort).cohort.students.size == if email == "" { 2 } else { 1 }
 }
 
 test "times in one column don't take the days in another" {

@@ -1,10 +1,7 @@
 import ./class_list
+import ./helpers { responses_in }
 import ./hours
 import ./questions
-
-fn read(lines: [Str], choices: Choices = Choices {}) -> List<Response> {
-  read_sheet(lines.join("\n"), choices: choices).responses()
-}
 
 // A lone answer about hours, which is saved just as it was typed.
 fn typed(text: Text) -> HoursAnswer {
@@ -16,7 +13,7 @@ fn typed(text: Text) -> HoursAnswer {
 }
 
 fn problem_with(lines: [Str]) -> Text {
-  _ = read(lines) catch problem { return problem.message }
+  _ = responses_in(lines) catch problem { return problem.message }
   ""
 }
 
@@ -28,11 +25,11 @@ test "rows are read from a spreadsheet or from a CSV file" {
     topics: ["Bees", "Maps"],
   }
 
-  expect read([
+  expect responses_in([
     "Timestamp\tYour name\tWhen are you free?\tSkills\tTopics",
     "1/8\t Ann \tMon 2-4\tArt, Code\tBees > Maps",
   ]) == [ann]
-  expect read([
+  expect responses_in([
     "Name,Free hours,Skills,Topics",
     `Ann,Mon 2-4,"Art, Code",1. Bees; 2. Maps`,
     ",,,",
@@ -44,7 +41,7 @@ test "hours can be a grid, with either days or times for its rows" {
   both: List<questions.Question> = [questions.of("Free? [Monday]"), :days]
   var choices = Choices {}
   choices.picks[rivals.Rivals { kind: :hours, questions: both }] = both
-  by_day = read(
+  by_day = responses_in(
     [
       "Name,Free? [Monday],Tuesday,Free? [Friday]",
       `Ann,"9-10, 2-3",none,Morning`,
@@ -55,14 +52,14 @@ test "hours can be a grid, with either days or times for its rows" {
   )
   expect by_day.map(row => row.hours?.written else "")
     == ["Monday 9-10, 2-3; Friday Morning", "", "none"]
-  by_time = read(["Name,Free? [9-10],Free? [2-3]", `Ann,"Monday, Friday",Tuesday`])
+  by_time = responses_in(["Name,Free? [9-10],Free? [2-3]", `Ann,"Monday, Friday",Tuesday`])
   expect by_time[0].hours?.written == "Monday, Friday 9-10; Tuesday 2-3"
 }
 
 test "topics can have a column for each choice, or a rank for each topic" {
-  expect read(["Name,First choice,Second choice", `Ann,"Maps, old",Bees`])[0].topics
+  expect responses_in(["Name,First choice,Second choice", `Ann,"Maps, old",Bees`])[0].topics
     == ["Maps, old", "Bees"]
-  expect read(["Name,Rank [Bees],Rank [Maps],Rank [Owls]", "Ann,2nd,1st,"])[0].topics
+  expect responses_in(["Name,Rank [Bees],Rank [Maps],Rank [Owls]", "Ann,2nd,1st,"])[0].topics
     == ["Maps", "Bees"]
 }
 
@@ -74,11 +71,6 @@ test "a list of topics is still a list when another question is read beside it" 
   expect sheet.responses()[0].topics == ["Owls, old", "Air", "Bees", "Maps"]
 }
 
-test "a name can be in two columns, and skills in a grid" {
-  rows = read(["First name,Last name,Team name,Skills [Art],Skills [Code]", "Ann,Lee,Owls,No,Yes"])
-  expect rows == [Response { name: "Ann Lee", skills: ["Code"] }]
-}
-
 test "a column of busy hours isn't taken for free ones" {
   heading = each(
     "Unavailable",
@@ -87,7 +79,7 @@ test "a column of busy hours isn't taken for free ones" {
     "When can't you meet?",
     "Busy [Monday]",
   )
-  expect read(["Name,{heading}", "Ann,Mon 2-4"]) == [Response { name: "Ann" }]
+  expect responses_in(["Name,{heading}", "Ann,Mon 2-4"]) == [Response { name: "Ann" }]
 }
 
 test "a sheet that could be misread is refused" {
@@ -100,18 +92,22 @@ test "a sheet that could be misread is refused" {
 
 test "only an address can stand in for a name" {
   expect problem_with(["Email,Name,Free", "n/a,,Mon 2-4"]) == "Row 2 has no name."
-  expect read(["Email,Name,Your email", "anonymous,,ann@x.edu"])
+  expect responses_in(["Email,Name,Your email", "anonymous,,ann@x.edu"])
     == [Response { name: "ann@x.edu", email: "ann@x.edu" }]
 }
 
 test "whatever is pasted, every response has a name" (text: Text) {
   expect class_list.read(text).all(response => not response.name.is_empty())
-  responses = read(["Name,Free,Skills,Topics", text]) catch _ { return }
+  responses = responses_in(["Name,Free,Skills,Topics", text]) catch _ { return }
   expect responses.all(response => not response.name.is_empty())
 }
 
 test "rows from a spreadsheet are split at their tabs, however many commas they have" {
-  expect read(["Name\tFree (as in Mon, Wed, Fri 2-4)", "Ann\tMon, Tue 2-4", "Bo\tMon, Wed 2-4"])
+  expect responses_in([
+    "Name\tFree (as in Mon, Wed, Fri 2-4)",
+    "Ann\tMon, Tue 2-4",
+    "Bo\tMon, Wed 2-4",
+  ])
     == [
       Response { name: "Ann", hours: typed("Mon, Tue 2-4") },
       Response { name: "Bo", hours: typed("Mon, Wed 2-4") },
@@ -137,28 +133,21 @@ test "any sheet reads back as its cells, whether it's copied or saved as CSV" (d
 }
 
 test "a tab in one heading doesn't split a CSV file" {
-  expect read(["Name,1.\tWhen are you free?", "Ann,Mon 2-4"])
+  expect responses_in(["Name,1.\tWhen are you free?", "Ann,Mon 2-4"])
     == [Response { name: "Ann", hours: typed("Mon 2-4") }]
-}
-
-test "a question about someone else never changes who a row is from" {
-  who = each("partner", "teammate", "team member", "classmate", "friend", "advisor", "parent")
-  heading = each("{who}'s _", "_ of a {who}", "Your {who}’s _")
-    .replace("_", each("name", "e-mail", "Email"))
-  (email, other) = (each("", "ann@x.edu"), "Bo bo@x.edu")
-  expect read(["{heading},Name,Your email", "{other},Ann,{email}"])
-    == [Response { name: "Ann", email: Address.of(email) }]
 }
 
 test "a heading that says “not” is left out, however it's punctuated" {
   word = each("*not* ", "NOT ", "(not) ", "_not_ ", "not-", "not\u{a0}", "non-", "un-")
-  expect read(["Name,Times {word}{each("free", "available")}", "Ann,Mon 2-4"])
+  expect responses_in(["Name,Times {word}{each("free", "available")}", "Ann,Mon 2-4"])
     == [Response { name: "Ann" }]
 }
 
 test "a grid of topics may have the places for its rows" {
-  expect read(["Name,Topics [1st choice],Topics [2nd choice]", "Ann,Bees,3D maps"])[0].topics
-    == ["Bees", "3D maps"]
+  expect responses_in([
+    "Name,Topics [1st choice],Topics [2nd choice]",
+    "Ann,Bees,3D maps",
+  ])[0].topics == ["Bees", "3D maps"]
 }
 
 test "a ranking reads back in its order, however the form lays it out" {
@@ -181,11 +170,11 @@ test "a ranking reads back in its order, however the form lays it out" {
     (places.map(place => "Topics [{place}]").join(","), ranked.join(",")),
     (titles.map(title => "Topics [{title}]").join(","), place_of.map(at => places[at]).join(",")),
   )
-  expect read(["Name,{headings}", "Ann,{cells}"])[0].topics == ranked
+  expect responses_in(["Name,{headings}", "Ann,{cells}"])[0].topics == ranked
 }
 
 test "a list isn't cut inside parentheses" {
-  rows = read([
+  rows = responses_in([
     "Name\tFree hours\tSkills\tTopics",
     "Ann\tMon 2-4\tPython (>3 years), Art\tEnergy (wind, solar), Bees",
     "Bo\tMon 2-4\tCoding (C; R), Design\tMaps (old, Bees",
@@ -196,6 +185,8 @@ test "a list isn't cut inside parentheses" {
 }
 
 test "a topic with a number stays a topic under a row that's a place" {
-  expect read(["Name,Topics [1st (best)],Topics [2nd]", "Ann,Apollo 11,2048 (game)"])[0].topics
-    == ["Apollo 11", "2048 (game)"]
+  expect responses_in([
+    "Name,Topics [1st (best)],Topics [2nd]",
+    "Ann,Apollo 11,2048 (game)",
+  ])[0].topics == ["Apollo 11", "2048 (game)"]
 }
