@@ -60,3 +60,23 @@ pub table OwnName | heading: Str                    | asks: Asks {
   family          | "Please enter your family name" | :last
   surname         | "Surname"                       | :last
 }
+
+// A grid's slot, with the hours that it means on its own, and whether those are a guess.
+pub table Slot  | label: Str    | meaning: (Int, Int)? | is_guess: Bool {
+  eight         | "8-10"        | (8, 10)              | true
+  eight_to_nine | "8 to 9"      | (8, 9)               | true
+  ten           | "10:00–12:00" | (10, 12)             | true
+  twelve        | "12-2"        | (12, 14)             | true
+  two           | "2-4"         | (14, 16)             | true
+  six           | "6-8"         | (18, 20)             | true
+  seven         | "7-9"         | none                 | true
+  am_first      | "8am-10"      | (8, 10)              | false
+  pm_last       | "8-10pm"      | (20, 22)             | false
+  zero_first    | "08:00-10:00" | (8, 10)              | false
+  thirteen_last | "11:00-13:00" | (11, 13)             | false
+  morning       | "Morning"     | (9, 12)              | false
+  evening       | "Evening"     | (17, 21)             | false
+}
+
+// Hours that the instructor enters, and that no answer gives.
+pub const correction = "Sun 1–2 pm"

@@ -25,20 +25,3 @@ test "new hours replace the old ones, even if they can't be read" {
   _ = add_rows(edit cohort, ["Ann,,Tue 2-4", "Bo,,not Mondays now"])
   expect cohort.students.map(hours_of) == ["Tue 2–4 pm", "unknown"]
 }
-
-test "pasting an unreadable answer again keeps the instructor's correction" {
-  var cohort = Cohort()
-  _ = add_rows(edit cohort, ["Ann,,Mon 7-9"])
-  cohort.revise(Student { ..cohort.students[0], hours: hours.parse("Mon 7-9pm") })
-  expect add_rows(edit cohort, ["Ann,,Mon 7-9"]).is_empty()
-  expect cohort.students.map(hours_of) == ["Mon 7–9 pm"]
-}
-
-test "pasting the whole sheet again doesn't bring back hours that she took away" {
-  var cohort = Cohort()
-  rows = ["Ann,,Fri 9-5", "Ann,,Mon 9-5"]
-  _ = add_rows(edit cohort, rows)
-  cohort.revise(Student { ..cohort.students[0], hours: hours.parse("Mon 2-4") })
-  _ = add_rows(edit cohort, rows)
-  expect cohort.students.map(hours_of) == ["Mon 2–4 pm"]
-}

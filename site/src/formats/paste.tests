@@ -1,8 +1,7 @@
 import ../rules/student { Student }
-import ../rules/week { Span, Week }
 import ../rules/words { distinct }
 import ./columns { Purpose }
-import ./helpers { ann_in, hours_of, pasted, reading }
+import ./helpers { ann_in, correction, hours_of, pasted, reading }
 import ./hours
 
 // Questions that a form might ask, with Ann's answers, and what those give her. A comma ends a
@@ -66,84 +65,6 @@ test "in any form, a question is read just when it's picked, or alone of its kin
   }
 }
 
-// A grid's slot, with the hours that it means on its own, and whether those are a guess.
-table Slot      | label: Str    | meaning: (Int, Int)? | is_guess: Bool {
-  eight         | "8-10"        | (8, 10)              | true
-  eight_to_nine | "8 to 9"      | (8, 9)               | true
-  ten           | "10:00–12:00" | (10, 12)             | true
-  twelve        | "12-2"        | (12, 14)             | true
-  two           | "2-4"         | (14, 16)             | true
-  six           | "6-8"         | (18, 20)             | true
-  seven         | "7-9"         | none                 | true
-  am_first      | "8am-10"      | (8, 10)              | false
-  pm_last       | "8-10pm"      | (20, 22)             | false
-  zero_first    | "08:00-10:00" | (8, 10)              | false
-  thirteen_last | "11:00-13:00" | (11, 13)             | false
-  morning       | "Morning"     | (9, 12)              | false
-  evening       | "Evening"     | (17, 21)             | false
-}
-
-type Grid = List<(Slot, Bool)> where 1 <= it.size <= 6
-
-test "in any grid, she has the slots that she ticked, or is unknown if one is in doubt" (
-  grid: Grid,
-) {
-  headings = grid.map(((slot, _)) => "\tFree? [{slot.label}]").join("")
-  cells = grid.map(((_, is_ticked)) => if is_ticked { "\tMonday" } else { "\tNo" }).join("")
-  outcome = pasted("Name{headings}\nAnn{cells}")
-
-  var spans = List<Span>(), is_known = true, latest = 0
-  for (slot, is_ticked) in grid {
-    (from, to) = slot.meaning else {
-      if is_ticked { is_known = false }
-      continue
-    }
-
-    if slot.is_guess and from < latest {
-      expect outcome.notes.any(note => note.contains("“Free? [{slot.label}]”"))
-      if is_ticked { is_known = false }
-    }
-
-    if is_ticked { spans.push(Span { day: 0, from: from * 2, to: to * 2 }) }
-    latest = max(latest, from)
-  }
-
-  expect ann_in(outcome).hours == if is_known { some(Week.from_spans(spans)) } else { none }
-}
-
-test "a slot is only compared with those of its own grid and day" {
-  expect reading("Free in week 1 [6-8],Free in week 2 [8-10]", ",Mon") == ("Mon 8–10 am", 0)
-  expect reading("Free [8-10],Busy [6-8],Busy [8-10]", "Mon,,Tue") == ("Mon 8–10 am", 0)
-  expect reading("Free [Mon 6-8],Free [Tue 8-10]", "Busy,Free") == ("Tue 8–10 am", 0)
-  expect reading("Free [Mon 6-8],Free [Mon 8-10]", "Busy,Free") == ("unknown", 1)
-}
-
-const evenings = "Name,Free [6-8],Free [8-10]\nAnn,Fri,Mon"
-
-test "leaving out the slot before one settles nothing, but one that's left out isn't read" {
-  (heading, expected) = each(("Free [6-8]", "unknown"), ("Free [8-10]", "Fri 6–8 pm"))
-  var draft = Paste { answers: evenings }
-  draft.choices.corrections[heading] = :ignored
-  expect hours_of(ann_in(draft.applied_to(Cohort()))) == expected
-}
-
-test "pasting a slot that's in doubt takes back a guess at it, but never a correction" {
-  // The second saves the same answer with the morning's hours, as older classes may have it.
-  first = each(evenings, "Name,Free\nAnn,Fri 6-8; Mon 8-10")
-  var cohort = pasted(first).cohort
-  again = Paste { answers: evenings }
-  expect hours_of(ann_in(again.applied_to(cohort))) == "unknown"
-  cohort.revise(Student { ..cohort.students[0], hours: hours.parse("Mon 8-10pm") })
-  expect hours_of(ann_in(again.applied_to(cohort))) == "Mon 8–10 pm"
-}
-
-test "she can say by hand that a slot in doubt was the morning after all" {
-  draft = Paste { answers: evenings }
-  var cohort = draft.applied_to(Cohort()).cohort
-  cohort.revise(Student { ..cohort.students[0], hours: hours.parse("Fri 6-8; Mon 8-10am") })
-  expect draft.applied_to(cohort).cohort == cohort
-}
-
 // The two Als are only told apart by their addresses.
 table Pupil | in_survey: Str | on_list: Str {
   ann       | "Ann Lee,"     | "Lee, Ann"
@@ -166,8 +87,6 @@ type Step = paste(List<(Pupil, Reply)>, List<Pupil>) | correct(Pupil)
 type Steps = List<Step> where it.size <= 6
 
 data Expected { reply: Reply = :skipped, is_corrected: Bool = false }
-
-const correction = "Sun 1–2 pm"
 
 test "after any pastes and corrections, each student has their last answer's hours" (steps: Steps) {
   var cohort = Cohort(), model = Map<Pupil, Expected>()
@@ -213,137 +132,8 @@ test "after any pastes and corrections, each student has their last answer's hou
   }
 }
 
-test "the times in a heading aren't given to someone who didn't tick them" {
-  expect reading("When are you free? [9am-9pm]", "Tue 1-2") == ("unknown", 1)
-  expect reading("Free [Mon 9-10],Free [Tue 9-10]", "Free,/") == ("unknown", 1)
-  expect reading("Monday,Tuesday", "Wed 2-4,") == ("unknown", 1)
-}
-
-test "a cell gives hours only if it completes its heading" {
-  label = each("Tue", "2-4", "Evening", "Tue 2-4")
-  cell = each("Tue", "Wed", "2-4", "Evening", "Tue 2-4", "Wed 1-2", "Tue morning", "Free", "/", "F")
-  offered = match (label, cell) {
-    ("Tue", "2-4" | "Tue 2-4") | ("2-4", "Tue" | "Tue 2-4") => "Tue 2–4 pm"
-    ("Tue 2-4", "Free" | "Tue 2-4") => "Tue 2–4 pm"
-    ("Tue", "Evening") | ("Evening", "Tue") => "Tue 5–9 pm"
-    ("Tue", "Tue morning") => "Tue 9 am–12 pm"
-    ("2-4", "Wed") => "Wed 2–4 pm"
-    ("2-4", "F") => "Fri 2–4 pm"
-    ("Evening", "Wed") => "Wed 5–9 pm"
-    ("Evening", "F") => "Fri 5–9 pm"
-    else => ""
-  }
-
-  // The columns on either side mustn't lend it a day or a time.
-  expect reading("Free [Mon],Free [{label}],Free [Sun]", "1-2,{cell},1-2")
-    == if offered == "" { ("unknown", 1) } else { ("Mon 1–2 pm; {offered}; Sun 1–2 pm", 0) }
-}
-
 test "a “not” in a heading counts, even if it's stressed" {
   expect reading("When can you *not* meet?", "Tue 1-2") == ("unknown", 1)
-}
-
-test "she's told when pasting again keeps hours that an older page misread" {
-  var cohort = Cohort()
-  written_hours: Text = "Mon 01:00-03:00 PM"
-  cohort.enroll(Student { id: 0, name: "Ann", hours: hours.parse("Mon 1am-3pm"), written_hours })
-  expect pasted("Name,Free\nAnn,{written_hours}", into: cohort).notes == [
-    "Hours that differ from the answer are kept as your corrections, for Ann. Check any that you didn't make.",
-  ]
-}
-
-test "slots that overlap add up, whichever days are ticked" {
-  slots = [("9-11", 9, 11), ("10-12", 10, 12), ("All day", 9, 21)]
-  ticks = slots.map(_ => Text(each("No", "Monday", "Tuesday", "Monday, Tuesday")))
-  var spans = List<Span>()
-  for at, (_, from, to) in slots {
-    for day, name in ["Monday", "Tuesday"] {
-      if ticks[at].contains(name) { spans.push(Span { day, from: from * 2, to: to * 2 }) }
-    }
-  }
-
-  headings = slots.map(slot => "Free [{slot.0}]").join(",")
-  expect reading(headings, ticks.map(days => "\"{days}\"").join(","))
-    == (hours.week_text(Week.from_spans(spans)), 0)
-}
-
-test "hours that are typed into a grid may be an exception too" {
-  expect reading("Free [Weekdays],Free [Friday]", "9-5,9-12") == ("unknown", 1)
-  expect reading("Free [9-5],Free [9-12]", "Weekdays,Fri") == ("unknown", 1)
-}
-
-test "a correction outlasts a paste of overlapping ticks that an older page saved" {
-  var cohort = Cohort()
-  written_hours: Text = "Monday, Tuesday 9-11; Monday 10-12"
-  cohort.enroll(Student { id: 0, name: "Ann", hours: hours.parse(correction), written_hours })
-  draft = Paste { answers: "Name\tFree [9-11]\tFree [10-12]\nAnn\tMonday, Tuesday\tMonday" }
-  for _ in 0..2 {
-    cohort = draft.applied_to(cohort).cohort
-    expect hours_of(cohort.students[0]) == correction
-  }
-}
-
-test "a slot with “12am” is as doubtful in a heading, and still puts the next slot in doubt" {
-  expect reading("Free [9am-12am]", "Mon") == ("unknown", 1)
-  expect reading("Free [9am-12am],Free [8-10]", ",Mon") == ("unknown", 1)
-  expect reading("Free [8pm-12am]", "Mon 8pm-midnight") == ("Mon 8 pm–midnight", 0)
-}
-
-test "a grid of evenings doesn't give a morning" {
-  expect reading("Which evenings are you free? [8-10]", "Monday") == ("unknown", 1)
-  expect reading("Which evenings are you free? [8-10pm]", "Monday") == ("Mon 8–10 pm", 0)
-  expect reading("When are you free? [8-10]", "Monday") == ("Mon 8–10 am", 0)
-}
-
-// A grid's title, and the half of the day that it's about.
-table Title  | text: Str                          | half: Str? {
-  plain      | "When are you free?"               | none
-  mornings   | "Free MORNINGS"                    | "am"
-  afternoon  | "Free (afternoon)"                 | "pm"
-  evenings   | "Which evenings are you free?"     | "pm"
-  night      | "Free at night?"                   | "pm"
-  weeknights | "Free on weeknights?"              | "pm"
-  both_late  | "Free evenings/nights"             | "pm"
-  two_halves | "Free mornings or evenings?"       | none
-  two_parts  | "Free afternoons and evenings"     | none
-  fortnight  | "Free this fortnight?"             | none
-  midnight   | "Free mornings (from midnight on)" | "am"
-}
-
-test "no time is guessed to start in the other half of the day from its grid's title" {
-  (label, cell) = each(
-    ("_", "Monday"),
-    ("Monday", "_"),
-    ("Mon _", "Free"),
-    ("Monday", "Mon _"),
-    ("_", "Mon _"),
-    ("Sunday", "1:10-1:20pm; Mon _"),
-  )
-  for title in Title.all {
-    for slot in Slot.all {
-      (from, to) = slot.meaning else continue
-      heading = "{title.text} [{label.replace("_", slot.label)}]"
-      answers = "Name\t{heading}\nAnn\t{cell.replace("_", slot.label)}\nBo\tNo"
-      outcome = pasted(answers)
-      is_in_doubt = slot.is_guess and title.half == if from < 12 { "pm" } else { "am" }
-      meant = hours.span_text(Span { day: 0, from: from * 2, to: to * 2 })
-      expect "{answers}: {hours_of(ann_in(outcome))}"
-        == "{answers}: {if is_in_doubt { "unknown" } else { meant }}"
-      expect outcome.notes.size == if is_in_doubt { 1 } else { 0 }
-      expect outcome.notes.all(note => note.contains("am or pm") and note.contains(heading))
-      expect outcome.cohort.students[1].hours == Week.empty()
-    }
-  }
-}
-
-test "a question that isn't a grid is read the same, whatever its heading says" {
-  expect reading("Which evenings are you free?", "Mon 8-10") == ("Mon 8–10 am", 0)
-}
-
-test "pasting a grid of evenings again takes back the morning that an older page saved" {
-  older = pasted("Name,Free\nAnn,Monday 8-10").cohort
-  grid = each("[8-10]\nAnn,Monday", "[Monday]\nAnn,8-10")
-  expect hours_of(ann_in(pasted("Name,Free evenings {grid}", into: older))) == "unknown"
 }
 
 test "times when it's impossible to meet aren't taken for free hours" {
@@ -406,83 +196,6 @@ test "any grid lists its answers, and gives a skill for just those that are tick
   }
 }
 
-test "hours that an older page guessed at stay when they're pasted again, and she's told" {
-  (written, saved) =
-    each(("Weekdays 9-5; Fri 9-12", "Weekdays 9-5"), ("Mon 9am-12am", "Mon 9am-midnight"))
-  var cohort = Cohort()
-  cohort.enroll(Student { id: 0, name: "Ann", hours: hours.parse(saved), written_hours: written })
-  outcome = pasted("Name,Free\nAnn,{written}", into: cohort)
-  expect outcome.cohort == cohort
-  expect outcome.notes is [note] and note.contains("kept as your corrections, for Ann")
-}
-
-test "times in one column don't take the days in another" {
-  headings = "Free hours 1,Free hours 2"
-  for cells in ["Mon 9-11,2-4", `"Mon, Wed",2-4`, "weekdays 9-5,Fri 9-12"] {
-    expect (cells, reading(headings, cells)) == (cells, ("unknown", 1))
-  }
-
-  for cells in ["Mon 9-11; 2-4,", "Mon 9-11,Mon 2-4"] {
-    expect (cells, reading(headings, cells)) == (cells, ("Mon 9–11 am; Mon 2–4 pm", 0))
-  }
-}
-
-// An answer under its heading, and the hours that it gives by itself. The first ones have no label.
-table Piece   | label: Str    | cell: Str       | gives: Str? {
-  whole       | ""            | "Mon 9-11"      | "Mon 9-11"
-  two_times   | ""            | "Tue 9-11; 2-4" | "Tue 9-11, 2-4"
-  times_only  | ""            | "2-4"           | none
-  part_only   | ""            | "evening"       | none
-  days_only   | ""            | "Mon, Wed"      | none
-  times_first | ""            | "5-6; Thu 1-2"  | none
-  days_last   | ""            | "Thu 1-2, Fri"  | none
-  under_day   | "[Sat]"       | "1-2"           | "Sat 1-2"
-  under_time  | "[3-5pm]"     | "Sun"           | "Sun 3-5"
-  under_both  | "[Fri 6-8pm]" | "Free"          | "Fri 6-8"
-  lacks_time  | "[Wed]"       | "Free"          | none
-  lacks_day   | "[1-3pm]"     | ";"             | none
-  empty_label | "[]"          | "4-5"           | none
-}
-
-type Pieces = List<Piece> where 1 <= it.size <= 4
-
-test "she has just the hours that her answers give by themselves, or is unknown if one gives none" (
-  pieces: Pieces,
-) {
-  headings = List.filled_by(pieces.size, at => "Question {at}{pieces[at].label}")
-  cells = pieces.map(piece => piece.cell)
-  var draft = Paste { answers: "Name\t{headings.join("\t")}\nAnn\t{cells.join("\t")}" }
-  for heading in headings { draft.choices.corrections[heading] = :hours }
-  outcome = draft.applied_to(Cohort())
-
-  offered = pieces.filter_map(piece => piece.gives)
-  if offered.size == pieces.size {
-    spans = offered.flat_map(answer => hours.parse(answer).spans())
-    expect hours_of(ann_in(outcome)) == hours.week_text(Week.from_spans(spans))
-    expect outcome.notes.is_empty()
-  } else {
-    expect hours_of(ann_in(outcome)) == "unknown"
-    expect outcome.notes is [note] and note.starts_with("Ann is marked unknown.")
-  }
-
-  // What she wrote is saved too, and mustn't make those hours look like a correction.
-  expect draft.applied_to(outcome.cohort) == outcome
-}
-
-test "pasting again takes back a day that an older page borrowed, but never a correction" {
-  written_hours: Text = "Mon 9-11; 2-4"
-  (saved, expected) = each((written_hours, "unknown"), (Text(correction), correction))
-  var cohort = Cohort()
-  cohort.enroll(Student { id: 0, name: "Ann", hours: hours.parse(saved), written_hours })
-  draft = Paste { answers: "Name,Free 1,Free 2\nAnn,Mon 9-11,2-4" }
-  for _ in 0..2 {
-    cohort = draft.applied_to(cohort).cohort
-    expect hours_of(cohort.students[0]) == expected
-  }
-
-  expect cohort.students[0].written_hours == "Mon 9-11 [Free 1]; 2-4 [Free 2]"
-}
-
 // What a grid of topics may have in a row's label or in a cell. A place has its number, and one
 // that's among other words is only a place in a cell.
 table Entry    | text: Str              | place: Int? | is_among_words: Bool {
@@ -531,52 +244,6 @@ test "every answer in a grid of topics is ranked in its place, or means nothing,
   told = outcome.notes.join(" ")
   expect unplaced.all(quote => told.contains(quote))
   expect told.split_text(" under ").list().size == unplaced.size + 1
-}
-
-test "semicolons between days add up under slots that overlap, and nowhere else are commas" {
-  expect reading("Free [9-11am],Free [10am-12pm]", "Monday;Tuesday,Monday")
-    == ("Mon 9 am–12 pm; Tue 9–11 am", 0)
-  expect reading("Free [9-11am]", "Monday;maybe Tuesday") == ("unknown", 1)
-  expect reading("Free hours", "Monday;Tuesday 9-11am") == ("unknown", 1)
-  expect reading("Free [Monday]", "Monday;Tuesday 9-11am") == ("unknown", 1)
-}
-
-table Tick | text: Str {
-  monday   | "Monday"
-  tuesday  | "Tue"
-  friday   | "Friday"
-  weekdays | "Weekdays"
-  range    | "Mon-Wed"
-  hedged   | "maybe Thu"
-  timed    | "Sat 8-10"
-  blank    | ""
-}
-
-type Ticked = List<Tick> where it.size <= 3
-type TickedGrid = List<(Slot, Ticked)> where 1 <= it.size <= 3
-
-test "under any times, semicolons give just the hours and notes that commas do" (grid: TickedGrid) {
-  headings = grid.map(((slot, _)) => "\tFree? [{slot.label}]").join("")
-  (gap, ending) = (each("", " "), each("", "_"))
-  cells = grid.map(((_, ticks)) => "\t{ticks.map(tick => tick.text).join("_{gap}")}{ending}")
-  [semicolons, commas] = [";", ","].map(joint => {
-    pasted("Name{headings}\nAnn{cells.join("").replace("_", joint)}")
-  }) else panic("there are two joints")
-
-  expect hours_of(ann_in(semicolons)) == hours_of(ann_in(commas))
-  expect semicolons.notes == commas.notes
-}
-
-test "pasting again reads the semicolons that an older page didn't, but keeps a correction" {
-  (saved, expected) = each(("", "Mon 9–11 am; Tue 9–11 am"), (correction, correction))
-  var cohort = Cohort()
-  written_hours: Text = "Monday;Tuesday 9-11am"
-  cohort.enroll(Student { id: 0, name: "Ann", hours: hours.if_readable(saved), written_hours })
-  draft = Paste { answers: "Name,Free [9-11am]\nAnn,Monday;Tuesday" }
-  for _ in 0..2 {
-    cohort = draft.applied_to(cohort).cohort
-    expect hours_of(cohort.students[0]) == expected
-  }
 }
 
 test "a CSV file is still split at its commas when its cells have more semicolons" {

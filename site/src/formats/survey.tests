@@ -1,7 +1,6 @@
 import ./class_list
 import ./helpers { responses_in }
 import ./hours
-import ./questions
 
 // A lone answer about hours, which is saved just as it was typed.
 fn typed(text: Text) -> HoursAnswer {
@@ -35,25 +34,6 @@ test "rows are read from a spreadsheet or from a CSV file" {
     ",,,",
     "Bo",
   ]) == [ann, Response { name: "Bo" }]
-}
-
-test "hours can be a grid, with either days or times for its rows" {
-  both: List<questions.Question> = [questions.of("Free? [Monday]"), :days]
-  var choices = Choices {}
-  choices.picks[rivals.Rivals { kind: :hours, questions: both }] = both
-  by_day = responses_in(
-    [
-      "Name,Free? [Monday],Tuesday,Free? [Friday]",
-      `Ann,"9-10, 2-3",none,Morning`,
-      "Bo,,,",
-      "Cy,,n/a,",
-    ],
-    choices: choices,
-  )
-  expect by_day.map(row => row.hours?.written else "")
-    == ["Monday 9-10, 2-3; Friday Morning", "", "none"]
-  by_time = responses_in(["Name,Free? [9-10],Free? [2-3]", `Ann,"Monday, Friday",Tuesday`])
-  expect by_time[0].hours?.written == "Monday, Friday 9-10; Tuesday 2-3"
 }
 
 test "topics can have a column for each choice, or a rank for each topic" {
