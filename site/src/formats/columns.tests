@@ -1,8 +1,30 @@
-// Tests of the slots that are in doubt, by their place in a grid or by its title.
+// Tests of headings that may ask for busy hours, and then of the slots that are in doubt.
 import ../rules/cohort { Cohort }
 import ../rules/week { Span, Week }
-import ./helpers { Slot, ann_in, hours_of, pasted, reading }
+import ./helpers { Slot, ann_in, hours_of, pasted, reading, responses_in }
 import ./paste { Paste }
+import ./survey { Response }
+
+test "a column of busy hours isn't taken for free ones" {
+  heading = each(
+    "Unavailable",
+    "Unable to meet",
+    "When are you NOT free?",
+    "When can't you meet?",
+    "Busy [Monday]",
+  )
+  expect responses_in(["Name,{heading}", "Ann,Mon 2-4"]) == [Response { name: "Ann" }]
+}
+
+test "a heading that says “not” is left out, however it's punctuated" {
+  word = each("*not* ", "NOT ", "(not) ", "_not_ ", "not-", "not\u{a0}", "non-", "un-")
+  expect responses_in(["Name,Times {word}{each("free", "available")}", "Ann,Mon 2-4"])
+    == [Response { name: "Ann" }]
+}
+
+test "a “not” in a heading counts, even if it's stressed" {
+  expect reading("When can you *not* meet?", "Tue 1-2") == ("unknown", 1)
+}
 
 type Grid = List<(Slot, Bool)> where 1 <= it.size <= 6
 

@@ -37,10 +37,8 @@ pub fn responses_in(lines: [Str], choices: Choices = Choices {}) -> List<Respons
 
 // Adds rows to a class without the rest of a paste, and returns just the notes on those rows.
 pub fn add_rows(edit cohort: Cohort, rows: [Str]) -> List<Text> {
-  intake.add(
-    edit cohort,
-    survey.read_sheet("Name,Email,Free,Skills\n{rows.join("\n")}").responses(),
-  ).map(on_finding)
+  responses = responses_in(["Name,Email,Free,Skills", rows.join("\n")])
+  intake.add(edit cohort, responses).map(on_finding)
 }
 
 // Headings that ask for a student's own name, and the part of it that each asks for.

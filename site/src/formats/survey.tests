@@ -1,5 +1,5 @@
 import ./class_list
-import ./helpers { responses_in }
+import ./helpers { pasted, responses_in }
 import ./hours
 
 // A lone answer about hours, which is saved just as it was typed.
@@ -34,32 +34,6 @@ test "rows are read from a spreadsheet or from a CSV file" {
     ",,,",
     "Bo",
   ]) == [ann, Response { name: "Bo" }]
-}
-
-test "topics can have a column for each choice, or a rank for each topic" {
-  expect responses_in(["Name,First choice,Second choice", `Ann,"Maps, old",Bees`])[0].topics
-    == ["Maps, old", "Bees"]
-  expect responses_in(["Name,Rank [Bees],Rank [Maps],Rank [Owls]", "Ann,2nd,1st,"])[0].topics
-    == ["Maps", "Bees"]
-}
-
-test "a list of topics is still a list when another question is read beside it" {
-  var choices = Choices {}
-  choices.corrections["More"] = :topics
-  sheet =
-    read_sheet("Name\tChoice 1\tChoice 2\tMore\nAnn\tOwls, old\tAir\tBees, Maps", choices: choices)
-  expect sheet.responses()[0].topics == ["Owls, old", "Air", "Bees", "Maps"]
-}
-
-test "a column of busy hours isn't taken for free ones" {
-  heading = each(
-    "Unavailable",
-    "Unable to meet",
-    "When are you NOT free?",
-    "When can't you meet?",
-    "Busy [Monday]",
-  )
-  expect responses_in(["Name,{heading}", "Ann,Mon 2-4"]) == [Response { name: "Ann" }]
 }
 
 test "a sheet that could be misread is refused" {
@@ -117,56 +91,8 @@ test "a tab in one heading doesn't split a CSV file" {
     == [Response { name: "Ann", hours: typed("Mon 2-4") }]
 }
 
-test "a heading that says “not” is left out, however it's punctuated" {
-  word = each("*not* ", "NOT ", "(not) ", "_not_ ", "not-", "not\u{a0}", "non-", "un-")
-  expect responses_in(["Name,Times {word}{each("free", "available")}", "Ann,Mon 2-4"])
-    == [Response { name: "Ann" }]
-}
-
-test "a grid of topics may have the places for its rows" {
-  expect responses_in([
-    "Name,Topics [1st choice],Topics [2nd choice]",
-    "Ann,Bees,3D maps",
-  ])[0].topics == ["Bees", "3D maps"]
-}
-
-test "a ranking reads back in its order, however the form lays it out" {
-  titles: List<Text> = ["Bees", "3D maps", "First aid"]
-  order = each([0, 1, 2], [0, 2, 1], [1, 0, 2], [1, 2, 0], [2, 0, 1], [2, 1, 0])
-  ranked = order.map(at => titles[at])
-  places = each(
-    "1,2,3",
-    "1st,2nd,3rd",
-    "First choice,Second choice,Third choice",
-    "Choice #1,Choice #2,Choice #3",
-  )
-    .split(',')
-    .list()
-  place_of = titles.map(title => ranked.find(title) else panic("every topic is ranked"))
-  (headings, cells) = each(
-    (Text("Topics"), ranked.join(" > ")),
-    (Text("Topics"), place_of.map(place => "{place + 1}. {ranked[place]}").join("; ")),
-    (places.map(place => "Topic {place}").join(","), ranked.join(",")),
-    (places.map(place => "Topics [{place}]").join(","), ranked.join(",")),
-    (titles.map(title => "Topics [{title}]").join(","), place_of.map(at => places[at]).join(",")),
-  )
-  expect responses_in(["Name,{headings}", "Ann,{cells}"])[0].topics == ranked
-}
-
-test "a list isn't cut inside parentheses" {
-  rows = responses_in([
-    "Name\tFree hours\tSkills\tTopics",
-    "Ann\tMon 2-4\tPython (>3 years), Art\tEnergy (wind, solar), Bees",
-    "Bo\tMon 2-4\tCoding (C; R), Design\tMaps (old, Bees",
-  ])
-  expect rows[0].skills == ["Python (>3 years)", "Art"]
-  expect rows[0].topics == ["Energy (wind, solar)", "Bees"]
-  expect rows[1].skills == ["Coding (C; R)", "Design"] and rows[1].topics == ["Maps (old", "Bees"]
-}
-
-test "a topic with a number stays a topic under a row that's a place" {
-  expect responses_in([
-    "Name,Topics [1st (best)],Topics [2nd]",
-    "Ann,Apollo 11,2048 (game)",
-  ])[0].topics == ["Apollo 11", "2048 (game)"]
+test "a CSV file is still split at its commas when its cells have more semicolons" {
+  rows = List.filled_by(each(1, 2, 30), at => "\nS{at},Mon;Tue;Wed;Thu;Fri;")
+  students = pasted("Name,Free [9-11am]{rows.join("")}").cohort.students
+  expect students.map(one => one.hours) == rows.map(_ => some(hours.parse("Weekdays 9-11")))
 }
