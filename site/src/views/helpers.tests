@@ -1,5 +1,5 @@
 // Steps and questions that the page tests share.
-import test_tabs { BrowserTab, css, open_tab, wait }
+import test_tabs { BrowserTab, css, open_tab, role, wait }
 
 pub fn open_sample() -> BrowserTab {
   tab = open_tab("/")
@@ -41,6 +41,19 @@ pub fn move_to(tab: BrowserTab, name: Str, place: Str) {
 pub fn paste_rows(tab: BrowserTab, rows: [Str]) {
   tab.click("Paste answers")
   tab.paste("Survey answers", rows.join("\n"))
+}
+
+pub fn preview(tab: BrowserTab) -> List<Text> { tab.texts(css("dialog tbody tr:has(td + td)")) }
+
+pub fn notes(tab: BrowserTab) -> List<Text> { tab.texts(css(".notes li")) }
+
+pub fn tick(tab: BrowserTab, option: Str) { tab.click(role(:checkbox, option)) }
+
+pub fn add_as_one_team(tab: BrowserTab) {
+  tab.click("Add to class")
+  tab.type("Smallest team", "2")
+  tab.click("Add a team")
+  for name in tab.texts(css(".tray .member .name")) { give_team(tab, name, "Team 1") }
 }
 
 // Team 1 is Ann and Bo, and Team 2 is Cy and Di. It's saved as the page did before it had locks.
