@@ -93,9 +93,18 @@ const early_and_late: List<Str> = [
   "Di\tTue 10-12\tDesign\tMaps",
 ]
 
+// README.md's example has the same rows in this form, and takes the steps of the next test.
+const as_in_readme = """
+  Name,Free hours,Skills,Topics
+  Ann,Mon 2-4,Coding,Bees > Maps
+  Bo,Mon 3-5,Design,Bees
+  Cy,Tue 9-11,Coding,Maps > Bees
+  Di,Tue 10-12,Design,Maps
+  """
+
 test "one swap gives two teams their times and their skills, and the message has them" {
   tab = open_tab("/")
-  add_rows(tab, early_and_late)
+  add_rows(tab, [each(early_and_late.join("\n"), Text(as_in_readme))])
   tab.type("Largest team", "2")
   for skill in ["Coding,", "Design,"] { tab.type("Skills that every team needs", skill) }
   for _ in 0..2 { tab.click("Add a team") }
