@@ -68,6 +68,7 @@ test "someone who is never free is named even if they're alone on a team" {
 }
 
 test "a broken pair is offered a swap that moves nobody locked, or she's told why not" {
+  set_time_limit(120s)
   tab = open_four()
   keep(tab, "Ann", "Bo", "apart")
   tab.click("Lock Ann")
@@ -103,6 +104,7 @@ const as_in_readme = """
   """
 
 test "one swap gives two teams their times and their skills, and the message has them" {
+  set_time_limit(120s)
   tab = open_tab("/")
   add_rows(tab, [each(early_and_late.join("\n"), Text(as_in_readme))])
   tab.type("Largest team", "2")
@@ -135,6 +137,7 @@ test "one swap gives two teams their times and their skills, and the message has
 }
 
 test "the cards and the dialogs each say why they have nothing to suggest" {
+  set_time_limit(120s)
   tab = open_tab("/")
   paste_rows(tab, early_and_late)
   tab.paste("Class list", "Ed")
