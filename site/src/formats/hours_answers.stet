@@ -18,8 +18,9 @@ pub type HoursAnswer {
   // How this page and older ones word the answer, apart from any mark of doubt.
   pub readonly wordings: List<Text>,
 }
-  // What's saved gives just the hours that were read, so those never look like a correction.
-  claim gives(@written) == @reading.week()
+
+// What's saved gives just the hours that were read, so those never look like a correction.
+pub spec fn HoursAnswer.reads_back(self) -> Bool { gives(@written) == @reading.week() }
 
 pub fn Reading.week(self) -> Week? {
   if self is :known(week) { week } else { none }
@@ -32,6 +33,7 @@ pub fn Reading.why_unknown(self) -> Text? {
 // This is none if they skipped the question.
 pub fn hours_from(answers: [Answer]) -> HoursAnswer? {
   claim (result is none) == answers.is_empty()
+  claim if result is some(answer) { answer.reads_back() }
 
   // A slot that's in doubt leaves them unknown, whatever else they ticked.
   claim if any offer in offers_among(answers.map(with_commas)) {

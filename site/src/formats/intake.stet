@@ -227,11 +227,11 @@ fn updated(take student: Student, response: Response, cohort: Cohort) -> Student
   // Skipping the question about hours never gives anyone hours.
   claim if response.hours is none { result.hours == old student.hours }
 
-  // An answer is saved beside the hours that it gives, so those never look like a correction.
+  // An answer is saved beside its hours, which don't look like a correction if it reads back.
   claim if response.hours is some(answer) {
     result.hours == answer.reading.week()
       and result.written_hours == answer.written
-      and not is_corrected(result)
+      and (is_corrected(result) != answer.reads_back())
   }
 
   claim is_updated(old student, result, response)

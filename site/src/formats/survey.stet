@@ -49,6 +49,12 @@ pub fn read_sheet(text: Str, choices: Choices = Choices {}) -> Sheet {
 }
 
 pub fn Sheet.responses(self) -> List<Response> {
+  claim if succeeds {
+    every row in result {
+      if row.hours is some(answer) { answer.reads_back() }
+    }
+  }
+
   if not @columns.is_empty() and not @columns.any(column => column.purpose is :student | :email) {
     fail Problem { message: "No column has names in it. The first row has to be the headings." }
   }
