@@ -16,6 +16,9 @@ pub fn marked_in_doubt(wording: Str) -> Text { wording + doubt_mark }
 
 // A text with either mark gives no hours, whatever its words say.
 pub fn gives(written: Str) -> Week? {
+  claim result is none or result == hours.if_readable(written)
+  claim written.has('[') or written.ends_with(doubt_mark) or result == hours.if_readable(written)
+
   if written.has('[') or written.ends_with(doubt_mark) { none } else { hours.if_readable(written) }
 }
 
